@@ -1,0 +1,17 @@
+# Notes
+
+## Open questions
+- **Are identifiers numbers?** The spec only calls them sparse. They're taken to be any 64-bit unsigned number that the index chose, so an index of DOIs has to number them first.
+- **What does a merge mean if it names an identifier that's already an alias?** It's taken to say that the two identifiers are one work, so their whole records are joined. It's remembered by the identifiers that the curator named, and follows them if an earlier merge is undone.
+- **Is a merge of two identifiers that already share a record kept?** It's taken to be. It changes nothing at the time, and holds the two together if what joined them is undone.
+- **Can a declaration that two records are distinct be withdrawn?** The spec only undoes merges, so it can't.
+- **Should the table save itself?** The spec doesn't ask for it, so the table is in memory only.
+
+## Rules that must always hold
+1. Every identifier that we've ever published leads to exactly one live record.
+2. Redirects never loop.
+3. Two records that we declared distinct are never joined, by any chain of merges.
+4. After we undo a merge, every answer is what it would be if that merge alone had never been recorded.
+5. Looking up an identifier never changes an answer, and nor does a request that's refused.
+6. A work's aliases are exactly the old identifiers that lead to it.
+7. A reference usually takes one or two lookups, however long its chain of merges is.
