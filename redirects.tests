@@ -18,3 +18,55 @@ test "it knows exactly the identifiers that were added" (capacity: u8, ids: List
   expect index.size() == known.size and ids.all(id => index.has(id))
   expect index.has(other) == known.has(other)
 }
+
+// A table whose records are 1 to `count`.
+fn records(count: u64) -> Table {
+  var index = Table()
+  for id in 1..=count { index.add(id) }
+  index
+}
+
+// What each identifier of a table from `records` resolves to.
+fn Table.answers(edit self) -> List<Id?> {
+  var answers = List<Id?>()
+  for id in 1..=Id(@size()) { answers.push(@resolve(id)) }
+  answers
+}
+
+test "a chain of merges leads to its last record" {
+  var index = records(4)
+  index.merge(1, into: 2)
+  index.merge(2, into: 3)
+  expect index.peek(1) == 3
+  expect index.answers() == [3, 3, 3, 4]
+  expect index.resolve(5) is none and index.peek(5) is none
+}
+
+test "a merge that names aliases joins their whole records" {
+  var index = records(4)
+  index.merge(1, into: 2)
+  index.merge(3, into: 4)
+  index.merge(1, into: 3)
+  expect index.answers() == [4, 4, 4, 4]
+}
+
+test "merging a record into itself or its own alias makes no loop" {
+  var index = records(2)
+  index.merge(1, into: 2)
+  index.merge(2, into: each(1, 2))
+  expect index.answers() == [2, 2]
+}
+
+test "adding an alias again doesn't revive it" {
+  var index = records(2)
+  index.merge(1, into: 2)
+  expect not index.add(1)
+  expect index.resolve(1) == 2
+}
+
+test "a merge that names an unknown identifier is refused" {
+  var index = records(1)
+  expect index.merge(1, into: 9) fails :unknown_id(9)
+  expect index.merge(8, into: 1) fails :unknown_id(8)
+  expect index.answers() == [1]
+}

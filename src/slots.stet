@@ -1,5 +1,10 @@
 // The flat table: identifiers in open-addressed slots, found by linear probing. Nothing is ever
 // removed, so there are no tombstones.
+//
+// Each slot has a link, which is the redirect that its merge made, and a shortcut to a record
+// further along its links. Lookups only ever rewrite shortcuts, so a link can still be cut when its
+// merge is undone. The records beyond a cut then move on to a new generation, which expires every
+// shortcut to them without visiting any.
 import splitmix
 
 // A slot's place in the table. It changes when the table grows.
@@ -14,18 +19,28 @@ pub const max_capacity = (Int(nowhere) - 1) / 3 * 2
 
 pub type Capacity = Int where 0 <= it <= max_capacity
 
-type Slot { id: u64, target: Position }
+// It can be followed only while `stamp` is its target's generation. A live record's shortcut is to
+// itself, and is always current.
+type Shortcut { target: Position, stamp: u32 }
 
-const vacant = Slot { id: 0, target: nowhere }
+// The half of a slot that most lookups need. Four of these fit in a cache line.
+type Slot { id: u64, shortcut: Shortcut }
 
-fn Slot.is_vacant(self) -> Bool { @target == nowhere }
+// The other half, which a lookup reads only if the shortcut is out of date. A live record is its
+// own parent.
+type Link { parent: Position, generation: u32 = 0 }
 
-pub type Slots { slots: List<Slot>, capacity: Capacity, pub readonly size: Size }
+const vacant = Slot { id: 0, shortcut: Shortcut { target: nowhere, stamp: 0 } }
+
+fn Slot.is_vacant(self) -> Bool { @shortcut.target == nowhere }
+
+pub type Slots { slots: List<Slot>, links: List<Link>, capacity: Capacity, pub readonly size: Size }
 
 // At least a third of the slots stay vacant, so a probe is short and always ends.
 pub fn Slots.new(capacity: Capacity) -> Slots {
   count = capacity + capacity / 2 + 1
-  Slots { slots: List.filled(count, vacant), capacity, size: 0 }
+  links = List.filled(count, Link { parent: nowhere })
+  Slots { slots: List.filled(count, vacant), links, capacity, size: 0 }
 }
 
 // Returns where the probe for an identifier starts.
@@ -49,6 +64,8 @@ pub fn Slots.find(self, id: u64) -> Position? {
   if @slots[at].is_vacant() { none } else { at }
 }
 
+pub fn Slots.id_at(self, at: Position) -> u64 { @slots[at].id }
+
 pub fn Slots.is_full(self) -> Bool { @size == max_capacity }
 
 // Adds a live record. The caller has checked that its identifier isn't in the table.
@@ -57,18 +74,78 @@ pub fn Slots.insert(edit self, id: u64) {
 
   if @size == @capacity { @grow() }
   at = @probe(id)
-  @slots[at] = Slot { id, target: at }
+  @slots[at] = Slot { id, shortcut: Shortcut { target: at, stamp: 0 } }
+  @links[at] = Link { parent: at }
   @size += 1
 }
 
+// Doubles the capacity, and keeps every link and shortcut.
 fn Slots.grow(edit self) {
   var grown = Slots(min(2 * @capacity + 1, max_capacity))
-  for slot in @slots {
+  var moved_to = List.filled(@slots.size, nowhere)
+  for before, slot in @slots {
     if slot.is_vacant() { continue }
     at = grown.probe(slot.id)
-    grown.slots[at] = Slot { id: slot.id, target: at }
+    grown.slots[at] = slot
+    moved_to[before] = at
+  }
+
+  for before, at in moved_to {
+    if at == nowhere { continue }
+    grown.slots[at].shortcut.target = moved_to[@slots[before].shortcut.target]
+    grown.links[at] = Link { ..@links[before], parent: moved_to[@links[before].parent] }
   }
 
   grown.size = @size
   self = grown
+}
+
+fn Slots.is_live(self, at: Position) -> Bool { @slots[at].shortcut.target == at }
+
+// Whether a slot's shortcut is current and ends at a live record, which is so exactly when its
+// target has the same shortcut.
+fn Slots.is_direct(self, at: Position) -> Bool {
+  shortcut = @slots[at].shortcut
+  @slots[shortcut.target].shortcut == shortcut
+}
+
+// Takes one step toward the live record, by the shortcut unless that has expired.
+fn Slots.next(self, at: Position) -> Position {
+  Shortcut { target, stamp } = @slots[at].shortcut
+  if @links[target].generation == stamp { target } else { @links[at].parent }
+}
+
+// Returns the live record that a slot leads to.
+pub fn Slots.follow(self, start: Position) -> Position {
+  claim @is_live(result)
+
+  if @is_direct(start) { return @slots[start].shortcut.target }
+  var at = start
+  while not @is_live(at) { at = @next(at) }
+  at
+}
+
+// Returns the same as `follow`, and gives each slot on the way a shortcut to it.
+pub inline fn Slots.resolve(edit self, start: Position) -> Position {
+  if @is_direct(start) { @slots[start].shortcut.target } else { @shorten(start) }
+}
+
+fn Slots.shorten(edit self, start: Position) -> Position {
+  live = @follow(start)
+  var at = start
+  while at != live {
+    next = @next(at)
+    @slots[at].shortcut = @slots[live].shortcut
+    at = next
+  }
+
+  live
+}
+
+// Redirects one live record to another. Neither leads anywhere yet, so this can't close a loop.
+pub fn Slots.link(edit self, retired: Position, survivor: Position) {
+  require retired != survivor, @is_live(retired), @is_live(survivor)
+
+  @links[retired].parent = survivor
+  @slots[retired].shortcut = @slots[survivor].shortcut
 }

@@ -20,3 +20,44 @@ test "probes stay short in a table at its capacity, whatever the stride of the i
   // Random identifiers average one step past their home.
   expect extra_steps < 6000
 }
+
+fn Slots.at(self, id: u64) -> Position { @find(id) else panic("the test inserted it") }
+
+// How many slots a lookup visits once its probe has found the first.
+fn Slots.lookups(self, id: u64) -> Int {
+  var at = @at(id), count = 1
+  while not @is_live(at) {
+    at = @next(at)
+    count += 1
+  }
+
+  count
+}
+
+// Links 0 to 1, 1 to 2 and so on, up to `last`.
+fn chain(last: u64) -> Slots {
+  var slots = Slots(0)
+  for id in 0..=last { slots.insert(id) }
+  for id in 0..last { slots.link(slots.at(id), slots.at(id + 1)) }
+  slots
+}
+
+test "one lookup shortens a whole chain, and leaves its links alone" {
+  var slots = chain(50)
+  links = copy slots.links
+  expect slots.lookups(0) == 51
+  expect slots.resolve(slots.at(0)) == slots.at(50)
+  for id in u64(0)..50 {
+    expect slots.lookups(id) == 2 and slots.is_direct(slots.at(id))
+  }
+
+  expect slots.lookups(50) == 1 and slots.links == links
+}
+
+test "a shortcut still helps after the table grows and its target is merged away" {
+  var slots = chain(50)
+  _ = slots.resolve(slots.at(0))
+  for id in u64(51)..200 { slots.insert(id) }
+  slots.link(slots.at(50), slots.at(51))
+  expect slots.lookups(0) == 3 and slots.follow(slots.at(0)) == slots.at(51)
+}
