@@ -2,7 +2,8 @@
 
 pub module
 
-import ./src/slots { Position, Slots }
+import ./src/history { History }
+import ./src/slots { Slots }
 
 // Any value can be an identifier, including 0.
 pub type Id = u64
@@ -10,24 +11,33 @@ pub type Id = u64
 // A number of identifiers. Slots have 32-bit positions, so a table holds about 2.8 billion at most.
 pub type Capacity = slots.Capacity
 
+// Merges are numbered from 1 in the order that they're recorded. A number is never used again.
+pub type MergeId = distinct u32
+
 // Why a request was refused. A refusal never changes an answer.
 pub type Refusal =
   | unknown_id(Id)
-  | full  // The table has run out of 32-bit numbers for its slots.
+  | unknown_merge(MergeId)
+  | already_undone(MergeId)
+  | full  // The table has run out of 32-bit numbers for its slots or its merges.
 
 Refusal is Shown {
   fn text(self) -> Text {
     match self {
       :unknown_id(id) => "identifier {id} isn't known"
+      :unknown_merge(merge) => "merge {merge} isn't known"
+      :already_undone(merge) => "merge {merge} has already been undone"
       :full => "the redirect table is full"
     }
   }
 }
 
-pub type Table { slots: Slots }
+pub type Table { slots: Slots, history: History }
 
 // Makes an empty table with room for `capacity` identifiers. It grows when it needs more.
-pub fn Table.new(capacity: Capacity = 0) -> Table { Table { slots: Slots(capacity) } }
+pub fn Table.new(capacity: Capacity = 0) -> Table {
+  Table { slots: Slots(capacity), history: History() }
+}
 
 // Adds an identifier as a live record. If it's already known, this changes nothing and returns
 // false.
@@ -57,14 +67,25 @@ pub fn Table.peek(self, id: Id) -> Id? { @slots.id_at(@slots.follow(try @slots.f
 
 // Records that two identifiers are the same work. The record that `into` leads to stays live, and
 // the one that `duplicate` leads to is redirected there, along with its aliases.
-pub fn Table.merge(edit self, duplicate: Id, into: Id) fails Refusal {
-  retired = @live_slot(duplicate)
-  survivor = @live_slot(into)
-  if retired != survivor { @slots.link(retired, survivor) }
+//
+// If they already lead to the same record, no answer changes. The merge is still recorded, and
+// keeps them together if an earlier one is undone.
+pub fn Table.merge(edit self, duplicate: Id, into: Id) -> ignorable MergeId fails Refusal {
+  _ = @live_record(duplicate)
+  _ = @live_record(into)
+  if @history.is_full() { fail :full }
+  MergeId(@history.record(edit @slots, duplicate, into))
+}
+
+// Makes every answer what it would be if this merge alone had never been recorded. It takes time
+// for each later merge of the same work.
+pub fn Table.undo(edit self, merge: MergeId) fails Refusal {
+  if not @history.has(u32(merge)) { fail :unknown_merge(merge) }
+  if @history.is_undone(u32(merge)) { fail :already_undone(merge) }
+  @history.undo(edit @slots, u32(merge))
 }
 
 // An unknown identifier is refused and not added, or a typing mistake could become a live record.
-fn Table.live_slot(edit self, id: Id) -> Position fails Refusal {
-  at = @slots.find(id) else fail :unknown_id(id)
-  @slots.resolve(at)
+fn Table.live_record(edit self, id: Id) -> Id fails Refusal {
+  @resolve(id) else fail :unknown_id(id)
 }

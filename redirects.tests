@@ -70,3 +70,59 @@ test "a merge that names an unknown identifier is refused" {
   expect index.merge(8, into: 1) fails :unknown_id(8)
   expect index.answers() == [1]
 }
+
+test "undoing the middle of a shortened chain splits it there" {
+  var index = records(4)
+  index.merge(1, into: 2)
+  mistake = index.merge(2, into: 3)
+  index.merge(3, into: 4)
+  expect index.answers() == [4, 4, 4, 4]
+  index.undo(mistake)
+  expect index.answers() == [2, 2, 4, 4]
+}
+
+test "a record that was merged into an alias goes back with that alias" {
+  var index = records(3)
+  mistake = index.merge(1, into: 2)
+  index.merge(3, into: 1)
+  index.undo(mistake)
+  expect index.answers() == [1, 2, 1]
+}
+
+test "a record that was only merged away through a mistaken alias is live again" {
+  var index = records(3)
+  mistake = index.merge(1, into: 2)
+  index.merge(1, into: 3)
+  expect index.answers() == [3, 3, 3]
+  index.undo(mistake)
+  expect index.answers() == [3, 2, 3]
+}
+
+test "a merge that changed nothing takes effect once an earlier one is undone" {
+  var index = records(2)
+  backward = index.merge(1, into: 2)
+  index.merge(2, into: 1)
+  index.undo(backward)
+  expect index.answers() == [1, 1]
+}
+
+test "an expired shortcut stays expired when its target is merged into the old alias" {
+  var index = records(4)
+  index.merge(1, into: 2)
+  mistake = index.merge(2, into: 3)
+  expect index.resolve(1) == 3
+  index.undo(mistake)
+  index.undo(index.merge(3, into: 1))
+  index.merge(3, into: 4)
+  expect index.answers() == [2, 2, 4, 4]
+}
+
+test "a merge is undone only once, even if it's been made again" {
+  var index = records(2)
+  first = index.merge(1, into: 2)
+  index.undo(first)
+  index.merge(1, into: 2)
+  expect index.undo(first) fails :already_undone(1)
+  expect index.undo(each(0, 3)) fails :unknown_merge(_)
+  expect index.answers() == [2, 2]
+}

@@ -27,8 +27,8 @@ type Shortcut { target: Position, stamp: u32 }
 type Slot { id: u64, shortcut: Shortcut }
 
 // The other half, which a lookup reads only if the shortcut is out of date. A live record is its
-// own parent.
-type Link { parent: Position, generation: u32 = 0 }
+// own parent. `last_merge` is the number of the newest merge that the record survived, or 0.
+type Link { parent: Position, generation: u32 = 0, last_merge: u32 = 0 }
 
 const vacant = Slot { id: 0, shortcut: Shortcut { target: nowhere, stamp: 0 } }
 
@@ -64,7 +64,12 @@ pub fn Slots.find(self, id: u64) -> Position? {
   if @slots[at].is_vacant() { none } else { at }
 }
 
+// Returns the slot of an identifier that's known to be in the table.
+pub fn Slots.at(self, id: u64) -> Position { @find(id) else panic("no identifier is ever removed") }
+
 pub fn Slots.id_at(self, at: Position) -> u64 { @slots[at].id }
+pub fn Slots.last_merge(self, at: Position) -> u32 { @links[at].last_merge }
+pub fn Slots.set_last_merge(edit self, at: Position, number: u32) { @links[at].last_merge = number }
 
 pub fn Slots.is_full(self) -> Bool { @size == max_capacity }
 
@@ -148,4 +153,22 @@ pub fn Slots.link(edit self, retired: Position, survivor: Position) {
 
   @links[retired].parent = survivor
   @slots[retired].shortcut = @slots[survivor].shortcut
+}
+
+// Makes a record live again. Links are cut from the live end, and once a parent has lost all that
+// it's going to, the caller has to expire the shortcuts to it.
+pub fn Slots.cut(edit self, retired: Position) {
+  require not @is_live(retired), @is_live(@links[retired].parent)
+
+  @links[retired].parent = retired
+  @slots[retired].shortcut = Shortcut { target: retired, stamp: @links[retired].generation }
+}
+
+// An undo calls this at most once for a record, and there are fewer than 2^32 merges to undo, so a
+// generation can't overflow.
+pub fn Slots.expire_shortcuts_to(edit self, live: Position) {
+  require @is_live(live)
+
+  @links[live].generation += 1
+  @slots[live].shortcut.stamp = @links[live].generation
 }

@@ -1,3 +1,5 @@
+import ./history { History }
+
 test "identifiers that collide in the last slot wrap around to the first" {
   var slots = Slots(6), colliding = List<u64>()
   for id in u64(0)..1000 {
@@ -20,8 +22,6 @@ test "probes stay short in a table at its capacity, whatever the stride of the i
   // Random identifiers average one step past their home.
   expect extra_steps < 6000
 }
-
-fn Slots.at(self, id: u64) -> Position { @find(id) else panic("the test inserted it") }
 
 // How many slots a lookup visits once its probe has found the first.
 fn Slots.lookups(self, id: u64) -> Int {
@@ -60,4 +60,22 @@ test "a shortcut still helps after the table grows and its target is merged away
   for id in u64(51)..200 { slots.insert(id) }
   slots.link(slots.at(50), slots.at(51))
   expect slots.lookups(0) == 3 and slots.follow(slots.at(0)) == slots.at(51)
+}
+
+test "an undo expires only the shortcuts to the record that lost aliases" {
+  var slots = Slots(0), history = History()
+  for id in u64(0)..30 { slots.insert(id) }
+
+  // Three chains, which end at 9, 19 and 29.
+  for id in u64(0)..30 {
+    if id % 10 != 9 { _ = history.record(edit slots, id, id + 1) }
+  }
+
+  for id in u64(0)..30 { _ = slots.resolve(slots.at(id)) }
+  mistake = history.record(edit slots, 19, 29)
+  history.undo(edit slots, mistake)
+  for id in u64(0)..30 { expect slots.is_direct(slots.at(id)) == not 20 <= id < 29 }
+
+  _ = slots.resolve(slots.at(20))
+  for id in u64(0)..30 { expect slots.is_direct(slots.at(id)) }
 }

@@ -1,0 +1,124 @@
+// Compares the package with a plain version that's written from the spec's words.
+import random
+import redirects { Id, MergeId, Refusal, Table }
+
+// It has no links or shortcuts. It keeps what the curators said, forgets a merge that's undone, and
+// works out every answer from the start.
+type Model { known: Set<Id> = Set(), merges: List<Recorded> = [], merge_count: u32 = 0 }
+type Recorded { id: MergeId, duplicate: Id, into: Id }
+
+// Each known identifier's live record.
+fn Model.answers(self) -> Map<Id, Id> {
+  var answers = Map.of(@known.keys(), id => (id, id))
+  for merge in @merges {
+    (retired, survivor) = (answers[merge.duplicate], answers[merge.into])
+    for id in @known {
+      if answers[id] == retired { answers[id] = survivor }
+    }
+  }
+
+  answers
+}
+
+fn Model.check_known(self, ids: [Id]) fails Refusal {
+  for id in ids {
+    if not @known.has(id) { fail :unknown_id(id) }
+  }
+}
+
+fn Model.merge(edit self, duplicate: Id, into: Id) -> MergeId fails Refusal {
+  @check_known([duplicate, into])
+  @merge_count += 1
+  @merges.push(Recorded { id: MergeId(@merge_count), duplicate, into })
+  MergeId(@merge_count)
+}
+
+fn Model.undo(edit self, id: MergeId) fails Refusal {
+  if not 1 <= u32(id) <= @merge_count { fail :unknown_merge(id) }
+  at = @merges.find_where(merge => merge.id == id) else fail :already_undone(id)
+  _ = @merges.remove(at)
+}
+
+type Step = add(Id) | resolve(Id) | merge(Id, Id) | undo(MergeId)
+type Outcome = done | is_new(Bool) | resolved(Id?) | merged(MergeId) | refused(Refusal)
+
+fn Model.perform(edit self, step: Step) -> Outcome fails Refusal {
+  match step {
+    :add(id) => return :is_new(@known.add(id))
+    :resolve(id) => return :resolved(@answers().get(id))
+    :merge(duplicate, into) => return :merged(@merge(duplicate, into))
+    :undo(id) => @undo(id)
+  }
+
+  :done
+}
+
+fn perform(edit index: Table, step: Step) -> Outcome fails Refusal {
+  match step {
+    :add(id) => return :is_new(index.add(id))
+    :resolve(id) => return :resolved(index.resolve(id))
+    :merge(duplicate, into) => return :merged(index.merge(duplicate, into))
+    :undo(id) => index.undo(id)
+  }
+
+  :done
+}
+
+type Both { index: Table = Table(), model: Model = Model {} }
+
+fn Both.step(edit self, step: Step) {
+  expected = @model.perform(step) catch e { :refused(e) }
+  actual = perform(edit @index, step) catch e { :refused(e) }
+  expect actual == expected
+  @expect_same_answers()
+}
+
+// This only reads the table, so stale shortcuts are still there for later steps to meet.
+fn Both.expect_same_answers(self) {
+  answers = @model.answers()
+  expect @index.size() == answers.size
+  for id, live in answers { expect @index.peek(id) == live and @index.peek(live) == live }
+}
+
+// Sparse identifiers that include 0.
+fn nth_id(n: Int) -> Id { Id(n) << 56 }
+
+fn with_records(count: Int) -> Both {
+  var both = Both {}
+  for n in 0..count { both.step(:add(nth_id(n))) }
+  both
+}
+
+fn random_step(edit rng: random.Rng, model: Model, id_count: Int) -> Step {
+  (a, b) = (nth_id(rng.below(id_count)), nth_id(rng.below(id_count)))
+  match rng.below(20) {
+    0..=2 => :add(a)
+    3..=6 => :resolve(a)
+    7..=9 => :undo(random_merge(edit rng, model))
+    else => :merge(a, b)
+  }
+}
+
+// Usually a merge that's in force, and sometimes one that's undone or unknown.
+fn random_merge(edit rng: random.Rng, model: Model) -> MergeId {
+  if rng.chance(0.8) and rng.choice(model.merges) is some(merge) { return merge.id }
+  MergeId(rng.below(model.merge_count + 2))
+}
+
+type IdCount = Int where 2 <= it <= 24
+
+// Only half of the identifiers are added at first, so the table grows between merges and undos.
+test "a random history gives the plain version's answers" (seed: u64, id_count: IdCount) {
+  var rng = random.new(seed), both = with_records(id_count / 2)
+  for _ in 0..120 { both.step(random_step(edit rng, both.model, id_count)) }
+}
+
+test "any three merges of four records can be undone in any order" {
+  var both = with_records(4)
+  for _ in 0..3 { both.step(:merge(nth_id(each(0..4)), nth_id(each(0..4)))) }
+  for n in 0..4 { both.step(:resolve(nth_id(n))) }
+  for order in [[1, 2, 3], [1, 3, 2], [2, 1, 3], [2, 3, 1], [3, 1, 2], [3, 2, 1]] {
+    var branch = copy both
+    for number in order { branch.step(:undo(MergeId(number))) }
+  }
+}
