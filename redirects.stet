@@ -14,6 +14,9 @@ pub type Capacity = slots.Capacity
 // Merges are numbered from 1 in the order that they're recorded. A number is never used again.
 pub type MergeId = distinct u32
 
+// A merge, with its identifiers as the curator named them.
+pub data Merge { id: MergeId, duplicate: Id, into: Id }
+
 // Why a request was refused. A refusal never changes an answer.
 pub type Refusal =
   | unknown_id(Id)
@@ -64,6 +67,22 @@ pub fn Table.resolve(edit self, id: Id) -> Id? {
 // Returns the same as `resolve`, for a caller that can't edit the table. It uses the shortcuts that
 // are there, and makes none.
 pub fn Table.peek(self, id: Id) -> Id? { @slots.id_at(@slots.follow(try @slots.find(id))) }
+
+// Returns a work's aliases in ascending order, given any of its identifiers, or none if that isn't
+// known. The live record isn't among them.
+pub fn Table.aliases(self, id: Id) -> List<Id>? {
+  @history.aliases(@slots, @slots.follow(try @slots.find(id)))
+}
+
+// Returns a work's merges, oldest first, given any of its identifiers, or none if that isn't known.
+// Use it to find the one to undo. Those that are already undone are left out.
+pub fn Table.merges(self, id: Id) -> List<Merge>? {
+  numbers = @history.merges(@slots, @slots.follow(try @slots.find(id)))
+  numbers.map(number => {
+    (duplicate, into) = @history.named_by(number)
+    Merge { id: MergeId(number), duplicate, into }
+  })
+}
 
 // Records that two identifiers are the same work. The record that `into` leads to stays live, and
 // the one that `duplicate` leads to is redirected there, along with its aliases.

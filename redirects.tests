@@ -126,3 +126,22 @@ test "a merge is undone only once, even if it's been made again" {
   expect index.undo(each(0, 3)) fails :unknown_merge(_)
   expect index.answers() == [2, 2]
 }
+
+test "any of a work's identifiers lists all of its aliases" {
+  var index = records(5)
+  index.merge(4, into: 1)
+  index.merge(1, into: 2)
+  index.merge(3, into: 4)
+  expect index.aliases(each(1, 2, 3, 4)) == [1, 3, 4]
+  expect index.aliases(5) == [] and index.aliases(6) is none
+}
+
+test "a work's merges are listed as the curator named them" {
+  var index = records(4)
+  index.merge(1, into: 2)
+  index.undo(index.merge(4, into: 2))
+  index.merge(3, into: 1)
+  expect index.merges(2)
+    == [Merge { id: 1, duplicate: 1, into: 2 }, Merge { id: 3, duplicate: 3, into: 1 }]
+  expect index.merges(4) == [] and index.merges(5) is none
+}

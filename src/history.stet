@@ -90,3 +90,38 @@ fn History.rewind(self, edit slots: Slots, oldest: Number) -> List<Number> {
   rewound.sort_by_int(number => Int(number))
   rewound
 }
+
+// Returns a merge's duplicate and what it was merged into, as the curator named them.
+pub fn History.named_by(self, number: Number) -> (u64, u64) {
+  (@entry(number).duplicate, @entry(number).into)
+}
+
+// Returns the merges that make up a live record's work, oldest first.
+pub fn History.merges(self, slots: Slots, live: Position) -> List<Number> {
+  var merges = List<Number>()
+  @each_merge(slots, live, (number, _) => merges.push(number))
+  merges.sort_by_int(number => Int(number))
+  merges
+}
+
+// Returns the other identifiers that lead to a live record, in ascending order.
+pub fn History.aliases(self, slots: Slots, live: Position) -> List<u64> {
+  var aliases = List<u64>()
+  @each_merge(slots, live, (_, effect) => if effect is :retired(id) { aliases.push(id) })
+  aliases.sort()
+  aliases
+}
+
+// It doesn't recurse, since a chain can be millions of merges long.
+fn History.each_merge(self, slots: Slots, live: Position, visit: fn(Number, Effect)) {
+  var pending: List<Position> = [live]
+  while pending.pop() is some(survivor) {
+    var number = slots.last_merge(survivor)
+    while number != 0 {
+      entry = @entry(number)
+      visit(number, entry.effect)
+      if entry.effect is :retired(id) { pending.push(slots.at(id)) }
+      number = entry.previous
+    }
+  }
+}

@@ -1,11 +1,10 @@
 // Compares the package with a plain version that's written from the spec's words.
 import random
-import redirects { Id, MergeId, Refusal, Table }
+import redirects { Id, Merge, MergeId, Refusal, Table }
 
 // It has no links or shortcuts. It keeps what the curators said, forgets a merge that's undone, and
 // works out every answer from the start.
-type Model { known: Set<Id> = Set(), merges: List<Recorded> = [], merge_count: u32 = 0 }
-type Recorded { id: MergeId, duplicate: Id, into: Id }
+type Model { known: Set<Id> = Set(), merges: List<Merge> = [], merge_count: u32 = 0 }
 
 // Each known identifier's live record.
 fn Model.answers(self) -> Map<Id, Id> {
@@ -29,7 +28,7 @@ fn Model.check_known(self, ids: [Id]) fails Refusal {
 fn Model.merge(edit self, duplicate: Id, into: Id) -> MergeId fails Refusal {
   @check_known([duplicate, into])
   @merge_count += 1
-  @merges.push(Recorded { id: MergeId(@merge_count), duplicate, into })
+  @merges.push(Merge { id: MergeId(@merge_count), duplicate, into })
   MergeId(@merge_count)
 }
 
@@ -77,7 +76,12 @@ fn Both.step(edit self, step: Step) {
 fn Both.expect_same_answers(self) {
   answers = @model.answers()
   expect @index.size() == answers.size
-  for id, live in answers { expect @index.peek(id) == live and @index.peek(live) == live }
+  for id, live in answers {
+    expect @index.peek(id) == live and @index.peek(live) == live
+    aliases = answers.keys().filter(other => other != live and answers[other] == live)
+    expect @index.aliases(id) == aliases.sorted()
+    expect @index.merges(id) == @model.merges.filter(merge => answers[merge.duplicate] == live)
+  }
 }
 
 // Sparse identifiers that include 0.
