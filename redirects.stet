@@ -2,6 +2,7 @@
 
 pub module
 
+import ./src/distinctions { Distinctions }
 import ./src/history { History }
 import ./src/slots { Slots }
 
@@ -20,6 +21,9 @@ pub data Merge { id: MergeId, duplicate: Id, into: Id }
 // Why a request was refused. A refusal never changes an answer.
 pub type Refusal =
   | unknown_id(Id)
+  // The declaration that stops a merge, with the duplicate's side first.
+  | declared_distinct(Id, Id)
+  | same_record(Id)  // The live record that both identifiers of a declaration lead to.
   | unknown_merge(MergeId)
   | already_undone(MergeId)
   | full  // The table has run out of 32-bit numbers for its slots or its merges.
@@ -28,6 +32,8 @@ Refusal is Shown {
   fn text(self) -> Text {
     match self {
       :unknown_id(id) => "identifier {id} isn't known"
+      :declared_distinct(a, b) => "{a} and {b} were declared distinct"
+      :same_record(live) => "both identifiers lead to record {live}"
       :unknown_merge(merge) => "merge {merge} isn't known"
       :already_undone(merge) => "merge {merge} has already been undone"
       :full => "the redirect table is full"
@@ -35,11 +41,11 @@ Refusal is Shown {
   }
 }
 
-pub type Table { slots: Slots, history: History }
+pub type Table { slots: Slots, history: History, distinctions: Distinctions }
 
 // Makes an empty table with room for `capacity` identifiers. It grows when it needs more.
 pub fn Table.new(capacity: Capacity = 0) -> Table {
-  Table { slots: Slots(capacity), history: History() }
+  Table { slots: Slots(capacity), history: History(), distinctions: Distinctions() }
 }
 
 // Adds an identifier as a live record. If it's already known, this changes nothing and returns
@@ -89,19 +95,41 @@ pub fn Table.merges(self, id: Id) -> List<Merge>? {
 //
 // If they already lead to the same record, no answer changes. The merge is still recorded, and
 // keeps them together if an earlier one is undone.
+//
+// It's refused if it would join two identifiers that were declared distinct.
 pub fn Table.merge(edit self, duplicate: Id, into: Id) -> ignorable MergeId fails Refusal {
-  _ = @live_record(duplicate)
-  _ = @live_record(into)
+  retired = @live_record(duplicate)
+  survivor = @live_record(into)
   if @history.is_full() { fail :full }
+  if retired != survivor {
+    conflict = @distinctions.between(retired, survivor, id => @slots.live_id(id))
+    if conflict is some((a, b)) { fail :declared_distinct(a, b) }
+    @distinctions.join(retired, survivor)
+  }
+
   MergeId(@history.record(edit @slots, duplicate, into))
 }
 
 // Makes every answer what it would be if this merge alone had never been recorded. It takes time
-// for each later merge of the same work.
+// for each later merge of the same work, and each of the work's declarations.
 pub fn Table.undo(edit self, merge: MergeId) fails Refusal {
   if not @history.has(u32(merge)) { fail :unknown_merge(merge) }
   if @history.is_undone(u32(merge)) { fail :already_undone(merge) }
+
+  // Fewer merges can't join more identifiers, so those that are replayed need no checking.
+  record = @slots.live_id(@history.named_by(u32(merge)).0)
   @history.undo(edit @slots, u32(merge))
+  @distinctions.refile(record, id => @slots.live_id(id))
+}
+
+// Declares that two identifiers are different works, so that no merge can ever join them. The
+// declaration stays with these two identifiers, whatever is later merged or undone.
+//
+// It's refused if they already lead to the same record. Undo the mistaken merge first.
+pub fn Table.declare_distinct(edit self, a: Id, b: Id) fails Refusal {
+  record = @live_record(a)
+  if @live_record(b) == record { fail :same_record(record) }
+  @distinctions.declare(a, b, id => @slots.live_id(id))
 }
 
 // An unknown identifier is refused and not added, or a typing mistake could become a live record.

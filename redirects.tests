@@ -145,3 +145,39 @@ test "a work's merges are listed as the curator named them" {
     == [Merge { id: 1, duplicate: 1, into: 2 }, Merge { id: 3, duplicate: 3, into: 1 }]
   expect index.merges(4) == [] and index.merges(5) is none
 }
+
+test "distinct records can't be merged, in either direction or through other records" {
+  var index = records(4)
+  index.declare_distinct(1, 2)
+  index.merge(1, into: 3)
+  index.merge(4, into: 2)
+  (first, second) = (Id(each(1, 3)), Id(each(2, 4)))
+  expect index.merge(first, into: second) fails :declared_distinct(1, 2)
+  expect index.merge(second, into: first) fails :declared_distinct(2, 1)
+  expect index.answers() == [3, 2, 3, 2]
+}
+
+test "a declaration leaves with its identifier when a merge is undone" {
+  var index = records(3)
+  mistake = index.merge(1, into: 2)
+  index.declare_distinct(1, 3)
+  index.undo(mistake)
+  index.merge(2, into: 3)
+  expect index.merge(1, into: 2) fails :declared_distinct(1, 3)
+}
+
+test "a refused merge doesn't come back when what stopped it is undone" {
+  var index = records(3)
+  index.declare_distinct(1, 3)
+  mistake = index.merge(1, into: 2)
+  expect index.merge(2, into: 3) fails :declared_distinct(1, 3)
+  index.undo(mistake)
+  expect index.answers() == [1, 2, 3]
+}
+
+test "one record can't be declared distinct from itself, or from an unknown one" {
+  var index = records(2)
+  index.merge(1, into: 2)
+  expect index.declare_distinct(1, each(1, 2)) fails :same_record(2)
+  expect index.declare_distinct(1, 3) fails :unknown_id(3)
+}

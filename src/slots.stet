@@ -135,6 +135,12 @@ pub inline fn Slots.resolve(edit self, start: Position) -> Position {
   if @is_direct(start) { @slots[start].shortcut.target } else { @shorten(start) }
 }
 
+// Resolves an identifier that's known to be in the table.
+pub fn Slots.live_id(edit self, id: u64) -> u64 {
+  live = @resolve(@at(id))
+  @id_at(live)
+}
+
 fn Slots.shorten(edit self, start: Position) -> Position {
   live = @follow(start)
   var at = start

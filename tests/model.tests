@@ -4,7 +4,12 @@ import redirects { Id, Merge, MergeId, Refusal, Table }
 
 // It has no links or shortcuts. It keeps what the curators said, forgets a merge that's undone, and
 // works out every answer from the start.
-type Model { known: Set<Id> = Set(), merges: List<Merge> = [], merge_count: u32 = 0 }
+type Model {
+  known: Set<Id> = Set(),
+  merges: List<Merge> = [],
+  merge_count: u32 = 0,
+  declared: List<(Id, Id)> = [],
+}
 
 // Each known identifier's live record.
 fn Model.answers(self) -> Map<Id, Id> {
@@ -27,6 +32,13 @@ fn Model.check_known(self, ids: [Id]) fails Refusal {
 
 fn Model.merge(edit self, duplicate: Id, into: Id) -> MergeId fails Refusal {
   @check_known([duplicate, into])
+  answers = @answers()
+  for (a, b) in @declared.sorted() {
+    if answers[a] == answers[duplicate] and answers[b] == answers[into] {
+      fail :declared_distinct(a, b)
+    }
+  }
+
   @merge_count += 1
   @merges.push(Merge { id: MergeId(@merge_count), duplicate, into })
   MergeId(@merge_count)
@@ -38,7 +50,14 @@ fn Model.undo(edit self, id: MergeId) fails Refusal {
   _ = @merges.remove(at)
 }
 
-type Step = add(Id) | resolve(Id) | merge(Id, Id) | undo(MergeId)
+fn Model.declare_distinct(edit self, a: Id, b: Id) fails Refusal {
+  @check_known([a, b])
+  answers = @answers()
+  if answers[a] == answers[b] { fail :same_record(answers[a]) }
+  @declared.extend([(a, b), (b, a)])
+}
+
+type Step = add(Id) | resolve(Id) | merge(Id, Id) | undo(MergeId) | declare_distinct(Id, Id)
 type Outcome = done | is_new(Bool) | resolved(Id?) | merged(MergeId) | refused(Refusal)
 
 fn Model.perform(edit self, step: Step) -> Outcome fails Refusal {
@@ -47,6 +66,7 @@ fn Model.perform(edit self, step: Step) -> Outcome fails Refusal {
     :resolve(id) => return :resolved(@answers().get(id))
     :merge(duplicate, into) => return :merged(@merge(duplicate, into))
     :undo(id) => @undo(id)
+    :declare_distinct(a, b) => @declare_distinct(a, b)
   }
 
   :done
@@ -58,6 +78,7 @@ fn perform(edit index: Table, step: Step) -> Outcome fails Refusal {
     :resolve(id) => return :resolved(index.resolve(id))
     :merge(duplicate, into) => return :merged(index.merge(duplicate, into))
     :undo(id) => index.undo(id)
+    :declare_distinct(a, b) => index.declare_distinct(a, b)
   }
 
   :done
@@ -76,6 +97,7 @@ fn Both.step(edit self, step: Step) {
 fn Both.expect_same_answers(self) {
   answers = @model.answers()
   expect @index.size() == answers.size
+  for (a, b) in @model.declared { expect @index.peek(a) != @index.peek(b) }
   for id, live in answers {
     expect @index.peek(id) == live and @index.peek(live) == live
     aliases = answers.keys().filter(other => other != live and answers[other] == live)
@@ -99,6 +121,7 @@ fn random_step(edit rng: random.Rng, model: Model, id_count: Int) -> Step {
     0..=2 => :add(a)
     3..=6 => :resolve(a)
     7..=9 => :undo(random_merge(edit rng, model))
+    10..=11 => :declare_distinct(a, b)
     else => :merge(a, b)
   }
 }
