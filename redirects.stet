@@ -70,6 +70,12 @@ pub fn Table.resolve(edit self, id: Id) -> Id? {
   @slots.id_at(live)
 }
 
+// Resolves each reference, and returns the answers in the same order. On a large table it's faster
+// than a loop over `resolve`.
+pub fn Table.resolve_all(edit self, references: [Id]) -> List<Id?> {
+  @slots.resolve_all(references)
+}
+
 // Returns the same as `resolve`, for a caller that can't edit the table. It uses the shortcuts that
 // are there, and makes none.
 pub fn Table.peek(self, id: Id) -> Id? { @slots.id_at(@slots.follow(try @slots.find(id))) }

@@ -181,3 +181,14 @@ test "one record can't be declared distinct from itself, or from an unknown one"
   expect index.declare_distinct(1, each(1, 2)) fails :same_record(2)
   expect index.declare_distinct(1, 3) fails :unknown_id(3)
 }
+
+test "a batch of any size has an answer for each reference" {
+  var index = records(2)
+  index.merge(1, into: 2)
+  size = each(0, 1, 63, 64, 65, 128, 129)
+  answers = index.resolve_all(List.filled_by(size, i => Id(i % 3)))
+  expect answers.size == size
+  for i, answer in answers {
+    expect answer == if i % 3 == 0 { none } else { some(Id(2)) }
+  }
+}

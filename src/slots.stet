@@ -141,6 +141,39 @@ pub fn Slots.live_id(edit self, id: u64) -> u64 {
   @id_at(live)
 }
 
+// How many lookups wait for memory at the same time.
+const batch_size = 64
+
+// In a large table, a lookup mostly waits for two cache misses. So each pass over a batch starts
+// loading what the next pass will read.
+pub fn Slots.resolve_all(edit self, ids: [u64]) -> List<u64?> {
+  var answers = List<u64?>(), found = [nowhere; batch_size]
+  answers.reserve(ids.size)
+  for batch in ids.chunks(batch_size) {
+    for id in batch {
+      home = @home(id)
+      @slots.prefetch(home)
+      @slots.prefetch(Int(home) + 2)  // A probe often runs on into the next cache line.
+    }
+
+    for i, id in batch {
+      found[i] = @probe(id)
+      @slots.prefetch(@slots[found[i]].shortcut.target)
+    }
+
+    for at in found[..batch.size] {
+      if @slots[at].is_vacant() {
+        answers.push(none)
+      } else {
+        live = @resolve(at)
+        answers.push(@id_at(live))
+      }
+    }
+  }
+
+  answers
+}
+
 fn Slots.shorten(edit self, start: Position) -> Position {
   live = @follow(start)
   var at = start

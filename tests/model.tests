@@ -149,3 +149,16 @@ test "any three merges of four records can be undone in any order" {
     for number in order { branch.step(:undo(MergeId(number))) }
   }
 }
+
+test "a batch of references gets the plain version's answers" (
+  seed: u64,
+  id_count: IdCount,
+  size: u8,
+) {
+  var rng = random.new(seed), both = with_records(id_count)
+  for _ in 0..30 { both.step(random_step(edit rng, both.model, id_count)) }
+  references = List.filled_by(size, _ => nth_id(rng.below(id_count + 2)))
+  answers = both.model.answers()
+  expect both.index.resolve_all(references) == references.map(id => answers.get(id))
+  both.expect_same_answers()
+}
