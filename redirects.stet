@@ -118,14 +118,26 @@ pub fn Table.merge(edit self, duplicate: Id, into: Id) -> ignorable MergeId fail
 
 // Makes every answer what it would be if this merge alone had never been recorded. It takes time
 // for each later merge of the same work, and each of the work's declarations.
-pub fn Table.undo(edit self, merge: MergeId) fails Refusal {
-  if not @history.has(u32(merge)) { fail :unknown_merge(merge) }
-  if @history.is_undone(u32(merge)) { fail :already_undone(merge) }
+pub fn Table.undo(edit self, merge: MergeId) fails Refusal { @undo_all([merge]) }
 
-  // Fewer merges can't join more identifiers, so those that are replayed need no checking.
-  record = @slots.live_id(@history.named_by(u32(merge)).0)
-  @history.undo(edit @slots, u32(merge))
-  @distinctions.refile(record, id => @slots.live_id(id))
+// Undoes all of these merges, or none if it refuses one. Their order and any repeats don't matter.
+// Each work is replayed only once, so use this to take back a bad batch.
+pub fn Table.undo_all(edit self, merges: [MergeId]) fails Refusal {
+  for merge in merges {
+    if not @history.has(u32(merge)) { fail :unknown_merge(merge) }
+    if @history.is_undone(u32(merge)) { fail :already_undone(merge) }
+  }
+
+  mistakes = Set.of(merges.map(merge => u32(merge)))
+  for oldest in mistakes.keys().sorted() {
+    if @history.is_undone(oldest) { continue }  // It went with an older merge of the same work.
+
+    // Fewer merges can't join more identifiers, so those that are replayed need no checking.
+    (duplicate, _) = @history.named_by(oldest)
+    record = @slots.live_id(duplicate)
+    @history.undo(edit @slots, oldest, number => mistakes.has(number))
+    @distinctions.refile(record, id => @slots.live_id(id))
+  }
 }
 
 // Declares that two identifiers are different works, so that no merge can ever join them. The

@@ -192,3 +192,13 @@ test "a batch of any size has an answer for each reference" {
     expect answer == if i % 3 == 0 { none } else { some(Id(2)) }
   }
 }
+
+test "a batch of undos is done whole or not at all" {
+  var index = records(3)
+  first = index.merge(1, into: 2)
+  second = index.merge(2, into: 3)
+  expect index.undo_all([first, 9]) fails :unknown_merge(9)
+  expect index.answers() == [3, 3, 3]
+  index.undo_all([second, first, second])
+  expect index.answers() == [1, 2, 3]
+}

@@ -51,12 +51,13 @@ fn apply(edit slots: Slots, number: Number, duplicate: u64, into: u64) -> Entry 
   Entry { duplicate, into, effect: :retired(slots.id_at(retired)), previous }
 }
 
-pub fn History.undo(edit self, edit slots: Slots, mistake: Number) {
-  require @has(mistake), not @is_undone(mistake)
+// Undoes a merge, and with it each later merge of the same work that's also a mistake.
+pub fn History.undo(edit self, edit slots: Slots, oldest: Number, is_mistake: fn(Number) -> Bool) {
+  require @has(oldest), not @is_undone(oldest)
 
-  for number in @rewind(edit slots, mistake) {
+  for number in @rewind(edit slots, oldest) {
     edit entry = @entry(number)
-    if number == mistake {
+    if number == oldest or is_mistake(number) {
       entry.effect = :undone
     } else {
       entry = apply(edit slots, number, entry.duplicate, entry.into)

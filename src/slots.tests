@@ -73,7 +73,7 @@ test "an undo expires only the shortcuts to the record that lost aliases" {
 
   for id in u64(0)..30 { _ = slots.resolve(slots.at(id)) }
   mistake = history.record(edit slots, 19, 29)
-  history.undo(edit slots, mistake)
+  history.undo(edit slots, mistake, _ => false)
   for id in u64(0)..30 { expect slots.is_direct(slots.at(id)) == not 20 <= id < 29 }
 
   _ = slots.resolve(slots.at(20))

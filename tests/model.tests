@@ -162,3 +162,15 @@ test "a batch of references gets the plain version's answers" (
   expect both.index.resolve_all(references) == references.map(id => answers.get(id))
   both.expect_same_answers()
 }
+
+test "undoing several merges at once is the same as undoing each" (seed: u64, id_count: IdCount) {
+  var rng = random.new(seed), both = with_records(id_count)
+  for _ in 0..3 {
+    for _ in 0..25 { both.step(random_step(edit rng, both.model, id_count)) }
+    count = rng.below(both.model.merges.size + 1)
+    mistakes = rng.sample(both.model.merges, count).map(merge => merge.id)
+    both.index.undo_all(mistakes)
+    for mistake in mistakes { both.model.undo(mistake) }
+    both.expect_same_answers()
+  }
+}
