@@ -66,6 +66,8 @@ pub fn Table.size(self) -> Size { @slots.size }
 // Returns the live record that an identifier leads to, or none if it isn't known. It shortens the
 // chain that it follows, so that next time it reads just the identifier's slot and the record's.
 pub fn Table.resolve(edit self, id: Id) -> Id? {
+  claim never allocates
+
   live = @slots.resolve(try @slots.find(id))
   @slots.id_at(live)
 }
@@ -104,6 +106,10 @@ pub fn Table.merges(self, id: Id) -> List<Merge>? {
 //
 // It's refused if it would join two identifiers that were declared distinct.
 pub fn Table.merge(edit self, duplicate: Id, into: Id) -> ignorable MergeId fails Refusal {
+  claim if fails {
+    identical(@history, old @history) and identical(@distinctions, old @distinctions)
+  }
+
   retired = @live_record(duplicate)
   survivor = @live_record(into)
   if @history.is_full() { fail :full }
@@ -123,6 +129,12 @@ pub fn Table.undo(edit self, merge: MergeId) fails Refusal { @undo_all([merge]) 
 // Undoes all of these merges, or none if it refuses one. Their order and any repeats don't matter.
 // Each work is replayed only once, so use this to take back a bad batch.
 pub fn Table.undo_all(edit self, merges: [MergeId]) fails Refusal {
+  claim fails == any merge in merges {
+    not (old @history).has(u32(merge)) or (old @history).is_undone(u32(merge))
+  }
+
+  claim if fails { identical(self, old self) }
+
   for merge in merges {
     if not @history.has(u32(merge)) { fail :unknown_merge(merge) }
     if @history.is_undone(u32(merge)) { fail :already_undone(merge) }

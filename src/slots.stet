@@ -132,6 +132,10 @@ pub fn Slots.follow(self, start: Position) -> Position {
 
 // Returns the same as `follow`, and gives each slot on the way a shortcut to it.
 pub inline fn Slots.resolve(edit self, start: Position) -> Position {
+  claim @is_live(result)
+  claim @links == old @links
+  claim @slots.size == old @slots.size and every i, slot in @slots { slot.id == (old @slots)[i].id }
+
   if @is_direct(start) { @slots[start].shortcut.target } else { @shorten(start) }
 }
 

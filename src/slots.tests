@@ -1,3 +1,4 @@
+import random
 import ./history { History }
 
 test "identifiers that collide in the last slot wrap around to the first" {
@@ -78,4 +79,41 @@ test "an undo expires only the shortcuts to the record that lost aliases" {
 
   _ = slots.resolve(slots.at(20))
   for id in u64(0)..30 { expect slots.is_direct(slots.at(id)) }
+}
+
+// The slots that a lookup would visit if there were no shortcuts.
+fn Slots.path_by_links(self, start: Position) -> List<Position> {
+  var path: List<Position> = [start], at = start
+  while @links[at].parent != at {
+    at = @links[at].parent
+    expect not path.has(at)
+    path.push(at)
+  }
+
+  path
+}
+
+test "links never loop, and a current shortcut stays on its slot's path" (seed: u64) {
+  var rng = random.new(seed), slots = Slots(0), history = History(), in_force = List<u32>()
+  slots.insert(0)
+  for _ in 0..120 {
+    (a, b) = (u64(rng.below(slots.size)), u64(rng.below(slots.size)))
+    match rng.below(6) {
+      0 => slots.insert(u64(slots.size))
+      1 => _ = slots.live_id(a)
+      2 | 3 if not in_force.is_empty() => {
+        mistake = in_force.swap_remove(rng.below(in_force.size))
+        history.undo(edit slots, mistake, _ => false)
+      }
+      else => in_force.push(history.record(edit slots, a, b))
+    }
+
+    for id in 0..u64(slots.size) {
+      at = slots.at(id)
+      path = slots.path_by_links(at)
+      Shortcut { target, stamp } = slots.slots[at].shortcut
+      expect path.has(target) or stamp < slots.links[target].generation
+      expect path.last() == slots.follow(at)
+    }
+  }
 }
