@@ -15,3 +15,13 @@
 5. Looking up an identifier never changes an answer, and nor does a request that's refused.
 6. A work's aliases are exactly the old identifiers that lead to it.
 7. A reference usually takes one or two lookups, however long its chain of merges is.
+
+## Other rules
+- A merge or a declaration that names an identifier that was never added is refused.
+- Adding an identifier again changes nothing, even if it's now an alias.
+- A refused merge isn't recorded, so it doesn't take effect if what stopped it is later undone.
+- Two identifiers that share a record can't be declared distinct until what joins them is undone.
+- A declaration stays with the two identifiers that it named, and not with the records that they led to then.
+- If several declarations stop a merge, the refusal names the lowest pair, with the duplicate's side first.
+- Merges are numbered from 1. Each can be undone once, and making it again gives it a new number.
+- Aliases are listed in ascending order, without the live record. Merges are listed oldest first, without those that are undone.
