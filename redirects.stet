@@ -3,13 +3,13 @@
 pub module
 
 import ./src/distinctions { Distinctions }
-import ./src/history { History }
-import ./src/slots { Slots }
+import ./src/slots
+import ./src/works { Limits, Record, Works }
 
 // Any value can be an identifier, including 0.
 pub type Id = u64
 
-// A number of identifiers. Slots have 32-bit positions, so a table holds about 2.8 billion at most.
+// A number of identifiers. A table holds about 2.8 billion at most.
 pub type Capacity = slots.Capacity
 
 // Merges are numbered from 1 in the order that they're recorded. A number is never used again.
@@ -41,61 +41,66 @@ Refusal is Shown {
   }
 }
 
-pub type Table { slots: Slots, history: History, distinctions: Distinctions }
+pub type Table { works: Works, distinctions: Distinctions }
 
 // Makes an empty table with room for `capacity` identifiers. It grows when it needs more.
-pub fn Table.new(capacity: Capacity = 0) -> Table {
-  Table { slots: Slots(capacity), history: History(), distinctions: Distinctions() }
+pub fn Table.new(capacity: Capacity = 0) -> Table { with_limits(capacity, Limits {}) }
+
+internal fn with_limits(capacity: Capacity, limits: Limits) -> Table {
+  Table { works: Works(capacity, limits), distinctions: Distinctions() }
 }
 
 // Adds an identifier as a live record. If it's already known, this changes nothing and returns
 // false.
-pub fn Table.add(edit self, id: Id) -> ignorable Bool fails Refusal {
-  if @has(id) { return false }
-  if @slots.is_full() { fail :full }
-  @slots.insert(id)
-  true
+pub inline fn Table.add(edit self, id: Id) -> ignorable Bool fails Refusal {
+  if @works.is_full() and not @has(id) { fail :full }
+  @works.add(id)
 }
 
 // Whether an identifier has been added.
-pub fn Table.has(self, id: Id) -> Bool { @slots.find(id) is not none }
+pub fn Table.has(self, id: Id) -> Bool { @works.has(id) }
 
 // The number of known identifiers.
-pub fn Table.size(self) -> Size { @slots.size }
+pub fn Table.size(self) -> Size { @works.size() }
 
 // Returns the live record that an identifier leads to, or none if it isn't known. It shortens the
-// chain that it follows, so that next time it reads just the identifier's slot and the record's.
-pub fn Table.resolve(edit self, id: Id) -> Id? {
+// chain that it follows, so that next time it takes one or two lookups.
+pub inline fn Table.resolve(edit self, id: Id) -> Id? {
   claim never allocates
 
-  live = @slots.resolve(try @slots.find(id))
-  @slots.id_at(live)
+  @works.resolve(id)
 }
 
 // Resolves each reference, and returns the answers in the same order. On a large table it's faster
 // than a loop over `resolve`.
 pub fn Table.resolve_all(edit self, references: [Id]) -> List<Id?> {
-  @slots.resolve_all(references)
+  @works.resolve_all(references)
 }
 
 // Returns the same as `resolve`, for a caller that can't edit the table. It uses the shortcuts that
 // are there, and makes none.
-pub fn Table.peek(self, id: Id) -> Id? { @slots.id_at(@slots.follow(try @slots.find(id))) }
+pub inline fn Table.peek(self, id: Id) -> Id? { @works.peek(id) }
 
 // Returns a work's aliases in ascending order, given any of its identifiers, or none if that isn't
 // known. The live record isn't among them.
 pub fn Table.aliases(self, id: Id) -> List<Id>? {
-  @history.aliases(@slots, @slots.follow(try @slots.find(id)))
+  var aliases = List<Id>()
+  is_known =
+    @works.each_merge(id, (_, entry) => if entry.status.retires { aliases.push(entry.retired) })
+  aliases.sort()
+  if is_known { aliases } else { none }
 }
 
 // Returns a work's merges, oldest first, given any of its identifiers, or none if that isn't known.
 // Use it to find the one to undo. Those that are already undone are left out.
 pub fn Table.merges(self, id: Id) -> List<Merge>? {
-  numbers = @history.merges(@slots, @slots.follow(try @slots.find(id)))
-  numbers.map(number => {
-    (duplicate, into) = @history.named_by(number)
-    Merge { id: MergeId(number), duplicate, into }
+  var merges = List<Merge>()
+  is_known = @works.each_merge(id, (number, entry) => {
+    merges.push(Merge { id: MergeId(number), duplicate: entry.duplicate, into: entry.into })
   })
+
+  merges.sort_by_int(merge => Int(u32(merge.id)))
+  if is_known { merges } else { none }
 }
 
 // Records that two identifiers are the same work. The record that `into` leads to stays live, and
@@ -106,20 +111,22 @@ pub fn Table.merges(self, id: Id) -> List<Merge>? {
 //
 // It's refused if it would join two identifiers that were declared distinct.
 pub fn Table.merge(edit self, duplicate: Id, into: Id) -> ignorable MergeId fails Refusal {
-  claim if fails {
-    identical(@history, old @history) and identical(@distinctions, old @distinctions)
+  tested claim if fails {
+    identical(@works.history, old @works.history) and identical(@distinctions, old @distinctions)
   }
 
+  @works.prefetch(duplicate)
+  @works.prefetch(into)
   retired = @live_record(duplicate)
   survivor = @live_record(into)
-  if @history.is_full() { fail :full }
-  if retired != survivor {
-    conflict = @distinctions.between(retired, survivor, id => @slots.live_id(id))
+  if @works.history.is_full() { fail :full }
+  if retired.id != survivor.id {
+    conflict = @distinctions.between(retired.id, survivor.id, id => @works.live_id(id))
     if conflict is some((a, b)) { fail :declared_distinct(a, b) }
-    @distinctions.join(retired, survivor)
+    @distinctions.join(retired.id, survivor.id)
   }
 
-  MergeId(@history.record(edit @slots, duplicate, into))
+  MergeId(@works.merge(duplicate, into, retired, survivor))
 }
 
 // Makes every answer what it would be if this merge alone had never been recorded. It takes time
@@ -130,25 +137,19 @@ pub fn Table.undo(edit self, merge: MergeId) fails Refusal { @undo_all([merge]) 
 // Each work is replayed only once, so use this to take back a bad batch.
 pub fn Table.undo_all(edit self, merges: [MergeId]) fails Refusal {
   claim fails == any merge in merges {
-    not (old @history).has(u32(merge)) or (old @history).is_undone(u32(merge))
+    not (old @works.history).has(u32(merge)) or (old @works.history).is_undone(u32(merge))
   }
 
   claim if fails { identical(self, old self) }
 
   for merge in merges {
-    if not @history.has(u32(merge)) { fail :unknown_merge(merge) }
-    if @history.is_undone(u32(merge)) { fail :already_undone(merge) }
+    if not @works.history.has(u32(merge)) { fail :unknown_merge(merge) }
+    if @works.history.is_undone(u32(merge)) { fail :already_undone(merge) }
   }
 
-  mistakes = Set.of(merges.map(merge => u32(merge)))
-  for oldest in mistakes.keys().sorted() {
-    if @history.is_undone(oldest) { continue }  // It went with an older merge of the same work.
-
-    // Fewer merges can't join more identifiers, so those that are replayed need no checking.
-    (duplicate, _) = @history.named_by(oldest)
-    record = @slots.live_id(duplicate)
-    @history.undo(edit @slots, oldest, number => mistakes.has(number))
-    @distinctions.refile(record, id => @slots.live_id(id))
+  // Fewer merges can't join more identifiers, so those that are replayed need no checking.
+  for record in @works.undo(merges.map(merge => u32(merge))) {
+    @distinctions.refile(record, id => @works.live_id(id))
   }
 }
 
@@ -157,12 +158,12 @@ pub fn Table.undo_all(edit self, merges: [MergeId]) fails Refusal {
 //
 // It's refused if they already lead to the same record. Undo the mistaken merge first.
 pub fn Table.declare_distinct(edit self, a: Id, b: Id) fails Refusal {
-  record = @live_record(a)
-  if @live_record(b) == record { fail :same_record(record) }
-  @distinctions.declare(a, b, id => @slots.live_id(id))
+  record = @live_record(a).id
+  if @live_record(b).id == record { fail :same_record(record) }
+  @distinctions.declare(a, b, id => @works.live_id(id))
 }
 
 // An unknown identifier is refused and not added, or a typing mistake could become a live record.
-fn Table.live_record(edit self, id: Id) -> Id fails Refusal {
-  @resolve(id) else fail :unknown_id(id)
+inline fn Table.live_record(edit self, id: Id) -> Record fails Refusal {
+  @works.record(id) else fail :unknown_id(id)
 }

@@ -1,217 +1,153 @@
-// The flat table: identifiers in open-addressed slots, found by linear probing. Nothing is ever
-// removed, so there are no tombstones.
+// The flat table: identifiers in open-addressed slots. Nothing is ever removed, so there are no
+// tombstones.
 //
-// Each slot has a link, which is the redirect that its merge made, and a shortcut to a record
-// further along its links. Lookups only ever rewrite shortcuts, so a link can still be cut when its
-// merge is undone. The records beyond a cut then move on to a new generation, which expires every
-// shortcut to them without visiting any.
-import splitmix
+// A lookup mostly waits for memory, and the processor only overlaps several of those waits if each
+// takes few instructions. So most identifiers are in the first slot that's tried, and most of the
+// rest are in the same cache line. Only when that line is full does a probe go on to the next.
+import hint
 
 // A slot's place in the table. It changes when the table grows.
-pub type Position = u32
+pub type Position = Size
 
-// This is never a slot's position, so it can mark a slot that's vacant, and no identifier has to be
-// reserved for that.
-const nowhere: Position = 0xffff_ffff
-
-// The most identifiers whose slots all have a Position.
-pub const max_capacity = (Int(nowhere) - 1) / 3 * 2
+// An undo numbers a work's identifiers in 32 bits.
+pub const max_capacity = 2_863_311_528
 
 pub type Capacity = Int where 0 <= it <= max_capacity
 
-// It can be followed only while `stamp` is its target's generation. A live record's shortcut is to
-// itself, and is always current.
-type Shortcut { target: Position, stamp: u32 }
+// Either the identifier of a live record, or a stamp that stands for one. Stamps take the values
+// just below 2^63, so a record whose own identifier is among those always goes by a stamp.
+pub type Shortcut = distinct u64
 
-// The half of a slot that most lookups need. Four of these fit in a cache line.
+const first_stamp: Int = Int.max_value() - (1 << 40)
+
+pub inline fn Shortcut.is_direct(self) -> Bool { Int.wrap(u64(self)) < first_stamp }
+pub fn Shortcut.stamp(self) -> Int { Int(u64(self)) - first_stamp }
+pub fn stamped(stamp: Int) -> Shortcut { Shortcut(u64(first_stamp + stamp)) }
+
+// The half of a slot that a lookup needs.
 type Slot { id: u64, shortcut: Shortcut }
 
-// The other half, which a lookup reads only if the shortcut is out of date. A live record is its
-// own parent. `last_merge` is the number of the newest merge that the record survived, or 0.
-type Link { parent: Position, generation: u32 = 0, last_merge: u32 = 0 }
+// This is neither direct nor a stamp that's in use, so no identifier has to be reserved.
+const nowhere = Shortcut(u64(Int.max_value()))
+const vacant = Slot { id: 0, shortcut: nowhere }
 
-const vacant = Slot { id: 0, shortcut: Shortcut { target: nowhere, stamp: 0 } }
+inline fn Slot.is_vacant(self) -> Bool { @shortcut == nowhere }
 
-fn Slot.is_vacant(self) -> Bool { @shortcut.target == nowhere }
+const line_size = 4
 
-pub type Slots { slots: List<Slot>, links: List<Link>, capacity: Capacity, pub readonly size: Size }
+// `links` has each slot's other half, which is the number of a merge, or 0.
+pub type Slots { slots: List<Slot>, links: List<u32>, room: Size, pub readonly size: Size }
+  where slots.size > 0
 
-// At least a third of the slots stay vacant, so a probe is short and always ends.
 pub fn Slots.new(capacity: Capacity) -> Slots {
-  count = capacity + capacity / 2 + 1
-  links = List.filled(count, Link { parent: nowhere })
-  Slots { slots: List.filled(count, vacant), links, capacity, size: 0 }
+  count = max((capacity * 5).ceil_div(3).round_up(line_size), 5 * line_size)
+  Slots {
+    slots: List.filled(count, vacant),
+    links: List.filled(count, 0),
+    room: room_in(count),
+    size: 0,
+  }
 }
 
-// Returns where the probe for an identifier starts.
-fn Slots.home(self, id: u64) -> Position { Position(splitmix.mix(id).mul_high(u64(@slots.size))) }
+// At least two fifths of the slots stay vacant, so a probe is short and always ends.
+fn room_in(count: Size) -> Size { count * 3 / 5 }
+
+// Returns the first slot to try. The hashes that we tried with fewer steps crowded some strides of
+// identifiers together.
+inline fn Slots.home(self, id: u64) -> Position {
+  folded = (id *% 0xd6e8_feb8_6659_fd93) ^ id.mul_high(0xd6e8_feb8_6659_fd93)
+  Position((folded *% 0x9e37_79b9_7f4a_7c15).mul_high(u64(@slots.size)))
+}
+
+inline fn line_start(at: Position) -> Position { at & ~(line_size - 1) }
+
+// Returns an identifier's live record, if the first slot that's tried has it.
+pub inline fn Slots.record_at_home(self, id: u64) -> u64? {
+  slot = @slots[@home(id)]
+  if slot.id == id and slot.shortcut.is_direct() { u64(slot.shortcut) } else { none }
+}
 
 // Returns the identifier's slot, or else the vacant one where it belongs.
 fn Slots.probe(self, id: u64) -> Position {
-  var at = @home(id)
-  while @slots[at].id != id and not @slots[at].is_vacant() {
-    at = if at == @slots.size - 1 { 0 } else { at + 1 }
-  }
+  hint.no_inline()
+  var first = @home(id)
+  loop {
+    for turn in 0..line_size {
+      at = first ^ turn
+      if @slots[at].id == id or @slots[at].is_vacant() { return at }
+    }
 
-  at
+    first = if first + line_size < @slots.size { first + line_size } else { first % line_size }
+  }
 }
 
-pub fn Slots.find(self, id: u64) -> Position? {
+pub inline fn Slots.find(self, id: u64) -> Position? {
   // One identifier is never mistaken for another, or for a vacant slot.
-  claim if result is some(found) { @slots[found].id == id and not @slots[found].is_vacant() }
+  tested claim if result is some(found) { @slots[found].id == id and not @slots[found].is_vacant() }
 
+  // Which slot of the line has it can't be predicted, so that's found without a branch.
+  start = line_start(@home(id))
+  line = @slots[start..start + line_size]
+  var lane = 0
+  for other in 1..line_size {
+    lane = if line[other].id == id { other } else { lane }
+  }
+
+  if line[lane].id == id and not line[lane].is_vacant() { return start + lane }
   at = @probe(id)
   if @slots[at].is_vacant() { none } else { at }
 }
 
 // Returns the slot of an identifier that's known to be in the table.
-pub fn Slots.at(self, id: u64) -> Position { @find(id) else panic("no identifier is ever removed") }
+pub inline fn Slots.at(self, id: u64) -> Position {
+  @find(id) else panic("no identifier is ever removed")
+}
 
 pub fn Slots.id_at(self, at: Position) -> u64 { @slots[at].id }
-pub fn Slots.last_merge(self, at: Position) -> u32 { @links[at].last_merge }
-pub fn Slots.set_last_merge(edit self, at: Position, number: u32) { @links[at].last_merge = number }
+pub fn Slots.shortcut(self, at: Position) -> Shortcut { @slots[at].shortcut }
+pub fn Slots.set_shortcut(edit self, at: Position, to: Shortcut) { @slots[at].shortcut = to }
+pub fn Slots.link(self, at: Position) -> u32 { @links[at] }
+pub fn Slots.set_link(edit self, at: Position, number: u32) { @links[at] = number }
+
+pub inline fn Slots.prefetch(self, id: u64) { @slots.prefetch(@home(id)) }
+pub inline fn Slots.prefetch_link(self, id: u64) { @links.prefetch(@home(id)) }
 
 pub fn Slots.is_full(self) -> Bool { @size == max_capacity }
 
-// Adds a live record. The caller has checked that its identifier isn't in the table.
-pub fn Slots.insert(edit self, id: u64) {
-  require not @is_full()
-
-  if @size == @capacity { @grow() }
-  at = @probe(id)
-  @slots[at] = Slot { id, shortcut: Shortcut { target: at, stamp: 0 } }
-  @links[at] = Link { parent: at }
-  @size += 1
-}
-
-// Doubles the capacity, and keeps every link and shortcut.
-fn Slots.grow(edit self) {
-  var grown = Slots(min(2 * @capacity + 1, max_capacity))
-  var moved_to = List.filled(@slots.size, nowhere)
-  for before, slot in @slots {
-    if slot.is_vacant() { continue }
-    at = grown.probe(slot.id)
-    grown.slots[at] = slot
-    moved_to[before] = at
+// Returns the same as `probe`, usually without a branch that depends on the other identifiers.
+inline fn Slots.probe_for_new(self, id: u64) -> Position {
+  home = @home(id)
+  var at = home ^ (line_size - 1), is_known = false
+  for turn in reverse 0..line_size {
+    slot = @slots[home ^ turn]
+    at = if slot.is_vacant() { home ^ turn } else { at }
+    is_known |= slot.id == id
   }
 
-  for before, at in moved_to {
-    if at == nowhere { continue }
-    grown.slots[at].shortcut.target = moved_to[@slots[before].shortcut.target]
-    grown.links[at] = Link { ..@links[before], parent: moved_to[@links[before].parent] }
+  if is_known or not @slots[at].is_vacant() { @probe(id) } else { at }
+}
+
+// Adds an identifier, or returns false if it's already there.
+pub inline fn Slots.add(edit self, id: u64, shortcut: Shortcut) -> Bool {
+  if @size == @room and @find(id) is none { @grow() }
+  at = @probe_for_new(id)
+  if not @slots[at].is_vacant() { return false }
+  @slots[at] = Slot { id, shortcut }
+  @size += 1
+  true
+}
+
+// Doubles the table, and keeps every link and shortcut.
+fn Slots.grow(edit self) {
+  hint.no_inline()
+  var grown = Slots(min(2 * @room, max_capacity))
+  for before, slot in @slots {
+    if slot.is_vacant() { continue }
+    at = grown.probe_for_new(slot.id)
+    grown.slots[at] = slot
+    grown.links[at] = @links[before]
   }
 
   grown.size = @size
   self = grown
-}
-
-fn Slots.is_live(self, at: Position) -> Bool { @slots[at].shortcut.target == at }
-
-// Whether a slot's shortcut is current and ends at a live record, which is so exactly when its
-// target has the same shortcut.
-fn Slots.is_direct(self, at: Position) -> Bool {
-  shortcut = @slots[at].shortcut
-  @slots[shortcut.target].shortcut == shortcut
-}
-
-// Takes one step toward the live record, by the shortcut unless that has expired.
-fn Slots.next(self, at: Position) -> Position {
-  Shortcut { target, stamp } = @slots[at].shortcut
-  if @links[target].generation == stamp { target } else { @links[at].parent }
-}
-
-// Returns the live record that a slot leads to.
-pub fn Slots.follow(self, start: Position) -> Position {
-  claim @is_live(result)
-
-  if @is_direct(start) { return @slots[start].shortcut.target }
-  var at = start
-  while not @is_live(at) { at = @next(at) }
-  at
-}
-
-// Returns the same as `follow`, and gives each slot on the way a shortcut to it.
-pub inline fn Slots.resolve(edit self, start: Position) -> Position {
-  claim @is_live(result)
-  claim @links == old @links
-  claim @slots.size == old @slots.size and every i, slot in @slots { slot.id == (old @slots)[i].id }
-
-  if @is_direct(start) { @slots[start].shortcut.target } else { @shorten(start) }
-}
-
-// Resolves an identifier that's known to be in the table.
-pub fn Slots.live_id(edit self, id: u64) -> u64 {
-  live = @resolve(@at(id))
-  @id_at(live)
-}
-
-// How many lookups wait for memory at the same time.
-const batch_size = 64
-
-// In a large table, a lookup mostly waits for two cache misses. So each pass over a batch starts
-// loading what the next pass will read.
-pub fn Slots.resolve_all(edit self, ids: [u64]) -> List<u64?> {
-  var answers = List<u64?>(), found = [nowhere; batch_size]
-  answers.reserve(ids.size)
-  for batch in ids.chunks(batch_size) {
-    for id in batch {
-      home = @home(id)
-      @slots.prefetch(home)
-      @slots.prefetch(Int(home) + 2)  // A probe often runs on into the next cache line.
-    }
-
-    for i, id in batch {
-      found[i] = @probe(id)
-      @slots.prefetch(@slots[found[i]].shortcut.target)
-    }
-
-    for at in found[..batch.size] {
-      if @slots[at].is_vacant() {
-        answers.push(none)
-      } else {
-        live = @resolve(at)
-        answers.push(@id_at(live))
-      }
-    }
-  }
-
-  answers
-}
-
-fn Slots.shorten(edit self, start: Position) -> Position {
-  live = @follow(start)
-  var at = start
-  while at != live {
-    next = @next(at)
-    @slots[at].shortcut = @slots[live].shortcut
-    at = next
-  }
-
-  live
-}
-
-// Redirects one live record to another. Neither leads anywhere yet, so this can't close a loop.
-pub fn Slots.link(edit self, retired: Position, survivor: Position) {
-  require retired != survivor, @is_live(retired), @is_live(survivor)
-
-  @links[retired].parent = survivor
-  @slots[retired].shortcut = @slots[survivor].shortcut
-}
-
-// Makes a record live again. Links are cut from the live end, and once a parent has lost all that
-// it's going to, the caller has to expire the shortcuts to it.
-pub fn Slots.cut(edit self, retired: Position) {
-  require not @is_live(retired), @is_live(@links[retired].parent)
-
-  @links[retired].parent = retired
-  @slots[retired].shortcut = Shortcut { target: retired, stamp: @links[retired].generation }
-}
-
-// An undo calls this at most once for a record, and there are fewer than 2^32 merges to undo, so a
-// generation can't overflow.
-pub fn Slots.expire_shortcuts_to(edit self, live: Position) {
-  require @is_live(live)
-
-  @links[live].generation += 1
-  @slots[live].shortcut.stamp = @links[live].generation
 }

@@ -1,6 +1,7 @@
 // Compares the package with a plain version that's written from the spec's words.
 import random
-import redirects { Id, Merge, MergeId, Refusal, Table }
+import /redirects { Id, Merge, MergeId, Refusal, Table }
+import /src/works { Limits }
 
 // It has no links or shortcuts. It keeps what the curators said, forgets a merge that's undone, and
 // works out every answer from the start.
@@ -84,7 +85,7 @@ fn perform(edit index: Table, step: Step) -> Outcome fails Refusal {
   :done
 }
 
-type Both { index: Table = Table(), model: Model = Model {} }
+type Both { index: Table, model: Model = Model {} }
 
 fn Both.step(edit self, step: Step) {
   expected = @model.perform(step) catch e { :refused(e) }
@@ -106,11 +107,21 @@ fn Both.expect_same_answers(self) {
   }
 }
 
-// Sparse identifiers that include 0.
-fn nth_id(n: Int) -> Id { Id(n) << 56 }
+// Sparse identifiers that include 0. Every fifth is among the values that stamps take.
+fn nth_id(n: Int) -> Id {
+  if n % 5 == 3 { Id(Int.max_value() - n / 5) } else { Id(n) << 56 }
+}
 
-fn with_records(count: Int) -> Both {
-  var both = Both {}
+// With the lower limits, small histories have stamps, and stamps that expire.
+table Tuning | limits: Limits {
+  shipped    | Limits {}
+  restamping | Limits { small_work: 2 }
+  mixed      | Limits { small_work: 1, restamped_at_once: 2 }
+  expiring   | Limits { small_work: 0, restamped_at_once: 0 }
+}
+
+fn with_records(count: Int, tuning: Tuning) -> Both {
+  var both = Both { index: redirects.with_limits(0, tuning.limits) }
   for n in 0..count { both.step(:add(nth_id(n))) }
   both
 }
@@ -135,13 +146,17 @@ fn random_merge(edit rng: random.Rng, model: Model) -> MergeId {
 type IdCount = Int where 2 <= it <= 24
 
 // Only half of the identifiers are added at first, so the table grows between merges and undos.
-test "a random history gives the plain version's answers" (seed: u64, id_count: IdCount) {
-  var rng = random.new(seed), both = with_records(id_count / 2)
+test "a random history gives the plain version's answers" (
+  seed: u64,
+  id_count: IdCount,
+  tuning: Tuning,
+) {
+  var rng = random.new(seed), both = with_records(id_count / 2, tuning)
   for _ in 0..120 { both.step(random_step(edit rng, both.model, id_count)) }
 }
 
 test "any three merges of four records can be undone in any order" {
-  var both = with_records(4)
+  var both = with_records(4, each(:shipped, :expiring))
   for _ in 0..3 { both.step(:merge(nth_id(each(0..4)), nth_id(each(0..4)))) }
   for n in 0..4 { both.step(:resolve(nth_id(n))) }
   for order in [[1, 2, 3], [1, 3, 2], [2, 1, 3], [2, 3, 1], [3, 1, 2], [3, 2, 1]] {
@@ -154,8 +169,9 @@ test "a batch of references gets the plain version's answers" (
   seed: u64,
   id_count: IdCount,
   size: u8,
+  tuning: Tuning,
 ) {
-  var rng = random.new(seed), both = with_records(id_count)
+  var rng = random.new(seed), both = with_records(id_count, tuning)
   for _ in 0..30 { both.step(random_step(edit rng, both.model, id_count)) }
   references = List.filled_by(size, _ => nth_id(rng.below(id_count + 2)))
   answers = both.model.answers()
@@ -163,8 +179,12 @@ test "a batch of references gets the plain version's answers" (
   both.expect_same_answers()
 }
 
-test "undoing several merges at once is the same as undoing each" (seed: u64, id_count: IdCount) {
-  var rng = random.new(seed), both = with_records(id_count)
+test "undoing several merges at once is the same as undoing each" (
+  seed: u64,
+  id_count: IdCount,
+  tuning: Tuning,
+) {
+  var rng = random.new(seed), both = with_records(id_count, tuning)
   for _ in 0..3 {
     for _ in 0..25 { both.step(random_step(edit rng, both.model, id_count)) }
     count = rng.below(both.model.merges.size + 1)

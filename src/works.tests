@@ -1,0 +1,137 @@
+import random
+
+const lazy = Limits { small_work: 0, restamped_at_once: 0 }
+
+fn records(count: u64, limits: Limits) -> Works {
+  var works = Works(0, limits)
+  for id in 0..count { _ = works.add(id) }
+  works
+}
+
+fn Works.join(edit self, duplicate: u64, into: u64) -> ignorable Number {
+  retired = @record(duplicate) else panic("it was added")
+  survivor = @record(into) else panic("it was added")
+  @merge(duplicate, into, retired, survivor)
+}
+
+// Merges each identifier into the next, and returns the merges.
+fn Works.chain(edit self, first: u64, last: u64) -> List<Number> {
+  var merges = List<Number>()
+  for id in first..last { merges.push(@join(id, id + 1)) }
+  merges
+}
+
+// How many slots and stamps a lookup reads once its probe has found the first.
+fn Works.lookups(self, id: u64) -> Int {
+  var at = @slots.at(id), count = 1
+  while @target(@slots.shortcut(at)) is none {
+    at = @next(at)
+    count += 2
+  }
+
+  count + Int(not @slots.shortcut(at).is_direct())
+}
+
+fn Works.links(self) -> List<Number> {
+  List.filled_by(@size(), id => @slots.link(@slots.at(u64(id))))
+}
+
+test "an alias takes one lookup in a small work and two in a large one, even after an undo" {
+  var works = records(100, Limits {})
+  _ = works.chain(0, 9)
+  merges = works.chain(10, 99)
+  for id in u64(0)..100 {
+    expect works.lookups(id) == if id < 10 { 1 } else { 2 }
+  }
+
+  _ = works.undo([merges[9], merges[50]])
+  for id in u64(0)..100 {
+    expect works.lookups(id) == if id < 20 { 1 } else { 2 }
+  }
+}
+
+// A chain from 0 to 50 whose stamp has expired, as it was merged into a longer one.
+fn expired_chain() -> Works {
+  var works = records(111, lazy)
+  _ = works.chain(0, 50)
+  _ = works.chain(51, 110)
+  works.join(50, 51)
+  works
+}
+
+test "one lookup shortens a whole chain, and leaves its links alone" {
+  var works = expired_chain()
+  links = works.links()
+  expect works.lookups(0) == 102
+  expect works.resolve(0) == 110
+  for id in u64(0)..=110 { expect works.lookups(id) == 2 }
+  expect works.links() == links
+}
+
+test "a shortcut still helps after the table grows and its target is merged away" {
+  var works = expired_chain()
+  _ = works.resolve(0)
+  for id in u64(111)..400 { _ = works.add(id) }
+  works.join(110, 111)
+  expect works.lookups(0) == 2 and works.peek(0) == 111
+}
+
+test "an undo expires only the shortcuts of the work that it splits" {
+  var works = records(30, lazy)
+  _ = works.chain(0, 9)
+  merges = works.chain(10, 29)
+  _ = works.undo([merges[9]])
+  for id in u64(0)..30 {
+    expect (works.lookups(id) == 2) == (id < 10 or id == 19 or id == 29)
+  }
+
+  _ = works.resolve(10)
+  _ = works.resolve(20)
+  for id in u64(0)..30 { expect works.lookups(id) == 2 }
+}
+
+test "making and undoing a merge again and again doesn't use up stamps" {
+  var works = records(60, Limits {})
+  _ = works.chain(0, 29)
+  _ = works.chain(30, 59)
+  for _ in 0..10 { _ = works.undo([works.join(0, 30)]) }
+  expect works.stamps.size == 2
+}
+
+// The identifiers that a lookup would visit if there were no shortcuts.
+fn Works.path_by_links(self, start: u64) -> List<u64> {
+  var path: List<u64> = [start], id = start
+  while @peek(id) != id {
+    entry = @history.entry(@slots.link(@slots.at(id)))
+    expect entry.status is :effective and entry.retired == id
+    id = entry.into
+    expect not path.has(id)
+    path.push(id)
+  }
+
+  path
+}
+
+type LowLimit = Int where 0 <= it <= 4
+
+test "links never loop, and a current shortcut leads where they do" (
+  seed: u64,
+  small_work: LowLimit,
+  restamped_at_once: LowLimit,
+) {
+  var rng = random.new(seed), in_force = List<Number>()
+  var works = records(1, Limits { small_work, restamped_at_once })
+  for _ in 0..120 {
+    (a, b) = (u64(rng.below(works.size())), u64(rng.below(works.size())))
+    match rng.below(6) {
+      0 => _ = works.add(u64(works.size()))
+      1 => _ = works.resolve(a)
+      2 | 3 if not in_force.is_empty() => {
+        _ = works.undo([in_force.swap_remove(rng.below(in_force.size))])
+      }
+      else => in_force.push(works.join(a, b))
+    }
+
+    for id in 0..u64(works.size()) { expect works.path_by_links(id).last() == works.peek(id) }
+  }
+}
