@@ -185,7 +185,7 @@ test "one record can't be declared distinct from itself, or from an unknown one"
 test "a batch of any size has an answer for each reference" {
   var index = records(2)
   index.merge(1, into: 2)
-  size = each(0, 1, 63, 64, 65, 128, 129)
+  size = each(0, 1, 63, 64, 65, 128, 129, 1023, 1024, 1025, 2049)
   answers = index.resolve_all(List.filled_by(size, i => Id(i % 3)))
   expect answers.size == size
   for i, answer in answers {

@@ -1,5 +1,6 @@
-// Times a citation index that's loaded with ten million identifiers and then served for 100 days.
-// Only the table's calls are timed. Two builds that give the same answers print the same checksum.
+// Times a citation index that's loaded with ten million identifiers and then served for 100 days,
+// or as many as the argument says. Only the table's calls are timed. Two builds that give the same
+// answers print the same checksum.
 import redirects { Id, MergeId, Table }
 import ./workload { Step, Workload }
 
@@ -13,11 +14,18 @@ type Run {
 }
 
 fn main() {
+  days = if Env.args() is [argument] {
+    argument.to_int() else panic("expected a number of days")
+  } else {
+    100
+  }
+
   var workload = Workload(), run = Run {}
   while workload.loading_steps() is some(steps) { run.perform(:loading, steps) }
-  for day in 1..=100 {
+  for day in 1..=days {
     // The curators work between the references, so a day goes by in ten rounds.
-    for _ in 0..10 { run.serve_round(edit workload) }
+    references = workload.references(1_000_000)
+    for round in references.chunks(100_000) { run.serve_round(round, edit workload) }
     if day % 10 == 0 { run.take_back(5000) }
   }
 
@@ -65,8 +73,8 @@ fn Run.perform(edit self, phase: Phase, steps: [Step]) {
   @in_force.extend(made)
 }
 
-fn Run.serve_round(edit self, edit workload: Workload) {
-  batched = workload.references(50_000)
+fn Run.serve_round(edit self, references: [Id], edit workload: Workload) {
+  batched = references[..50_000]
   @time(:resolve_all, (edit index) => {
     var sum: u64 = 0
     for batch in batched.chunks(2500) {
@@ -76,9 +84,9 @@ fn Run.serve_round(edit self, edit workload: Workload) {
     sum
   })
 
-  single = workload.references(45_000)
+  single = references[50_000..95_000]
   @time(:resolve, (edit index) => sum_of(single, id => index.resolve(id) else 1))
-  read_only = workload.references(5000)
+  read_only = references[95_000..]
   @time(:peek, (edit index) => sum_of(read_only, id => index.peek(id) else 1))
 
   @perform(:curating, workload.curating_steps())

@@ -61,11 +61,57 @@ inline fn Slots.home(self, id: u64) -> Position {
 
 inline fn line_start(at: Position) -> Position { at & ~(line_size - 1) }
 
-// Returns an identifier's live record, if the first slot that's tried has it.
-pub inline fn Slots.record_at_home(self, id: u64) -> u64? {
-  slot = @slots[@home(id)]
-  if slot.id == id and slot.shortcut.is_direct() { u64(slot.shortcut) } else { none }
+// Returns an identifier's live record, if it's in its home line with a direct shortcut.
+pub inline fn Slots.record_nearby(self, id: u64) -> u64? {
+  home = @home(id)
+  slot = @slots[home]
+  if slot.id == id and slot.shortcut.is_direct() { return u64(slot.shortcut) }
+  shortcut = @shortcut_in_line(line_start(home), id)
+  if shortcut.is_direct() { u64(shortcut) } else { none }
 }
+
+// Returns an identifier's shortcut if it's in this line, or else one that isn't direct. Which slot
+// has it can't be predicted, so that's found without a branch.
+inline fn Slots.shortcut_in_line(self, start: Position, id: u64) -> Shortcut {
+  line = @slots[start..start + line_size]
+  var found = nowhere
+  for lane in 0..line_size {
+    slot = line[lane]
+    found = if slot.id == id { slot.shortcut } else { found }
+  }
+
+  found
+}
+
+// How far ahead a batch of lookups starts loading their lines.
+const lookahead = 32
+pub const batch_size = 1024
+
+// Finds each identifier's shortcut as `shortcut_in_line` does. It lists the indexes of those that
+// aren't direct in `others`, and returns how many there are.
+pub simd fn Slots.shortcuts_nearby(
+  self,
+  ids: [u64],
+  edit shortcuts: [u64?],
+  edit others: [u16],
+) -> Size {
+  require ids.size <= batch_size, shortcuts.size == ids.size, others.size >= ids.size
+
+  var starts = [Position(0); batch_size + lookahead], count: Size = 0
+  for i, id in ids { starts[i] = line_start(@home(id)) }
+  for start in starts[..lookahead] { @slots.prefetch(start) }
+  for i, id in ids {
+    @slots.prefetch(starts[i + lookahead])
+    shortcut = @shortcut_in_line(starts[i], id)
+    shortcuts[i] = u64(shortcut)
+    others[count] = u16(i)
+    count += Int(not shortcut.is_direct())
+  }
+
+  count
+}
+
+pub inline fn Slots.prefetch_overflow(self, id: u64) { @slots.prefetch(@home(id) + line_size) }
 
 // Returns the identifier's slot, or else the vacant one where it belongs.
 fn Slots.probe(self, id: u64) -> Position {
@@ -86,7 +132,9 @@ pub inline fn Slots.find(self, id: u64) -> Position? {
   tested claim if result is some(found) { @slots[found].id == id and not @slots[found].is_vacant() }
 
   // Which slot of the line has it can't be predicted, so that's found without a branch.
-  start = line_start(@home(id))
+  home = @home(id)
+  if @slots[home].id == id and not @slots[home].is_vacant() { return home }
+  start = line_start(home)
   line = @slots[start..start + line_size]
   var lane = 0
   for other in 1..line_size {
@@ -117,6 +165,7 @@ pub fn Slots.is_full(self) -> Bool { @size == max_capacity }
 // Returns the same as `probe`, usually without a branch that depends on the other identifiers.
 inline fn Slots.probe_for_new(self, id: u64) -> Position {
   home = @home(id)
+  if @slots[home].is_vacant() { return home }
   var at = home ^ (line_size - 1), is_known = false
   for turn in reverse 0..line_size {
     slot = @slots[home ^ turn]

@@ -13,7 +13,7 @@ test "probes stay short in a table at its capacity, whatever the stride of the i
     _ = slots.add(id, Shortcut(id))
     distance = Int(line_start(slots.probe(id))) - line_start(slots.home(id))
     extra_lines += distance.floor_mod(slots.slots.size) / line_size
-    at_home += Int(slots.record_at_home(id) == id)
+    at_home += Int(slots.find(id) == slots.home(id))
   }
 
   // Of random identifiers, 70% are in the first slot that's tried, and they average 0.11 more

@@ -12,7 +12,7 @@
 import hint
 import ./history { Entry, History, Number, lookahead }
 import ./replay { Piece }
-import ./slots { Capacity, Position, Shortcut, Slots }
+import ./slots { Capacity, Position, Shortcut, Slots, batch_size }
 
 // Both count merges. They change no answer, and tests lower them to reach every path.
 pub data Limits { small_work: Int where 0 <= it < 100 = 15, restamped_at_once: Size = 4096 }
@@ -100,7 +100,7 @@ inline fn Works.resolve_slot(edit self, at: Position) -> u64 {
   @target(@slots.shortcut(at)) else @shorten(at)
 }
 
-pub inline fn Works.peek(self, id: u64) -> u64? { @slots.record_at_home(id) else @peek_further(id) }
+pub inline fn Works.peek(self, id: u64) -> u64? { @slots.record_nearby(id) else @peek_further(id) }
 
 fn Works.peek_further(self, id: u64) -> u64? {
   hint.no_inline()
@@ -108,7 +108,7 @@ fn Works.peek_further(self, id: u64) -> u64? {
 }
 
 pub inline fn Works.resolve(edit self, id: u64) -> u64? {
-  @slots.record_at_home(id) else @resolve_further(id)
+  @slots.record_nearby(id) else @resolve_further(id)
 }
 
 fn Works.resolve_further(edit self, id: u64) -> u64? {
@@ -120,11 +120,12 @@ fn Works.resolve_further(edit self, id: u64) -> u64? {
 pub fn Works.live_id(edit self, id: u64) -> u64 { @resolve_slot(@slots.at(id)) }
 
 pub fn Works.resolve_all(edit self, ids: [u64]) -> List<u64?> {
-  var answers = List<u64?>()
-  answers.reserve(ids.size)
-  for i, id in ids {
-    if ids.get(i + 32) is some(later) { @slots.prefetch(later) }
-    answers.push(@resolve(id))
+  var answers = List<u64?>.filled(ids.size, none), skipped = [u16(0); batch_size]
+  for start in 0..ids.size by batch_size {
+    end = min(start + batch_size, ids.size)
+    count = @slots.shortcuts_nearby(ids[start..end], edit answers[start..end], edit skipped)
+    for i in skipped[..count] { @slots.prefetch_overflow(ids[start + i]) }
+    for i in skipped[..count] { answers[start + i] = @resolve_further(ids[start + i]) }
   }
 
   answers
