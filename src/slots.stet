@@ -70,8 +70,8 @@ pub inline fn Slots.record_nearby(self, id: u64) -> u64? {
   if shortcut.is_direct() { u64(shortcut) } else { none }
 }
 
-// Returns an identifier's shortcut if it's in this line, or else one that isn't direct. Which slot
-// has it can't be predicted, so that's found without a branch.
+// Returns an identifier's shortcut if it's in this line, or else `nowhere`. Which slot has it can't
+// be predicted, so that's found without a branch, and 0 may be missed for a vacant slot.
 inline fn Slots.shortcut_in_line(self, start: Position, id: u64) -> Shortcut {
   line = @slots[start..start + line_size]
   var found = nowhere
@@ -162,18 +162,23 @@ pub inline fn Slots.prefetch_link(self, id: u64) { @links.prefetch(@home(id)) }
 
 pub fn Slots.is_full(self) -> Bool { @size == max_capacity }
 
-// Returns the same as `probe`, usually without a branch that depends on the other identifiers.
+// Returns the first vacant slot that a probe from `home` tries in its own line.
+inline fn Slots.vacancy_in_line(self, home: Position) -> Position? {
+  line = @slots[line_start(home)..][..line_size]
+  var vacancies: u32 = 0
+  for turn in 0..line_size {
+    vacancies |= u32(line[(home ^ turn) & 3].is_vacant()) << turn
+  }
+
+  if vacancies == 0 { none } else { home ^ vacancies.trailing_zeros() }
+}
+
+// Returns the same as `probe`, and is quicker for an identifier that isn't in the table.
 inline fn Slots.probe_for_new(self, id: u64) -> Position {
   home = @home(id)
   if @slots[home].is_vacant() { return home }
-  var at = home ^ (line_size - 1), is_known = false
-  for turn in reverse 0..line_size {
-    slot = @slots[home ^ turn]
-    at = if slot.is_vacant() { home ^ turn } else { at }
-    is_known |= slot.id == id
-  }
-
-  if is_known or not @slots[at].is_vacant() { @probe(id) } else { at }
+  if id == vacant.id or @shortcut_in_line(line_start(home), id) != nowhere { return @probe(id) }
+  @vacancy_in_line(home) else @probe(id)
 }
 
 // Adds an identifier, or returns false if it's already there.
@@ -186,17 +191,75 @@ pub inline fn Slots.add(edit self, id: u64, shortcut: Shortcut) -> Bool {
   true
 }
 
-// Doubles the table, and keeps every link and shortcut.
-fn Slots.grow(edit self) {
-  hint.no_inline()
-  var grown = Slots(min(2 * @room, max_capacity))
-  for before, slot in @slots {
-    if slot.is_vacant() { continue }
-    at = grown.probe_for_new(slot.id)
-    grown.slots[at] = slot
-    grown.links[at] = @links[before]
+// How many slots a growing table moves at a time.
+const block_size = 256
+
+// Doubles the table in place, and keeps every link and shortcut. An identifier's new home is about
+// twice as far along as its old one, so working back from the end mostly writes to slots that have
+// been dealt with already. The few that would land elsewhere wait until the rest have moved.
+simd fn Slots.grow(edit self) {
+  var end = @slots.size, waiting = List<Moved>()
+  @slots.reserve_exact(end)
+  @links.reserve_exact(end)
+  @slots.grow_by(end, vacant)
+  @links.grow_by(end, 0)
+  @room = room_in(@slots.size)
+
+  var block = [Moved {}; block_size], evicted = [Moved {}; block_size]
+  while end > 0 {
+    start = max(end - block_size, 0)
+    count = @take_block(start, end, edit block)
+
+    // Each takes its home without a branch, and those that it evicts probe afterward.
+    var evicted_count = 0
+    for moved in block[..count] {
+      home = @home(moved.slot.id)
+      @slots.prefetch(home - 4 * block_size)
+      @links.prefetch(home - 4 * block_size)
+      if home < start {
+        waiting.push(moved)
+        continue
+      }
+
+      evicted[evicted_count] = Moved { slot: @slots[home], link: @links[home] }
+      evicted_count += Int(not @slots[home].is_vacant())
+      @put(home, moved)
+    }
+
+    for moved in evicted[..evicted_count] {
+      at = @vacancy_in_line(@home(moved.slot.id)) else @probe(moved.slot.id)
+      if at < start { waiting.push(moved) } else { @put(at, moved) }
+    }
+
+    end = start
   }
 
-  grown.size = @size
-  self = grown
+  for moved in waiting { @put(@probe(moved.slot.id), moved) }
+}
+
+type Moved { slot: Slot = vacant, link: u32 = 0 }
+
+inline fn Slots.put(edit self, at: Position, moved: Moved) {
+  @slots[at] = moved.slot
+  @links[at] = moved.link
+}
+
+// Empties a range of slots into `block`, and returns how many were in use.
+inline fn Slots.take_block(edit self, start: Position, end: Position, edit block: [Moved]) -> Size {
+  edit slots = @slots[start..end]
+  edit links = @links[start..end]
+  var count: Size = 0
+  for i, slot in slots {
+    block[count] = Moved { slot, link: links[i] }
+    count += Int(not slot.is_vacant())
+  }
+
+  slots.fill(vacant)
+  links.fill(0)
+  for at in start - 2 * block_size..start - block_size by line_size {
+    @slots.prefetch(at)
+    @links.prefetch(at)
+  }
+
+  count
 }

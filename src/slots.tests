@@ -20,3 +20,25 @@ test "probes stay short in a table at its capacity, whatever the stride of the i
   // lines.
   expect at_home > 3300 and extra_lines < 750
 }
+
+test "growth keeps every shortcut and link, even where the identifiers crowd together" {
+  // They're drawn from the first, a middle or the last fiftieth of the homes, or from all of them.
+  (low, high) = each((0, 20), (500, 520), (980, 1000), (0, 1000))
+  gauge = Slots(600)
+  var slots = Slots(0), ids = List<u64>(), id: u64 = 0
+  while ids.size < 800 {
+    if low <= gauge.home(id) < high { ids.push(id) }
+    id += 1
+  }
+
+  for n, added in ids {
+    expect slots.add(added, Shortcut(added + 7))
+    slots.set_link(slots.at(added), u32(n))
+  }
+
+  expect slots.slots.count(slot => not slot.is_vacant()) == 800
+  for n, added in ids {
+    expect slots.shortcut(slots.at(added)) == Shortcut(added + 7)
+    expect slots.link(slots.at(added)) == n
+  }
+}
