@@ -117,10 +117,11 @@ pub fn Table.merge(edit self, duplicate: Id, into: Id) -> ignorable MergeId fail
 
   @works.prefetch(duplicate)
   @works.prefetch(into)
+  @distinctions.prefetch(duplicate)
   retired = @live_record(duplicate)
   survivor = @live_record(into)
   if @works.history.is_full() { fail :full }
-  if retired.id != survivor.id {
+  if retired.id != survivor.id and @distinctions.may_concern(retired.id) {
     conflict = @distinctions.between(retired.id, survivor.id, id => @works.live_id(id))
     if conflict is some((a, b)) { fail :declared_distinct(a, b) }
     @distinctions.join(retired.id, survivor.id)
