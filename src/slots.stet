@@ -40,7 +40,7 @@ pub type Slots { slots: List<Slot>, links: List<u32>, room: Size, pub readonly s
   where slots.size > 0
 
 pub fn Slots.new(capacity: Capacity) -> Slots {
-  count = max((capacity * 5).ceil_div(3).round_up(line_size), 5 * line_size)
+  count = max((2 * capacity).round_up(line_size), 6 * line_size)
   Slots {
     slots: List.filled(count, vacant),
     links: List.filled(count, 0),
@@ -49,8 +49,8 @@ pub fn Slots.new(capacity: Capacity) -> Slots {
   }
 }
 
-// At least two fifths of the slots stay vacant, so a probe is short and always ends.
-fn room_in(count: Size) -> Size { count * 3 / 5 }
+// At least half of the slots stay vacant, so a probe is short and always ends.
+fn room_in(count: Size) -> Size { count / 2 }
 
 // Returns the first slot to try. The hashes that we tried with fewer steps crowded some strides of
 // identifiers together.

@@ -1,8 +1,8 @@
 test "identifiers that overflow the last line wrap around to the first" {
   var slots = Slots(12)
-  colliding = List.filled_by(1000, n => u64(n)).filter(id => slots.home(id) == 19)
+  colliding = List.filled_by(1000, n => u64(n)).filter(id => slots.home(id) == 23)
   for id in colliding[..6] { _ = slots.add(id, Shortcut(id)) }
-  expect colliding[..7].map(id => slots.find(id)) == [19, 18, 17, 16, 3, 2, none]
+  expect colliding[..7].map(id => slots.find(id)) == [23, 22, 21, 20, 3, 2, none]
 }
 
 test "probes stay short in a table at its capacity, whatever the stride of the identifiers" {
@@ -16,15 +16,14 @@ test "probes stay short in a table at its capacity, whatever the stride of the i
     at_home += Int(slots.find(id) == slots.home(id))
   }
 
-  // Of random identifiers, 70% are in the first slot that's tried, and they average 0.11 more
-  // lines.
-  expect at_home > 3300 and extra_lines < 750
+  // Of random identifiers, 75% are in their home, and they average 0.06 lines past its line.
+  expect at_home > 3600 and extra_lines < 400
 }
 
 test "growth keeps every shortcut and link, even where the identifiers crowd together" {
   // They're drawn from the first, a middle or the last fiftieth of the homes, or from all of them.
   (low, high) = each((0, 20), (500, 520), (980, 1000), (0, 1000))
-  gauge = Slots(600)
+  gauge = Slots(500)
   var slots = Slots(0), ids = List<u64>(), id: u64 = 0
   while ids.size < 800 {
     if low <= gauge.home(id) < high { ids.push(id) }
