@@ -23,28 +23,38 @@ pub fn split(
   (kept_count, kept_live) = rewind(history, work, undone_count)
   var kept = Piece { live: kept_live, merges: take work.merges }
   rewound = kept.merges.split_off(kept_count)
-  var records = Records(kept_live, rewound.size), replayed = List<(Number, Node)>()
-  replayed.reserve(rewound.size)
-  for number in rewound {
+  var forest = Forest(kept_live, rewound.size), joined = List.filled(rewound.size, Node(0))
+  for i, number in rewound {
     edit entry = history.entry(number)
-    survivor = records.live(entry.into, entry.introduces_into)
-    retired = records.live(entry.duplicate, entry.introduces_duplicate)
+    survivor = forest.find(entry.into, entry.introduces_into)
+    retired = forest.find(entry.duplicate, entry.introduces_duplicate)
     if entry.status.is_undone { continue }
 
-    id = records.nodes[retired].id
+    id = forest.nodes[retired].live
     if retired != survivor and (entry.status is :redundant or entry.retired != id) {
       relink(id, number)
     }
 
     entry.retired = id
     entry.status = if retired == survivor { :redundant } else { :effective }
-    entry.introduces_into = replace(edit records.nodes[survivor].is_alone, false)
-    entry.introduces_duplicate = replace(edit records.nodes[retired].is_alone, false)
-    records.nodes[retired].parent = survivor
-    replayed.push((number, survivor))
+    entry.introduces_into = replace(edit forest.nodes[survivor].is_alone, false)
+    entry.introduces_duplicate = replace(edit forest.nodes[retired].is_alone, false)
+
+    // Hanging a lone node under the other keeps the trees flat.
+    root = if entry.introduces_into { retired } else { survivor }
+    forest.nodes[root].live = forest.nodes[survivor].live
+    forest.nodes[retired].parent = root
+    forest.nodes[survivor].parent = root
+    joined[i] = root
   }
 
-  records.into_pieces(kept, replayed)
+  var (pieces, piece_of) = forest.pieces(kept)
+  for i, number in rewound {
+    if history.is_undone(number) { continue }
+    pieces[piece_of[joined[i]]].merges.push(number)
+  }
+
+  pieces
 }
 
 // Returns how many of a work's first merges can stay as they are, and the live record that they
@@ -71,54 +81,58 @@ fn rewind(history: History, work: Piece, undone_count: Size) -> (Size, u64) {
 // Node 0 stands for the whole of the work that wasn't rewound.
 type Node = u32
 
-type Record { id: u64, parent: Node, is_alone: Bool }
+// Only a root's `live` means anything.
+type Member { id: u64, live: u64, parent: Node, is_alone: Bool }
 
 // A union-find forest of the identifiers that the rewound merges introduced. `by_id` is an
 // open-addressed table of their nodes.
-type Records { nodes: List<Record>, by_id: List<Node> }
+type Forest { nodes: List<Member>, size: Size, by_id: List<Node> }
 
-fn Records.new(kept_live: u64, merge_count: Size) -> Records {
-  var nodes: List<Record> = []
-  nodes.reserve(merge_count + 2)
-  nodes.push(Record { id: kept_live, parent: 0, is_alone: false })
-  Records { nodes, by_id: List.filled(4 * merge_count + 4, 0) }
+// The merges were all of one work, so they introduced at most one more identifier than their count.
+// With node 0, that leaves one to spare.
+fn Forest.new(kept_live: u64, merge_count: Size) -> Forest {
+  nodes =
+    List.filled(merge_count + 3, Member { id: 0, live: kept_live, parent: 0, is_alone: false })
+  Forest { nodes, size: 1, by_id: List.filled(8 * nodes.size, 0) }
 }
 
-// Returns the node of an identifier's live record.
-inline fn Records.live(edit self, id: u64, is_new: Bool) -> Node {
+// Returns the root of an identifier's work. Whether it's new can't be predicted, so the next node
+// is set up for it either way.
+inline fn Forest.find(edit self, id: u64, is_new: Bool) -> Node {
   var at = Int(splitmix.mix(id).mul_high(u64(@by_id.size)))
-  while @by_id[at] != 0 and @nodes[@by_id[at]].id != id {
+  @nodes[0].id = id  // So a probe also stops at a vacancy.
+  while @nodes[@by_id[at]].id != id {
     at = if at + 1 == @by_id.size { 0 } else { at + 1 }
   }
 
-  if not is_new { return @root(@by_id[at]) }
-  node = Node(@nodes.size)
+  @nodes[@size] = Member { id, live: id, parent: Node(@size), is_alone: true }
+  node = @by_id[at] | Node(@size * Int(is_new))
   @by_id[at] = node
-  @nodes.push(Record { id, parent: node, is_alone: true })
-  node
+  @size += Int(is_new)
+  @root(node)
 }
 
-inline fn Records.root(edit self, start: Node) -> Node {
+inline fn Forest.root(edit self, start: Node) -> Node {
   var node = @nodes[start].parent
   while @nodes[node].parent != node {
     @nodes[node].parent = @nodes[@nodes[node].parent].parent
     node = @nodes[node].parent
   }
 
-  @nodes[start].parent = node
   node
 }
 
-// Deals the replayed merges out to the works that they now belong to.
-fn Records.into_pieces(edit self, take kept: Piece, replayed: [(Number, Node)]) -> List<Piece> {
-  var pieces = List<Piece>(), piece_of = List.filled(@nodes.size, u32(0))
-  for node, record in @nodes {
-    if record.parent != node or (node == 0 and kept.merges.is_empty()) { continue }
+// Returns a piece for each work, with only the merges that were kept, and which piece each node is
+// in.
+fn Forest.pieces(edit self, take kept: Piece) -> (List<Piece>, List<u32>) {
+  var pieces = List<Piece>(), piece_of = List.filled(@size, u32(0))
+  for node in Int(kept.merges.is_empty())..@size {
+    if @nodes[node].parent != node { continue }
     piece_of[node] = u32(pieces.size)
-    pieces.push(Piece { live: record.id, merges: [] })
+    pieces.push(Piece { live: @nodes[node].live, merges: [] })
   }
 
-  if not kept.merges.is_empty() { pieces[piece_of[@root(0)]].merges = take kept.merges }
-  for (number, survivor) in replayed { pieces[piece_of[@root(survivor)]].merges.push(number) }
-  pieces
+  for node in 0..@size { piece_of[node] = piece_of[@root(Node(node))] }
+  if not kept.merges.is_empty() { pieces[piece_of[0]].merges = take kept.merges }
+  (pieces, piece_of)
 }
