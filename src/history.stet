@@ -17,13 +17,13 @@ pub data Entry {
   introduces_into: Bool,
 }
 
-// A merge is redundant if earlier ones had already joined its identifiers. It's withdrawn while an
-// undo is taking it out of its work.
+// A merge is redundant if earlier ones had already joined its identifiers. Once it's undone, it's
+// `withdrawn` if it was effective, since taking it out of its work needs to know.
 pub table Status | retires: Bool | is_undone: Bool {
   effective      | true          | false
   redundant      | false         | false
   withdrawn      | true          | true
-  undone         | false         | true
+  dropped        | false         | true
 }
 
 pub type History { entries: List<Entry> }
@@ -45,7 +45,7 @@ pub inline fn History.record(edit self, entry: Entry) -> Number {
 // Marks a merge as undone. The caller has to take it out of its work.
 pub fn History.withdraw(edit self, number: Number) {
   edit entry = @entry(number)
-  entry.status = if entry.status.retires { :withdrawn } else { :undone }
+  entry.status = if entry.status.retires { :withdrawn } else { :dropped }
 }
 
 // How many merges a small work has, given the last of them.

@@ -120,6 +120,8 @@ fn Works.resolve_further(edit self, id: u64) -> u64? {
 pub fn Works.live_id(edit self, id: u64) -> u64 { @resolve_slot(@slots.at(id)) }
 
 pub fn Works.resolve_all(edit self, ids: [u64]) -> List<u64?> {
+  // For just a few, clearing the scratch space would cost more than it saves.
+  if ids.size < 12 { return ids.map(id => @resolve(id)) }
   var answers = List<u64?>.filled(ids.size, none), skipped = [u16(0); batch_size]
   for start in 0..ids.size by batch_size {
     end = min(start + batch_size, ids.size)
@@ -323,22 +325,65 @@ fn Works.file_large(edit self, take work: Piece, stamp: Shortcut) {
 // Undoes these merges, which may repeat, and returns the records that their works led to before.
 pub fn Works.undo(edit self, mistakes: [Number]) -> List<u64> {
   var affected = List<u64>()
-  for number in mistakes {
+  for i, number in mistakes {
+    if mistakes.get(i + 2 * lookahead) is some(later) { @history.prefetch(later) }
+    if mistakes.get(i + lookahead) is some(later) { @prefetch(@history.entry(later).into) }
     if @history.is_undone(number) { continue }
     @history.withdraw(number)
+    @prefetch(@history.entry(number).duplicate)
+    @prefetch(@history.entry(number).into)
     affected.push(@live_id(@history.entry(number).into))
   }
 
   affected.sort()
-  for run in affected.chunks_by(live => live) { @split(run[0], run.size) }
+  var count = 0
+  for i, live in affected {
+    count += 1
+    if affected.get(i + 1) == live { continue }
+    @slots.prefetch_link(live)
+    record = Record { id: live, at: @slots.at(live) }
+    if count > 1 or not @peel(record) { @split(record, count) }
+    count = 0
+  }
+
   affected.dedup()
   affected
 }
 
-fn Works.split(edit self, live: u64, undone_count: Size) {
-  record = Record { id: live, at: @slots.at(live) }
+// Takes out a work's last merge, if that's undone and did no more than add one alias. Returns
+// whether it did.
+fn Works.peel(edit self, record: Record) -> Bool {
+  shortcut = @slots.shortcut(record.at)
+  last = if shortcut.is_direct() {
+    @slots.link(record.at)
+  } else {
+    @large(shortcut).merges.last() else panic("it has an undone merge")
+  }
+
+  entry = @history.entry(last)
+  if entry.status is :withdrawn
+      and entry.introduces_duplicate
+      and Shortcut(entry.duplicate).is_direct() {
+    alias = @slots.at(entry.duplicate)
+    @slots.set_shortcut(alias, Shortcut(entry.duplicate))
+    @slots.set_link(alias, 0)
+  } else if entry.status is not :dropped {
+    return false
+  }
+
+  if shortcut.is_direct() {
+    @slots.set_link(record.at, entry.previous)
+  } else {
+    @large(shortcut).merges.pop()
+  }
+
+  true
+}
+
+fn Works.split(edit self, record: Record, undone_count: Size) {
   before = @slots.shortcut(record.at)
   work = @take_work(record)
+  for number in work.merges.last_items(lookahead) { @prefetch(@history.entry(number).retired) }
   var large = List<Piece>()
   pieces = replay.split(edit @history, work, undone_count, (id, number) => {
     @slots.set_link(@slots.at(id), number)
