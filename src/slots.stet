@@ -227,8 +227,11 @@ simd fn Slots.grow(edit self) {
     }
 
     for moved in evicted[..evicted_count] {
-      at = @vacancy_in_line(@home(moved.slot.id)) else @probe(moved.slot.id)
-      if at < start { waiting.push(moved) } else { @put(at, moved) }
+      home = @home(moved.slot.id)
+      at = @vacancy_in_line(home) else @probe(moved.slot.id)
+
+      // A probe that wraps around may have passed slots that are about to be vacated.
+      if at < line_start(home) { waiting.push(moved) } else { @put(at, moved) }
     }
 
     end = start

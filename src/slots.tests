@@ -41,3 +41,16 @@ test "growth keeps every shortcut and link, even where the identifiers crowd tog
     expect slots.link(slots.at(added)) == n
   }
 }
+
+test "growth doesn't lose an identifier whose probe wraps through slots that have yet to move" {
+  // The last block to move is just the first line, which is full until then.
+  var slots = Slots((block_size + line_size) / 2)
+  grown = Slots(slots.slots.size)
+  candidates = List.filled_by(20_000, n => u64(n))
+  first = candidates.filter(id => line_size <= grown.home(id) < 2 * line_size)
+  last = candidates.filter(id => grown.home(id) >= grown.slots.size - line_size)
+  ids = first[..line_size] + last[..2 * line_size]
+  for id in ids { _ = slots.add(id, Shortcut(id)) }
+  slots.grow()
+  expect ids.all(id => slots.find(id) is not none)
+}
