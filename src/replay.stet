@@ -10,7 +10,11 @@
 import splitmix
 import ./history { History, Number, lookahead }
 
-pub data Piece { live: u64, merges: List<Number> }
+pub data Piece { live: u64, merges: List<Number>, seam: Seam? = none }
+
+// Where a merge put one work's list after another's, and what their live records were. While that
+// merge is still the last, undoing it needs no replay.
+pub data Seam { number: Number, at: Size, first: u64, second: u64 }
 
 // Returns the works that are left once a work's `undone_count` undone merges are taken out. It
 // updates the other merges, and calls `relink` for each that now retires a different record.
@@ -20,6 +24,15 @@ pub fn split(
   undone_count: Size,
   relink: fn(u64, Number),
 ) -> List<Piece> {
+  if work.seam is some(seam)
+      and undone_count == 1
+      and history.is_undone(seam.number)
+      and work.merges.last() == seam.number {
+    work.merges.pop()
+    second = Piece { live: seam.second, merges: work.merges.split_off(seam.at) }
+    return [Piece { live: seam.first, merges: take work.merges }, second]
+  }
+
   (kept_count, kept_live) = rewind(history, work, undone_count)
   var kept = Piece { live: kept_live, merges: take work.merges }
   rewound = kept.merges.split_off(kept_count)

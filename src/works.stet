@@ -11,7 +11,7 @@
 //   record's own shortcut is always current.
 import hint
 import ./history { Entry, History, Number, lookahead }
-import ./replay { Piece }
+import ./replay { Piece, Seam }
 import ./slots { Capacity, Position, Shortcut, Slots, batch_size }
 
 // Both count merges. They change no answer, and tests lower them to reach every path.
@@ -268,7 +268,12 @@ fn Works.join_large(edit self, retired: Record, survivor: Record, number: Number
       @release(before)
     }
 
-    @large(stamp).merges.extend(merges)
+    if not merges.is_empty() {
+      edit joined = @large(stamp)
+      joined.seam = Seam { number, at: joined.merges.size, first: kept.id, second: moved.id }
+      joined.merges.extend(merges)
+    }
+
     @slots.set_shortcut(moved.at, stamp)
     @slots.set_link(retired.at, number)
   }

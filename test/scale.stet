@@ -1,5 +1,6 @@
-// Runs the most awkward shapes at a million identifiers. Each takes about a second, and would take
-// hours if a call had become quadratic.
+// Runs the most awkward shapes at a million identifiers. Each takes a few seconds at most, and
+// would take far longer if a call had become quadratic.
+import random
 import redirects { Id, MergeId, Table }
 
 const size: Id = 1_000_000
@@ -61,8 +62,63 @@ fn many_declarations() {
   panic("distinct records were merged")
 }
 
+// Two huge works are mistaken for each other again and again.
+fn repeated_mistake() {
+  var index = records(size)
+  for id in 2..size { index.merge(id, into: id % 2) }
+  for _ in 0..500 { index.undo(index.merge(2, into: 3)) }
+  check_answers(edit index, id => id % 2)
+}
+
+type Made { number: MergeId, duplicate: Id, into: Id }
+
+fn root(edit parents: [Id], start: Id) -> Id {
+  var id = start
+  while parents[Int(id)] != id {
+    parents[Int(id)] = parents[Int(parents[Int(id)])]
+    id = parents[Int(id)]
+  }
+
+  id
+}
+
+// The plain version makes the merges that are in force from the start, and knows nothing of undos.
+fn plain_answers(in_force: [Made]) -> List<Id> {
+  var parents = List.filled_by(Int(size), n => Id(n))
+  for made in in_force {
+    retired = root(edit parents, made.duplicate)
+    survivor = root(edit parents, made.into)
+    parents[Int(retired)] = survivor
+  }
+
+  List.filled_by(Int(size), n => root(edit parents, Id(n)))
+}
+
+// Merges that mostly name near neighbors make works of every size, up to tens of thousands.
+fn random_history() {
+  var rng = random.new(1), index = records(size), in_force = List<Made>()
+  for _ in 0..8 {
+    for _ in 0..200_000 {
+      duplicate = Id(rng.below(Int(size)))
+      into = duplicate ^ Id(rng.below(1 << (1 + rng.below(1 + Int(duplicate) / 70_000))))
+      if into < size {
+        in_force.push(Made { number: index.merge(duplicate, into), duplicate, into })
+      }
+    }
+
+    batch = Set.of(rng.sample(in_force, 20_000).map(made => made.number))
+    index.undo_all(batch.keys())
+    in_force.retain(made => not batch.has(made.number))
+    for _ in 0..100 { index.undo(in_force.remove(rng.below(in_force.size)).number) }
+    expected = plain_answers(in_force)
+    check_answers(edit index, id => expected[Int(id)])
+  }
+}
+
 fn main() {
   long_chain()
   bad_batch()
   many_declarations()
+  repeated_mistake()
+  random_history()
 }
