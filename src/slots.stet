@@ -131,9 +131,10 @@ pub inline fn Slots.find(self, id: u64) -> Position? {
   // One identifier is never mistaken for another, or for a vacant slot.
   tested claim if result is some(found) { @slots[found].id == id and not @slots[found].is_vacant() }
 
-  // Which slot of the line has it can't be predicted, so that's found without a branch.
   home = @home(id)
   if @slots[home].id == id and not @slots[home].is_vacant() { return home }
+
+  // Which other slot of the line has it can't be predicted, so that's found without a branch.
   start = line_start(home)
   line = @slots[start..start + line_size]
   var lane = 0
@@ -151,7 +152,6 @@ pub inline fn Slots.at(self, id: u64) -> Position {
   @find(id) else panic("no identifier is ever removed")
 }
 
-pub fn Slots.id_at(self, at: Position) -> u64 { @slots[at].id }
 pub fn Slots.shortcut(self, at: Position) -> Shortcut { @slots[at].shortcut }
 pub fn Slots.set_shortcut(edit self, at: Position, to: Shortcut) { @slots[at].shortcut = to }
 pub fn Slots.link(self, at: Position) -> u32 { @links[at] }

@@ -9,6 +9,8 @@
 //   record can change without visiting a slot. If too many aliases would need another stamp, theirs
 //   expires instead. Lookups then follow the links, and restamp the slots on the way. A live
 //   record's own shortcut is always current.
+part merging, undoing
+
 import hint
 import ./history { Entry, History, Number, lookahead }
 import ./replay { Piece, Seam }
@@ -162,74 +164,6 @@ pub inline fn Works.each_merge(self, id: u64, visit: fn(Number, Entry)) -> Bool 
   true
 }
 
-// Records a merge of two identifiers, given the records that they lead to.
-pub inline fn Works.merge(
-  edit self,
-  duplicate: u64,
-  into: u64,
-  retired: Record,
-  survivor: Record,
-) -> Number {
-  is_redundant = retired.id == survivor.id
-  number = @history.record(Entry {
-    duplicate,
-    into,
-    retired: retired.id,
-    status: if is_redundant { :redundant } else { :effective },
-    introduces_duplicate: not is_redundant and @is_alone(retired),
-    introduces_into: @is_alone(survivor),
-  })
-
-  if @slots.shortcut(retired.at).is_direct() and @slots.shortcut(survivor.at).is_direct() {
-    @join_small(retired, survivor, number)
-  } else {
-    @join_large(retired, survivor, number)
-  }
-
-  number
-}
-
-inline fn Works.is_alone(self, record: Record) -> Bool {
-  shortcut = @slots.shortcut(record.at)
-  if shortcut.is_direct() {
-    @slots.link(record.at) == 0
-  } else {
-    @large(shortcut).merges.is_empty()
-  }
-}
-
-inline fn Works.join_small(edit self, retired: Record, survivor: Record, number: Number) {
-  var last = @slots.link(survivor.at), count = @history.count(last) + 1
-  if retired.id != survivor.id {
-    moved = @slots.link(retired.at)
-    if moved != 0 {
-      count += @history.count(moved)
-      @redirect_chain(moved, Shortcut(survivor.id), last)
-      last = moved
-    }
-
-    @slots.set_shortcut(retired.at, Shortcut(survivor.id))
-    @slots.set_link(retired.at, number)
-  }
-
-  edit entry = @history.entry(number)
-  (entry.previous, entry.count) = (last, count)
-  @slots.set_link(survivor.at, number)
-  if count > @limits.small_work { @enlarge(survivor) }
-}
-
-// Gives a small work's aliases another shortcut, and chains its merges after `previous`.
-fn Works.redirect_chain(edit self, last: Number, to: Shortcut, previous: Number) {
-  var first = last
-  @history.each_chained(last, (number, entry) => {
-    @slots.prefetch(entry.retired)
-    first = number
-  })
-
-  @history.each_chained(last, (_, entry) => redirect(edit @slots, entry, to))
-  @history.entry(first).previous = previous
-}
-
 inline fn redirect(edit table: Slots, entry: Entry, to: Shortcut) {
   if entry.status.retires { table.set_shortcut(table.at(entry.retired), to) }
 }
@@ -240,53 +174,6 @@ fn Works.redirect_all(edit self, merges: [Number], to: Shortcut) {
     @history.each_listed(batch, (_, entry) => @slots.prefetch(entry.retired))
     for number in batch { redirect(edit @slots, @history.entry(number), to) }
   }
-}
-
-// Gives a small work a stamp.
-fn Works.enlarge(edit self, record: Record) {
-  hint.no_inline()
-  work = @take_work(record)
-  stamp = @new_stamp()
-  @redirect_all(work.merges, stamp)
-  @file_large(work, stamp)
-}
-
-fn Works.join_large(edit self, retired: Record, survivor: Record, number: Number) {
-  hint.no_inline()
-  (kept, moved) = if @weight(retired) > @weight(survivor) {
-    (retired, survivor)
-  } else {
-    (survivor, retired)
-  }
-
-  stamp = @slots.shortcut(kept.at)
-  if retired.id != survivor.id {
-    before = @slots.shortcut(moved.at)
-    merges = @take_work(moved).merges
-    if before.is_direct() or merges.size <= @limits.restamped_at_once {
-      @redirect_all(merges, stamp)
-      @release(before)
-    }
-
-    if not merges.is_empty() {
-      edit joined = @large(stamp)
-      joined.seam = Seam { number, at: joined.merges.size, first: kept.id, second: moved.id }
-      joined.merges.extend(merges)
-    }
-
-    @slots.set_shortcut(moved.at, stamp)
-    @slots.set_link(retired.at, number)
-  }
-
-  edit work = @large(stamp)
-  work.live = survivor.id
-  work.merges.push(number)
-}
-
-// In a merge, the heavier work keeps its stamp.
-fn Works.weight(self, record: Record) -> Int {
-  shortcut = @slots.shortcut(record.at)
-  if shortcut.is_direct() { -1 } else { @large(shortcut).merges.size }
 }
 
 // Takes a work's merges from where they're filed. If it has a stamp, that expires.
@@ -309,104 +196,7 @@ fn Works.release(edit self, shortcut: Shortcut) {
   if not shortcut.is_direct() { @unused_stamps.push(shortcut) }
 }
 
-fn Works.is_small(self, work: Piece) -> Bool {
-  work.merges.size <= @limits.small_work and Shortcut(work.live).is_direct()
-}
-
-// `before` is the shortcut that its identifiers had.
-fn Works.file_small(edit self, work: Piece, before: Shortcut) {
-  at = @slots.at(work.live)
-  @slots.set_shortcut(at, Shortcut(work.live))
-  last = @history.chain(work.merges)
-  @slots.set_link(at, last)
-  if before != Shortcut(work.live) { @redirect_all(work.merges, Shortcut(work.live)) }
-}
-
 fn Works.file_large(edit self, take work: Piece, stamp: Shortcut) {
   @slots.set_shortcut(@slots.at(work.live), stamp)
   @stamps[stamp.stamp()] = :current(work)
-}
-
-// Undoes these merges, which may repeat, and returns the records that their works led to before.
-pub fn Works.undo(edit self, mistakes: [Number]) -> List<u64> {
-  var affected = List<u64>()
-  for i, number in mistakes {
-    if mistakes.get(i + 2 * lookahead) is some(later) { @history.prefetch(later) }
-    if mistakes.get(i + lookahead) is some(later) { @prefetch(@history.entry(later).into) }
-    if @history.is_undone(number) { continue }
-    @history.withdraw(number)
-    @prefetch(@history.entry(number).duplicate)
-    @prefetch(@history.entry(number).into)
-    affected.push(@live_id(@history.entry(number).into))
-  }
-
-  affected.sort()
-  var count = 0
-  for i, live in affected {
-    count += 1
-    if affected.get(i + 1) == live { continue }
-    @slots.prefetch_link(live)
-    record = Record { id: live, at: @slots.at(live) }
-    if count > 1 or not @peel(record) { @split(record, count) }
-    count = 0
-  }
-
-  affected.dedup()
-  affected
-}
-
-// Takes out a work's last merge, if that's undone and did no more than add one alias. Returns
-// whether it did.
-fn Works.peel(edit self, record: Record) -> Bool {
-  shortcut = @slots.shortcut(record.at)
-  last = if shortcut.is_direct() {
-    @slots.link(record.at)
-  } else {
-    @large(shortcut).merges.last() else panic("it has an undone merge")
-  }
-
-  entry = @history.entry(last)
-  if entry.status is :withdrawn
-      and entry.introduces_duplicate
-      and Shortcut(entry.duplicate).is_direct() {
-    alias = @slots.at(entry.duplicate)
-    @slots.set_shortcut(alias, Shortcut(entry.duplicate))
-    @slots.set_link(alias, 0)
-  } else if entry.status is not :dropped {
-    return false
-  }
-
-  if shortcut.is_direct() {
-    @slots.set_link(record.at, entry.previous)
-  } else {
-    @large(shortcut).merges.pop()
-  }
-
-  true
-}
-
-fn Works.split(edit self, record: Record, undone_count: Size) {
-  before = @slots.shortcut(record.at)
-  work = @take_work(record)
-  for number in work.merges.last_items(lookahead) { @prefetch(@history.entry(number).retired) }
-  var large = List<Piece>()
-  pieces = replay.split(edit @history, work, undone_count, (id, number) => {
-    @slots.set_link(@slots.at(id), number)
-  })
-
-  for piece in take pieces {
-    if @is_small(piece) { @file_small(piece, before) } else { large.push(piece) }
-  }
-
-  // The largest piece keeps the stamp, unless that would leave too many others to restamp.
-  large.sort_by(piece => -piece.merges.size)
-  others = large.last_items(max(large.size - 1, 0)).sum(piece => piece.merges.size)
-  expires = not before.is_direct() and others > @limits.restamped_at_once
-  if large.is_empty() { @release(before) }
-  for i, piece in take large {
-    keeps_stamp = i == 0 and not before.is_direct() and not expires
-    stamp = if keeps_stamp { before } else { @new_stamp() }
-    if not keeps_stamp and not expires { @redirect_all(piece.merges, stamp) }
-    @file_large(piece, stamp)
-  }
 }

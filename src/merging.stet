@@ -1,0 +1,117 @@
+// Joins two works.
+part of works
+
+// Records a merge of two identifiers, given the records that they lead to.
+pub inline fn Works.merge(
+  edit self,
+  duplicate: u64,
+  into: u64,
+  retired: Record,
+  survivor: Record,
+) -> Number {
+  is_redundant = retired.id == survivor.id
+  number = @history.record(Entry {
+    duplicate,
+    into,
+    retired: retired.id,
+    status: if is_redundant { :redundant } else { :effective },
+    introduces_duplicate: not is_redundant and @is_alone(retired),
+    introduces_into: @is_alone(survivor),
+  })
+
+  if @slots.shortcut(retired.at).is_direct() and @slots.shortcut(survivor.at).is_direct() {
+    @join_small(retired, survivor, number)
+  } else {
+    @join_large(retired, survivor, number)
+  }
+
+  number
+}
+
+inline fn Works.is_alone(self, record: Record) -> Bool {
+  shortcut = @slots.shortcut(record.at)
+  if shortcut.is_direct() {
+    @slots.link(record.at) == 0
+  } else {
+    @large(shortcut).merges.is_empty()
+  }
+}
+
+inline fn Works.join_small(edit self, retired: Record, survivor: Record, number: Number) {
+  var last = @slots.link(survivor.at), count = @history.count(last) + 1
+  if retired.id != survivor.id {
+    moved = @slots.link(retired.at)
+    if moved != 0 {
+      count += @history.count(moved)
+      @redirect_chain(moved, Shortcut(survivor.id), last)
+      last = moved
+    }
+
+    @slots.set_shortcut(retired.at, Shortcut(survivor.id))
+    @slots.set_link(retired.at, number)
+  }
+
+  edit entry = @history.entry(number)
+  (entry.previous, entry.count) = (last, count)
+  @slots.set_link(survivor.at, number)
+  if count > @limits.small_work { @enlarge(survivor) }
+}
+
+// Gives a small work's aliases another shortcut, and chains its merges after `previous`.
+fn Works.redirect_chain(edit self, last: Number, to: Shortcut, previous: Number) {
+  var first = last
+  @history.each_chained(last, (number, entry) => {
+    @slots.prefetch(entry.retired)
+    first = number
+  })
+
+  @history.each_chained(last, (_, entry) => redirect(edit @slots, entry, to))
+  @history.entry(first).previous = previous
+}
+
+// Gives a small work a stamp.
+fn Works.enlarge(edit self, record: Record) {
+  hint.no_inline()
+  work = @take_work(record)
+  stamp = @new_stamp()
+  @redirect_all(work.merges, stamp)
+  @file_large(work, stamp)
+}
+
+fn Works.join_large(edit self, retired: Record, survivor: Record, number: Number) {
+  hint.no_inline()
+  (kept, moved) = if @weight(retired) > @weight(survivor) {
+    (retired, survivor)
+  } else {
+    (survivor, retired)
+  }
+
+  stamp = @slots.shortcut(kept.at)
+  if retired.id != survivor.id {
+    before = @slots.shortcut(moved.at)
+    merges = @take_work(moved).merges
+    if before.is_direct() or merges.size <= @limits.restamped_at_once {
+      @redirect_all(merges, stamp)
+      @release(before)
+    }
+
+    if not merges.is_empty() {
+      edit joined = @large(stamp)
+      joined.seam = Seam { number, at: joined.merges.size, first: kept.id, second: moved.id }
+      joined.merges.extend(merges)
+    }
+
+    @slots.set_shortcut(moved.at, stamp)
+    @slots.set_link(retired.at, number)
+  }
+
+  edit work = @large(stamp)
+  work.live = survivor.id
+  work.merges.push(number)
+}
+
+// In a merge, the heavier work keeps its stamp.
+fn Works.weight(self, record: Record) -> Int {
+  shortcut = @slots.shortcut(record.at)
+  if shortcut.is_direct() { -1 } else { @large(shortcut).merges.size }
+}
