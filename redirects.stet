@@ -111,7 +111,7 @@ pub fn Table.merges(self, id: Id) -> List<Merge>? {
 //
 // It's refused if it would join two identifiers that were declared distinct.
 pub fn Table.merge(edit self, duplicate: Id, into: Id) -> ignorable MergeId fails Refusal {
-  tested claim if fails {
+  claim if fails {
     identical(@works.history, old @works.history) and identical(@distinctions, old @distinctions)
   }
 

@@ -61,8 +61,20 @@ inline fn Slots.home(self, id: u64) -> Position {
 
 inline fn line_start(at: Position) -> Position { at & ~(line_size - 1) }
 
+spec fn Slots.holds(self, id: u64, shortcut: Shortcut) -> Bool {
+  any at in 0..@slots.size { @slots[at].id == id and @slots[at].shortcut == shortcut }
+}
+
+pub spec fn Slots.differs_only_in_shortcuts(self, other: Slots) -> Bool {
+  @links == other.links
+    and @slots.size == other.slots.size
+    and every at, slot in @slots { slot.id == other.slots[at].id }
+}
+
 // Returns an identifier's live record, if it's in its home line with a direct shortcut.
 pub inline fn Slots.record_nearby(self, id: u64) -> u64? {
+  claim if result is some(live) { @holds(id, Shortcut(live)) and Shortcut(live).is_direct() }
+
   home = @home(id)
   slot = @slots[home]
   if slot.id == id and slot.shortcut.is_direct() { return u64(slot.shortcut) }
@@ -73,9 +85,13 @@ pub inline fn Slots.record_nearby(self, id: u64) -> u64? {
 // Returns an identifier's shortcut if it's in this line, or else `nowhere`. Which slot has it can't
 // be predicted, so that's found without a branch, and 0 may be missed for a vacant slot.
 inline fn Slots.shortcut_in_line(self, start: Position, id: u64) -> Shortcut {
+  claim result == nowhere or @holds(id, result)
+
   line = @slots[start..start + line_size]
   var found = nowhere
   for lane in 0..line_size {
+    invariant found == nowhere or @holds(id, found)
+
     slot = line[lane]
     found = if slot.id == id { slot.shortcut } else { found }
   }
@@ -129,7 +145,7 @@ fn Slots.probe(self, id: u64) -> Position {
 
 pub inline fn Slots.find(self, id: u64) -> Position? {
   // One identifier is never mistaken for another, or for a vacant slot.
-  tested claim if result is some(found) { @slots[found].id == id and not @slots[found].is_vacant() }
+  claim if result is some(found) { @slots[found].id == id and not @slots[found].is_vacant() }
 
   home = @home(id)
   if @slots[home].id == id and not @slots[home].is_vacant() { return home }

@@ -78,6 +78,8 @@ fn Works.next(self, at: Position) -> Position { @slots.at(@history.entry(@slots.
 
 // Returns the first slot along the links whose shortcut is current, and where that leads.
 fn Works.follow(self, start: Position) -> (Position, u64) {
+  claim @target(@slots.shortcut(result.0)) == result.1
+
   var at = start
   loop {
     if @target(@slots.shortcut(at)) is some(live) { return (at, live) }
@@ -87,10 +89,14 @@ fn Works.follow(self, start: Position) -> (Position, u64) {
 
 // Returns the live record that a slot leads to, and gives each slot on the way a current shortcut.
 fn Works.shorten(edit self, start: Position) -> u64 {
+  claim @slots.differs_only_in_shortcuts(old @slots) and identical(@history, old @history)
+
   hint.no_inline()
   (end, live) = @follow(start)
   var at = start
   while at != end {
+    invariant @slots.differs_only_in_shortcuts(old @slots)
+
     @slots.set_shortcut(at, @slots.shortcut(end))
     at = @next(at)
   }
@@ -110,6 +116,8 @@ fn Works.peek_further(self, id: u64) -> u64? {
 }
 
 pub inline fn Works.resolve(edit self, id: u64) -> u64? {
+  claim @slots.differs_only_in_shortcuts(old @slots) and identical(@history, old @history)
+
   @slots.record_nearby(id) else @resolve_further(id)
 }
 
