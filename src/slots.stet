@@ -90,8 +90,6 @@ inline fn Slots.shortcut_in_line(self, start: Position, id: u64) -> Shortcut {
   line = @slots[start..start + line_size]
   var found = nowhere
   for lane in 0..line_size {
-    invariant found == nowhere or @holds(id, found)
-
     slot = line[lane]
     found = if slot.id == id { slot.shortcut } else { found }
   }

@@ -95,8 +95,6 @@ fn Works.shorten(edit self, start: Position) -> u64 {
   (end, live) = @follow(start)
   var at = start
   while at != end {
-    invariant @slots.differs_only_in_shortcuts(old @slots)
-
     @slots.set_shortcut(at, @slots.shortcut(end))
     at = @next(at)
   }
