@@ -71,7 +71,6 @@ fn Works.redirect_chain(edit self, last: Number, to: Shortcut, previous: Number)
 
 // Gives a small work a stamp.
 fn Works.enlarge(edit self, record: Record) {
-  hint.no_inline()
   work = @take_work(record)
   stamp = @new_stamp()
   @redirect_all(work.merges, stamp)
@@ -79,7 +78,6 @@ fn Works.enlarge(edit self, record: Record) {
 }
 
 fn Works.join_large(edit self, retired: Record, survivor: Record, number: Number) {
-  hint.no_inline()
   (kept, moved) = if @weight(retired) > @weight(survivor) {
     (retired, survivor)
   } else {

@@ -4,7 +4,6 @@
 // A lookup mostly waits for memory, and the processor only overlaps several of those waits if each
 // takes few instructions. So most identifiers are in the first slot that's tried, and most of the
 // rest are in the same cache line. Only when that line is full does a probe go on to the next.
-import hint
 
 // A slot's place in the table. It changes when the table grows.
 pub type Position = Size
@@ -129,7 +128,6 @@ pub inline fn Slots.prefetch_overflow(self, id: u64) { @slots.prefetch(@home(id)
 
 // Returns the identifier's slot, or else the vacant one where it belongs.
 fn Slots.probe(self, id: u64) -> Position {
-  hint.no_inline()
   var first = @home(id)
   loop {
     for turn in 0..line_size {

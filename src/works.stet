@@ -11,7 +11,6 @@
 //   record's own shortcut is always current.
 part merging, undoing
 
-import hint
 import ./history { Entry, History, Number, lookahead }
 import ./replay { Piece, Seam }
 import ./slots { Capacity, Position, Shortcut, Slots, batch_size }
@@ -47,7 +46,6 @@ pub inline fn Works.add(edit self, id: u64) -> Bool {
 }
 
 fn Works.add_stamped(edit self, id: u64) -> Bool {
-  hint.no_inline()
   if @has(id) { return false }
   stamp = @new_stamp()
   @stamps[stamp.stamp()] = :current(Piece { live: id, merges: [] })
@@ -91,7 +89,6 @@ fn Works.follow(self, start: Position) -> (Position, u64) {
 fn Works.shorten(edit self, start: Position) -> u64 {
   claim @slots.differs_only_in_shortcuts(old @slots) and identical(@history, old @history)
 
-  hint.no_inline()
   (end, live) = @follow(start)
   var at = start
   while at != end {
@@ -108,10 +105,7 @@ inline fn Works.resolve_slot(edit self, at: Position) -> u64 {
 
 pub inline fn Works.peek(self, id: u64) -> u64? { @slots.record_nearby(id) else @peek_further(id) }
 
-fn Works.peek_further(self, id: u64) -> u64? {
-  hint.no_inline()
-  @follow(try @slots.find(id)).1
-}
+fn Works.peek_further(self, id: u64) -> u64? { @follow(try @slots.find(id)).1 }
 
 pub inline fn Works.resolve(edit self, id: u64) -> u64? {
   claim @slots.differs_only_in_shortcuts(old @slots) and identical(@history, old @history)
@@ -119,10 +113,7 @@ pub inline fn Works.resolve(edit self, id: u64) -> u64? {
   @slots.record_nearby(id) else @resolve_further(id)
 }
 
-fn Works.resolve_further(edit self, id: u64) -> u64? {
-  hint.no_inline()
-  @resolve_slot(try @slots.find(id))
-}
+fn Works.resolve_further(edit self, id: u64) -> u64? { @resolve_slot(try @slots.find(id)) }
 
 // Resolves an identifier that's known to be in the table.
 pub fn Works.live_id(edit self, id: u64) -> u64 { @resolve_slot(@slots.at(id)) }
