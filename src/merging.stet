@@ -9,6 +9,9 @@ pub inline fn Works.merge(
   retired: Record,
   survivor: Record,
 ) -> Number {
+  // Neither record leads anywhere yet, so a link between them can't close a loop.
+  require @is_live(retired), @is_live(survivor)
+
   is_redundant = retired.id == survivor.id
   number = @history.record(Entry {
     duplicate,
@@ -26,6 +29,10 @@ pub inline fn Works.merge(
   }
 
   number
+}
+
+inline fn Works.is_live(self, record: Record) -> Bool {
+  @target(@slots.shortcut(record.at)) == record.id
 }
 
 inline fn Works.is_alone(self, record: Record) -> Bool {
