@@ -131,7 +131,8 @@ pub fn Table.merge(edit self, duplicate: Id, into: Id) -> ignorable MergeId fail
 }
 
 // Makes every answer what it would be if this merge alone had never been recorded. It takes time
-// for each later merge of the same work, and each of the work's declarations.
+// for each later merge of the same work, for the smaller side that this merge or those joined, and
+// for each of the work's declarations.
 pub fn Table.undo(edit self, merge: MergeId) fails Refusal { @undo_all([merge]) }
 
 // Undoes all of these merges, or none if it refuses one. Their order and any repeats don't matter.
