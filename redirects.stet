@@ -53,7 +53,7 @@ internal fn with_limits(capacity: Capacity, limits: Limits) -> Table {
 // Adds an identifier as a live record. If it's already known, this changes nothing and returns
 // false.
 pub inline fn Table.add(edit self, id: Id) -> ignorable Bool fails Refusal {
-  if @works.is_full() and not @has(id) { fail :full }
+  if not @works.can_add() and not @has(id) { fail :full }
   @works.add(id)
 }
 
@@ -120,7 +120,7 @@ pub fn Table.merge(edit self, duplicate: Id, into: Id) -> ignorable MergeId fail
   @distinctions.prefetch(duplicate)
   retired = @live_record(duplicate)
   survivor = @live_record(into)
-  if @works.history.is_full() { fail :full }
+  if not @works.can_merge() { fail :full }
   if retired.id != survivor.id and @distinctions.may_concern(retired.id) {
     conflict = @distinctions.between(retired.id, survivor.id, id => @works.live_id(id))
     if conflict is some((a, b)) { fail :declared_distinct(a, b) }

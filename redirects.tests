@@ -202,3 +202,39 @@ test "a batch of undos is done whole or not at all" {
   index.undo_all([second, first, second])
   expect index.answers() == [1, 2, 3]
 }
+
+test "a table that's full refuses a new identifier, and still serves the ones that it has" {
+  var index = with_limits(0, Limits { identifiers: 2 })
+  for id in u64(1)..=2 { index.add(id) }
+  refused: Id = each(3, Id(Int.max_value()))
+  expect index.add(refused) fails :full
+  expect not index.has(refused) and not index.add(2)
+  index.merge(1, into: 2)
+  expect index.answers() == [2, 2]
+}
+
+test "a table that's out of merge numbers refuses a merge, even after an undo" {
+  var index = with_limits(0, Limits { merges: 2 })
+  for id in u64(1)..=4 { index.add(id) }
+  index.declare_distinct(2, 4)
+  index.merge(1, into: 2)
+  last = index.merge(2, into: 3)
+  expect index.merge(3, into: each(1, 4)) fails :full
+  expect index.merge(3, into: 5) fails :unknown_id(5)
+  expect index.answers() == [3, 3, 3, 4]
+  index.undo(last)
+  expect index.merge(2, into: 3) fails :full
+  expect index.undo(3) fails :unknown_merge(3)
+  expect index.answers() == [2, 2, 3, 4]
+}
+
+fn message(refusal: Refusal) -> Text { "{refusal}" }
+
+test message {
+  :unknown_id(7)           => "identifier 7 isn't known"
+  :declared_distinct(7, 5) => "7 and 5 were declared distinct"
+  :same_record(7)          => "both identifiers lead to record 7"
+  :unknown_merge(7)        => "merge 7 isn't known"
+  :already_undone(7)       => "merge 7 has already been undone"
+  :full                    => "the redirect table is full"
+}

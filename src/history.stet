@@ -33,7 +33,7 @@ pub fn History.new() -> History { History { entries: [] } }
 pub fn History.entry(self, number: Number) -> edit Entry { @entries[Int(number) - 1] }
 pub inline fn History.prefetch(self, number: Number) { @entries.prefetch(Int(number) - 1) }
 
-pub fn History.is_full(self) -> Bool { @entries.size == u32.max_value() }
+pub fn History.size(self) -> Size { @entries.size }
 pub fn History.has(self, number: Number) -> Bool { 1 <= number <= @entries.size }
 pub fn History.is_undone(self, number: Number) -> Bool { @entry(number).status.is_undone }
 

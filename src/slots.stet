@@ -172,8 +172,6 @@ pub fn Slots.set_link(edit self, at: Position, number: u32) { @links[at] = numbe
 pub inline fn Slots.prefetch(self, id: u64) { @slots.prefetch(@home(id)) }
 pub inline fn Slots.prefetch_link(self, id: u64) { @links.prefetch(@home(id)) }
 
-pub fn Slots.is_full(self) -> Bool { @size == max_capacity }
-
 // Returns the first vacant slot that a probe from `home` tries in its own line.
 inline fn Slots.vacancy_in_line(self, home: Position) -> Position? {
   line = @slots[line_start(home)..][..line_size]

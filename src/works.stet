@@ -15,8 +15,15 @@ import ./history { Entry, History, Number, lookahead }
 import ./replay { Piece, Seam }
 import ./slots { Capacity, Position, Shortcut, Slots, batch_size }
 
-// Both count merges. They change no answer, and tests lower them to reach every path.
-pub data Limits { small_work: Int where 0 <= it < 100 = 15, restamped_at_once: Size = 4096 }
+// Tests lower these to reach every path.
+pub data Limits {
+  // These two count merges, and change no answer.
+  small_work: Int where 0 <= it < 100 = 15,
+  restamped_at_once: Size = 4096,
+  // The table is full once it has this many.
+  identifiers: Capacity = slots.max_capacity,
+  merges: Number = u32.max_value(),
+}
 
 // A stamp is used again only if every slot that had it was rewritten.
 type Stamp = expired | current(Piece)
@@ -37,7 +44,8 @@ pub fn Works.new(capacity: Capacity, limits: Limits) -> Works {
 }
 
 pub fn Works.size(self) -> Size { @slots.size }
-pub fn Works.is_full(self) -> Bool { @slots.is_full() }
+pub fn Works.can_add(self) -> Bool { @slots.size < @limits.identifiers }
+pub fn Works.can_merge(self) -> Bool { @history.size() < @limits.merges }
 pub fn Works.has(self, id: u64) -> Bool { @slots.find(id) is not none }
 
 // Adds a live record, or returns false if its identifier is already known.
