@@ -4,6 +4,7 @@
 // A lookup mostly waits for memory, and the processor only overlaps several of those waits if each
 // takes few instructions. So most identifiers are in the first slot that's tried, and most of the
 // rest are in the same cache line. Only when that line is full does a probe go on to the next.
+part growing
 
 // A slot's place in the table. It changes when the table grows.
 pub type Position = Size
@@ -35,17 +36,14 @@ inline fn Slot.is_vacant(self) -> Bool { @shortcut == nowhere }
 const line_size = 4
 
 // `links` has each slot's other half, which is the number of a merge, or 0.
-pub type Slots { slots: List<Slot>, links: List<u32>, room: Size, pub readonly size: Size }
-  where slots.size > 0
+type Lines { slots: List<Slot>, links: List<u32> } where slots.size > 0
+
+pub type Slots { lines: Lines, room: Size, pub readonly size: Size }
 
 pub fn Slots.new(capacity: Capacity) -> Slots {
   count = max((2 * capacity).round_up(line_size), 6 * line_size)
-  Slots {
-    slots: List.filled(count, vacant),
-    links: List.filled(count, 0),
-    room: room_in(count),
-    size: 0,
-  }
+  lines = Lines { slots: List.filled(count, vacant), links: List.filled(count, 0) }
+  Slots { lines, room: room_in(count), size: 0 }
 }
 
 // At least half of the slots stay vacant, so a probe is short and always ends.
@@ -53,37 +51,39 @@ fn room_in(count: Size) -> Size { count / 2 }
 
 // Returns the first slot to try. The hashes that we tried with fewer steps crowded some strides of
 // identifiers together.
-inline fn Slots.home(self, id: u64) -> Position {
+inline fn Lines.home(self, id: u64) -> Position {
   folded = (id *% 0xd6e8_feb8_6659_fd93) ^ id.mul_high(0xd6e8_feb8_6659_fd93)
   Position((folded *% 0x9e37_79b9_7f4a_7c15).mul_high(u64(@slots.size)))
 }
 
 inline fn line_start(at: Position) -> Position { at & ~(line_size - 1) }
 
-spec fn Slots.holds(self, id: u64, shortcut: Shortcut) -> Bool {
+spec fn Lines.holds(self, id: u64, shortcut: Shortcut) -> Bool {
   any at in 0..@slots.size { @slots[at].id == id and @slots[at].shortcut == shortcut }
 }
 
 pub spec fn Slots.differs_only_in_shortcuts(self, other: Slots) -> Bool {
-  @links == other.links
-    and @slots.size == other.slots.size
-    and every at, slot in @slots { slot.id == other.slots[at].id }
+  @lines.links == other.lines.links
+    and @lines.slots.size == other.lines.slots.size
+    and every at, slot in @lines.slots { slot.id == other.lines.slots[at].id }
 }
 
 // Returns an identifier's live record, if it's in its home line with a direct shortcut.
 pub inline fn Slots.record_nearby(self, id: u64) -> u64? {
-  claim if result is some(live) { @holds(id, Shortcut(live)) and Shortcut(live).is_direct() }
+  claim if result is some(live) {
+    @lines.holds(id, Shortcut(live)) and Shortcut(live).is_direct()
+  }
 
-  home = @home(id)
-  slot = @slots[home]
+  home = @lines.home(id)
+  slot = @lines.slots[home]
   if slot.id == id and slot.shortcut.is_direct() { return u64(slot.shortcut) }
-  shortcut = @shortcut_in_line(line_start(home), id)
+  shortcut = @lines.shortcut_in_line(line_start(home), id)
   if shortcut.is_direct() { u64(shortcut) } else { none }
 }
 
 // Returns an identifier's shortcut if it's in this line, or else `nowhere`. Which slot has it can't
 // be predicted, so that's found without a branch, and 0 may be missed for a vacant slot.
-inline fn Slots.shortcut_in_line(self, start: Position, id: u64) -> Shortcut {
+inline fn Lines.shortcut_in_line(self, start: Position, id: u64) -> Shortcut {
   claim result == nowhere or @holds(id, result)
 
   line = @slots[start..start + line_size]
@@ -111,11 +111,11 @@ pub simd fn Slots.shortcuts_nearby(
   require ids.size <= batch_size, shortcuts.size == ids.size, others.size >= ids.size
 
   var starts = [Position(0); batch_size + lookahead], count: Size = 0
-  for i, id in ids { starts[i] = line_start(@home(id)) }
-  for start in starts[..lookahead] { @slots.prefetch(start) }
+  for i, id in ids { starts[i] = line_start(@lines.home(id)) }
+  for start in starts[..lookahead] { @lines.slots.prefetch(start) }
   for i, id in ids {
-    @slots.prefetch(starts[i + lookahead])
-    shortcut = @shortcut_in_line(starts[i], id)
+    @lines.slots.prefetch(starts[i + lookahead])
+    shortcut = @lines.shortcut_in_line(starts[i], id)
     shortcuts[i] = u64(shortcut)
     others[count] = u16(i)
     count += Int(not shortcut.is_direct())
@@ -124,10 +124,12 @@ pub simd fn Slots.shortcuts_nearby(
   count
 }
 
-pub inline fn Slots.prefetch_overflow(self, id: u64) { @slots.prefetch(@home(id) + line_size) }
+pub inline fn Slots.prefetch_overflow(self, id: u64) {
+  @lines.slots.prefetch(@lines.home(id) + line_size)
+}
 
 // Returns the identifier's slot, or else the vacant one where it belongs.
-fn Slots.probe(self, id: u64) -> Position {
+fn Lines.probe(self, id: u64) -> Position {
   var first = @home(id)
   loop {
     for turn in 0..line_size {
@@ -141,22 +143,24 @@ fn Slots.probe(self, id: u64) -> Position {
 
 pub inline fn Slots.find(self, id: u64) -> Position? {
   // One identifier is never mistaken for another, or for a vacant slot.
-  claim if result is some(found) { @slots[found].id == id and not @slots[found].is_vacant() }
+  claim if result is some(found) {
+    @lines.slots[found].id == id and not @lines.slots[found].is_vacant()
+  }
 
-  home = @home(id)
-  if @slots[home].id == id and not @slots[home].is_vacant() { return home }
+  home = @lines.home(id)
+  if @lines.slots[home].id == id and not @lines.slots[home].is_vacant() { return home }
 
   // Which other slot of the line has it can't be predicted, so that's found without a branch.
   start = line_start(home)
-  line = @slots[start..start + line_size]
+  line = @lines.slots[start..start + line_size]
   var lane = 0
   for other in 1..line_size {
     lane = if line[other].id == id { other } else { lane }
   }
 
   if line[lane].id == id and not line[lane].is_vacant() { return start + lane }
-  at = @probe(id)
-  if @slots[at].is_vacant() { none } else { at }
+  at = @lines.probe(id)
+  if @lines.slots[at].is_vacant() { none } else { at }
 }
 
 // Returns the slot of an identifier that's known to be in the table.
@@ -164,16 +168,16 @@ pub inline fn Slots.at(self, id: u64) -> Position {
   @find(id) else panic("no identifier is ever removed")
 }
 
-pub fn Slots.shortcut(self, at: Position) -> Shortcut { @slots[at].shortcut }
-pub fn Slots.set_shortcut(edit self, at: Position, to: Shortcut) { @slots[at].shortcut = to }
-pub fn Slots.link(self, at: Position) -> u32 { @links[at] }
-pub fn Slots.set_link(edit self, at: Position, number: u32) { @links[at] = number }
+pub fn Slots.shortcut(self, at: Position) -> Shortcut { @lines.slots[at].shortcut }
+pub fn Slots.set_shortcut(edit self, at: Position, to: Shortcut) { @lines.slots[at].shortcut = to }
+pub fn Slots.link(self, at: Position) -> u32 { @lines.links[at] }
+pub fn Slots.set_link(edit self, at: Position, number: u32) { @lines.links[at] = number }
 
-pub inline fn Slots.prefetch(self, id: u64) { @slots.prefetch(@home(id)) }
-pub inline fn Slots.prefetch_link(self, id: u64) { @links.prefetch(@home(id)) }
+pub inline fn Slots.prefetch(self, id: u64) { @lines.slots.prefetch(@lines.home(id)) }
+pub inline fn Slots.prefetch_link(self, id: u64) { @lines.links.prefetch(@lines.home(id)) }
 
 // Returns the first vacant slot that a probe from `home` tries in its own line.
-inline fn Slots.vacancy_in_line(self, home: Position) -> Position? {
+inline fn Lines.vacancy_in_line(self, home: Position) -> Position? {
   line = @slots[line_start(home)..][..line_size]
   var vacancies: u32 = 0
   for turn in 0..line_size {
@@ -184,7 +188,7 @@ inline fn Slots.vacancy_in_line(self, home: Position) -> Position? {
 }
 
 // Returns the same as `probe`, and is quicker for an identifier that isn't in the table.
-inline fn Slots.probe_for_new(self, id: u64) -> Position {
+inline fn Lines.probe_for_new(self, id: u64) -> Position {
   home = @home(id)
   if @slots[home].is_vacant() { return home }
   if id == vacant.id or @shortcut_in_line(line_start(home), id) != nowhere { return @probe(id) }
@@ -194,85 +198,14 @@ inline fn Slots.probe_for_new(self, id: u64) -> Position {
 // Adds an identifier, or returns false if it's already there.
 pub inline fn Slots.add(edit self, id: u64, shortcut: Shortcut) -> Bool {
   if @size == @room and @find(id) is none { @grow() }
-  at = @probe_for_new(id)
-  if not @slots[at].is_vacant() { return false }
-  @slots[at] = Slot { id, shortcut }
+  at = @lines.probe_for_new(id)
+  if not @lines.slots[at].is_vacant() { return false }
+  @lines.slots[at] = Slot { id, shortcut }
   @size += 1
   true
 }
 
-// How many slots a growing table moves at a time.
-const block_size = 256
-
-// Doubles the table in place, and keeps every link and shortcut. An identifier's new home is about
-// twice as far along as its old one, so working back from the end mostly writes to slots that have
-// been dealt with already. The few that would land elsewhere wait until the rest have moved.
-simd fn Slots.grow(edit self) {
-  var end = @slots.size, waiting = List<Moved>()
-  @slots.reserve_exact(end)
-  @links.reserve_exact(end)
-  @slots.grow_by(end, vacant)
-  @links.grow_by(end, 0)
-  @room = room_in(@slots.size)
-
-  var block = [Moved {}; block_size], evicted = [Moved {}; block_size]
-  while end > 0 {
-    start = max(end - block_size, 0)
-    count = @take_block(start, end, edit block)
-
-    // Each takes its home without a branch, and those that it evicts probe afterward.
-    var evicted_count = 0
-    for moved in block[..count] {
-      home = @home(moved.slot.id)
-      @slots.prefetch(home - 4 * block_size)
-      @links.prefetch(home - 4 * block_size)
-      if home < start {
-        waiting.push(moved)
-        continue
-      }
-
-      evicted[evicted_count] = Moved { slot: @slots[home], link: @links[home] }
-      evicted_count += Int(not @slots[home].is_vacant())
-      @put(home, moved)
-    }
-
-    for moved in evicted[..evicted_count] {
-      home = @home(moved.slot.id)
-      at = @vacancy_in_line(home) else @probe(moved.slot.id)
-
-      // A probe that wraps around may have passed slots that are about to be vacated.
-      if at < line_start(home) { waiting.push(moved) } else { @put(at, moved) }
-    }
-
-    end = start
-  }
-
-  for moved in waiting { @put(@probe(moved.slot.id), moved) }
-}
-
-type Moved { slot: Slot = vacant, link: u32 = 0 }
-
-inline fn Slots.put(edit self, at: Position, moved: Moved) {
-  @slots[at] = moved.slot
-  @links[at] = moved.link
-}
-
-// Empties a range of slots into `block`, and returns how many were in use.
-inline fn Slots.take_block(edit self, start: Position, end: Position, edit block: [Moved]) -> Size {
-  edit slots = @slots[start..end]
-  edit links = @links[start..end]
-  var count: Size = 0
-  for i, slot in slots {
-    block[count] = Moved { slot, link: links[i] }
-    count += Int(not slot.is_vacant())
-  }
-
-  slots.fill(vacant)
-  links.fill(0)
-  for at in start - 2 * block_size..start - block_size by line_size {
-    @slots.prefetch(at)
-    @links.prefetch(at)
-  }
-
-  count
+fn Slots.grow(edit self) {
+  @lines.grow()
+  @room = room_in(@lines.slots.size)
 }
