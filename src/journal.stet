@@ -1,0 +1,73 @@
+// The plain version that the table is proved against. It's only what the curators said, with no
+// links or shortcuts, and it works out every answer from the start. None of it is compiled.
+part proofs/journal
+
+// A merge stands until it's undone.
+pub spec data Logged { duplicate: u64, into: u64, stands: Bool }
+
+// Merges are numbered from 1.
+pub spec data Journal { merges: List<Logged> }
+
+pub spec fn Journal.size(self) -> Int { @merges.size }
+
+pub spec fn Journal.merge(self, number: Int) -> Logged {
+  if 1 <= number <= @size() {
+    @merges[number - 1]
+  } else {
+    Logged { duplicate: 0, into: 0, stands: false }
+  }
+}
+
+pub spec fn Journal.duplicate(self, number: Int) -> u64 { @merge(number).duplicate }
+pub spec fn Journal.into(self, number: Int) -> u64 { @merge(number).into }
+pub spec fn Journal.stands(self, number: Int) -> Bool { @merge(number).stands }
+
+// An identifier's live record, after the merges up to this number. A merge takes whatever led to
+// its duplicate's record, and sends it to the other's.
+pub spec fn Journal.live_at(self, number: Int, id: u64) -> u64 {
+  opaque
+
+  decreases max(number, 0)
+
+  if number <= 0 { return id }
+  before = @live_at(number - 1, id)
+  if @stands(number) and before == @live_at(number - 1, @duplicate(number)) {
+    @live_at(number - 1, @into(number))
+  } else {
+    before
+  }
+}
+
+pub spec fn Journal.live(self, id: u64) -> u64 { @live_at(@size(), id) }
+
+// The live record of the work that a merge is part of.
+pub spec fn Journal.work(self, number: Int) -> u64 { @live(@into(number)) }
+
+pub spec fn Journal.with_merge(self, duplicate: u64, into: u64) -> Journal {
+  Journal { merges: @merges + [Logged { duplicate, into, stands: true }] }
+}
+
+// The journal that there would be if this merge alone had never been recorded.
+pub spec fn Journal.without(self, number: Int) -> Journal {
+  if 1 <= number <= @size() { Journal { merges: @merges.without(number - 1) } } else { self }
+}
+
+// The two records that a merge found.
+pub spec fn Journal.retired(self, number: Int) -> u64 { @live_at(number - 1, @duplicate(number)) }
+pub spec fn Journal.survivor(self, number: Int) -> u64 { @live_at(number - 1, @into(number)) }
+
+pub spec fn Journal.retires(self, number: Int) -> Bool {
+  @stands(number) and @retired(number) != @survivor(number)
+}
+
+pub spec fn Journal.names(self, number: Int, id: u64) -> Bool {
+  @stands(number) and (id == @duplicate(number) or id == @into(number))
+}
+
+pub spec fn Journal.is_named_by(self, number: Int, id: u64) -> Bool {
+  opaque
+
+  decreases max(number, 0)
+
+  number > 0 and (@names(number, id) or @is_named_by(number - 1, id))
+}

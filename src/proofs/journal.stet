@@ -1,0 +1,219 @@
+// What follows from the plain version's definitions.
+part of journal
+
+pub proof fn Journal.step(self, number: Int, id: u64) {
+  require number > 0
+  claim @live_at(number, id)
+    == if @stands(number) and @live_at(number - 1, id) == @retired(number) {
+      @survivor(number)
+    } else {
+      @live_at(number - 1, id)
+    }
+
+  claim @is_named_by(number, id) == (@names(number, id) or @is_named_by(number - 1, id))
+
+  unfold @live_at(number, id)
+  unfold @is_named_by(number, id)
+}
+
+pub proof fn Journal.start(self, id: u64) {
+  claim @live_at(0, id) == id and not @is_named_by(0, id)
+}
+
+// A live record has always been live.
+pub proof fn Journal.was_live(self, earlier: Int, later: Int, id: u64) {
+  require 0 <= earlier <= later
+  decreases later
+  claim @live_at(earlier, @live_at(later, id)) == @live_at(later, id)
+
+  if later == 0 {
+    @start(id)
+    return
+  }
+
+  @step(later, id)
+  @was_live(min(earlier, later - 1), later - 1, id)
+  @was_live(min(earlier, later - 1), later - 1, @into(later))
+  @step(later, @live_at(later, id))
+}
+
+// Identifiers that share a record go on sharing one.
+pub proof fn Journal.stay_joined(self, earlier: Int, later: Int, a: u64, b: u64) {
+  require 0 <= earlier <= later
+  decreases later
+  claim if @live_at(earlier, a) == @live_at(earlier, b) { @live_at(later, a) == @live_at(later, b) }
+
+  if earlier < later {
+    @stay_joined(earlier, later - 1, a, b)
+    @step(later, a)
+    @step(later, b)
+  }
+}
+
+pub proof fn Journal.leads_on(self, earlier: Int, later: Int, id: u64) {
+  require 0 <= earlier <= later
+  claim @live_at(later, @live_at(earlier, id)) == @live_at(later, id)
+
+  @was_live(earlier, earlier, id)
+  @stay_joined(earlier, later, id, @live_at(earlier, id))
+}
+
+// All that a merge concerns is in one work from then on.
+pub proof fn Journal.joins(self, number: Int, later: Int) {
+  require @stands(number), number <= later
+  claim @live_at(later, @duplicate(number)) == @live_at(later, @into(number))
+  claim @live_at(later, @retired(number)) == @live_at(later, @into(number))
+  claim @live_at(later, @survivor(number)) == @live_at(later, @into(number))
+  claim @live_at(number, @into(number)) == @survivor(number)
+
+  @step(number, @duplicate(number))
+  @step(number, @into(number))
+  @stay_joined(number, later, @duplicate(number), @into(number))
+  @leads_on(number - 1, later, @duplicate(number))
+  @leads_on(number - 1, later, @into(number))
+}
+
+pub proof fn Journal.stays_retired(self, number: Int, later: Int) {
+  require @retires(number), number <= later
+  claim @live_at(later, @retired(number)) != @retired(number)
+
+  @was_live(number - 1, number - 1, @duplicate(number))
+  @step(number, @retired(number))
+  @was_live(number, later, @retired(number))
+}
+
+pub proof fn Journal.retired_once(self, a: Int, b: Int) {
+  require @retires(a), @retires(b)
+  claim a == b or @retired(a) != @retired(b)
+
+  if a != b {
+    @stays_retired(min(a, b), max(a, b) - 1)
+    @was_live(max(a, b) - 1, max(a, b) - 1, @duplicate(max(a, b)))
+  }
+}
+
+// The merge that retired an identifier.
+pub spec fn Journal.retirement(self, number: Int, id: u64) -> Int {
+  opaque
+
+  require number >= 0
+  decreases number
+  claim if @live_at(number, id) != id {
+    result <= number and @retires(result) and @retired(result) == id
+  }
+
+  if number == 0 { return 0 }
+  proof @step(number, id)
+  if @live_at(number - 1, id) == id { number } else { @retirement(number - 1, id) }
+}
+
+// The last merge that named an identifier.
+pub spec fn Journal.naming(self, number: Int, id: u64) -> Int {
+  opaque
+
+  require number >= 0
+  decreases number
+  claim if @is_named_by(number, id) { result <= number and @names(result, id) }
+
+  if number == 0 { return 0 }
+  proof @step(number, id)
+  if @names(number, id) { number } else { @naming(number - 1, id) }
+}
+
+pub proof fn Journal.stays_named(self, number: Int, later: Int, id: u64) {
+  require @names(number, id), number <= later
+  decreases later
+  claim @is_named_by(later, id)
+
+  @step(later, id)
+  if number < later { @stays_named(number, later - 1, id) }
+}
+
+// An identifier is alone in its work until a merge names it.
+pub proof fn Journal.alone(self, number: Int, id: u64) {
+  require number >= 0
+  decreases number
+  claim @is_named_by(number, id) or @live_at(number, id) == id
+  claim @is_named_by(number, id) == @is_named_by(number, @live_at(number, id))
+
+  if number == 0 {
+    @start(id)
+    return
+  }
+
+  @step(number, id)
+  @step(number, @live_at(number, id))
+  @alone(number - 1, id)
+  @alone(number - 1, @duplicate(number))
+  @alone(number - 1, @into(number))
+}
+
+pub proof fn Journal.same_start(self, other: Journal, number: Int, id: u64) {
+  require number >= 0
+  require every earlier in 1..=number { @merge(earlier) == other.merge(earlier) }
+  decreases number
+  claim @live_at(number, id) == other.live_at(number, id)
+  claim @is_named_by(number, id) == other.is_named_by(number, id)
+
+  if number == 0 {
+    @start(id)
+    other.start(id)
+    return
+  }
+
+  @step(number, id)
+  other.step(number, id)
+  @same_start(other, number - 1, id)
+  @same_start(other, number - 1, @duplicate(number))
+  @same_start(other, number - 1, @into(number))
+}
+
+// What recording one more merge does.
+pub proof fn Journal.appended(self, duplicate: u64, into: u64) {
+  spec next = @with_merge(duplicate, into)
+  claim next.size() == @size() + 1
+  claim every number in 1..=@size() { next.merge(number) == @merge(number) }
+  claim next.merge(next.size()) == Logged { duplicate, into, stands: true }
+  claim every number in 0..=@size() {
+    every id: u64 {
+      next.live_at(number, id) == @live_at(number, id)
+        and next.is_named_by(number, id) == @is_named_by(number, id)
+    }
+  } by {
+    @same_start(next, number, id)
+  }
+
+  claim every id: u64 {
+    next.live(id) == if @live(id) == @live(duplicate) { @live(into) } else { @live(id) }
+  } by {
+    next.step(next.size(), id)
+  }
+}
+
+// A merge that's undone has no effect on any answer.
+pub proof fn Journal.leaves_no_trace(self, before: Journal, undone: Int, number: Int, id: u64) {
+  require @size() == before.size(), 1 <= undone <= @size(), not @stands(undone)
+  require every other in 1..=@size() { other == undone or @merge(other) == before.merge(other) }
+  require 0 <= number <= @size()
+  decreases number
+
+  spec rest = before.without(undone)
+  spec place = if number < undone { number } else { number - 1 }
+
+  claim @live_at(number, id) == rest.live_at(place, id)
+
+  if number == 0 {
+    @start(id)
+    rest.start(id)
+    return
+  }
+
+  @step(number, id)
+  @leaves_no_trace(before, undone, number - 1, id)
+  if number != undone {
+    prove rest.merge(place) == @merge(number)
+    rest.step(place, id)
+    @leaves_no_trace(before, undone, number - 1, @duplicate(number))
+    @leaves_no_trace(before, undone, number - 1, @into(number))
+  }
+}
