@@ -1,0 +1,284 @@
+// What it takes for a list to be a work's merges, and when it goes on being so.
+part of journal
+
+// Whether a merge found this identifier in one of the two works that it joined.
+pub spec fn Journal.touches(self, number: Int, id: u64) -> Bool {
+  @live_at(number, id) == @live_at(number, @into(number))
+}
+
+// No merge is listed twice, or before one that made either of its records.
+pub spec fn Journal.is_ordered(self, merges: [u32]) -> Bool {
+  every j in 0..merges.size {
+    every i in 0..j {
+      merges[i] != merges[j]
+        and (merges[i] < merges[j] or not @touches(merges[i], @into(merges[j])))
+    }
+  }
+}
+
+pub spec fn Journal.belongs(self, number: Int, live: u64) -> Bool {
+  @stands(number) and @work(number) == live
+}
+
+pub spec fn Journal.is_work(self, live: u64, merges: [u32]) -> Bool {
+  opaque
+
+  @live(live) == live
+    and (every number in merges { @belongs(number, live) })
+    and (every number: u32 { not @belongs(number, live) or merges.has(number) })
+    and @is_ordered(merges)
+}
+
+// If this merge stands, the earlier ones before `at` made `first`, and the rest made `second`.
+pub spec fn Journal.is_seam(
+  self,
+  live: u64,
+  merges: [u32],
+  number: Int,
+  at: Int,
+  first: u64,
+  second: u64,
+) -> Bool {
+  opaque
+
+  number <= @size()
+    and (not @stands(number)
+      or (@work(number) == live
+        and first != second
+        and ((first == @retired(number) and second == @survivor(number))
+          or (second == @retired(number) and first == @survivor(number)))
+        and every i, earlier in merges {
+          earlier >= number
+            or @live_at(number - 1, @into(earlier)) == if i < at { first } else { second }
+        }))
+}
+
+// The two journals differ in nothing that concerns this work.
+pub spec fn Journal.keeps_work(self, before: Journal, live: u64) -> Bool {
+  opaque
+
+  @size() >= before.size()
+    and (every id: u64 { (@live(id) == live) == (before.live(id) == live) })
+    and (every number: Int { @belongs(number, live) == before.belongs(number, live) })
+    and (every number in 1..=before.size() {
+      @duplicate(number) == before.duplicate(number)
+        and @into(number) == before.into(number)
+        and (before.stands(number) or not @stands(number))
+    })
+    and every number in 0..=before.size() {
+      every id: u64 {
+        before.live(id) != live or @live_at(number, id) == before.live_at(number, id)
+      }
+    }
+}
+
+pub proof fn Journal.work_stays(self, before: Journal, live: u64, merges: [u32]) {
+  require @keeps_work(before, live), before.is_work(live, merges)
+  claim @is_work(live, merges)
+
+  unfold @keeps_work(before, live)
+  unfold before.is_work(live, merges)
+  unfold @is_work(live, merges)
+}
+
+pub proof fn Journal.seam_stays(
+  self,
+  before: Journal,
+  live: u64,
+  merges: [u32],
+  number: Int,
+  at: Int,
+  first: u64,
+  second: u64,
+) {
+  require @keeps_work(before, live), before.is_work(live, merges)
+  require before.is_seam(live, merges, number, at, first, second)
+  claim @is_seam(live, merges, number, at, first, second)
+
+  unfold @keeps_work(before, live)
+  unfold before.is_work(live, merges)
+  unfold before.is_seam(live, merges, number, at, first, second)
+  unfold @is_seam(live, merges, number, at, first, second)
+  if before.stands(number) { before.joins(number, before.size()) }
+}
+
+pub proof fn Journal.append_keeps(self, duplicate: u64, into: u64, live: u64) {
+  require live != @live(duplicate), live != @live(into)
+  claim @with_merge(duplicate, into).keeps_work(self, live)
+
+  @appended(duplicate, into)
+  unfold @with_merge(duplicate, into).keeps_work(self, live)
+}
+
+// A merge's work lists the merges of the two that it joined, in either order, and then itself.
+pub proof fn Journal.lists_join(
+  self,
+  duplicate: u64,
+  into: u64,
+  a: u64,
+  of_a: [u32],
+  b: u64,
+  of_b: [u32],
+  number: u32,
+) {
+  require number == @size() + 1, @is_work(a, of_a)
+  require if a == b { of_b.is_empty() } else { @is_work(b, of_b) }
+  require (a == @live(duplicate) and b == @live(into))
+    or (b == @live(duplicate) and a == @live(into))
+
+  spec next = @with_merge(duplicate, into)
+  spec all = of_a + of_b + [number]
+
+  claim next.is_work(@live(into), all)
+  claim a == b or next.is_seam(@live(into), all, number, of_a.size, a, b)
+
+  @appended(duplicate, into)
+  @was_live(@size(), @size(), into)
+  @was_live(@size(), @size(), duplicate)
+  unfold @is_work(a, of_a)
+  unfold @is_work(b, of_b)
+  prove every i in 0..all.size - 1 {
+    @belongs(all[i], if i < of_a.size { a } else { b })
+  }
+
+  prove every j in 0..all.size - 1 {
+    every i in 0..j {
+      all[i] != all[j] and (all[i] < all[j] or not @touches(all[i], @into(all[j])))
+    }
+  } by {
+    @stay_joined(all[i], @size(), @into(all[i]), @into(all[j]))
+  }
+
+  prove next.is_ordered(all)
+  prove every other: u32 { not next.belongs(other, @live(into)) or all.has(other) }
+  unfold next.is_work(@live(into), all)
+  unfold next.is_seam(@live(into), all, number, of_a.size, a, b)
+}
+
+// A seam lasts while its work only gains merges at the end of its list.
+pub proof fn Journal.seam_lasts(
+  self,
+  duplicate: u64,
+  into: u64,
+  live: u64,
+  merges: [u32],
+  added: u32,
+  number: Int,
+  at: Int,
+  first: u64,
+  second: u64,
+) {
+  require added == @size() + 1, live == @live(duplicate) or live == @live(into)
+  require @is_work(live, merges), @is_seam(live, merges, number, at, first, second)
+
+  spec next = @with_merge(duplicate, into)
+
+  claim next.is_seam(@live(into), merges + [added], number, at, first, second)
+
+  @appended(duplicate, into)
+  unfold @is_work(live, merges)
+  unfold @is_seam(live, merges, number, at, first, second)
+  unfold next.is_seam(@live(into), merges + [added], number, at, first, second)
+}
+
+// This is `before` with some of one work's merges undone.
+pub spec fn Journal.undoes(self, before: Journal, live: u64) -> Bool {
+  @size() == before.size() and every number in 1..=@size() {
+    @duplicate(number) == before.duplicate(number)
+      and @into(number) == before.into(number)
+      and (@stands(number) == before.stands(number) or before.belongs(number, live))
+  }
+}
+
+// Fewer merges can't join more identifiers.
+pub proof fn Journal.joins_no_more(self, before: Journal, live: u64, number: Int, id: u64) {
+  require @undoes(before, live), 0 <= number <= @size()
+  decreases number
+  claim before.live_at(number, @live_at(number, id)) == before.live_at(number, id)
+
+  if number == 0 {
+    @start(id)
+    return
+  }
+
+  @step(number, id)
+  @joins_no_more(before, live, number - 1, id)
+  @joins_no_more(before, live, number - 1, @duplicate(number))
+  @joins_no_more(before, live, number - 1, @into(number))
+  before.step(number, id)
+  before.step(number, @live_at(number, id))
+}
+
+pub proof fn Journal.stays_within(self, before: Journal, live: u64, number: Int, id: u64) {
+  require @undoes(before, live), 0 <= number <= @size()
+  claim before.live(@live_at(number, id)) == before.live(id)
+
+  @joins_no_more(before, live, number, id)
+  before.stay_joined(number, @size(), id, @live_at(number, id))
+}
+
+pub proof fn Journal.spares_others(self, before: Journal, live: u64, number: Int, id: u64) {
+  require @undoes(before, live), 0 <= number <= @size(), before.live(id) != live
+  decreases number
+  claim @live_at(number, id) == before.live_at(number, id)
+  claim @is_named_by(number, id) == before.is_named_by(number, id)
+
+  if number == 0 {
+    @start(id)
+    before.start(id)
+    return
+  }
+
+  @step(number, id)
+  before.step(number, id)
+  @spares_others(before, live, number - 1, id)
+  if before.stands(number) {
+    before.joins(number, @size())
+    before.leads_on(number - 1, @size(), id)
+    if before.work(number) == live {
+      @stays_within(before, live, number - 1, @duplicate(number))
+    } else {
+      @spares_others(before, live, number - 1, @duplicate(number))
+      @spares_others(before, live, number - 1, @into(number))
+    }
+  }
+}
+
+pub proof fn Journal.undo_keeps(self, before: Journal, live: u64, other: u64) {
+  require @undoes(before, live), before.live(other) != live
+  claim @keeps_work(before, other)
+
+  prove every number in 0..=@size() {
+    every id: u64 {
+      before.live(id) == live or @live_at(number, id) == before.live_at(number, id)
+    }
+  } by {
+    if before.live(id) != live { @spares_others(before, live, number, id) }
+  }
+
+  prove every id: u64 { (@live(id) == other) == (before.live(id) == other) } by {
+    @stays_within(before, live, @size(), id)
+    before.was_live(@size(), @size(), id)
+  }
+
+  prove every id: u64 { before.live(id) != other or before.live(id) != live } by {
+    before.was_live(@size(), @size(), id)
+  }
+
+  unfold @keeps_work(before, other)
+}
+
+pub proof fn Journal.stays_ordered(self, before: Journal, live: u64, merges: [u32]) {
+  require @undoes(before, live), before.is_work(live, merges)
+  claim @is_ordered(merges)
+
+  unfold before.is_work(live, merges)
+  prove every j in 0..merges.size {
+    every i in 0..j {
+      before.touches(merges[i], @into(merges[j])) or not @touches(merges[i], @into(merges[j]))
+    }
+  } by {
+    @joins_no_more(before, live, merges[i], @into(merges[i]))
+    @joins_no_more(before, live, merges[i], @into(merges[j]))
+  }
+}
