@@ -1,6 +1,6 @@
 // The plain version that the table is proved against. It's only what the curators said, with no
 // links or shortcuts, and it works out every answer from the start. None of it is compiled.
-part proofs/journal, proofs/listing
+part proofs/journal, proofs/listing, proofs/reordering
 
 // A merge stands until it's undone.
 pub spec data Logged { duplicate: u64, into: u64, stands: Bool }

@@ -1,0 +1,322 @@
+// Why an undo can go by a work's list, though that isn't in the order that its merges were made.
+part of journal
+
+// The journal of just these merges, in this order.
+pub spec fn Journal.excerpt(self, merges: [u32]) -> Journal {
+  opaque
+
+  claim result.size() == merges.size
+  claim every place in 1..=merges.size { result.merge(place) == @merge(merges[place - 1]) }
+
+  Journal { merges: merges.map(number => @merge(number)) }
+}
+
+// The merges that concern any one identifier are listed in order.
+proof fn Journal.in_order(self, merges: [u32], i: Int, j: Int, id: u64) {
+  require @is_ordered(merges), 0 <= i < j < merges.size
+  claim if @touches(merges[i], id) and @touches(merges[j], id) { merges[i] < merges[j] }
+
+  if merges[j] < merges[i] { @stay_joined(merges[j], merges[i], id, @into(merges[j])) }
+}
+
+proof fn Journal.is_listed(self, before: Journal, live: u64, merges: [u32], number: Int, id: u64) {
+  require @undoes(before, live), before.is_work(live, merges), @size() <= u32.max_value()
+  require before.live(id) == live, @stands(number), @touches(number, id)
+  claim merges.has(u32(number))
+
+  unfold before.is_work(live, merges)
+  @stays_within(before, live, number, id)
+  @stays_within(before, live, number, @into(number))
+  prove before.belongs(u32(number), live)
+}
+
+// The first `count` of the list are, as far as this identifier goes, the merges up to `number`.
+spec fn Journal.is_level(self, merges: [u32], count: Int, number: Int, id: u64) -> Bool {
+  every i, listed in merges {
+    if @stands(listed) and @touches(listed, id) { (listed <= number) == (i < count) }
+  }
+}
+
+proof fn Journal.level_before(self, merges: [u32], at: Int, id: u64) {
+  require @is_ordered(merges), 0 <= at < merges.size, @touches(merges[at], id)
+  claim @is_level(merges, at, merges[at] - 1, id)
+
+  prove every i, listed in merges {
+    not @touches(listed, id) or (listed < merges[at]) == (i < at)
+  } by {
+    if i != at { @in_order(merges, min(i, at), max(i, at), id) }
+  }
+}
+
+proof fn Journal.level_agrees(
+  self,
+  before: Journal,
+  live: u64,
+  merges: [u32],
+  count: Int,
+  number: Int,
+  id: u64,
+) {
+  require @undoes(before, live), before.is_work(live, merges), @size() <= u32.max_value()
+  require 0 <= count <= merges.size, 0 <= number <= @size(), before.live(id) == live
+  require @is_level(merges, count, number, id)
+  decreases (count, number)
+
+  spec excerpt = @excerpt(merges)
+
+  claim excerpt.live_at(count, id) == @live_at(number, id)
+  claim excerpt.is_named_by(count, id) == @is_named_by(number, id)
+
+  if number > 0 {
+    @step(number, id)
+    if @stands(number) { @joins(number, number) }
+    if not (@stands(number) and @touches(number, id)) {
+      @level_agrees(before, live, merges, count, number - 1, id)
+      return
+    }
+
+    @is_listed(before, live, merges, number, id)
+  }
+
+  if count == 0 {
+    @start(id)
+    excerpt.start(id)
+    return
+  }
+
+  last = merges[count - 1]
+  excerpt.step(count, id)
+  prove excerpt.merge(count) == @merge(last)
+  if not @stands(last) {
+    @level_agrees(before, live, merges, count - 1, number, id)
+    return
+  }
+
+  @stays_ordered(before, live, merges)
+  prove before.belongs(last, live) by { unfold before.is_work(live, merges) }
+  before.joins(last, @size())
+  @joins(last, last)
+  @level_before(merges, count - 1, @duplicate(last))
+  @level_before(merges, count - 1, @into(last))
+  @level_agrees(before, live, merges, count - 1, last - 1, @duplicate(last))
+  @level_agrees(before, live, merges, count - 1, last - 1, @into(last))
+  @step(last, id)
+  if @touches(last, id) {
+    @level_before(merges, count - 1, id)
+    prove number == last
+    @level_agrees(before, live, merges, count - 1, last - 1, id)
+  } else {
+    @level_agrees(before, live, merges, count - 1, number, id)
+    if number < last {
+      @leads_on(number, last - 1, id)
+      @was_live(last - 1, last - 1, @duplicate(last))
+    } else {
+      @was_live(last, number, id)
+      if @retires(last) { @stays_retired(last, last) }
+    }
+  }
+}
+
+// The merge at `place` in an excerpt does just what it does in the whole journal.
+pub spec fn Journal.does_the_same(self, place: Int, whole: Journal, number: Int) -> Bool {
+  @merge(place) == whole.merge(number)
+    and (not whole.stands(number)
+      or (@retired(place) == whole.retired(number)
+        and @survivor(place) == whole.survivor(number)
+        and @is_named_by(place - 1, @duplicate(place))
+          == whole.is_named_by(number - 1, @duplicate(place))
+        and @is_named_by(place - 1, @into(place)) == whole.is_named_by(number - 1, @into(place))))
+}
+
+// Replaying a work's list gives the journal's answers, even with some of those merges undone.
+pub proof fn Journal.list_replays(self, before: Journal, live: u64, merges: [u32]) {
+  require @undoes(before, live), before.is_work(live, merges), @size() <= u32.max_value()
+
+  spec excerpt = @excerpt(merges)
+
+  claim every id: u64 { before.live(id) != live or excerpt.live(id) == @live(id) } by {
+    if before.live(id) == live {
+      @level_agrees(before, live, merges, merges.size, @size(), id)
+    }
+  }
+
+  claim every i, number in merges { excerpt.does_the_same(i + 1, self, number) } by {
+    @place_replays(before, live, merges, i)
+  }
+}
+
+proof fn Journal.place_replays(self, before: Journal, live: u64, merges: [u32], at: Int) {
+  require @undoes(before, live), before.is_work(live, merges), @size() <= u32.max_value()
+  require 0 <= at < merges.size
+  claim @excerpt(merges).does_the_same(at + 1, self, merges[at])
+
+  number = merges[at]
+  if not @stands(number) { return }
+  @stays_ordered(before, live, merges)
+  prove before.belongs(number, live) by { unfold before.is_work(live, merges) }
+  before.joins(number, @size())
+  @joins(number, number)
+  @level_before(merges, at, @duplicate(number))
+  @level_before(merges, at, @into(number))
+  @level_agrees(before, live, merges, at, number - 1, @duplicate(number))
+  @level_agrees(before, live, merges, at, number - 1, @into(number))
+}
+
+// Those of the first `count` merges that belong to a work.
+pub spec fn Journal.share(self, live: u64, merges: [u32], count: Int) -> [u32] {
+  opaque
+
+  require 0 <= count <= merges.size
+  decreases count
+
+  if count == 0 { return [] }
+  last = merges[count - 1]
+  @share(live, merges, count - 1) + if @belongs(last, live) { [last] } else { [] }
+}
+
+proof fn Journal.share_is_ordered(self, live: u64, merges: [u32], count: Int) {
+  require 0 <= count <= merges.size, @is_ordered(merges)
+  decreases count
+
+  spec share = @share(live, merges, count)
+
+  claim every number in share { @belongs(number, live) and merges[..count].has(number) }
+  claim every i in 0..count { not @belongs(merges[i], live) or share.has(merges[i]) }
+  claim @is_ordered(share)
+
+  unfold @share(live, merges, count)
+  if count > 0 { @share_is_ordered(live, merges, count - 1) }
+}
+
+// Sharing out a work's list, in its order, gives the lists of the works that an undo leaves.
+pub proof fn Journal.share_is_work(self, before: Journal, live: u64, merges: [u32], piece: u64) {
+  require @undoes(before, live), before.is_work(live, merges)
+  require @live(piece) == piece, before.live(piece) == live
+  claim @is_work(piece, @share(piece, merges, merges.size))
+
+  @stays_ordered(before, live, merges)
+  @share_is_ordered(piece, merges, merges.size)
+  unfold before.is_work(live, merges)
+  prove every number: u32 { not @belongs(number, piece) or before.belongs(number, live) } by {
+    @stays_within(before, live, @size(), @into(number))
+  }
+
+  unfold @is_work(piece, @share(piece, merges, merges.size))
+}
+
+pub proof fn Journal.share_of_kept(self, live: u64, merges: [u32], count: Int, kept: u64) {
+  require 0 <= count <= merges.size, every i in 0..count { @belongs(merges[i], kept) }
+  decreases count
+  claim @share(live, merges, count) == if live == kept { merges[..count] } else { [] }
+
+  unfold @share(live, merges, count)
+  if count > 0 { @share_of_kept(live, merges, count - 1, kept) }
+}
+
+// The last in a work's list is its latest merge, so undoing that goes back to just before it.
+pub proof fn Journal.last_undone(self, before: Journal, live: u64, merges: [u32]) {
+  require merges.size > 0, before.is_work(live, merges), @size() <= u32.max_value()
+  require @is_without_last(before, merges)
+
+  spec last = merges[merges.size - 1]
+
+  claim @undoes(before, live) and before.belongs(last, live) and before.survivor(last) == live
+  claim every number in merges[..merges.size - 1] { number < last }
+  claim every number in last + 1..=@size() { not before.belongs(number, live) }
+  claim every number in 0..last {
+    every id: u64 {
+      @live_at(number, id) == before.live_at(number, id)
+        and @is_named_by(number, id) == before.is_named_by(number, id)
+    }
+  }
+
+  claim every id: u64 {
+    if before.live(id) == live {
+      @live(id) == before.live_at(last - 1, id)
+        and (@live(id) == live or @live(id) == before.retired(last))
+    } else {
+      @live(id) == before.live(id)
+    }
+  }
+
+  unfold before.is_work(live, merges)
+  prove before.belongs(last, live)
+  before.undoes_nothing(live)
+  before.last_is_latest(live, merges, @size())
+  prove every number in last + 1..=@size() { not before.belongs(number, live) } by {
+    prove number == u32(number)
+  }
+
+  before.joins(last, last)
+  before.at_rest(before, live, last, @size(), @into(last))
+  prove every number in 0..last {
+    every id: u64 {
+      @live_at(number, id) == before.live_at(number, id)
+        and @is_named_by(number, id) == before.is_named_by(number, id)
+    }
+  } by {
+    @same_start(before, number, id)
+  }
+
+  prove every id: u64 {
+    if before.live(id) == live {
+      @live(id) == before.live_at(last - 1, id)
+        and (@live(id) == live or @live(id) == before.retired(last))
+    } else {
+      @live(id) == before.live(id)
+    }
+  } by {
+    if before.live(id) == live {
+      before.at_rest(before, live, last, @size(), id)
+      before.step(last, id)
+      @at_rest(before, live, last - 1, @size(), id)
+    } else {
+      @spares_others(before, live, @size(), id)
+    }
+  }
+}
+
+pub spec fn Journal.is_without_last(self, before: Journal, merges: [u32]) -> Bool {
+  merges.size > 0 and @size() == before.size() and every number in 1..=@size() {
+    @duplicate(number) == before.duplicate(number)
+      and @into(number) == before.into(number)
+      and @stands(number) == (before.stands(number) and number != merges[merges.size - 1])
+  }
+}
+
+pub proof fn Journal.undoes_nothing(self, live: u64) { claim @undoes(self, live) }
+
+// A work's answers don't change after its latest merge.
+proof fn Journal.at_rest(self, before: Journal, live: u64, from: Int, to: Int, id: u64) {
+  require @undoes(before, live), 0 <= from <= to <= @size(), before.live(id) == live
+  require every number in from + 1..=to { not @stands(number) or before.work(number) != live }
+  decreases to
+  claim @live_at(to, id) == @live_at(from, id)
+
+  if from == to { return }
+  @at_rest(before, live, from, to - 1, id)
+  @step(to, id)
+  @stays_within(before, live, to - 1, id)
+  @stays_within(before, live, to - 1, @duplicate(to))
+  if @stands(to) { before.joins(to, @size()) }
+}
+
+proof fn Journal.last_is_latest(self, live: u64, merges: [u32], limit: Int) {
+  require merges.size > 0, @is_work(live, merges), 0 <= limit <= @size() <= u32.max_value()
+  require every number in limit + 1..=@size() { not @belongs(number, live) }
+  decreases limit
+  claim every number in merges { number <= merges[merges.size - 1] }
+
+  unfold @is_work(live, merges)
+  last = merges[merges.size - 1]
+  prove @belongs(last, live)
+  if not @belongs(limit, live) {
+    @last_is_latest(live, merges, limit - 1)
+    return
+  }
+
+  @at_rest(self, live, limit, @size(), @into(limit))
+  @at_rest(self, live, limit, @size(), @into(last))
+  prove merges.has(u32(limit))
+  prove limit == last
+}
