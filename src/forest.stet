@@ -2,7 +2,7 @@
 part proofs/forest
 
 import splitmix
-import ./replay { Piece, are_apart }
+import ./history { Piece, are_apart }
 
 // Node 0 stands for the whole of the work that wasn't rewound, and so for every identifier that has
 // no node of its own.

@@ -1,4 +1,8 @@
 // The merges that have been recorded, by number.
+part replay, proofs/history, proofs/replay
+
+import ./forest { Forest, Node }
+import ./journal { Journal, Logged }
 
 // Merges are numbered from 1 in the order that they're recorded, and 0 stands for none.
 pub type Number = u32
@@ -26,11 +30,23 @@ pub table Status | retires: Bool | is_undone: Bool {
   dropped        | false         | true
 }
 
-pub type History { entries: List<Entry> }
+pub type History { entries: List<Entry>, pub readonly journal: ProofOnly<Journal> }
+  claim @entries.size == @journal.size() <= u32.max_value()
+  claim are_faithful(@entries, @journal)
 
-pub fn History.new() -> History { History { entries: [] } }
+pub fn History.new() -> History {
+  claim result.journal.size() == 0
 
-pub fn History.entry(self, number: Number) -> edit Entry { @entries[Int(number) - 1] }
+  History { entries: [], journal: proof_only(Journal { merges: [] }) }
+}
+
+pub inline fn History.entry(self, number: Number) -> Entry {
+  claim 1 <= number <= @journal.size() and result.tells(@journal, number)
+  claim result == @entries[number - 1]
+
+  @entries[Int(number) - 1]
+}
+
 pub inline fn History.prefetch(self, number: Number) { @entries.prefetch(Int(number) - 1) }
 
 pub fn History.size(self) -> Size { @entries.size }
@@ -38,13 +54,29 @@ pub fn History.has(self, number: Number) -> Bool { 1 <= number <= @entries.size 
 pub fn History.is_undone(self, number: Number) -> Bool { @entry(number).status.is_undone }
 
 pub inline fn History.record(edit self, entry: Entry) -> Number {
+  proved require entry.comes_next(@journal)
+  claim @journal == (old @journal).with_merge(entry.duplicate, entry.into)
+    and result == @journal.size()
+  claim @has_marks_of(old self)
+  claim every number: Int {
+    @previous(number) == if number == result { entry.previous } else { (old self).previous(number) }
+  }
+
+  number = Number(@entries.size + 1)
+  proof @journal.appended(entry.duplicate, entry.into)
   @entries.push(entry)
-  Number(@entries.size)
+  @journal = proof_only(@journal.with_merge(entry.duplicate, entry.into))
+  number
 }
 
 // Marks a merge as undone. The caller has to take it out of its work.
 pub fn History.withdraw(edit self, number: Number) {
-  edit entry = @entry(number)
+  claim @journal == old @journal and @has_chains_of(old self)
+  claim every other: Int {
+    @is_marked(other) == (other == number or (old self).is_marked(other))
+  }
+
+  edit entry = @entries[Int(number) - 1]
   entry.status = if entry.status.retires { :withdrawn } else { :dropped }
 }
 
@@ -73,21 +105,55 @@ pub inline fn History.each_listed(self, merges: [Number], visit: fn(Number, Entr
   }
 }
 
-// Adds a small work's merges to a list, from the first to the last.
-pub fn History.unchain(self, last: Number, edit merges: List<Number>) {
-  start = merges.size
-  @each_chained(last, (number, _) => merges.push(number))
-  merges[start..].reverse()
+// Returns a small work's merges, from the first to the last.
+pub fn History.unchain(self, last: Number, chain: ProofOnly<List<Number>>) -> List<Number> {
+  proved require @is_chain(last, chain)
+  claim result == chain
+
+  var merges = List<Number>(), number = last
+  merges.reserve(@count(last))
+  while number != 0 {
+    invariant merges.size <= chain.size
+      and every i, listed in merges { listed == chain[chain.size - 1 - i] }
+    invariant number
+      == if merges.size == chain.size { 0 } else { chain[chain.size - 1 - merges.size] }
+
+    merges.push(number)
+    number = @entry(number).previous
+  }
+
+  merges.reverse()
+  merges
 }
 
 // Makes these the merges of a small work, and returns the last of them.
 pub fn History.chain(edit self, merges: [Number]) -> Number {
+  proved require has_no_repeats(merges)
+  claim @journal == old @journal and @has_marks_of(old self) and @is_chain(result, merges)
+  claim every other: Number {
+    merges.has(other) or @previous(other) == (old self).previous(other)
+  }
+
   var last: Number = 0
   for i, number in merges {
-    edit entry = @entry(number)
-    (entry.previous, entry.count) = (last, u8(i + 1))
+    invariant @journal == old @journal and @has_marks_of(old self) and @is_chain(last, merges[..i])
+    invariant every other: Number {
+      merges.has(other) or @previous(other) == (old self).previous(other)
+    }
+
+    @set_previous(number, last)
+    @entries[Int(number) - 1].count = u8(i + 1)
     last = number
   }
 
   last
+}
+
+pub inline fn History.set_previous(edit self, number: Number, previous: Number) {
+  claim @journal == old @journal and @has_marks_of(old self) and number != 0
+  claim every other: Int {
+    @previous(other) == if other == number { previous } else { (old self).previous(other) }
+  }
+
+  @entries[Int(number) - 1].previous = previous
 }

@@ -13,22 +13,20 @@ pub inline fn Works.merge(
   require @is_live(retired), @is_live(survivor)
 
   is_redundant = retired.id == survivor.id
-  number = @history.record(Entry {
+  entry = Entry {
     duplicate,
     into,
     retired: retired.id,
     status: if is_redundant { :redundant } else { :effective },
     introduces_duplicate: not is_redundant and @is_alone(retired),
     introduces_into: @is_alone(survivor),
-  })
-
-  if @slots.shortcut(retired.at).is_direct() and @slots.shortcut(survivor.at).is_direct() {
-    @join_small(retired, survivor, number)
-  } else {
-    @join_large(retired, survivor, number)
   }
 
-  number
+  if @slots.shortcut(retired.at).is_direct() and @slots.shortcut(survivor.at).is_direct() {
+    @join_small(retired, survivor, entry)
+  } else {
+    @join_large(retired, survivor, entry)
+  }
 }
 
 inline fn Works.is_live(self, record: Record) -> Bool {
@@ -44,7 +42,7 @@ inline fn Works.is_alone(self, record: Record) -> Bool {
   }
 }
 
-inline fn Works.join_small(edit self, retired: Record, survivor: Record, number: Number) {
+inline fn Works.join_small(edit self, retired: Record, survivor: Record, entry: Entry) -> Number {
   var last = @slots.link(survivor.at), count = @history.count(last) + 1
   if retired.id != survivor.id {
     moved = @slots.link(retired.at)
@@ -55,13 +53,13 @@ inline fn Works.join_small(edit self, retired: Record, survivor: Record, number:
     }
 
     @slots.set_shortcut(retired.at, Shortcut(survivor.id))
-    @slots.set_link(retired.at, number)
   }
 
-  edit entry = @history.entry(number)
-  (entry.previous, entry.count) = (last, count)
+  number = @history.record(Entry { ..entry, previous: last, count })
+  @slots.set_link(retired.at, number)
   @slots.set_link(survivor.at, number)
   if count > @limits.small_work { @enlarge(survivor) }
+  number
 }
 
 // Gives a small work's aliases another shortcut, and chains its merges after `previous`.
@@ -73,7 +71,7 @@ fn Works.redirect_chain(edit self, last: Number, to: Shortcut, previous: Number)
   })
 
   @history.each_chained(last, (_, entry) => redirect(edit @slots, entry, to))
-  @history.entry(first).previous = previous
+  @history.set_previous(first, previous)
 }
 
 // Gives a small work a stamp.
@@ -84,7 +82,8 @@ fn Works.enlarge(edit self, record: Record) {
   @file_large(work, stamp)
 }
 
-fn Works.join_large(edit self, retired: Record, survivor: Record, number: Number) {
+fn Works.join_large(edit self, retired: Record, survivor: Record, entry: Entry) -> Number {
+  number = @history.record(entry)
   (kept, moved) = if @weight(retired) > @weight(survivor) {
     (retired, survivor)
   } else {
@@ -113,6 +112,7 @@ fn Works.join_large(edit self, retired: Record, survivor: Record, number: Number
   edit work = @large(stamp)
   work.live = survivor.id
   work.merges.push(number)
+  number
 }
 
 // In a merge, the heavier work keeps its stamp.

@@ -63,10 +63,11 @@ fn Works.split(edit self, record: Record, undone_count: Size) {
   before = @slots.shortcut(record.at)
   work = @take_work(record)
   for number in work.merges.last_items(lookahead) { @prefetch(@history.entry(number).retired) }
-  var large = List<Piece>()
-  pieces = replay.split(edit @history, work, undone_count, (id, number) => {
-    @slots.set_link(@slots.at(id), number)
-  })
+  var large = List<Piece>(), relinked = List<Number>()
+  pieces = @history.split(work, undone_count, edit relinked)
+  for number in relinked {
+    @slots.set_link(@slots.at(@history.entry(number).retired), number)
+  }
 
   for piece in take pieces {
     if @is_small(piece) { @file_small(piece, before) } else { large.push(piece) }

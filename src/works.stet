@@ -11,8 +11,7 @@
 //   record's own shortcut is always current.
 part merging, undoing
 
-import ./history { Entry, History, Number, lookahead }
-import ./replay { Piece, Seam }
+import ./history { Entry, History, Number, Piece, Seam, lookahead }
 import ./slots { Capacity, Position, Shortcut, Slots, batch_size }
 
 // Tests lower these to reach every path.
@@ -185,8 +184,7 @@ fn Works.redirect_all(edit self, merges: [Number], to: Shortcut) {
 fn Works.take_work(edit self, record: Record) -> Piece {
   shortcut = @slots.shortcut(record.at)
   if shortcut.is_direct() {
-    var merges = List<Number>()
-    @history.unchain(@slots.link(record.at), edit merges)
+    merges = @history.unchain(@slots.link(record.at), proof_only([]))
     return Piece { live: record.id, merges }
   }
 

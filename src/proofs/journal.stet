@@ -16,6 +16,21 @@ pub proof fn Journal.step(self, number: Int, id: u64) {
   unfold @is_named_by(number, id)
 }
 
+pub proof fn Journal.steps(self, number: Int) {
+  require number > 0
+  claim every id: u64 {
+    @live_at(number, id)
+        == (if @stands(number) and @live_at(number - 1, id) == @retired(number) {
+          @survivor(number)
+        } else {
+          @live_at(number - 1, id)
+        })
+      and @is_named_by(number, id) == (@names(number, id) or @is_named_by(number - 1, id))
+  } by {
+    @step(number, id)
+  }
+}
+
 pub proof fn Journal.start(self, id: u64) {
   claim @live_at(0, id) == id and not @is_named_by(0, id)
 }

@@ -145,7 +145,7 @@ pub proof fn Journal.list_replays(self, before: Journal, live: u64, merges: [u32
   }
 }
 
-proof fn Journal.place_replays(self, before: Journal, live: u64, merges: [u32], at: Int) {
+pub proof fn Journal.place_replays(self, before: Journal, live: u64, merges: [u32], at: Int) {
   require @undoes(before, live), before.is_work(live, merges), @size() <= u32.max_value()
   require 0 <= at < merges.size
   claim @excerpt(merges).does_the_same(at + 1, self, merges[at])
@@ -285,6 +285,95 @@ pub spec fn Journal.is_without_last(self, before: Journal, merges: [u32]) -> Boo
 }
 
 pub proof fn Journal.undoes_nothing(self, live: u64) { claim @undoes(self, live) }
+
+// Some of the works that undoing the last merge leaves have a stretch of the list as it stands.
+pub proof fn Journal.stretch_is_work(
+  self,
+  before: Journal,
+  live: u64,
+  merges: [u32],
+  from: Int,
+  to: Int,
+  piece: u64,
+) {
+  require before.is_work(live, merges), @size() <= u32.max_value(), @is_without_last(before, merges)
+  require 0 <= from <= to < merges.size, @live(piece) == piece, before.live(piece) == live
+  require every i in 0..merges.size - 1 { (@work(merges[i]) == piece) == (from <= i < to) }
+  claim @is_work(piece, merges[from..to])
+
+  prove @undoes(before, live) and every i in 0..merges.size - 1 { @stands(merges[i]) } by {
+    unfold before.is_work(live, merges)
+  }
+
+  @stays_ordered(before, live, merges)
+  prove @is_ordered(merges[from..to])
+  prove every number: u32 { not @belongs(number, piece) or merges[from..to].has(number) } by {
+    @stays_within(before, live, @size(), @into(number))
+    unfold before.is_work(live, merges)
+    if merges.find(number) is some(at) {
+      prove not from <= at < to or merges[from..to][at - from] == number
+    }
+  }
+
+  unfold @is_work(piece, merges[from..to])
+}
+
+pub proof fn Journal.seam_undone(
+  self,
+  before: Journal,
+  live: u64,
+  merges: [u32],
+  at: Int,
+  first: u64,
+  second: u64,
+) {
+  require before.is_work(live, merges), @size() <= u32.max_value(), @is_without_last(before, merges)
+  require 0 <= at < merges.size,
+    before.is_seam(live, merges, merges[merges.size - 1], at, first, second)
+  claim first != second and before.live(first) == live and before.live(second) == live
+  claim @is_work(first, merges[..at]) and @is_work(second, merges[at..merges.size - 1])
+  claim every id: u64 {
+    before.live(id) != live or @live(id) == first or @live(id) == second
+  }
+
+  last = merges[merges.size - 1]
+  @last_undone(before, live, merges)
+  unfold before.is_seam(live, merges, last, at, first, second)
+  before.joins(last, @size())
+  before.was_live(last - 1, last - 1, before.duplicate(last))
+  before.was_live(last - 1, last - 1, before.into(last))
+  prove every i in 0..merges.size - 1 {
+    @work(merges[i]) == if i < at { first } else { second }
+  } by {
+    prove before.belongs(merges[i], live) by { unfold before.is_work(live, merges) }
+    prove merges[..merges.size - 1][i] < last
+  }
+
+  @stretch_is_work(before, live, merges, 0, at, first)
+  @stretch_is_work(before, live, merges, at, merges.size - 1, second)
+}
+
+// All of `was` stood, and some of it has been undone.
+pub spec fn Journal.is_part_of(self, was: Journal) -> Bool {
+  @size() == was.size() and every place in 1..=@size() {
+    was.stands(place)
+      and @duplicate(place) == was.duplicate(place)
+      and @into(place) == was.into(place)
+  }
+}
+
+pub proof fn Journal.names_no_more(self, was: Journal, count: Int, id: u64) {
+  require @is_part_of(was), count >= 0
+  claim was.is_named_by(count, id) or (not @is_named_by(count, id) and @live_at(count, id) == id)
+
+  @alone(count, id)
+  if @is_named_by(count, id) { was.stays_named(@naming(count, id), count, id) }
+}
+
+// The merge retires a record that it didn't before.
+pub spec fn Journal.retires_anew(self, before: Journal, number: Int) -> Bool {
+  @retires(number) and not (before.retires(number) and before.retired(number) == @retired(number))
+}
 
 // A work's answers don't change after its latest merge.
 proof fn Journal.at_rest(self, before: Journal, live: u64, from: Int, to: Int, id: u64) {
