@@ -30,7 +30,7 @@ pub inline fn Works.merge(
 }
 
 inline fn Works.is_live(self, record: Record) -> Bool {
-  @target(@slots.shortcut(record.at)) == record.id
+  @stamps.target(@slots.shortcut(record.at)) == record.id
 }
 
 inline fn Works.is_alone(self, record: Record) -> Bool {
@@ -38,7 +38,7 @@ inline fn Works.is_alone(self, record: Record) -> Bool {
   if shortcut.is_direct() {
     @slots.link(record.at) == 0
   } else {
-    @large(shortcut).merges.is_empty()
+    @stamps.work(shortcut).merges.is_empty()
   }
 }
 
@@ -77,7 +77,7 @@ fn Works.redirect_chain(edit self, last: Number, to: Shortcut, previous: Number)
 // Gives a small work a stamp.
 fn Works.enlarge(edit self, record: Record) {
   work = @take_work(record)
-  stamp = @new_stamp()
+  stamp = @stamps.issue()
   @redirect_all(work.merges, stamp)
   @file_large(work, stamp)
 }
@@ -91,32 +91,32 @@ fn Works.join_large(edit self, retired: Record, survivor: Record, entry: Entry) 
   }
 
   stamp = @slots.shortcut(kept.at)
+  var work = @stamps.take_work(stamp)
   if retired.id != survivor.id {
     before = @slots.shortcut(moved.at)
     merges = @take_work(moved).merges
     if before.is_direct() or merges.size <= @limits.restamped_at_once {
       @redirect_all(merges, stamp)
-      @release(before)
+      @stamps.release(before)
     }
 
     if not merges.is_empty() {
-      edit joined = @large(stamp)
-      joined.seam = Seam { number, at: joined.merges.size, first: kept.id, second: moved.id }
-      joined.merges.extend(merges)
+      work.seam = Seam { number, at: work.merges.size, first: kept.id, second: moved.id }
+      work.merges.extend(merges)
     }
 
     @slots.set_shortcut(moved.at, stamp)
     @slots.set_link(retired.at, number)
   }
 
-  edit work = @large(stamp)
   work.live = survivor.id
   work.merges.push(number)
+  @stamps.file(stamp, work)
   number
 }
 
 // In a merge, the heavier work keeps its stamp.
 fn Works.weight(self, record: Record) -> Int {
   shortcut = @slots.shortcut(record.at)
-  if shortcut.is_direct() { -1 } else { @large(shortcut).merges.size }
+  if shortcut.is_direct() { -1 } else { @stamps.work(shortcut).merges.size }
 }

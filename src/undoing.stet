@@ -36,7 +36,7 @@ fn Works.peel(edit self, record: Record) -> Bool {
   last = if shortcut.is_direct() {
     @slots.link(record.at)
   } else {
-    @large(shortcut).merges.last() else panic("it has an undone merge")
+    @stamps.work(shortcut).merges.last() else panic("it has an undone merge")
   }
 
   entry = @history.entry(last)
@@ -53,7 +53,9 @@ fn Works.peel(edit self, record: Record) -> Bool {
   if shortcut.is_direct() {
     @slots.set_link(record.at, entry.previous)
   } else {
-    @large(shortcut).merges.pop()
+    var work = @stamps.take_work(shortcut)
+    work.merges.pop()
+    @stamps.file(shortcut, work)
   }
 
   true
@@ -77,10 +79,10 @@ fn Works.split(edit self, record: Record, undone_count: Size) {
   large.sort_by(piece => -piece.merges.size)
   others = large.last_items(max(large.size - 1, 0)).sum(piece => piece.merges.size)
   expires = not before.is_direct() and others > @limits.restamped_at_once
-  if large.is_empty() { @release(before) }
+  if large.is_empty() { @stamps.release(before) }
   for i, piece in take large {
     keeps_stamp = i == 0 and not before.is_direct() and not expires
-    stamp = if keeps_stamp { before } else { @new_stamp() }
+    stamp = if keeps_stamp { before } else { @stamps.issue() }
     if not keeps_stamp and not expires { @redirect_all(piece.merges, stamp) }
     @file_large(piece, stamp)
   }

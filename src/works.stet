@@ -13,6 +13,7 @@ part merging, undoing
 
 import ./history { Entry, History, Number, Piece, Seam, lookahead }
 import ./slots { Capacity, Position, Shortcut, Slots, batch_size }
+import ./stamps { Stamps }
 
 // Tests lower these to reach every path.
 pub data Limits {
@@ -24,22 +25,13 @@ pub data Limits {
   merges: Number = u32.max_value(),
 }
 
-// A stamp is used again only if every slot that had it was rewritten.
-type Stamp = expired | current(Piece)
-
-pub type Works {
-  slots: Slots,
-  pub readonly history: History,
-  stamps: List<Stamp>,
-  unused_stamps: List<Shortcut>,
-  limits: Limits,
-}
+pub type Works { slots: Slots, pub readonly history: History, stamps: Stamps, limits: Limits }
 
 // A live record, and its slot until the next identifier is added.
 pub type Record { pub readonly id: u64, at: Position }
 
 pub fn Works.new(capacity: Capacity, limits: Limits) -> Works {
-  Works { slots: Slots(capacity), history: History(), stamps: [], unused_stamps: [], limits }
+  Works { slots: Slots(capacity), history: History(), stamps: Stamps(), limits }
 }
 
 pub fn Works.size(self) -> Size { @slots.size }
@@ -54,28 +46,9 @@ pub inline fn Works.add(edit self, id: u64) -> Bool {
 
 fn Works.add_stamped(edit self, id: u64) -> Bool {
   if @has(id) { return false }
-  stamp = @new_stamp()
-  @stamps[stamp.stamp()] = :current(Piece { live: id, merges: [] })
+  stamp = @stamps.issue()
+  @stamps.file(stamp, Piece { live: id, merges: [] })
   @slots.add(id, stamp)
-}
-
-// Returns a stamp that no slot has.
-fn Works.new_stamp(edit self) -> Shortcut {
-  if @unused_stamps.pop() is some(shortcut) { return shortcut }
-  @stamps.push(:expired)
-  slots.stamped(@stamps.size - 1)
-}
-
-// Returns the work that a live record's stamp stands for.
-fn Works.large(self, shortcut: Shortcut) -> edit Piece {
-  if edit @stamps[shortcut.stamp()] is :current(work) { return work }
-  panic("a live record's stamp is current")
-}
-
-// Returns the live record that a shortcut leads to, or none if it has expired.
-inline fn Works.target(self, shortcut: Shortcut) -> u64? {
-  if shortcut.is_direct() { return u64(shortcut) }
-  if @stamps[shortcut.stamp()] is :current(work) { work.live } else { none }
 }
 
 // Takes one step along an alias's link.
@@ -83,11 +56,11 @@ fn Works.next(self, at: Position) -> Position { @slots.at(@history.entry(@slots.
 
 // Returns the first slot along the links whose shortcut is current, and where that leads.
 fn Works.follow(self, start: Position) -> (Position, u64) {
-  claim @target(@slots.shortcut(result.0)) == result.1
+  claim @stamps.target(@slots.shortcut(result.0)) == result.1
 
   var at = start
   loop {
-    if @target(@slots.shortcut(at)) is some(live) { return (at, live) }
+    if @stamps.target(@slots.shortcut(at)) is some(live) { return (at, live) }
     at = @next(at)
   }
 }
@@ -107,7 +80,7 @@ fn Works.shorten(edit self, start: Position) -> u64 {
 }
 
 inline fn Works.resolve_slot(edit self, at: Position) -> u64 {
-  @target(@slots.shortcut(at)) else @shorten(at)
+  @stamps.target(@slots.shortcut(at)) else @shorten(at)
 }
 
 pub inline fn Works.peek(self, id: u64) -> u64? { @slots.record_nearby(id) else @peek_further(id) }
@@ -162,7 +135,7 @@ pub inline fn Works.each_merge(self, id: u64, visit: fn(Number, Entry)) -> Bool 
   if @slots.shortcut(at).is_direct() {
     @history.each_chained(@slots.link(at), visit)
   } else {
-    @history.each_listed(@large(@slots.shortcut(at)).merges, visit)
+    @history.each_listed(@stamps.work(@slots.shortcut(at)).merges, visit)
   }
 
   true
@@ -188,18 +161,10 @@ fn Works.take_work(edit self, record: Record) -> Piece {
     return Piece { live: record.id, merges }
   }
 
-  match take replace(edit @stamps[shortcut.stamp()], :expired) {
-    :current(work) => work
-    :expired => panic("a live record's stamp is current")
-  }
-}
-
-// Call this once no slot has the shortcut.
-fn Works.release(edit self, shortcut: Shortcut) {
-  if not shortcut.is_direct() { @unused_stamps.push(shortcut) }
+  @stamps.take_work(shortcut)
 }
 
 fn Works.file_large(edit self, take work: Piece, stamp: Shortcut) {
   @slots.set_shortcut(@slots.at(work.live), stamp)
-  @stamps[stamp.stamp()] = :current(work)
+  @stamps.file(stamp, work)
 }

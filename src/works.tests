@@ -24,7 +24,7 @@ fn Works.chain(edit self, first: u64, last: u64) -> List<Number> {
 // How many slots and stamps a lookup reads once its probe has found the first.
 fn Works.lookups(self, id: u64) -> Int {
   var at = @slots.at(id), count = 1
-  while @target(@slots.shortcut(at)) is none {
+  while @stamps.target(@slots.shortcut(at)) is none {
     at = @next(at)
     count += 2
   }
@@ -95,7 +95,7 @@ test "making and undoing a merge again and again doesn't use up stamps" {
   _ = works.chain(0, 29)
   _ = works.chain(30, 59)
   for _ in 0..10 { _ = works.undo([works.join(0, 30)]) }
-  expect works.stamps.size == 2
+  expect works.stamps.size() == 2
 }
 
 // The identifiers that a lookup would visit if there were no shortcuts.
