@@ -83,24 +83,17 @@ pub inline fn Table.peek(self, id: Id) -> Id? { @works.peek(id) }
 
 // Returns a work's aliases in ascending order, given any of its identifiers, or none if that isn't
 // known. The live record isn't among them.
-pub fn Table.aliases(self, id: Id) -> List<Id>? {
-  var aliases = List<Id>()
-  is_known =
-    @works.each_merge(id, (_, entry) => if entry.status.retires { aliases.push(entry.retired) })
-  aliases.sort()
-  if is_known { aliases } else { none }
-}
+pub fn Table.aliases(self, id: Id) -> List<Id>? { @works.history.retired_by(try @works.merges(id)) }
 
 // Returns a work's merges, oldest first, given any of its identifiers, or none if that isn't known.
 // Use it to find the one to undo. Those that are already undone are left out.
 pub fn Table.merges(self, id: Id) -> List<Merge>? {
-  var merges = List<Merge>()
-  is_known = @works.each_merge(id, (number, entry) => {
-    merges.push(Merge { id: MergeId(number), duplicate: entry.duplicate, into: entry.into })
+  var numbers = try @works.merges(id)
+  numbers.sort_by_int(number => Int(number))
+  numbers.map(number => {
+    entry = @works.history.entry(number)
+    Merge { id: MergeId(number), duplicate: entry.duplicate, into: entry.into }
   })
-
-  merges.sort_by_int(merge => Int(u32(merge.id)))
-  if is_known { merges } else { none }
 }
 
 // Records that two identifiers are the same work. The record that `into` leads to stays live, and

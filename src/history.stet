@@ -105,6 +105,20 @@ pub inline fn History.each_listed(self, merges: [Number], visit: fn(Number, Entr
   }
 }
 
+// Returns the records that these merges retired, in ascending order.
+pub fn History.retired_by(self, merges: [Number]) -> List<u64> {
+  var retired = List<u64>()
+  retired.reserve(merges.size)
+  for i, number in merges {
+    if merges.get(i + lookahead) is some(later) { @prefetch(later) }
+    entry = @entry(number)
+    if entry.status.retires { retired.push(entry.retired) }
+  }
+
+  retired.sort()
+  retired
+}
+
 // Returns a small work's merges, from the first to the last.
 pub fn History.unchain(self, last: Number, chain: ProofOnly<List<Number>>) -> List<Number> {
   proved require @is_chain(last, chain)

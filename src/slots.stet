@@ -107,10 +107,8 @@ inline fn line_start(at: Position) -> Position {
   at & ~(line_size - 1)
 }
 
-pub spec fn Slots.differs_only_in_shortcuts(self, other: Slots) -> Bool {
-  @lines.links == other.lines.links
-    and @lines.slots.size == other.lines.slots.size
-    and every at, slot in @lines.slots { slot.id == other.lines.slots[at].id }
+pub proof fn Slots.unknown_has_no_link(self, id: u64) {
+  claim @contents().has(id) or @contents().link(id) == 0
 }
 
 // Returns an identifier's live record, if it's in its home line with a direct shortcut.

@@ -9,9 +9,10 @@
 //   record can change without visiting a slot. If too many aliases would need another stamp, theirs
 //   expires instead. Lookups then follow the links, and restamp the slots on the way. A live
 //   record's own shortcut is always current.
-part merging, undoing
+part merging, undoing, proofs/works
 
 import ./history { Entry, History, Number, Piece, Seam, lookahead }
+import ./journal { Journal }
 import ./slots { Capacity, Position, Shortcut, Slots, batch_size }
 import ./stamps { Stamps }
 
@@ -25,91 +26,229 @@ pub data Limits {
   merges: Number = u32.max_value(),
 }
 
-pub type Works { slots: Slots, pub readonly history: History, stamps: Stamps, limits: Limits }
+pub type Works {
+  slots: Slots,
+  pub readonly history: History,
+  stamps: Stamps,
+  pub readonly limits: Limits,
+  chains: ProofOnly<SpecMap<u64, List<Number>>>,  // Each small work's merges, by its live record.
+}
 
-// A live record, and its slot until the next identifier is added.
+// An identifier, and its slot until the next one is added.
+type Place { id: u64, at: Position }
+
+// The same, for a live record.
 pub type Record { pub readonly id: u64, at: Position }
 
+pub spec fn Works.journal(self) -> Journal { @history.journal }
+pub spec fn Works.knows(self, id: u64) -> Bool { @slots.contents().has(id) }
+pub spec fn Works.live(self, id: u64) -> u64 { @journal().live(id) }
+
+pub spec fn Works.answer(self, id: u64) -> u64? {
+  if @knows(id) { @live(id) } else { none }
+}
+
 pub fn Works.new(capacity: Capacity, limits: Limits) -> Works {
-  Works { slots: Slots(capacity), history: History(), stamps: Stamps(), limits }
+  claim result.is_sound() and result.journal().size() == 0 and result.limits == limits
+  claim result.size() == 0 and every id: u64 { not result.knows(id) }
+
+  Works {
+    slots: Slots(capacity),
+    history: History(),
+    stamps: Stamps(),
+    limits,
+    chains: proof_only(SpecMap()),
+  }
 }
 
 pub fn Works.size(self) -> Size { @slots.size }
 pub fn Works.can_add(self) -> Bool { @slots.size < @limits.identifiers }
 pub fn Works.can_merge(self) -> Bool { @history.size() < @limits.merges }
-pub fn Works.has(self, id: u64) -> Bool { @slots.find(id) is not none }
+
+pub fn Works.has(self, id: u64) -> Bool {
+  claim result == @knows(id)
+
+  @slots.find(id) is not none
+}
 
 // Adds a live record, or returns false if its identifier is already known.
 pub inline fn Works.add(edit self, id: u64) -> Bool {
-  if Shortcut(id).is_direct() { @slots.add(id, Shortcut(id)) } else { @add_stamped(id) }
+  proved require @is_sound()
+  claim @is_sound() and identical(@history, old @history) and @limits == old @limits
+  claim result == not (old self).knows(id) and @size() == (old self).size() + Int(result)
+  claim every other: u64 { @knows(other) == (other == id or (old self).knows(other)) }
+
+  spec before = self
+  is_new = if Shortcut(id).is_direct() { @slots.add(id, Shortcut(id)) } else { @add_stamped(id) }
+  proof if is_new { @added(before, id) } else { @added_nothing(before) }
+  is_new
 }
 
 fn Works.add_stamped(edit self, id: u64) -> Bool {
+  claim result == not (old self).knows(id) and @limits == old @limits
+  claim if result { @has_added(old self, id) } else { identical(self, old self) }
+
   if @has(id) { return false }
   stamp = @stamps.issue()
   @stamps.file(stamp, Piece { live: id, merges: [] })
   @slots.add(id, stamp)
 }
 
-// Takes one step along an alias's link.
-fn Works.next(self, at: Position) -> Position { @slots.at(@history.entry(@slots.link(at)).into) }
+// Takes one step along the link of an alias whose stamp has expired.
+fn Works.next(self, alias: Place) -> Place {
+  proved require @is_at(alias)
+  claim @is_at(result) and result.id == @journal().into(@link_of(alias.id))
 
-// Returns the first slot along the links whose shortcut is current, and where that leads.
-fn Works.follow(self, start: Position) -> (Position, u64) {
-  claim @stamps.target(@slots.shortcut(result.0)) == result.1
+  id = @history.entry(@slots.link(alias.at)).into
+  Place { id, at: @slots.at(id) }
+}
 
-  var at = start
+// Returns the first shortcut along the links that's current, and where that leads.
+fn Works.follow(self, start: Place) -> (Shortcut, u64) {
+  proved require @is_sound() and @is_at(start)
+  claim result.1 == @live(start.id) and result.0 == @shortcut_of(result.1)
+
+  var place = start
   loop {
-    if @stamps.target(@slots.shortcut(at)) is some(live) { return (at, live) }
-    at = @next(at)
+    invariant @is_at(place) and @live(place.id) == @live(start.id)
+
+    proof @look_at(place.id)
+    shortcut = @slots.shortcut(place.at)
+    if @stamps.target(shortcut) is some(live) { return (shortcut, live) }
+    proof @leads_on(place.id)
+    place = @next(place)
   }
 }
 
 // Returns the live record that a slot leads to, and gives each slot on the way a current shortcut.
-fn Works.shorten(edit self, start: Position) -> u64 {
-  claim @slots.differs_only_in_shortcuts(old @slots) and identical(@history, old @history)
+fn Works.shorten(edit self, start: Place) -> u64 {
+  proved require @is_sound() and @is_at(start)
+  claim @is_sound() and @differs_only_in_shortcuts(old self) and result == @live(start.id)
 
-  (end, live) = @follow(start)
-  var at = start
-  while at != end {
-    @slots.set_shortcut(at, @slots.shortcut(end))
-    at = @next(at)
+  (current, live) = @follow(start)
+  var place = start
+  while @stamps.target(@slots.shortcut(place.at)) is none {
+    invariant @is_sound() and @differs_only_in_shortcuts(old self)
+    invariant @is_at(place) and @live(place.id) == live and @shortcut_of(live) == current
+
+    spec before = self
+    proof {
+      @look_at(place.id)
+      @leads_on(place.id)
+    }
+
+    @slots.set_shortcut(place.at, current)
+    proof @shortened(before, place.id)
+    place = @next(place)
   }
 
   live
 }
 
-inline fn Works.resolve_slot(edit self, at: Position) -> u64 {
-  @stamps.target(@slots.shortcut(at)) else @shorten(at)
+inline fn Works.resolve_slot(edit self, place: Place) -> u64 {
+  proved require @is_sound() and @is_at(place)
+  claim @is_sound() and @differs_only_in_shortcuts(old self) and result == @live(place.id)
+
+  proof @look_at(place.id)
+  @stamps.target(@slots.shortcut(place.at)) else @shorten(place)
 }
 
-pub inline fn Works.peek(self, id: u64) -> u64? { @slots.record_nearby(id) else @peek_further(id) }
+pub inline fn Works.peek(self, id: u64) -> u64? {
+  proved require @is_sound()
+  claim result == @answer(id)
 
-fn Works.peek_further(self, id: u64) -> u64? { @follow(try @slots.find(id)).1 }
+  proof if @knows(id) { @look_at(id) }
+  @slots.record_nearby(id) else @peek_further(id)
+}
+
+fn Works.peek_further(self, id: u64) -> u64? {
+  proved require @is_sound()
+  claim result == @answer(id)
+
+  @follow(Place { id, at: try @slots.find(id) }).1
+}
 
 pub inline fn Works.resolve(edit self, id: u64) -> u64? {
-  claim @slots.differs_only_in_shortcuts(old @slots) and identical(@history, old @history)
+  proved require @is_sound()
+  claim @is_sound() and @differs_only_in_shortcuts(old self) and result == @answer(id)
 
+  proof if @knows(id) { @look_at(id) }
   @slots.record_nearby(id) else @resolve_further(id)
 }
 
-fn Works.resolve_further(edit self, id: u64) -> u64? { @resolve_slot(try @slots.find(id)) }
+fn Works.resolve_further(edit self, id: u64) -> u64? {
+  proved require @is_sound()
+  claim @is_sound() and @differs_only_in_shortcuts(old self) and result == @answer(id)
+
+  @resolve_slot(Place { id, at: try @slots.find(id) })
+}
 
 // Resolves an identifier that's known to be in the table.
-pub fn Works.live_id(edit self, id: u64) -> u64 { @resolve_slot(@slots.at(id)) }
+pub fn Works.live_id(edit self, id: u64) -> u64 {
+  proved require @is_sound()
+  claim @is_sound() and @differs_only_in_shortcuts(old self) and @knows(id) and result == @live(id)
+
+  @resolve_slot(Place { id, at: @slots.at(id) })
+}
 
 pub fn Works.resolve_all(edit self, ids: [u64]) -> List<u64?> {
+  proved require @is_sound()
+  claim @is_sound() and @differs_only_in_shortcuts(old self)
+  claim result.size == ids.size and every i, id in ids { result[i] == (old self).answer(id) }
+
+  var answers = List<u64?>.filled(ids.size, none)
+
   // For just a few, clearing the scratch space would cost more than it saves.
-  if ids.size < 12 { return ids.map(id => @resolve(id)) }
-  var answers = List<u64?>.filled(ids.size, none), skipped = [u16(0); batch_size]
-  for start in 0..ids.size by batch_size {
+  if ids.size < 12 {
+    for i, id in ids {
+      invariant @is_sound() and @differs_only_in_shortcuts(old self) and answers.size == ids.size
+      invariant every j in 0..i { answers[j] == (old self).answer(ids[j]) }
+
+      answers[i] = @resolve(id)
+    }
+
+    return answers
+  }
+
+  var skipped = [u16(0); batch_size], start: Size = 0
+  while start < ids.size {
+    invariant @is_sound()
+      and @differs_only_in_shortcuts(old self)
+      and start <= answers.size == ids.size
+    invariant every j in 0..start { answers[j] == (old self).answer(ids[j]) }
+
     end = min(start + batch_size, ids.size)
-    count = @slots.shortcuts_nearby(ids[start..end], edit answers[start..end], edit skipped)
-    for i in skipped[..count] { @slots.prefetch_overflow(ids[start + i]) }
-    for i in skipped[..count] { answers[start + i] = @resolve_further(ids[start + i]) }
+    @resolve_batch(ids[start..end], edit answers[start..end], edit skipped)
+    prove every j in start..end {
+      answers[start..end][j - start] == (old self).answer(ids[start..end][j - start])
+    }
+
+    start = end
   }
 
   answers
+}
+
+inline fn Works.resolve_batch(edit self, ids: [u64], edit answers: [u64?], edit skipped: [u16]) {
+  proved require @is_sound()
+  claim @is_sound() and @differs_only_in_shortcuts(old self)
+  claim answers.size == ids.size and every i, id in ids { answers[i] == (old self).answer(id) }
+
+  count = @slots.shortcuts_nearby(ids, edit answers, edit skipped)
+  others = skipped[..count]
+  prove every i, id in ids { answers[i] == @answer(id) or others.any(other => other == i) } by {
+    if @knows(id) { @look_at(id) }
+  }
+
+  for i in others { @slots.prefetch_overflow(ids[i]) }
+  for done, i in others {
+    invariant @is_sound() and @differs_only_in_shortcuts(old self) and answers.size == ids.size
+    invariant every j, id in ids {
+      answers[j] == (old self).answer(id) or any k in done..count { others[k] == j }
+    }
+
+    answers[i] = @resolve_further(ids[i])
+  }
 }
 
 // Starts loading what a merge of this identifier will need.
@@ -119,26 +258,35 @@ pub inline fn Works.prefetch(self, id: u64) {
 }
 
 pub inline fn Works.record(edit self, id: u64) -> Record? {
+  proved require @is_sound()
+  claim @is_sound() and @differs_only_in_shortcuts(old self) and (result is not none) == @knows(id)
+  claim if result is some(record) { @is_record(record) and record.id == @live(id) }
+
   at = try @slots.find(id)
-  live = @resolve_slot(at)
+  live = @resolve_slot(Place { id, at })
+  proof @knows_live(id)
   if live == id { return Record { id, at } }
   @slots.prefetch_link(live)
   Record { id: live, at: @slots.at(live) }
 }
 
-// Visits the merges of an identifier's work, in no particular order. Returns false if it's unknown.
-pub inline fn Works.each_merge(self, id: u64, visit: fn(Number, Entry)) -> Bool {
+// Returns the merges of an identifier's work, in no particular order, or none if it's unknown.
+pub fn Works.merges(self, id: u64) -> List<Number>? {
+  proved require @is_sound()
+  claim (result is not none) == @knows(id)
+  claim if result is some(merges) { @journal().is_work(@live(id), merges) }
+
   @slots.prefetch_link(id)
-  live = @peek(id) else return false
+  live = try @peek(id)
+  proof @look_at(id)
   @slots.prefetch_link(live)
   at = @slots.at(live)
-  if @slots.shortcut(at).is_direct() {
-    @history.each_chained(@slots.link(at), visit)
+  shortcut = @slots.shortcut(at)
+  if shortcut.is_direct() {
+    @history.unchain(@slots.link(at), proof_only(@chain_of(live)))
   } else {
-    @history.each_listed(@stamps.work(@slots.shortcut(at)).merges, visit)
+    copy @stamps.work(shortcut).merges
   }
-
-  true
 }
 
 inline fn redirect(edit table: Slots, entry: Entry, to: Shortcut) {

@@ -23,13 +23,13 @@ fn Works.chain(edit self, first: u64, last: u64) -> List<Number> {
 
 // How many slots and stamps a lookup reads once its probe has found the first.
 fn Works.lookups(self, id: u64) -> Int {
-  var at = @slots.at(id), count = 1
-  while @stamps.target(@slots.shortcut(at)) is none {
-    at = @next(at)
+  var place = Place { id, at: @slots.at(id) }, count = 1
+  while @stamps.target(@slots.shortcut(place.at)) is none {
+    place = @next(place)
     count += 2
   }
 
-  count + Int(not @slots.shortcut(at).is_direct())
+  count + Int(not @slots.shortcut(place.at).is_direct())
 }
 
 fn Works.links(self) -> List<Number> {

@@ -29,6 +29,29 @@ pub spec fn Journal.is_work(self, live: u64, merges: [u32]) -> Bool {
     and @is_ordered(merges)
 }
 
+// What a work's list says, to a proof that doesn't care about its order.
+pub proof fn Journal.lists(self, live: u64, merges: [u32]) {
+  require @is_work(live, merges)
+  claim @live(live) == live
+  claim every number in merges { @belongs(number, live) }
+  claim every number: u32 { not @belongs(number, live) or merges.has(number) }
+
+  unfold @is_work(live, merges)
+}
+
+pub proof fn Journal.unnamed_is_work(self, id: u64) {
+  require not @is_named_by(@size(), id)
+  claim @is_work(id, [])
+
+  @alone(@size(), id)
+  prove every number: u32 { not @belongs(number, id) } by {
+    @stays_named(number, @size(), @into(number))
+    @alone(@size(), @into(number))
+  }
+
+  unfold @is_work(id, [])
+}
+
 // If this merge stands, the earlier ones before `at` made `first`, and the rest made `second`.
 pub spec fn Journal.is_seam(
   self,
@@ -70,6 +93,12 @@ pub spec fn Journal.keeps_work(self, before: Journal, live: u64) -> Bool {
         before.live(id) != live or @live_at(number, id) == before.live_at(number, id)
       }
     }
+}
+
+pub proof fn Journal.keeps_itself(self, live: u64) {
+  claim @keeps_work(self, live)
+
+  unfold @keeps_work(self, live)
 }
 
 pub proof fn Journal.work_stays(self, before: Journal, live: u64, merges: [u32]) {

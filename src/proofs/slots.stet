@@ -126,6 +126,8 @@ spec fn Lines.are_all_reachable(self) -> Bool {
 }
 
 spec fn Lines.is_sound(self) -> Bool {
+  opaque
+
   @matches_contents()
     and @are_all_reachable()
     and every _, spot in @spots { spot.holder is :in_table }
