@@ -85,15 +85,6 @@ pub fn History.count(self, last: Number) -> u8 {
   if last == 0 { 0 } else { @entry(last).count }
 }
 
-// Visits a small work's merges, from the last to the first.
-pub inline fn History.each_chained(self, last: Number, visit: fn(Number, Entry)) {
-  var number = last
-  while number != 0 {
-    visit(number, @entry(number))
-    number = @entry(number).previous
-  }
-}
-
 // How far ahead a loop over a work's merges starts loading them.
 pub const lookahead = 16
 

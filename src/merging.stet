@@ -11,6 +11,13 @@ pub inline fn Works.merge(
 ) -> Number {
   // Neither record leads anywhere yet, so a link between them can't close a loop.
   require @is_live(retired), @is_live(survivor)
+  proved require @can_join(duplicate, into, retired, survivor)
+  claim @is_sound() and @has_recorded(old self, duplicate, into) and result == @journal().size()
+
+  proof {
+    @journal().alone(@journal().size(), duplicate)
+    @journal().alone(@journal().size(), into)
+  }
 
   is_redundant = retired.id == survivor.id
   entry = Entry {
@@ -22,8 +29,11 @@ pub inline fn Works.merge(
     introduces_into: @is_alone(survivor),
   }
 
+  prove entry.comes_next(@journal())
   if @slots.shortcut(retired.at).is_direct() and @slots.shortcut(survivor.at).is_direct() {
-    @join_small(retired, survivor, entry)
+    (number, count) = @join_small(retired, survivor, entry)
+    if count > @limits.small_work { @enlarge(survivor) }
+    number
   } else {
     @join_large(retired, survivor, entry)
   }
@@ -34,6 +44,14 @@ inline fn Works.is_live(self, record: Record) -> Bool {
 }
 
 inline fn Works.is_alone(self, record: Record) -> Bool {
+  proved require @is_sound() and @is_record(record)
+  claim result == not @journal().is_named_by(@journal().size(), record.id)
+
+  proof {
+    @look_at(record.id)
+    @journal().empty_if_unnamed(record.id, @merges_of(record.id))
+  }
+
   shortcut = @slots.shortcut(record.at)
   if shortcut.is_direct() {
     @slots.link(record.at) == 0
@@ -42,81 +60,228 @@ inline fn Works.is_alone(self, record: Record) -> Bool {
   }
 }
 
-inline fn Works.join_small(edit self, retired: Record, survivor: Record, entry: Entry) -> Number {
+// Returns the merge's number, and how many merges the work now has.
+inline fn Works.join_small(
+  edit self,
+  retired: Record,
+  survivor: Record,
+  entry: Entry,
+) -> (Number, u8) {
+  proved require @can_join(entry.duplicate, entry.into, retired, survivor)
+    and entry.comes_next(@journal())
+  proved require @shortcut_of(retired.id).is_direct() and @shortcut_of(survivor.id).is_direct()
+  claim @is_sound()
+    and @has_recorded(old self, entry.duplicate, entry.into)
+    and result.0 == @journal().size()
+  claim @is_record(survivor) and @shortcut_of(survivor.id).is_direct()
+
+  spec before = self
+  spec chain = @chain_of(survivor.id)
+    + if retired.id == survivor.id { [] } else { @chain_of(retired.id) }
+  proof {
+    @look_at(retired.id)
+    @look_at(survivor.id)
+  }
+
   var last = @slots.link(survivor.at), count = @history.count(last) + 1
   if retired.id != survivor.id {
-    moved = @slots.link(retired.at)
-    if moved != 0 {
-      count += @history.count(moved)
-      @redirect_chain(moved, Shortcut(survivor.id), last)
-      last = moved
-    }
-
+    count += @history.count(@slots.link(retired.at))
+    last = @move_chain(retired, survivor)
     @slots.set_shortcut(retired.at, Shortcut(survivor.id))
   }
 
+  prove @history.is_chain(last, chain)
   number = @history.record(Entry { ..entry, previous: last, count })
   @slots.set_link(retired.at, number)
   @slots.set_link(survivor.at, number)
-  if count > @limits.small_work { @enlarge(survivor) }
-  number
+  proof before.chains_join(entry.duplicate, entry.into, number)
+  @chains = proof_only(@chains.with_entry(survivor.id, chain + [number]))
+  prove @history.is_chain(number, chain + [number])
+  proof @joined_small(before, entry.duplicate, entry.into)
+  (number, count)
 }
 
-// Gives a small work's aliases another shortcut, and chains its merges after `previous`.
-fn Works.redirect_chain(edit self, last: Number, to: Shortcut, previous: Number) {
-  var first = last
-  @history.each_chained(last, (number, entry) => {
-    @slots.prefetch(entry.retired)
-    first = number
-  })
+// Sends a small work's aliases to another record, and chains its merges after that one's. Returns
+// the last of them all.
+inline fn Works.move_chain(edit self, retired: Record, survivor: Record) -> Number {
+  proved require @is_record(retired) and @is_record(survivor) and retired.id != survivor.id
+  proved require @is_filed(retired.id) and @shortcut_of(retired.id).is_direct()
+  proved require @is_filed(survivor.id) and @shortcut_of(survivor.id).is_direct()
+  claim @has_slots_of(old self)
+    and @journal() == (old self).journal()
+    and @history.has_marks_of(old @history)
+  claim identical(@stamps, old @stamps) and identical(@chains, old @chains)
+  claim identical(@slots.contents().links, (old @slots).contents().links)
+  claim @has_redirected(old self, retired.id, Shortcut(survivor.id))
+  claim @history.is_chain(result, @chain_of(survivor.id) + @chain_of(retired.id))
+  claim every number: Number {
+    @journal().belongs(number, retired.id)
+      or @history.previous(number) == (old @history).previous(number)
+  }
 
-  @history.each_chained(last, (_, entry) => redirect(edit @slots, entry, to))
-  @history.set_previous(first, previous)
+  spec chain = @chain_of(retired.id)
+  proof {
+    @journal().lists(retired.id, chain)
+    @journal().lists(survivor.id, @chain_of(survivor.id))
+  }
+
+  last = @slots.link(retired.at)
+  if last == 0 {
+    proof @journal().aliases_are_retired(retired.id, chain)
+    return @slots.link(survivor.at)
+  }
+
+  first = @redirect_chain(last, Shortcut(survivor.id), proof_only(retired.id))
+  spec earlier = @history
+  @history.set_previous(first, @slots.link(survivor.at))
+  proof @history.chains_link_up(earlier, @link_of(survivor.id), @chain_of(survivor.id), last, chain)
+  last
+}
+
+// Gives a small work's aliases another shortcut, and returns its first merge.
+fn Works.redirect_chain(edit self, last: Number, to: Shortcut, live: ProofOnly<u64>) -> Number {
+  spec chain = (old self).chain_of(live)
+
+  proved require last != 0 and @journal().is_work(live, chain) and @history.is_chain(last, chain)
+  claim @differs_only_in_shortcuts(old self)
+    and @has_redirected(old self, live, to)
+    and result == chain[0]
+
+  var number = last, first = last
+  while number != 0 {
+    @slots.prefetch(@history.entry(number).retired)
+    number = @history.entry(number).previous
+  }
+
+  proof {
+    @journal().aliases_are_retired(live, chain)
+    @journal().lists(live, chain)
+  }
+
+  spec var left = chain.size
+  number = last
+  while number != 0 {
+    invariant 0 <= left <= chain.size and number == if left == 0 { 0 } else { chain[left - 1] }
+    invariant left == chain.size or first == chain[left]
+    invariant @differs_only_in_shortcuts(old self)
+      and @is_redirecting(old self, live, to, chain, left, chain.size)
+
+    @redirect(number, to)
+    (first, number) = (number, @history.entry(number).previous)
+    spec left -= 1
+  }
+
+  first
 }
 
 // Gives a small work a stamp.
 fn Works.enlarge(edit self, record: Record) {
-  work = @take_work(record)
-  stamp = @stamps.issue()
-  @redirect_all(work.merges, stamp)
-  @file_large(work, stamp)
+  proved require @is_sound() and @is_record(record) and @shortcut_of(record.id).is_direct()
+  claim @is_sound() and @has_slots_of(old self) and identical(@history, old @history)
+
+  spec waiting = SpecSet<u64>().with_key(record.id)
+  proof @look_at(record.id)
+  prove @is_filing(waiting, Shortcut(record.id)) by {
+    prove every id: u64 {
+      not @knows(id) or @live(id) != record.id or @shortcut_of(id) == Shortcut(record.id)
+    } by {
+      @look_at(id)
+    }
+  }
+
+  work = Piece {
+    live: record.id,
+    merges: @history.unchain(@slots.link(record.at), proof_only(@chain_of(record.id))),
+  }
+
+  @file_large(work, Shortcut(record.id), :restamp, proof_only(waiting))
 }
 
 fn Works.join_large(edit self, retired: Record, survivor: Record, entry: Entry) -> Number {
-  number = @history.record(entry)
+  proved require @can_join(entry.duplicate, entry.into, retired, survivor)
+    and entry.comes_next(@journal())
+  proved require not (@shortcut_of(retired.id).is_direct()
+    and @shortcut_of(survivor.id).is_direct())
+  claim @is_sound()
+    and @has_recorded(old self, entry.duplicate, entry.into)
+    and result == @journal().size()
+
+  spec before = self
   (kept, moved) = if @weight(retired) > @weight(survivor) {
     (retired, survivor)
   } else {
     (survivor, retired)
   }
 
+  proof {
+    @look_at(kept.id)
+    @look_at(moved.id)
+  }
+
   stamp = @slots.shortcut(kept.at)
+  merges = if kept.id == moved.id { List<Number>() } else { @move_work(moved, stamp) }
   var work = @stamps.take_work(stamp)
-  if retired.id != survivor.id {
-    before = @slots.shortcut(moved.at)
-    merges = @take_work(moved).merges
-    if before.is_direct() or merges.size <= @limits.restamped_at_once {
-      @redirect_all(merges, stamp)
-      @stamps.release(before)
-    }
-
-    if not merges.is_empty() {
-      work.seam = Seam { number, at: work.merges.size, first: kept.id, second: moved.id }
-      work.merges.extend(merges)
-    }
-
-    @slots.set_shortcut(moved.at, stamp)
-    @slots.set_link(retired.at, number)
+  spec earlier = work
+  number = @history.record(entry)
+  if retired.id != survivor.id { @slots.set_link(retired.at, number) }
+  if not merges.is_empty() {
+    work.seam = Seam { number, at: work.merges.size, first: kept.id, second: moved.id }
+    work.merges.extend(merges)
   }
 
   work.live = survivor.id
   work.merges.push(number)
+  proof pieces_join(
+    work,
+    earlier,
+    moved.id,
+    merges,
+    before.journal(),
+    entry.duplicate,
+    entry.into,
+    number,
+  )
   @stamps.file(stamp, work)
+  proof @joined_large(before, entry.duplicate, entry.into, kept.id, moved.id)
   number
+}
+
+// Gives a work the stamp of the one that it's joining, and returns its merges. If it has too many
+// aliases to restamp, their own stamp expires.
+fn Works.move_work(edit self, moved: Record, stamp: Shortcut) -> List<Number> {
+  proved require @is_sound() and @is_record(moved)
+  proved require @stamps.filed(stamp) is some(work) and work.live != moved.id
+  claim @has_slots_of(old self)
+    and identical(@history, old @history)
+    and identical(@chains, old @chains)
+  claim identical(@slots.contents().links, (old @slots).contents().links)
+  claim @stamps.differs_only_in(old @stamps, (old self).shortcut_of(moved.id))
+    and @stamps.agrees_on(old @stamps, stamp)
+  claim @has_moved(old self, moved.id, stamp) and @journal().is_work(moved.id, result)
+
+  proof @look_at(moved.id)
+  prove every id: u64 {
+    not @knows(id) or @live(id) != moved.id or @has_or_had(id, @shortcut_of(moved.id))
+  } by {
+    @look_at(id)
+  }
+
+  before = @slots.shortcut(moved.at)
+  work = @take_work(moved)
+  if before.is_direct() or work.merges.size <= @limits.restamped_at_once {
+    @redirect_all(work, stamp)
+    @stamps.release(before)
+  }
+
+  @slots.set_shortcut(moved.at, stamp)
+  work.merges
 }
 
 // In a merge, the heavier work keeps its stamp.
 fn Works.weight(self, record: Record) -> Int {
+  proved require @is_record(record)
+  claim if @shortcut_of(record.id).is_direct() { result == -1 } else { result >= 0 }
+
   shortcut = @slots.shortcut(record.at)
   if shortcut.is_direct() { -1 } else { @stamps.work(shortcut).merges.size }
 }

@@ -72,7 +72,11 @@ fn Works.split(edit self, record: Record, undone_count: Size) {
   }
 
   for piece in take pieces {
-    if @is_small(piece) { @file_small(piece, before) } else { large.push(piece) }
+    if @is_small(piece) {
+      @file_small(piece, before, proof_only(SpecSet()))
+    } else {
+      large.push(piece)
+    }
   }
 
   // The largest piece keeps the stamp, unless that would leave too many others to restamp.
@@ -81,22 +85,18 @@ fn Works.split(edit self, record: Record, undone_count: Size) {
   expires = not before.is_direct() and others > @limits.restamped_at_once
   if large.is_empty() { @stamps.release(before) }
   for i, piece in take large {
-    keeps_stamp = i == 0 and not before.is_direct() and not expires
-    stamp = if keeps_stamp { before } else { @stamps.issue() }
-    if not keeps_stamp and not expires { @redirect_all(piece.merges, stamp) }
-    @file_large(piece, stamp)
+    stamping: Stamping = if expires {
+      :expire
+    } else if i == 0 and not before.is_direct() {
+      :keep
+    } else {
+      :restamp
+    }
+
+    @file_large(piece, before, stamping, proof_only(SpecSet()))
   }
 }
 
 fn Works.is_small(self, work: Piece) -> Bool {
   work.merges.size <= @limits.small_work and Shortcut(work.live).is_direct()
-}
-
-// `before` is the shortcut that its identifiers had.
-fn Works.file_small(edit self, work: Piece, before: Shortcut) {
-  at = @slots.at(work.live)
-  @slots.set_shortcut(at, Shortcut(work.live))
-  last = @history.chain(work.merges)
-  @slots.set_link(at, last)
-  if before != Shortcut(work.live) { @redirect_all(work.merges, Shortcut(work.live)) }
 }

@@ -9,7 +9,7 @@
 //   record can change without visiting a slot. If too many aliases would need another stamp, theirs
 //   expires instead. Lookups then follow the links, and restamp the slots on the way. A live
 //   record's own shortcut is always current.
-part merging, undoing, proofs/works
+part filing, merging, undoing, proofs/works, proofs/filing, proofs/merging
 
 import ./history { Entry, History, Number, Piece, Seam, lookahead }
 import ./journal { Journal }
@@ -80,7 +80,7 @@ pub inline fn Works.add(edit self, id: u64) -> Bool {
 
   spec before = self
   is_new = if Shortcut(id).is_direct() { @slots.add(id, Shortcut(id)) } else { @add_stamped(id) }
-  proof if is_new { @added(before, id) } else { @added_nothing(before) }
+  proof if is_new { @added(before, id) } else { @stays_sound(before) }
   is_new
 }
 
@@ -287,32 +287,4 @@ pub fn Works.merges(self, id: u64) -> List<Number>? {
   } else {
     copy @stamps.work(shortcut).merges
   }
-}
-
-inline fn redirect(edit table: Slots, entry: Entry, to: Shortcut) {
-  if entry.status.retires { table.set_shortcut(table.at(entry.retired), to) }
-}
-
-// Gives another shortcut to each record that these merges retired.
-fn Works.redirect_all(edit self, merges: [Number], to: Shortcut) {
-  for batch in merges.chunks(4 * lookahead) {
-    @history.each_listed(batch, (_, entry) => @slots.prefetch(entry.retired))
-    for number in batch { redirect(edit @slots, @history.entry(number), to) }
-  }
-}
-
-// Takes a work's merges from where they're filed. If it has a stamp, that expires.
-fn Works.take_work(edit self, record: Record) -> Piece {
-  shortcut = @slots.shortcut(record.at)
-  if shortcut.is_direct() {
-    merges = @history.unchain(@slots.link(record.at), proof_only([]))
-    return Piece { live: record.id, merges }
-  }
-
-  @stamps.take_work(shortcut)
-}
-
-fn Works.file_large(edit self, take work: Piece, stamp: Shortcut) {
-  @slots.set_shortcut(@slots.at(work.live), stamp)
-  @stamps.file(stamp, work)
 }

@@ -39,6 +39,60 @@ pub proof fn Journal.lists(self, live: u64, merges: [u32]) {
   unfold @is_work(live, merges)
 }
 
+pub proof fn Journal.lists_once(self, live: u64, merges: [u32]) {
+  require @is_work(live, merges)
+  claim every j in 0..merges.size {
+    every i in 0..j { merges[i] != merges[j] }
+  }
+
+  unfold @is_work(live, merges)
+}
+
+pub proof fn Journal.list_fits(self, live: u64, merges: [u32]) {
+  require @is_work(live, merges)
+  claim merges.size <= @size()
+
+  @lists(live, merges)
+  @lists_once(live, merges)
+  pigeonhole_in_range(merges, number => Int(number), 1, @size() + 1)
+}
+
+// A work's aliases are the records that its merges retired.
+pub proof fn Journal.aliases_are_retired(self, live: u64, merges: [u32]) {
+  require @is_work(live, merges), @size() <= u32.max_value()
+  claim every number in merges {
+    not @retires(number) or (@live(@retired(number)) == live and @retired(number) != live)
+  } by {
+    @lists(live, merges)
+    @joins(number, @size())
+    @stays_retired(number, @size())
+  }
+
+  claim every id: u64 {
+    id == live
+      or @live(id) != live
+      or any number in merges { @retires(number) and @retired(number) == id }
+  } by {
+    @lists(live, merges)
+    @joins(@retirement(@size(), id), @size())
+    prove merges.has(u32(@retirement(@size(), id)))
+  }
+}
+
+pub proof fn Journal.empty_if_unnamed(self, live: u64, merges: [u32]) {
+  require @is_work(live, merges), @size() <= u32.max_value()
+  claim merges.is_empty() == not @is_named_by(@size(), live)
+
+  @lists(live, merges)
+  if @is_named_by(@size(), live) {
+    @joins(@naming(@size(), live), @size())
+    prove merges.has(u32(@naming(@size(), live)))
+  } else if merges.size > 0 {
+    @stays_named(merges[0], @size(), @into(merges[0]))
+    @alone(@size(), @into(merges[0]))
+  }
+}
+
 pub proof fn Journal.unnamed_is_work(self, id: u64) {
   require not @is_named_by(@size(), id)
   claim @is_work(id, [])

@@ -17,11 +17,12 @@ spec fn Works.knows_all_named(self) -> Bool {
 spec fn Works.is_placed(self, id: u64) -> Bool {
   opaque
 
-  current = @shortcut_of(@live(id))
-  @knows(id)
-    and @is_filed(@live(id))
-    and (@shortcut_of(id) == current
-      or (not current.is_direct() and @stamps.is_expired(@shortcut_of(id))))
+  @knows(id) and @is_filed(@live(id)) and @has_or_had(id, @shortcut_of(@live(id)))
+}
+
+spec fn Works.has_or_had(self, id: u64, shortcut: Shortcut) -> Bool {
+  @shortcut_of(id) == shortcut
+    or (not shortcut.is_direct() and @stamps.is_expired(@shortcut_of(id)))
 }
 
 // A live record's shortcut leads to itself, and its work's merges are where they should be.
@@ -50,6 +51,11 @@ spec fn Works.shortcut_of(self, id: u64) -> Shortcut {
 
 spec fn Works.link_of(self, id: u64) -> Number { @slots.contents().link(id) }
 spec fn Works.chain_of(self, live: u64) -> [Number] { @chains.get(live) else [] }
+
+spec fn Works.merges_of(self, live: u64) -> [Number] {
+  if @stamps.filed(@shortcut_of(live)) is some(work) { work.merges } else { @chain_of(live) }
+}
+
 spec fn Works.is_alias(self, id: u64, live: u64) -> Bool { id != live and @live(id) == live }
 
 spec fn Works.is_at(self, place: Place) -> Bool {
@@ -158,6 +164,48 @@ proof fn Works.stays_placed(self, before: Works, id: u64) {
   unfold @is_placed(id)
 }
 
+// Nothing has changed outside of these two works, which may be the same.
+spec fn Works.is_confined_to(self, before: Works, a: u64, b: u64) -> Bool {
+  @has_slots_of(before)
+    and (every id: u64 { @knows(id) or not @chains.has(id) })
+    and (every id: u64 {
+      before.live(id) == a
+        or before.live(id) == b
+        or (@shortcut_of(id) == before.shortcut_of(id)
+          and @link_of(id) == before.link_of(id)
+          and @chain_of(id) == before.chain_of(id))
+    })
+    and (every number: Number {
+      not before.journal().stands(number)
+        or before.journal().work(number) == a
+        or before.journal().work(number) == b
+        or @history.previous(number) == before.history.previous(number)
+    })
+    and every stamp: Shortcut {
+      stamp == before.shortcut_of(a)
+        or stamp == before.shortcut_of(b)
+        or @stamps.agrees_on(before.stamps, stamp)
+    }
+}
+
+proof fn Works.outsider_stays(self, before: Works, a: u64, b: u64, id: u64) {
+  require before.is_sound(),
+    @is_confined_to(before, a, b),
+    before.knows(a),
+    before.knows(b),
+    before.knows(id)
+  require before.live(a) == a, before.live(b) == b, before.live(id) != a, before.live(id) != b
+  require @journal().keeps_work(before.journal(), before.live(id))
+  claim @is_placed(id)
+    and @live(id) == before.live(id)
+    and @shortcut_of(id) != before.shortcut_of(a)
+
+  before.look_at(a)
+  before.look_at(b)
+  before.look_at(id)
+  @stays_placed(before, id)
+}
+
 proof fn Works.stays_linked(self, before: Works, id: u64) {
   require before.is_linked(id), before.live(id) == id or @link_of(id) == before.link_of(id)
   require @journal() == before.journal() or @journal().keeps_work(before.journal(), before.live(id))
@@ -200,16 +248,16 @@ proof fn Works.shortened(self, before: Works, id: u64) {
   }
 }
 
-proof fn Works.added_nothing(self, before: Works) {
+// It doesn't matter which merges are marked, or where the identifiers are.
+proof fn Works.stays_sound(self, before: Works) {
   require before.is_sound(), identical(@slots.contents(), before.slots.contents())
-  require identical(@history, before.history),
-    identical(@stamps, before.stamps),
-    identical(@chains, before.chains)
+  require @journal() == before.journal(), @history.has_chains_of(before.history)
+  require identical(@stamps, before.stamps), identical(@chains, before.chains)
   claim @is_sound()
 
   prove every id: u64 { not @knows(id) or (@is_placed(id) and @is_linked(id)) } by {
     before.look_at(id)
-    unfold @is_placed(id)
+    @stays_placed(before, id)
     @stays_linked(before, id)
   }
 }

@@ -1,0 +1,115 @@
+// Takes a work from where it's filed, and files it or its pieces again.
+part of works
+
+// Takes a work's merges from where they're filed. If it has a stamp, that expires.
+fn Works.take_work(edit self, record: Record) -> Piece {
+  spec stamp = (old self).shortcut_of(record.id)
+
+  proved require @is_record(record) and @is_filed(record.id)
+  claim identical(self, Works { ..old self, stamps: @stamps })
+  claim result.live == record.id and result.is_whole_in(@journal())
+  claim @stamps.differs_only_in(old @stamps, stamp)
+    and (stamp.is_direct() or @stamps.is_expired(stamp))
+
+  shortcut = @slots.shortcut(record.at)
+  if not shortcut.is_direct() { return @stamps.take_work(shortcut) }
+  merges = @history.unchain(@slots.link(record.at), proof_only(@chain_of(record.id)))
+  Piece { live: record.id, merges }
+}
+
+// Gives another shortcut to the record that a merge retired, if it did.
+inline fn Works.redirect(edit self, number: Number, to: Shortcut) {
+  proved require @journal().stands(number)
+  claim @differs_only_in_shortcuts(old self)
+  claim every id: u64 {
+    @shortcut_of(id)
+      == if @journal().retires(number) and id == @journal().retired(number) {
+        to
+      } else {
+        (old self).shortcut_of(id)
+      }
+  }
+
+  entry = @history.entry(number)
+  if entry.status.retires { @slots.set_shortcut(@slots.at(entry.retired), to) }
+}
+
+const redirected_at_once = 4 * lookahead
+
+// Gives another shortcut to each of a work's aliases.
+fn Works.redirect_all(edit self, work: Piece, to: Shortcut) {
+  proved require @journal().is_work(work.live, work.merges)
+  claim @differs_only_in_shortcuts(old self) and @has_redirected(old self, work.live, to)
+
+  proof {
+    @journal().aliases_are_retired(work.live, work.merges)
+    @journal().lists(work.live, work.merges)
+  }
+
+  for i, number in work.merges {
+    invariant @differs_only_in_shortcuts(old self)
+      and @is_redirecting(old self, work.live, to, work.merges, 0, i)
+
+    if i % redirected_at_once == 0 {
+      @prefetch_retired(work.merges[i..].first_items(redirected_at_once))
+    }
+
+    @redirect(number, to)
+  }
+}
+
+inline fn Works.prefetch_retired(self, merges: [Number]) {
+  @history.each_listed(merges, (_, entry) => @slots.prefetch(entry.retired))
+}
+
+// Here and below, `before` is the shortcut that the work's identifiers had, and `waiting` has the
+// live records of the works that have yet to be filed.
+fn Works.file_small(edit self, work: Piece, before: Shortcut, waiting: ProofOnly<SpecSet<u64>>) {
+  proved require @is_filing(waiting, before)
+    and @awaits(work, waiting)
+    and Shortcut(work.live).is_direct()
+  claim @is_filing(waiting.without(work.live), before) and @has_answers_of(old self)
+  claim if (old self).is_spare(before, waiting) { @is_spare(before, waiting.without(work.live)) }
+
+  spec start = self
+  proof {
+    @journal().lists(work.live, work.merges)
+    @journal().lists_once(work.live, work.merges)
+  }
+
+  if before != Shortcut(work.live) { @redirect_all(work, Shortcut(work.live)) }
+  at = @slots.at(work.live)
+  @slots.set_shortcut(at, Shortcut(work.live))
+  last = @history.chain(work.merges)
+  @slots.set_link(at, last)
+  @chains = proof_only(@chains.with_entry(work.live, work.merges))
+  proof @filed(start, work.live, before, waiting)
+}
+
+// What becomes of the stamp that a large work's aliases had.
+type Stamping = keep | restamp | expire
+
+fn Works.file_large(
+  edit self,
+  take work: Piece,
+  before: Shortcut,
+  stamping: Stamping,
+  waiting: ProofOnly<SpecSet<u64>>,
+) {
+  proved require @is_filing(waiting, before) and @awaits(work, waiting)
+  proved require stamping is :restamp or @stamps.is_expired(before)
+  proved require stamping is not :keep or @is_spare(before, waiting)
+  claim @is_filing(waiting.without((old work).live), before)
+    and @has_slots_of(old self)
+    and identical(@history, old @history)
+  claim stamping is not :expire or @stamps.is_expired(before)
+
+  spec start = self
+  spec live = work.live
+  proof @journal().lists(work.live, work.merges)
+  stamp = if stamping is :keep { before } else { @stamps.issue() }
+  if stamping is :restamp { @redirect_all(work, stamp) }
+  @slots.set_shortcut(@slots.at(work.live), stamp)
+  @stamps.file(stamp, work)
+  proof @filed(start, live, before, waiting)
+}
