@@ -1,5 +1,5 @@
 // The merges that have been recorded, by number.
-part replay, proofs/history, proofs/replay
+part replay, proofs/history, proofs/marking, proofs/replay
 
 import ./forest { Forest, Node }
 import ./journal { Journal, Logged }

@@ -47,6 +47,16 @@ pub spec fn Journal.with_merge(self, duplicate: u64, into: u64) -> Journal {
   Journal { merges: @merges + [Logged { duplicate, into, stands: true }] }
 }
 
+// This is `before` with just these merges undone.
+pub spec fn Journal.has_undone(self, before: Journal, mistakes: [u32]) -> Bool {
+  @size() == before.size() and every number in 1..=@size() {
+    @duplicate(number) == before.duplicate(number)
+      and @into(number) == before.into(number)
+      and @stands(number)
+        == (before.stands(number) and not mistakes.any(mistake => mistake == number))
+  }
+}
+
 // The journal that there would be if this merge alone had never been recorded.
 pub spec fn Journal.without(self, number: Int) -> Journal {
   if 1 <= number <= @size() { Journal { merges: @merges.without(number - 1) } } else { self }

@@ -3,35 +3,131 @@ part of works
 
 // Undoes these merges, which may repeat, and returns the records that their works led to before.
 pub fn Works.undo(edit self, mistakes: [Number]) -> List<u64> {
+  proved require @is_sound() and @history.is_at_rest()
+  claim @is_sound() and @history.is_at_rest() and @has_slots_of(old self)
+  claim @journal().has_undone((old self).journal(), mistakes)
+  claim @journal().has_split_only((old self).journal(), result)
+
+  var affected = @withdraw(mistakes)
+  spec unsorted = affected
+  affected.sort()
+  prove every live: u64 { affected.count_of(live) == unsorted.count_of(live) }
+  @take_out_marked(affected)
+  proof @history.nothing_pending()
+  spec sorted = affected
+  affected.dedup()
+  prove every live in sorted { affected.has(live) }
+  affected
+}
+
+// Marks the merges as undone, and returns the live record of each one's work.
+fn Works.withdraw(edit self, mistakes: [Number]) -> List<u64> {
+  proved require @is_sound() and @history.is_at_rest()
+  claim @is_sound() and @has_slots_of(old self) and @journal() == (old self).journal()
+  claim every number: Number {
+    @history.is_marked(number) == ((old @history).is_marked(number) or mistakes.has(number))
+  }
+
+  claim @history.is_pending_in(result) and @are_records(result)
+
   var affected = List<u64>()
+  proof @history.nothing_pending()
   for i, number in mistakes {
+    invariant @is_sound() and @has_slots_of(old self) and @journal() == (old self).journal()
+    invariant every other: Number {
+      @history.is_marked(other) == ((old @history).is_marked(other) or mistakes[..i].has(other))
+    }
+
+    invariant @history.is_pending_in(affected) and @are_records(affected)
+
     if mistakes.get(i + 2 * lookahead) is some(later) { @history.prefetch(later) }
     if mistakes.get(i + lookahead) is some(later) { @prefetch(@history.entry(later).into) }
     if @history.is_undone(number) { continue }
+    entry = @history.entry(number)
+    @prefetch(entry.duplicate)
+    @prefetch(entry.into)
+    live = @live_id(entry.into)
+    proof @knows_live(entry.into)
+    spec before = self
     @history.withdraw(number)
-    @prefetch(@history.entry(number).duplicate)
-    @prefetch(@history.entry(number).into)
-    affected.push(@live_id(@history.entry(number).into))
+    proof {
+      @stays_sound(before)
+      @history.one_more_pending(before.history, number, affected)
+    }
+
+    affected.push(live)
   }
 
-  affected.sort()
-  var count = 0
-  for i, live in affected {
-    count += 1
-    if affected.get(i + 1) == live { continue }
+  affected
+}
+
+// Splits each work that has marked merges. `affected` is in order, and has a work's live record
+// once for each of those.
+fn Works.take_out_marked(edit self, affected: [u64]) {
+  proved require @is_sound() and @history.is_pending_in(affected) and @are_records(affected)
+  proved require is_ascending(affected)
+  claim @is_sound() and @has_slots_of(old self) and @history.is_settling(old @history)
+  claim @history.is_pending_in([]) and @journal().has_split_only((old self).journal(), affected)
+
+  proof @journal().splits_nothing(affected)
+  var start: Size = 0
+  while start < affected.size {
+    invariant start <= affected.size
+      and @is_sound()
+      and @has_slots_of(old self)
+      and @history.is_settling(old @history)
+    invariant @history.is_pending_in(affected[start..]) and @are_records(affected[start..])
+    invariant @journal().has_split_only((old self).journal(), affected)
+
+    live = affected[start]
+    count = run_size(affected[start..])
     @slots.prefetch_link(live)
     record = Record { id: live, at: @slots.at(live) }
+    spec before = self
+    prove affected[start..][0] == live
+      and @is_record(record)
+      and @history.pending(live, @journal().size()) <= count
     if count > 1 or not @peel(record) { @split(record, count) }
-    count = 0
+    prove affected[start..][count..] == affected[start + count..]
+    proof @one_work_done(before, affected[start..], count)
+    proof @journal().splits_one_more(before.journal(), (old self).journal(), affected, live)
+    start += count
+  }
+}
+
+// Returns how many of the first identifiers are the same.
+inline fn run_size(ids: [u64]) -> Size {
+  proved require ids.size > 0 and is_ascending(ids)
+  claim 1 <= result <= ids.size and ids.count_of(ids[0]) == result
+  claim every i, id in ids { (id == ids[0]) == (i < result) }
+
+  var count: Size = 1
+  while count < ids.size and ids[count] == ids[0] {
+    invariant 1 <= count <= ids.size and ids[..count].count_of(ids[0]) == count
+    invariant every i in 0..count { ids[i] == ids[0] }
+
+    count += 1
   }
 
-  affected.dedup()
-  affected
+  prove ids[count..].count_of(ids[0]) == 0
+  count
 }
 
 // Takes out a work's last merge, if that's undone and did no more than add one alias. Returns
 // whether it did.
 fn Works.peel(edit self, record: Record) -> Bool {
+  proved require @is_sound()
+    and @is_record(record)
+    and @history.pending(record.id, @journal().size()) <= 1
+  claim if result { @has_split(old self, record.id) } else { identical(self, old self) }
+
+  spec before = self
+  spec merges = @merges_of(record.id)
+  proof {
+    @look_at(record.id)
+    @history.marked_are_pending(record.id, merges)
+  }
+
   shortcut = @slots.shortcut(record.at)
   last = if shortcut.is_direct() {
     @slots.link(record.at)
@@ -40,51 +136,182 @@ fn Works.peel(edit self, record: Record) -> Bool {
   }
 
   entry = @history.entry(last)
-  if entry.status is :withdrawn
-      and entry.introduces_duplicate
-      and Shortcut(entry.duplicate).is_direct() {
+  frees_alias = entry.status is :withdrawn
+    and entry.introduces_duplicate
+    and Shortcut(entry.duplicate).is_direct()
+  if not frees_alias and entry.status is not :dropped { return false }
+  prove merges.size > 0 and last == merges[merges.size - 1] and @history.is_marked(last)
+  @history.settle_last(proof_only(record.id), proof_only(merges))
+  proof @journal().peeled(before.journal(), record.id, merges)
+  prove frees_alias == before.journal().retires(last)
+  @drop_last(record, entry.previous, proof_only(merges))
+  if frees_alias {
     alias = @slots.at(entry.duplicate)
     @slots.set_shortcut(alias, Shortcut(entry.duplicate))
     @slots.set_link(alias, 0)
-  } else if entry.status is not :dropped {
-    return false
+    @chains = proof_only(@chains.without(entry.duplicate))
   }
 
-  if shortcut.is_direct() {
-    @slots.set_link(record.at, entry.previous)
-  } else {
-    var work = @stamps.take_work(shortcut)
-    work.merges.pop()
-    @stamps.file(shortcut, work)
-  }
-
+  proof @peeled(before, record.id)
   true
 }
 
+// Takes the last merge off a work's chain or list.
+inline fn Works.drop_last(
+  edit self,
+  record: Record,
+  previous: Number,
+  merges: ProofOnly<List<Number>>,
+) {
+  spec shortcut = (old self).shortcut_of(record.id)
+
+  proved require @knows(record.id)
+    and @slots.is_at(record.id, record.at)
+    and merges.size > 0
+    and merges == @merges_of(record.id)
+  proved require shortcut.is_direct() or @stamps.filed(shortcut) is not none
+  claim @has_slots_of(old self) and identical(@history, old @history)
+  claim identical(@slots.contents().shortcuts, (old @slots).contents().shortcuts)
+  claim every id: u64 {
+    id == record.id
+      or (@link_of(id) == (old self).link_of(id)
+        and identical(@chains.get(id), (old @chains).get(id)))
+  }
+
+  claim @stamps.differs_only_in(old @stamps, shortcut)
+    and @merges_of(record.id) == merges[..merges.size - 1]
+  claim if shortcut.is_direct() {
+    @link_of(record.id) == previous
+  } else {
+    @stamps.filed(shortcut) is some(work)
+      and (old @stamps).filed(shortcut) is some(was)
+      and work.live == was.live
+      and work.seam == was.seam
+  }
+
+  stamp = @slots.shortcut(record.at)
+  if stamp.is_direct() {
+    @slots.set_link(record.at, previous)
+    @chains = proof_only(@chains.with_entry(record.id, merges[..merges.size - 1]))
+  } else {
+    var work = @stamps.take_work(stamp)
+    work.merges.pop()
+    @stamps.file(stamp, work)
+  }
+}
+
 fn Works.split(edit self, record: Record, undone_count: Size) {
+  proved require @is_sound()
+    and @is_record(record)
+    and @history.pending(record.id, @journal().size()) <= undone_count
+  claim @has_split(old self, record.id)
+
+  spec start = self
+  proof @look_at(record.id)
   before = @slots.shortcut(record.at)
   work = @take_work(record)
   for number in work.merges.last_items(lookahead) { @prefetch(@history.entry(number).retired) }
-  var large = List<Piece>(), relinked = List<Number>()
+  proof @history.marked_are_pending(record.id, work.merges)
+  var relinked = List<Number>()
   pieces = @history.split(work, undone_count, edit relinked)
-  for number in relinked {
+  proof @links_last(start, record.id, relinked)
+  @relink(relinked)
+  proof @taken_apart(start, record.id, pieces, relinked)
+  @file_pieces(pieces, before, proof_only(lives_of(pieces)))
+}
+
+// Links each record that these merges now retire.
+inline fn Works.relink(edit self, merges: [Number]) {
+  proved require every number in merges { @journal().retires(number) }
+  proved require @has_links_but(merges, 0)
+  claim identical(self, Works { ..old self, slots: @slots }) and @has_slots_of(old self)
+  claim identical(@slots.contents().shortcuts, (old @slots).contents().shortcuts)
+  claim @has_links_but([], 0) and @has_relinked_only(old self, merges)
+
+  for i, number in merges {
+    invariant identical(self, Works { ..old self, slots: @slots }) and @has_slots_of(old self)
+    invariant identical(@slots.contents().shortcuts, (old @slots).contents().shortcuts)
+    invariant @has_links_but(merges, i) and @has_relinked_only(old self, merges)
+
+    prove every other: Number {
+      not @journal().retires(other)
+        or other == number
+        or @journal().retired(other) != @journal().retired(number)
+    } by {
+      @journal().retired_once(other, number)
+    }
+
     @slots.set_link(@slots.at(@history.entry(number).retired), number)
   }
+}
 
-  for piece in take pieces {
+fn Works.file_pieces(
+  edit self,
+  take pieces: List<Piece>,
+  before: Shortcut,
+  all: ProofOnly<SpecSet<u64>>,
+) {
+  proved require @is_filing(all, before)
+    and @is_spare(before, all)
+    and are_waiting(pieces, 0, [], all, @journal())
+  claim @is_sound() and @has_answers_of(old self)
+
+  spec listed = pieces
+  spec var waiting = all
+  var large = List<Piece>()
+  for i, piece in take pieces {
+    invariant @is_filing(waiting, before)
+      and @is_spare(before, waiting)
+      and @has_answers_of(old self)
+    invariant are_waiting(listed, i, large, waiting, @journal())
+
+    prove identical(piece, listed[i])
     if @is_small(piece) {
-      @file_small(piece, before, proof_only(SpecSet()))
+      proof one_filed(listed, i, large, waiting, @journal())
+      @file_small(piece, before, proof_only(waiting))
+      spec waiting = waiting.without(listed[i].live)
     } else {
+      proof one_set_aside(listed, i, large, waiting, @journal())
       large.push(piece)
     }
   }
 
-  // The largest piece keeps the stamp, unless that would leave too many others to restamp.
-  large.sort_by(piece => -piece.merges.size)
-  others = large.last_items(max(large.size - 1, 0)).sum(piece => piece.merges.size)
+  proof all_set_aside(listed, large, waiting, @journal())
+  if large.is_empty() {
+    spec start = self
+    @stamps.release(before)
+    proof @released(start, before, waiting)
+  } else {
+    @file_large_pieces(large, before, proof_only(waiting))
+  }
+}
+
+// The largest piece keeps the stamp, unless that would leave too many others to restamp.
+fn Works.file_large_pieces(
+  edit self,
+  take pieces: List<Piece>,
+  before: Shortcut,
+  all: ProofOnly<SpecSet<u64>>,
+) {
+  proved require @is_filing(all, before)
+    and @is_spare(before, all)
+    and are_waiting(pieces, 0, [], all, @journal())
+  claim @is_sound() and @has_answers_of(old self)
+
+  spec unsorted = pieces
+  pieces.sort_by(piece => -piece.merges.size)
+  spec listed = pieces
+  proof reordered(listed, unsorted, all, @journal())
+  others = pieces.last_items(max(pieces.size - 1, 0)).sum(piece => piece.merges.size)
   expires = not before.is_direct() and others > @limits.restamped_at_once
-  if large.is_empty() { @stamps.release(before) }
-  for i, piece in take large {
+  spec var waiting = all
+  for i, piece in take pieces {
+    invariant @is_filing(waiting, before) and @has_answers_of(old self)
+    invariant (i > 0 or @is_spare(before, waiting)) and (not expires or @stamps.is_expired(before))
+    invariant are_waiting(listed, i, [], waiting, @journal())
+
+    prove identical(piece, listed[i])
+    proof one_filed(listed, i, [], waiting, @journal())
     stamping: Stamping = if expires {
       :expire
     } else if i == 0 and not before.is_direct() {
@@ -93,8 +320,11 @@ fn Works.split(edit self, record: Record, undone_count: Size) {
       :restamp
     }
 
-    @file_large(piece, before, stamping, proof_only(SpecSet()))
+    @file_large(piece, before, stamping, proof_only(waiting))
+    spec waiting = waiting.without(listed[i].live)
   }
+
+  proof all_set_aside(listed, [], waiting, @journal())
 }
 
 fn Works.is_small(self, work: Piece) -> Bool {

@@ -9,9 +9,11 @@
 //   record can change without visiting a slot. If too many aliases would need another stamp, theirs
 //   expires instead. Lookups then follow the links, and restamp the slots on the way. A live
 //   record's own shortcut is always current.
-part filing, merging, undoing, proofs/works, proofs/filing, proofs/merging
+part filing, merging, undoing, proofs/works, proofs/filing, proofs/merging, proofs/undoing
 
-import ./history { Entry, History, Number, Piece, Seam, lookahead }
+import ./history {
+  Entry, History, Number, Piece, Seam, are_apart, are_left_of, are_relinked, lookahead,
+}
 import ./journal { Journal }
 import ./slots { Capacity, Position, Shortcut, Slots, batch_size }
 import ./stamps { Stamps }

@@ -365,3 +365,39 @@ pub proof fn Journal.stays_ordered(self, before: Journal, live: u64, merges: [u3
     @joins_no_more(before, live, merges[i], @into(merges[j]))
   }
 }
+
+// No two works have been joined, and only those with these live records have been split.
+pub spec fn Journal.has_split_only(self, before: Journal, lives: [u64]) -> Bool {
+  every id: u64 {
+    before.live(@live(id)) == before.live(id)
+      and (@live(id) == before.live(id) or lives.has(before.live(id)))
+  }
+}
+
+pub proof fn Journal.splits_nothing(self, lives: [u64]) {
+  claim @has_split_only(self, lives)
+
+  prove every id: u64 { @live(@live(id)) == @live(id) } by { @was_live(@size(), @size(), id) }
+}
+
+pub proof fn Journal.splits_one_more(
+  self,
+  earlier: Journal,
+  before: Journal,
+  lives: [u64],
+  live: u64,
+) {
+  require @undoes(earlier, live),
+    earlier.has_split_only(before, lives),
+    lives.has(live),
+    before.live(live) == live
+  claim @has_split_only(before, lives)
+
+  prove every id: u64 {
+    before.live(@live(id)) == before.live(id)
+      and (@live(id) == before.live(id) or lives.has(before.live(id)))
+  } by {
+    @stays_within(earlier, live, @size(), id)
+    if earlier.live(id) != live { @spares_others(earlier, live, @size(), id) }
+  }
+}

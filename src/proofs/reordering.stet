@@ -353,6 +353,69 @@ pub proof fn Journal.seam_undone(
   @stretch_is_work(before, live, merges, at, merges.size - 1, second)
 }
 
+// The merge changed nothing, or did no more than add one alias.
+pub spec fn Journal.can_peel(self, number: Int) -> Bool {
+  not @retires(number) or not @is_named_by(number - 1, @duplicate(number))
+}
+
+pub proof fn Journal.peeled(self, before: Journal, live: u64, merges: [u32]) {
+  spec last = merges.last() else 0
+  spec alias = before.duplicate(last)
+
+  require before.is_work(live, merges), @size() <= u32.max_value(), @is_without_last(before, merges)
+  require before.can_peel(last)
+
+  claim @is_work(live, merges[..merges.size - 1]) and before.stands(last)
+  claim every id: u64 {
+    @live(id) == if before.retires(last) and id == alias { id } else { before.live(id) }
+  }
+
+  claim not before.retires(last)
+    or (@is_work(alias, []) and alias != live and before.live(alias) == live)
+  claim every number in merges[..merges.size - 1] { @work(number) == live }
+
+  @last_undone(before, live, merges)
+  before.lists(live, merges)
+  before.joins(last, @size())
+  before.alone(last - 1, alias)
+  prove every id: u64 {
+    @live(id) == if before.retires(last) and id == alias { id } else { before.live(id) }
+  } by {
+    before.alone(last - 1, id)
+  }
+
+  prove every i in 0..merges.size - 1 { @work(merges[i]) == live } by {
+    prove merges[..merges.size - 1][i] < last
+    before.stays_named(merges[i], last - 1, before.into(merges[i]))
+  }
+
+  @stretch_is_work(before, live, merges, 0, merges.size - 1, live)
+  if before.retires(last) { @stretch_is_work(before, live, merges, 0, 0, alias) }
+}
+
+pub proof fn Journal.seam_outlasts(
+  self,
+  before: Journal,
+  live: u64,
+  merges: [u32],
+  number: u32,
+  at: Int,
+  first: u64,
+  second: u64,
+) {
+  require before.is_work(live, merges), @size() <= u32.max_value(), @is_without_last(before, merges)
+  require before.can_peel(merges[merges.size - 1]),
+    before.is_seam(live, merges, number, at, first, second)
+  claim @is_seam(live, merges[..merges.size - 1], number, at, first, second)
+
+  @last_undone(before, live, merges)
+  @peeled(before, live, merges)
+  before.lists(live, merges)
+  unfold before.is_seam(live, merges, number, at, first, second)
+  unfold @is_seam(live, merges[..merges.size - 1], number, at, first, second)
+  if @stands(number) { prove merges[..merges.size - 1].has(number) }
+}
+
 // All of `was` stood, and some of it has been undone.
 pub spec fn Journal.is_part_of(self, was: Journal) -> Bool {
   @size() == was.size() and every place in 1..=@size() {

@@ -56,14 +56,7 @@ spec fn History.settled(self, live: u64) -> Journal {
 }
 
 pub spec fn History.has_settled(self, before: History, live: u64) -> Bool {
-  @journal.undoes(before.journal, live)
-    and @has_marks_of(before)
-    and @has_chains_of(before)
-    and every number: Int {
-      @journal.stands(number)
-        == (before.journal.stands(number)
-          and not (before.is_marked(number) and before.journal.work(number) == live))
-    }
+  @has_taken_out(before, live) and @has_chains_of(before)
 }
 
 // The entries of other works still tell the truth.
