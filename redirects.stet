@@ -114,11 +114,8 @@ pub fn Table.merge(edit self, duplicate: Id, into: Id) -> ignorable MergeId fail
   retired = @live_record(duplicate)
   survivor = @live_record(into)
   if not @works.can_merge() { fail :full }
-  if retired.id != survivor.id and @distinctions.may_concern(retired.id) {
-    conflict = @distinctions.between(retired.id, survivor.id, id => @works.live_id(id))
-    if conflict is some((a, b)) { fail :declared_distinct(a, b) }
-    @distinctions.join(retired.id, survivor.id)
-  }
+  conflict = @distinctions.prepare_merge(retired.id, survivor.id, edit @works)
+  if conflict is some((a, b)) { fail :declared_distinct(a, b) }
 
   MergeId(@works.merge(duplicate, into, retired, survivor))
 }
@@ -143,9 +140,9 @@ pub fn Table.undo_all(edit self, merges: [MergeId]) fails Refusal {
   }
 
   // Fewer merges can't join more identifiers, so those that are replayed need no checking.
-  for record in @works.undo(merges.map(merge => u32(merge))) {
-    @distinctions.refile(record, id => @works.live_id(id))
-  }
+  spec before = @works.journal()
+  affected = @works.undo(merges.map(merge => u32(merge)))
+  @distinctions.refile_all(affected, edit @works, proof_only(before))
 }
 
 // Declares that two identifiers are different works, so that no merge can ever join them. The
@@ -155,7 +152,7 @@ pub fn Table.undo_all(edit self, merges: [MergeId]) fails Refusal {
 pub fn Table.declare_distinct(edit self, a: Id, b: Id) fails Refusal {
   record = @live_record(a).id
   if @live_record(b).id == record { fail :same_record(record) }
-  @distinctions.declare(a, b, id => @works.live_id(id))
+  @distinctions.declare(a, b, edit @works)
 }
 
 // An unknown identifier is refused and not added, or a typing mistake could become a live record.

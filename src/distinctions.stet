@@ -2,23 +2,79 @@
 //
 // A declaration is filed twice, under the live record of each of its identifiers. So checking a
 // merge never visits a work's aliases, and costs almost nothing if either work has no declarations.
+part proofs/distinctions
+
 import ./filter { Filter }
+import ./journal { Journal }
+import ./works { Works }
 
 // One side of a declaration. `own` belongs to the work that it's filed under.
 type Side { own: u64, other: u64 }
 
 // Few records have a declaration, and `filter` rules out most of the others without a cache miss.
-pub type Distinctions { by_record: Map<u64, Set<Side>>, filter: Filter }
+pub type Distinctions {
+  by_record: Map<u64, Set<Side>>,
+  filter: Filter,
+  declared: ProofOnly<SpecSet<Side>>,
+}
+  claim every record: u64 { not @by_record.has(record) or @filter.has(record) }
 
-pub fn Distinctions.new() -> Distinctions { Distinctions { by_record: Map(), filter: Filter(0) } }
+pub spec fn Distinctions.has(self, a: u64, b: u64) -> Bool {
+  @declared.has(Side { own: a, other: b })
+}
 
-// Here and below, `resolve` returns the live record of an identifier.
-pub fn Distinctions.declare(edit self, a: u64, b: u64, resolve: fn(u64) -> u64) {
-  @file(resolve(a), Side { own: a, other: b })
-  @file(resolve(b), Side { own: b, other: a })
+pub spec fn Distinctions.has_pairs_of(self, other: Distinctions) -> Bool {
+  identical(@declared, other.declared)
+}
+
+// Whether this pair was declared, and has an identifier in each of these works.
+pub spec fn Distinctions.separates(
+  self,
+  pair: (u64, u64),
+  a: u64,
+  b: u64,
+  journal: Journal,
+) -> Bool {
+  @has(pair.0, pair.1) and journal.live(pair.0) == a and journal.live(pair.1) == b
+}
+
+pub fn Distinctions.new() -> Distinctions {
+  claim every journal: Journal { result.hold_in(journal) }
+  claim every a: u64 {
+    every b: u64 { not result.has(a, b) }
+  }
+
+  Distinctions { by_record: Map(), filter: Filter(0), declared: proof_only(SpecSet()) }
+}
+
+pub fn Distinctions.declare(edit self, a: u64, b: u64, edit works: Works) {
+  proved require works.is_sound() and @hold_in(works.journal()) and works.live(a) != works.live(b)
+  claim works.is_sound()
+    and works.differs_only_in_shortcuts(old works)
+    and @hold_in(works.journal())
+  claim every x: u64 {
+    every y: u64 {
+      @has(x, y) == ((old self).has(x, y) or (x, y) == (a, b) or (x, y) == (b, a))
+    }
+  }
+
+  proof unfold @hold_in(works.journal())
+  @file(works.live_id(a), Side { own: a, other: b })
+  @file(works.live_id(b), Side { own: b, other: a })
+  @declared =
+    proof_only(@declared.with_key(Side { own: a, other: b }).with_key(Side { own: b, other: a }))
+  proof unfold @hold_in(works.journal())
 }
 
 fn Distinctions.file(edit self, live: u64, side: Side) {
+  claim @has_pairs_of(old self)
+  claim every record: u64 {
+    every other: Side {
+      @is_filed(record, other)
+        == ((old self).is_filed(record, other) or (record == live and other == side))
+    }
+  }
+
   @note(live)
   @by_record.get_or_insert(live, Set()).add(side)
 }
@@ -26,35 +82,155 @@ fn Distinctions.file(edit self, live: u64, side: Side) {
 // Call this before filing anything under a record. Rebuilding the filter also forgets the records
 // that have been retired.
 fn Distinctions.note(edit self, live: u64) {
+  claim identical(@by_record, old @by_record) and @has_pairs_of(old self) and @filter.has(live)
+
   if @filter.is_full() {
-    @filter = Filter(2 * @by_record.size + 1)
-    for record, _ in @by_record { @filter.add(record) }
+    var filter = Filter(2 * @by_record.size + 1)
+    for record, _ in @by_record {
+      invariant every other: u64 {
+        not @by_record.has(other) or _rest.has(other) or filter.has(other)
+      }
+
+      filter.add(record)
+    }
+
+    @filter = filter
   }
 
   @filter.add(live)
 }
 
-pub inline fn Distinctions.may_concern(self, live: u64) -> Bool { @filter.may_have(live) }
+inline fn Distinctions.may_concern(self, live: u64) -> Bool { @filter.may_have(live) }
 pub inline fn Distinctions.prefetch(self, live: u64) { @filter.prefetch(live) }
+
+// Gets ready for a merge of two live records, by giving the retired one's declarations to the
+// survivor. If one keeps the two apart, it changes nothing and returns that.
+pub inline fn Distinctions.prepare_merge(
+  edit self,
+  retired: u64,
+  survivor: u64,
+  edit works: Works,
+) -> (u64, u64)? {
+  spec journal = (old works).journal()
+
+  proved require works.is_sound() and @hold_in(journal)
+  claim works.is_sound() and works.differs_only_in_shortcuts(old works) and @has_pairs_of(old self)
+  claim @is_lowest_between(result, retired, survivor, journal)
+  claim if result is none {
+    @has_joined(old self, retired, survivor)
+  } else {
+    identical(self, old self)
+  }
+
+  if retired == survivor or not @may_concern(retired) {
+    proof unfold @hold_in(journal)
+    return none
+  }
+
+  conflict = @between(retired, survivor, edit works)
+  if conflict is none { @join(retired, survivor) }
+  conflict
+}
+
+pub spec fn Distinctions.is_lowest_between(
+  self,
+  found: (u64, u64)?,
+  a: u64,
+  b: u64,
+  journal: Journal,
+) -> Bool {
+  (if found is some(lowest) { @separates(lowest, a, b, journal) } else { true }) and every x: u64 {
+    every y: u64 {
+      not @separates((x, y), a, b, journal) or (found is some(lowest) and lowest <= (x, y))
+    }
+  }
+}
 
 // Returns a declaration that keeps two live records apart, with the identifier of `a`'s work first.
 // Of several it returns the lowest, so that the answer doesn't depend on how they were filed.
-pub fn Distinctions.between(self, a: u64, b: u64, resolve: fn(u64) -> u64) -> (u64, u64)? {
+fn Distinctions.between(self, a: u64, b: u64, edit works: Works) -> (u64, u64)? {
+  spec journal = (old works).journal()
+
+  proved require works.is_sound() and @hold_in(journal)
+  claim works.is_sound() and works.differs_only_in_shortcuts(old works)
+  claim @is_lowest_between(result, a, b, journal)
+
+  prove every x: u64 {
+    every y: u64 {
+      not @separates((x, y), a, b, journal)
+        or (@is_filed(a, Side { own: x, other: y }) and @is_filed(b, Side { own: y, other: x }))
+    }
+  } by {
+    unfold @hold_in(journal)
+  }
+
+  prove every side: Side {
+    (not @is_filed(a, side) or (@has(side.own, side.other) and journal.live(side.own) == a))
+      and (not @is_filed(b, side) or (@has(side.other, side.own) and journal.live(side.own) == b))
+  } by {
+    unfold @hold_in(journal)
+  }
+
   if not @may_concern(b) { return none }
   of_a = try @by_record.get(a)
   of_b = try @by_record.get(b)
-  pairs = if of_a.size <= of_b.size {
-    of_a.filter(side => resolve(side.other) == b).map(side => (side.own, side.other))
+  if of_a.size <= of_b.size {
+    lowest_to(b, of_a, false, edit works)
   } else {
-    of_b.filter(side => resolve(side.other) == a).map(side => (side.other, side.own))
+    lowest_to(a, of_b, true, edit works)
   }
-
-  pairs.min()
 }
 
-// Gives a retired record's declarations to its survivor. Only the smaller set is copied, or a long
-// chain of merges would take quadratic time.
-pub fn Distinctions.join(edit self, retired: u64, survivor: u64) {
+fn Side.pair(self, is_flipped: Bool) -> (u64, u64) {
+  if is_flipped { (@other, @own) } else { (@own, @other) }
+}
+
+// Returns the lowest pair among the sides whose other identifier leads to this record.
+fn lowest_to(live: u64, sides: Set<Side>, is_flipped: Bool, edit works: Works) -> (u64, u64)? {
+  spec journal = (old works).journal()
+
+  proved require works.is_sound()
+  claim works.is_sound() and works.differs_only_in_shortcuts(old works)
+  claim if result is some(found) {
+    any side: Side {
+      sides.has(side) and journal.live(side.other) == live and found == side.pair(is_flipped)
+    }
+  }
+
+  claim every side: Side {
+    not sides.has(side)
+      or journal.live(side.other) != live
+      or (result is some(found) and found <= side.pair(is_flipped))
+  }
+
+  var lowest: (u64, u64)? = none
+  for side in sides {
+    invariant works.is_sound() and works.differs_only_in_shortcuts(old works)
+    invariant if lowest is some(found) {
+      any seen: Side {
+        sides.has(seen) and journal.live(seen.other) == live and found == seen.pair(is_flipped)
+      }
+    }
+
+    invariant every seen: Side {
+      not sides.has(seen)
+        or _rest.has(seen)
+        or journal.live(seen.other) != live
+        or (lowest is some(found) and found <= seen.pair(is_flipped))
+    }
+
+    if works.live_id(side.other) != live { continue }
+    pair = side.pair(is_flipped)
+    if pair <= (lowest else pair) { lowest = pair }
+  }
+
+  lowest
+}
+
+// Only the smaller set is copied, or a long chain of merges would take quadratic time.
+fn Distinctions.join(edit self, retired: u64, survivor: u64) {
+  claim @has_joined(old self, retired, survivor)
+
   var moved = @by_record.swap_remove(retired) else return
   @note(survivor)
   edit kept = @by_record.get_or_insert(survivor, Set())
@@ -62,9 +238,58 @@ pub fn Distinctions.join(edit self, retired: u64, survivor: u64) {
   kept.add_all(moved)
 }
 
-// Files a record's declarations again, after an undo may have sent its identifiers elsewhere.
-pub fn Distinctions.refile(edit self, record: u64, resolve: fn(u64) -> u64) {
+// Files these records' declarations again, after an undo may have sent their identifiers elsewhere.
+pub fn Distinctions.refile_all(
+  edit self,
+  records: [u64],
+  edit works: Works,
+  before: ProofOnly<Journal>,
+) {
+  spec journal = (old works).journal()
+
+  proved require works.is_sound() and @hold_in(before) and journal.has_split_only(before, records)
+  claim works.is_sound() and works.differs_only_in_shortcuts(old works)
+  claim @has_pairs_of(old self) and @hold_in(journal)
+
+  proof unfold @hold_in(before)
+  for i, record in records {
+    invariant works.is_sound()
+      and works.differs_only_in_shortcuts(old works)
+      and @has_pairs_of(old self)
+    invariant every under: u64 {
+      every side: Side {
+        not @is_filed(under, side)
+          or (@declared.has(side) and (under == journal.live(side.own) or records[i..].has(under)))
+      }
+    }
+
+    invariant every side: Side {
+      not @declared.has(side)
+        or @is_filed(journal.live(side.own), side)
+        or @is_filed(before.live(side.own), side)
+    }
+
+    @refile(record, edit works)
+  }
+
+  proof unfold @hold_in(journal)
+}
+
+fn Distinctions.refile(edit self, record: u64, edit works: Works) {
+  spec journal = (old works).journal()
+
+  proved require works.is_sound()
+  claim works.is_sound() and works.differs_only_in_shortcuts(old works) and @has_pairs_of(old self)
+  claim @has_refiled(old self, record, journal, SpecSet())
+
   if not @may_concern(record) { return }
   sides = @by_record.swap_remove(record) else return
-  for side in sides { @file(resolve(side.own), side) }
+  for side in sides {
+    invariant works.is_sound()
+      and works.differs_only_in_shortcuts(old works)
+      and @has_pairs_of(old self)
+    invariant @has_refiled(old self, record, journal, _rest)
+
+    @file(works.live_id(side.own), side)
+  }
 }

@@ -9,24 +9,35 @@ pub fn Filter.new(capacity: Size) -> Filter {
 }
 
 // Returns an identifier's word, and its bits there.
-inline fn Filter.place(self, id: u64) -> (Size, u64) {
+inline fn place(word_count: Size, id: u64) -> (Size, u64) {
   hash = (id ^ (id >> 32)) *% 0x9e37_79b9_7f4a_7c15
   bits = (u64(1) << ((hash >> 26) & 63)) | (u64(1) << ((hash >> 32) & 63))
-  (Size(hash.mul_high(u64(@words.size))), bits)
+  (Size(hash.mul_high(u64(word_count))), bits)
+}
+
+pub spec fn Filter.has(self, id: u64) -> Bool {
+  opaque
+
+  (word, bits) = place(@words.size, id)
+  word < @words.size and @words[word] & bits == bits
 }
 
 pub inline fn Filter.may_have(self, id: u64) -> Bool {
-  (word, bits) = @place(id)
+  claim result == @has(id)
+
+  (word, bits) = place(@words.size, id)
   @words[word] & bits == bits
 }
 
-pub inline fn Filter.prefetch(self, id: u64) { @words.prefetch(@place(id).0) }
+pub inline fn Filter.prefetch(self, id: u64) { @words.prefetch(place(@words.size, id).0) }
 
 // A full filter still works, but is wrong more often.
 pub fn Filter.is_full(self) -> Bool { @room <= 0 }
 
 pub inline fn Filter.add(edit self, id: u64) {
-  (word, bits) = @place(id)
+  claim @has(id) and every other: u64 { @has(other) or not (old self).has(other) }
+
+  (word, bits) = place(@words.size, id)
   @words[word] |= bits
   @room -= 1
 }

@@ -1,0 +1,90 @@
+// What ties the filed declarations to the journal.
+part of distinctions
+
+// Each declaration is filed where it should be, and its two identifiers are in different works.
+pub spec fn Distinctions.hold_in(self, journal: Journal) -> Bool {
+  opaque
+
+  (every record: u64 {
+    every side: Side {
+      @is_filed(record, side) == (@declared.has(side) and journal.live(side.own) == record)
+    }
+  })
+    and every side: Side {
+      not @declared.has(side)
+        or (@has(side.other, side.own) and journal.live(side.own) != journal.live(side.other))
+    }
+}
+
+spec fn Distinctions.is_filed(self, record: u64, side: Side) -> Bool {
+  @by_record.get(record) is some(sides) and sides.has(side)
+}
+
+pub proof fn Distinctions.keeps_apart(self, journal: Journal, a: u64, b: u64) {
+  require @hold_in(journal), @has(a, b)
+  claim journal.live(a) != journal.live(b) and @has(b, a)
+
+  unfold @hold_in(journal)
+}
+
+pub spec fn Distinctions.has_joined(
+  self,
+  before: Distinctions,
+  retired: u64,
+  survivor: u64,
+) -> Bool {
+  @has_pairs_of(before) and every record: u64 {
+    every side: Side {
+      @is_filed(record, side)
+        == if record == survivor {
+          before.is_filed(record, side) or before.is_filed(retired, side)
+        } else {
+          record != retired and before.is_filed(record, side)
+        }
+    }
+  }
+}
+
+pub proof fn Distinctions.merged(
+  self,
+  before: Distinctions,
+  journal: Journal,
+  duplicate: u64,
+  into: u64,
+) {
+  spec retired = journal.live(duplicate)
+  spec survivor = journal.live(into)
+
+  require before.hold_in(journal),
+    @has_joined(before, retired, survivor),
+    @is_lowest_between(none, retired, survivor, journal)
+
+  claim @hold_in(journal.with_merge(duplicate, into))
+
+  journal.appended(duplicate, into)
+  unfold before.hold_in(journal)
+  prove every side: Side {
+    not @separates((side.own, side.other), retired, survivor, journal)
+      and not @separates((side.other, side.own), retired, survivor, journal)
+  }
+
+  unfold @hold_in(journal.with_merge(duplicate, into))
+}
+
+spec fn Distinctions.has_refiled(
+  self,
+  before: Distinctions,
+  record: u64,
+  journal: Journal,
+  rest: SpecSet<Side>,
+) -> Bool {
+  every under: u64 {
+    every side: Side {
+      @is_filed(under, side)
+        == ((under != record and before.is_filed(under, side))
+          or (under == journal.live(side.own)
+            and before.is_filed(record, side)
+            and not rest.has(side)))
+    }
+  }
+}
