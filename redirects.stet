@@ -2,7 +2,10 @@
 
 pub module
 
+part rules
+
 import ./src/distinctions { Distinctions }
+import ./src/journal
 import ./src/slots
 import ./src/works { Limits, Record, Works }
 
@@ -41,24 +44,52 @@ Refusal is Shown {
   }
 }
 
+// The claims below are in the terms that rules.stet defines.
 pub type Table { works: Works, distinctions: Distinctions }
+  claim @works.is_sound() and @works.history.is_at_rest()
+  claim @distinctions.hold_in(@works.journal())
+  // No identifier or declaration is ever lost.
+  claim every method { @keeps_all_of(old self) }
 
 // Makes an empty table with room for `capacity` identifiers. It grows when it needs more.
-pub fn Table.new(capacity: Capacity = 0) -> Table { with_limits(capacity, Limits {}) }
+pub fn Table.new(capacity: Capacity = 0) -> Table {
+  claim result.is_new()
+    and result.max_size() == 2_863_311_528
+    and result.max_merges() == 4_294_967_295
+
+  with_limits(capacity, Limits {})
+}
 
 internal fn with_limits(capacity: Capacity, limits: Limits) -> Table {
+  claim result.is_new() and result.works.limits == limits
+
   Table { works: Works(capacity, limits), distinctions: Distinctions() }
 }
 
 // Adds an identifier as a live record. If it's already known, this changes nothing and returns
 // false.
 pub inline fn Table.add(edit self, id: Id) -> ignorable Bool fails Refusal {
+  claim fails == (not (old self).knows(id) and (old self).size() >= @max_size())
+  claim if fails { fails :full and identical(self, old self) }
+  claim if succeeds {
+    result == not (old self).knows(id) and @size() == (old self).size() + Int(result)
+  }
+
+  claim if succeeds { @answer(id) == ((old self).answer(id) else id) }
+  claim every other: Id { other == id or @answer(other) == (old self).answer(other) }
+  claim @has_merges_of(old self) and @has_declarations_of(old self)
+
+  proof if not @knows(id) { @works.unknown_is_alone(id) }
   if not @works.can_add() and not @has(id) { fail :full }
   @works.add(id)
 }
 
 // Whether an identifier has been added.
-pub fn Table.has(self, id: Id) -> Bool { @works.has(id) }
+pub fn Table.has(self, id: Id) -> Bool {
+  claim result == @knows(id)
+
+  @works.has(id)
+}
 
 // The number of known identifiers.
 pub fn Table.size(self) -> Size { @works.size() }
@@ -66,6 +97,7 @@ pub fn Table.size(self) -> Size { @works.size() }
 // Returns the live record that an identifier leads to, or none if it isn't known. It shortens the
 // chain that it follows, so that next time it takes one or two lookups.
 pub inline fn Table.resolve(edit self, id: Id) -> Id? {
+  claim result == @answer(id) and @is_as(old self)
   claim never allocates
 
   @works.resolve(id)
@@ -74,22 +106,52 @@ pub inline fn Table.resolve(edit self, id: Id) -> Id? {
 // Resolves each reference, and returns the answers in the same order. On a large table it's faster
 // than a loop over `resolve`.
 pub fn Table.resolve_all(edit self, references: [Id]) -> List<Id?> {
+  claim result.size == references.size and every i, id in references { result[i] == @answer(id) }
+  claim @is_as(old self)
+
   @works.resolve_all(references)
 }
 
 // Returns the same as `resolve`, for a caller that can't edit the table. It uses the shortcuts that
 // are there, and makes none.
-pub inline fn Table.peek(self, id: Id) -> Id? { @works.peek(id) }
+pub inline fn Table.peek(self, id: Id) -> Id? {
+  claim result == @answer(id)
+
+  @works.peek(id)
+}
 
 // Returns a work's aliases in ascending order, given any of its identifiers, or none if that isn't
 // known. The live record isn't among them.
-pub fn Table.aliases(self, id: Id) -> List<Id>? { @works.history.retired_by(try @works.merges(id)) }
+pub fn Table.aliases(self, id: Id) -> List<Id>? {
+  claim (result is not none) == @knows(id)
+  claim if result is some(aliases) { @are_aliases(aliases, id) }
+
+  merges = try @works.merges(id)
+  prove every other: Id { @works.live(other) != @works.live(id) or @knows(other) } by {
+    @works.knows_live(id)
+    @works.knows_live(other)
+  }
+
+  @works.history.retired_by(merges, proof_only(@works.live(id)))
+}
 
 // Returns a work's merges, oldest first, given any of its identifiers, or none if that isn't known.
 // Use it to find the one to undo. Those that are already undone are left out.
 pub fn Table.merges(self, id: Id) -> List<Merge>? {
+  claim (result is not none) == @knows(id)
+  claim if result is some(merges) { @are_merges(merges, id) }
+
   var numbers = try @works.merges(id)
+  proof {
+    @journal().lists(@works.live(id), numbers)
+    @journal().lists_once(@works.live(id), numbers)
+  }
+
   numbers.sort_by_int(number => Int(number))
+  prove every j in 0..numbers.size {
+    every i in 0..j { numbers[i] < numbers[j] }
+  }
+
   numbers.map(number => {
     entry = @works.history.entry(number)
     Merge { id: MergeId(number), duplicate: entry.duplicate, into: entry.into }
@@ -104,9 +166,27 @@ pub fn Table.merges(self, id: Id) -> List<Merge>? {
 //
 // It's refused if it would join two identifiers that were declared distinct.
 pub fn Table.merge(edit self, duplicate: Id, into: Id) -> ignorable MergeId fails Refusal {
-  claim if fails {
-    identical(@works.history, old @works.history) and identical(@distinctions, old @distinctions)
+  spec before = old self
+
+  claim fails == not before.can_merge(duplicate, into)
+  claim if fails refusal {
+    before.refuses_merge(duplicate, into, refusal) and @is_as(before)
   }
+
+  claim if succeeds {
+    @journal() == before.journal().with_merge(duplicate, into) and u32(result) == @journal().size()
+  }
+
+  claim every id: Id {
+    @answer(id)
+      == if succeeds and before.answer(id) == before.answer(duplicate) {
+        before.answer(into)
+      } else {
+        before.answer(id)
+      }
+  }
+
+  claim @has_ids_of(before) and @has_declarations_of(before)
 
   @works.prefetch(duplicate)
   @works.prefetch(into)
@@ -116,6 +196,10 @@ pub fn Table.merge(edit self, duplicate: Id, into: Id) -> ignorable MergeId fail
   if not @works.can_merge() { fail :full }
   conflict = @distinctions.prepare_merge(retired.id, survivor.id, edit @works)
   if conflict is some((a, b)) { fail :declared_distinct(a, b) }
+  proof {
+    @distinctions.merged(before.distinctions, before.journal(), duplicate, into)
+    before.journal().appended(duplicate, into)
+  }
 
   MergeId(@works.merge(duplicate, into, retired, survivor))
 }
@@ -123,16 +207,46 @@ pub fn Table.merge(edit self, duplicate: Id, into: Id) -> ignorable MergeId fail
 // Makes every answer what it would be if this merge alone had never been recorded. It takes time
 // for each later merge of the same work, for the smaller side that this merge or those joined, and
 // for each of the work's declarations.
-pub fn Table.undo(edit self, merge: MergeId) fails Refusal { @undo_all([merge]) }
+pub fn Table.undo(edit self, merge: MergeId) fails Refusal {
+  spec before = old self
+
+  claim fails == not before.stands(merge)
+  claim if fails refusal {
+    before.refuses_undo([merge], refusal) and identical(self, before)
+  }
+
+  claim if succeeds { @journal().has_undone(before.journal(), [u32(merge)]) }
+  claim if succeeds {
+    every id: Id {
+      not @knows(id) or @answer(id) == before.journal().without(u32(merge)).live(id)
+    }
+  }
+
+  claim @has_ids_of(before) and @has_declarations_of(before)
+
+  @undo_all([merge])
+  prove every id: Id {
+    @journal().live(id) == before.journal().without(u32(merge)).live(id)
+  } by {
+    @journal().leaves_no_trace(before.journal(), u32(merge), @journal().size(), id)
+  }
+}
 
 // Undoes all of these merges, or none if it refuses one. Their order and any repeats don't matter.
 // Each work is replayed only once, so use this to take back a bad batch.
 pub fn Table.undo_all(edit self, merges: [MergeId]) fails Refusal {
-  claim fails == any merge in merges {
-    not (old @works.history).has(u32(merge)) or (old @works.history).is_undone(u32(merge))
+  spec before = old self
+
+  claim fails == any merge in merges { not before.stands(merge) }
+  claim if fails refusal {
+    before.refuses_undo(merges, refusal) and identical(self, before)
   }
 
-  claim if fails { identical(self, old self) }
+  claim if succeeds {
+    @journal().has_undone(before.journal(), merges.map(merge => u32(merge)))
+  }
+
+  claim @has_ids_of(before) and @has_declarations_of(before)
 
   for merge in merges {
     if not @works.history.has(u32(merge)) { fail :unknown_merge(merge) }
@@ -140,9 +254,8 @@ pub fn Table.undo_all(edit self, merges: [MergeId]) fails Refusal {
   }
 
   // Fewer merges can't join more identifiers, so those that are replayed need no checking.
-  spec before = @works.journal()
   affected = @works.undo(merges.map(merge => u32(merge)))
-  @distinctions.refile_all(affected, edit @works, proof_only(before))
+  @distinctions.refile_all(affected, edit @works, proof_only(before.journal()))
 }
 
 // Declares that two identifiers are different works, so that no merge can ever join them. The
@@ -150,6 +263,13 @@ pub fn Table.undo_all(edit self, merges: [MergeId]) fails Refusal {
 //
 // It's refused if they already lead to the same record. Undo the mistaken merge first.
 pub fn Table.declare_distinct(edit self, a: Id, b: Id) fails Refusal {
+  spec before = old self
+
+  claim fails == not (@knows(a) and @knows(b) and @answer(a) != @answer(b))
+  claim if fails refusal { @refuses_declaration(a, b, refusal) and @is_as(before) }
+  claim if succeeds { @has_declared(before, a, b) }
+  claim @has_ids_of(before) and @has_merges_of(before)
+
   record = @live_record(a).id
   if @live_record(b).id == record { fail :same_record(record) }
   @distinctions.declare(a, b, edit @works)
@@ -157,5 +277,10 @@ pub fn Table.declare_distinct(edit self, a: Id, b: Id) fails Refusal {
 
 // An unknown identifier is refused and not added, or a typing mistake could become a live record.
 inline fn Table.live_record(edit self, id: Id) -> Record fails Refusal {
+  claim @works.differs_only_in_shortcuts(old @works) and identical(@distinctions, old @distinctions)
+  claim fails == not @knows(id)
+  claim if fails refusal { refusal == :unknown_id(id) }
+  claim if succeeds { @works.is_record(result) and result.id == @works.live(id) }
+
   @works.record(id) else fail :unknown_id(id)
 }

@@ -96,14 +96,45 @@ pub inline fn History.each_listed(self, merges: [Number], visit: fn(Number, Entr
   }
 }
 
-// Returns the records that these merges retired, in ascending order.
-pub fn History.retired_by(self, merges: [Number]) -> List<u64> {
+// Returns the records that a work's merges retired, in ascending order.
+pub fn History.retired_by(self, merges: [Number], live: ProofOnly<u64>) -> List<u64> {
+  proved require @journal.is_work(live, merges)
+  claim every id: u64 { result.has(id) == (@journal.live(id) == live and id != live) }
+  claim every i in 1..result.size { result[i - 1] < result[i] }
+
+  proof {
+    @journal.lists(live, merges)
+    @journal.lists_once(live, merges)
+    @journal.aliases_are_retired(live, merges)
+  }
+
   var retired = List<u64>()
   retired.reserve(merges.size)
   for i, number in merges {
+    invariant every id in retired {
+      any j in 0..i {
+        @journal.retires(merges[j]) and @journal.retired(merges[j]) == id
+      }
+    }
+
+    invariant every j in 0..i {
+      not @journal.retires(merges[j]) or retired.has(@journal.retired(merges[j]))
+    }
+
+    invariant every k in 0..retired.size {
+      every j in 0..k { retired[j] != retired[k] }
+    }
+
     if merges.get(i + lookahead) is some(later) { @prefetch(later) }
     entry = @entry(number)
-    if entry.status.retires { retired.push(entry.retired) }
+    if not entry.status.retires { continue }
+    prove every j in 0..i {
+      not @journal.retires(merges[j]) or @journal.retired(merges[j]) != entry.retired
+    } by {
+      @journal.retired_once(merges[j], number)
+    }
+
+    retired.push(entry.retired)
   }
 
   retired.sort()

@@ -1,0 +1,136 @@
+// The terms that the table's claims use, and the rules that hold for every table.
+part of redirects
+
+pub type Logged = journal.Logged
+
+pub type Journal = journal.Journal
+
+// Every merge that has been recorded, and whether it still stands.
+pub spec fn Table.journal(self) -> Journal { @works.journal() }
+
+pub spec fn Table.knows(self, id: Id) -> Bool { @works.knows(id) }
+pub spec fn Table.is_declared(self, a: Id, b: Id) -> Bool { @distinctions.has(a, b) }
+pub spec fn Table.stands(self, merge: MergeId) -> Bool { @journal().stands(u32(merge)) }
+pub spec fn Table.max_size(self) -> Int { @works.limits.identifiers }
+pub spec fn Table.max_merges(self) -> Int { @works.limits.merges }
+
+// Where an identifier leads if the merges that stand are made in order, from the start.
+pub spec fn Table.answer(self, id: Id) -> Id? {
+  if @knows(id) { @journal().live(id) } else { none }
+}
+
+// Every known identifier leads to a known record, which leads to itself.
+pub proof fn leads_to_a_live_record(table: Table, id: Id) {
+  claim (table.answer(id) is not none) == table.knows(id)
+  claim if table.answer(id) is some(live) { table.answer(live) == live }
+
+  table.works.knows_live(id)
+}
+
+// Two identifiers that were declared distinct never lead to the same record.
+pub proof fn distinct_records_stay_apart(table: Table, a: Id, b: Id) {
+  require table.is_declared(a, b)
+  claim if table.answer(a) is some(live) { table.answer(b) != live }
+
+  table.distinctions.keeps_apart(table.journal(), a, b)
+}
+
+pub spec fn Table.is_new(self) -> Bool {
+  @size() == 0 and @journal().size() == 0 and every a: Id {
+    not @knows(a) and every b: Id { not @is_declared(a, b) }
+  }
+}
+
+pub spec fn Table.keeps_all_of(self, before: Table) -> Bool {
+  @max_size() == before.max_size() and @max_merges() == before.max_merges() and every a: Id {
+    (@knows(a) or not before.knows(a))
+      and every b: Id { @is_declared(a, b) or not before.is_declared(a, b) }
+  }
+}
+
+pub spec fn Table.has_ids_of(self, other: Table) -> Bool {
+  @size() == other.size() and every id: Id { @knows(id) == other.knows(id) }
+}
+
+pub spec fn Table.has_merges_of(self, other: Table) -> Bool { @journal() == other.journal() }
+
+pub spec fn Table.has_declarations_of(self, other: Table) -> Bool {
+  every a: Id {
+    every b: Id { @is_declared(a, b) == other.is_declared(a, b) }
+  }
+}
+
+// The two have the same identifiers, merges and declarations, which decide every answer.
+pub spec fn Table.is_as(self, other: Table) -> Bool {
+  @has_ids_of(other) and @has_merges_of(other) and @has_declarations_of(other)
+}
+
+pub spec fn Table.has_declared(self, before: Table, a: Id, b: Id) -> Bool {
+  every x: Id {
+    every y: Id {
+      @is_declared(x, y) == (before.is_declared(x, y) or (x, y) == (a, b) or (x, y) == (b, a))
+    }
+  }
+}
+
+// These are just the old identifiers that lead where `id` does, in ascending order.
+pub spec fn Table.are_aliases(self, aliases: [Id], id: Id) -> Bool {
+  (every other: Id {
+    aliases.has(other) == (@answer(other) == @answer(id) and @answer(other) != other)
+  }) and every i in 1..aliases.size { aliases[i - 1] < aliases[i] }
+}
+
+// These are just the merges that stand in the work that `id` leads to, oldest first.
+pub spec fn Table.are_merges(self, merges: [Merge], id: Id) -> Bool {
+  (every number: u32 {
+    merges.any(merge => u32(merge.id) == number)
+      == (@journal().stands(number) and @answer(id) == @journal().work(number))
+  })
+    and (every merge in merges {
+      merge.duplicate == @journal().duplicate(u32(merge.id))
+        and merge.into == @journal().into(u32(merge.id))
+    })
+    and every i in 1..merges.size { u32(merges[i - 1].id) < u32(merges[i].id) }
+}
+
+// Whether a merge would join two identifiers that were declared distinct.
+pub spec fn Table.would_join(self, duplicate: Id, into: Id, a: Id, b: Id) -> Bool {
+  @is_declared(a, b)
+    and @journal().live(a) == @journal().live(duplicate)
+    and @journal().live(b) == @journal().live(into)
+}
+
+pub spec fn Table.can_merge(self, duplicate: Id, into: Id) -> Bool {
+  @knows(duplicate) and @knows(into) and @journal().size() < @max_merges() and every a: Id {
+    every b: Id { not @would_join(duplicate, into, a, b) }
+  }
+}
+
+// Each of these three says that a refusal gives a true reason.
+pub spec fn Table.refuses_merge(self, duplicate: Id, into: Id, refusal: Refusal) -> Bool {
+  match refusal {
+    :unknown_id(id) => (id == duplicate or id == into) and not @knows(id)
+    :full => @journal().size() >= @max_merges()
+    :declared_distinct(a, b) => @would_join(duplicate, into, a, b) and every x: Id {
+      every y: Id { not @would_join(duplicate, into, x, y) or (a, b) <= (x, y) }
+    }
+    else => false
+  }
+}
+
+pub spec fn Table.refuses_undo(self, merges: [MergeId], refusal: Refusal) -> Bool {
+  match refusal {
+    :unknown_merge(merge) => merges.has(merge) and not 1 <= u32(merge) <= @journal().size()
+    :already_undone(merge) =>
+      merges.has(merge) and 1 <= u32(merge) <= @journal().size() and not @stands(merge)
+    else => false
+  }
+}
+
+pub spec fn Table.refuses_declaration(self, a: Id, b: Id, refusal: Refusal) -> Bool {
+  match refusal {
+    :unknown_id(id) => (id == a or id == b) and not @knows(id)
+    :same_record(live) => @answer(a) == live and @answer(b) == live
+    else => false
+  }
+}
