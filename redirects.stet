@@ -98,6 +98,8 @@ pub fn Table.size(self) -> Size { @works.size() }
 // chain that it follows, so that next time it takes one or two lookups.
 pub inline fn Table.resolve(edit self, id: Id) -> Id? {
   claim result == @answer(id) and @is_as(old self)
+  claim terminates
+  claim never panics
   claim never allocates
 
   @works.resolve(id)
@@ -108,6 +110,7 @@ pub inline fn Table.resolve(edit self, id: Id) -> Id? {
 pub fn Table.resolve_all(edit self, references: [Id]) -> List<Id?> {
   claim result.size == references.size and every i, id in references { result[i] == @answer(id) }
   claim @is_as(old self)
+  claim terminates
 
   @works.resolve_all(references)
 }
@@ -116,6 +119,8 @@ pub fn Table.resolve_all(edit self, references: [Id]) -> List<Id?> {
 // are there, and makes none.
 pub inline fn Table.peek(self, id: Id) -> Id? {
   claim result == @answer(id)
+  claim terminates
+  claim never panics
 
   @works.peek(id)
 }

@@ -8,8 +8,8 @@ const block_size = 256
 // twice as far along as its old one, so working back from the end mostly writes to slots that have
 // been dealt with already. The few that would land elsewhere wait until the rest have moved.
 simd fn Lines.grow(edit self) {
-  proved require @is_sound()
-  claim @is_sound() and identical(@contents, old @contents)
+  proved require @is_sound() and @contents.shortcuts.size() < @slots.size
+  claim @is_sound() and identical(@contents, old @contents) and @slots.size == 2 * old @slots.size
 
   var end = @slots.size, waiting = List<Moved>()
   @slots.reserve_exact(end)
@@ -62,6 +62,7 @@ simd fn Lines.grow(edit self) {
       invariant @is_held(:in_waiting, waiting, 0, waiting.size)
 
       home = @home(moved.slot.id)
+      proof has_vacancy(self)
       at = @vacancy_in_line(home) else @probe(moved.slot.id)
       prove @stops_at(moved.slot.id, at)
       prove @slots[at].is_vacant()
@@ -79,6 +80,7 @@ simd fn Lines.grow(edit self) {
     invariant @is_held(:in_waiting, waiting, i, waiting.size)
     invariant every _, spot in @spots { spot.holder is :in_table | :in_waiting }
 
+    proof has_vacancy(self)
     at = @probe(moved.slot.id)
     prove @slots[at].is_vacant()
     @put(at, moved)

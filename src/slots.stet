@@ -21,7 +21,7 @@ pub type Shortcut = distinct u64
 const first_stamp: Int = Int.max_value() - (1 << 40)
 
 pub inline fn Shortcut.is_direct(self) -> Bool { Int.wrap(u64(self)) < first_stamp }
-pub fn Shortcut.stamp(self) -> Int { Int(u64(self)) - first_stamp }
+pub fn Shortcut.stamp(self) -> Int { Int.wrap(u64(self)) -% first_stamp }
 pub fn stamped(stamp: Int) -> Shortcut { Shortcut(u64(first_stamp + stamp)) }
 
 // The half of a slot that a lookup needs.
@@ -60,6 +60,7 @@ type Lines {
 pub type Slots { lines: Lines, room: Size, pub readonly size: Size }
   claim @lines.is_sound()
   claim @size == @contents().shortcuts.size()
+  claim @size <= @room == room_in(@lines.slots.size)
 
 pub spec fn Slots.contents(self) -> Contents { @lines.contents }
 
@@ -197,12 +198,14 @@ pub inline fn Slots.prefetch_overflow(self, id: u64) {
 // Returns the identifier's slot, or else the vacant one where it belongs.
 fn Lines.probe(self, id: u64) -> Position {
   proved require @slots.size % line_size == 0
+  proved require any at in 0..@slots.size { @slots[at].is_vacant() }
   claim @stops_at(id, result)
 
   var first = @home(id)
   loop {
     invariant first < @slots.size and first % line_size == @home_of(id) % line_size
     invariant @passes(id, @rank_of(id, first))
+    decreases @slots.size - @rank_of(id, first)
 
     for turn in 0..line_size {
       invariant @passes(id, @rank_of(id, first) + turn)
@@ -233,6 +236,7 @@ pub inline fn Slots.find(self, id: u64) -> Position? {
   }
 
   if line[lane].id == id and not line[lane].is_vacant() { return start + lane }
+  proof has_vacancy(@lines)
   at = @lines.probe(id)
   proof probe_finds(@lines, id, at)
   if @lines.slots[at].is_vacant() { none } else { at }
@@ -332,9 +336,10 @@ inline fn Lines.vacancy_in_line(self, home: Position) -> Position? {
 
 // Returns the same as `probe`, and is quicker for an identifier that isn't in the table.
 inline fn Lines.probe_for_new(self, id: u64) -> Position {
-  proved require @matches_contents()
+  proved require @matches_contents() and @contents.shortcuts.size() < @slots.size
   claim @stops_at(id, result)
 
+  proof has_vacancy(self)
   home = @home(id)
   if @slots[home].is_vacant() { return home }
   if id == vacant.id or @shortcut_in_line(line_start(home), id) != nowhere { return @probe(id) }
@@ -362,7 +367,7 @@ pub inline fn Slots.add(edit self, id: u64, shortcut: Shortcut) -> Bool {
 }
 
 fn Slots.grow(edit self) {
-  claim identical(@contents(), (old self).contents())
+  claim identical(@contents(), (old self).contents()) and @size < @room
 
   @lines.grow()
   @room = room_in(@lines.slots.size)

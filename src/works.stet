@@ -113,6 +113,7 @@ fn Works.follow(self, start: Place) -> (Shortcut, u64) {
   var place = start
   loop {
     invariant @is_at(place) and @live(place.id) == @live(start.id)
+    decreases @depth(place.id)
 
     proof @look_at(place.id)
     shortcut = @slots.shortcut(place.at)
@@ -132,6 +133,7 @@ fn Works.shorten(edit self, start: Place) -> u64 {
   while @stamps.target(@slots.shortcut(place.at)) is none {
     invariant @is_sound() and @differs_only_in_shortcuts(old self)
     invariant @is_at(place) and @live(place.id) == live and @shortcut_of(live) == current
+    decreases @depth(place.id)
 
     spec before = self
     proof {

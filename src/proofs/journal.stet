@@ -183,6 +183,35 @@ pub proof fn Journal.same_start(self, other: Journal, number: Int, id: u64) {
   @same_start(other, number - 1, @into(number))
 }
 
+// How many links lead from an identifier to its live record. The link of a record that a merge
+// retired leads to that merge's `into`.
+pub spec fn Journal.depth(self, number: Int, id: u64) -> Int {
+  opaque
+
+  decreases max(number, 0)
+  claim result >= 0
+
+  if number <= 0 { return 0 }
+  is_moved = @retires(number) and @live_at(number - 1, id) == @retired(number)
+  @depth(number - 1, id) + if is_moved { 1 + @depth(number - 1, @into(number)) } else { 0 }
+}
+
+// Each link leads nearer to the live record, so links never loop.
+pub proof fn Journal.link_leads_nearer(self, number: Int, later: Int) {
+  require @retires(number), number <= later
+  decreases later
+  claim @depth(later, @into(number)) < @depth(later, @retired(number))
+
+  unfold @depth(later, @into(number))
+  unfold @depth(later, @retired(number))
+  if number == later {
+    @was_live(number - 1, number - 1, @duplicate(number))
+  } else {
+    @link_leads_nearer(number, later - 1)
+    @joins(number, later - 1)
+  }
+}
+
 // What recording one more merge does.
 pub proof fn Journal.appended(self, duplicate: u64, into: u64) {
   spec next = @with_merge(duplicate, into)

@@ -133,6 +133,15 @@ spec fn Lines.is_sound(self) -> Bool {
     and every _, spot in @spots { spot.holder is :in_table }
 }
 
+proof fn has_vacancy(lines: Lines) {
+  require lines.matches_contents(), lines.contents.shortcuts.size() < lines.slots.size
+  claim any at in 0..lines.slots.size { lines.slots[at].is_vacant() }
+
+  if every at in 0..lines.slots.size { not lines.slots[at].is_vacant() } {
+    pigeonhole(lines.slots, slot => slot.id, lines.contents.shortcuts.keys())
+  }
+}
+
 proof fn probe_finds(lines: Lines, id: u64, at: Int) {
   require lines.is_sound(), lines.stops_at(id, at)
   claim lines.contents.has(id) == not lines.slots[at].is_vacant()

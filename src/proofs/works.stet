@@ -56,6 +56,7 @@ spec fn Works.merges_of(self, live: u64) -> [Number] {
   if @stamps.filed(@shortcut_of(live)) is some(work) { work.merges } else { @chain_of(live) }
 }
 
+spec fn Works.depth(self, id: u64) -> Int { @journal().depth(@journal().size(), id) }
 spec fn Works.is_alias(self, id: u64, live: u64) -> Bool { id != live and @live(id) == live }
 
 spec fn Works.is_at(self, place: Place) -> Bool {
@@ -224,10 +225,12 @@ proof fn Works.leads_on(self, id: u64) {
   require @is_sound(), @knows(id), @stamps.is_expired(@shortcut_of(id))
   claim @live(@journal().into(@link_of(id))) == @live(id) and @live(id) != id
   claim @journal().retires(@link_of(id)) and @journal().retired(@link_of(id)) == id
+  claim @depth(@journal().into(@link_of(id))) < @depth(id)
 
   @look_at(id)
   unfold @is_linked(id)
   @journal().joins(@link_of(id), @journal().size())
+  @journal().link_leads_nearer(@link_of(id), @journal().size())
 }
 
 // An alias may always be given its live record's shortcut.
