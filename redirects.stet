@@ -87,6 +87,8 @@ pub inline fn Table.add(edit self, id: Id) -> ignorable Bool fails Refusal {
 // Whether an identifier has been added.
 pub fn Table.has(self, id: Id) -> Bool {
   claim result == @knows(id)
+  claim terminates
+  claim never panics
 
   @works.has(id)
 }
@@ -98,6 +100,7 @@ pub fn Table.size(self) -> Size { @works.size() }
 // chain that it follows, so that next time it takes one or two lookups.
 pub inline fn Table.resolve(edit self, id: Id) -> Id? {
   claim result == @answer(id) and @is_as(old self)
+  claim @works.is_short(id)
   claim terminates
   claim never panics
   claim never allocates
@@ -111,6 +114,7 @@ pub fn Table.resolve_all(edit self, references: [Id]) -> List<Id?> {
   claim result.size == references.size and every i, id in references { result[i] == @answer(id) }
   claim @is_as(old self)
   claim terminates
+  claim never panics
 
   @works.resolve_all(references)
 }
@@ -130,6 +134,8 @@ pub inline fn Table.peek(self, id: Id) -> Id? {
 pub fn Table.aliases(self, id: Id) -> List<Id>? {
   claim (result is not none) == @knows(id)
   claim if result is some(aliases) { @are_aliases(aliases, id) }
+  claim terminates
+  claim never panics
 
   merges = try @works.merges(id)
   prove every other: Id { @works.live(other) != @works.live(id) or @knows(other) } by {
@@ -145,6 +151,8 @@ pub fn Table.aliases(self, id: Id) -> List<Id>? {
 pub fn Table.merges(self, id: Id) -> List<Merge>? {
   claim (result is not none) == @knows(id)
   claim if result is some(merges) { @are_merges(merges, id) }
+  claim terminates
+  claim never panics
 
   var numbers = try @works.merges(id)
   proof {

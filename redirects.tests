@@ -203,6 +203,17 @@ test "a batch of undos is done whole or not at all" {
   expect index.answers() == [1, 2, 3]
 }
 
+test "a batch of undos may be longer than the merges that it loads ahead" {
+  var index = records(100), mistakes = List<MergeId>()
+  for id in u64(1)..100 {
+    merge = index.merge(id, into: id + 1)
+    if id % 2 == 0 { mistakes.push(merge) }
+  }
+
+  index.undo_all(mistakes)
+  for id in u64(1)..=100 { expect index.resolve(id) == id + id % 2 }
+}
+
 test "a table that's full refuses a new identifier, and still serves the ones that it has" {
   var index = with_limits(0, Limits { identifiers: 2 })
   for id in u64(1)..=2 { index.add(id) }

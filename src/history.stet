@@ -148,11 +148,13 @@ pub fn History.unchain(self, last: Number, chain: ProofOnly<List<Number>>) -> Li
 
   var merges = List<Number>(), number = last
   merges.reserve(@count(last))
+  spec total = chain.size
   while number != 0 {
     invariant merges.size <= chain.size
       and every i, listed in merges { listed == chain[chain.size - 1 - i] }
     invariant number
       == if merges.size == chain.size { 0 } else { chain[chain.size - 1 - merges.size] }
+    decreases total - merges.size
 
     merges.push(number)
     number = @entry(number).previous

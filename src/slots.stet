@@ -65,6 +65,10 @@ pub type Slots { lines: Lines, room: Size, pub readonly size: Size }
 pub spec fn Slots.contents(self) -> Contents { @lines.contents }
 
 pub spec fn Slots.is_at(self, id: u64, at: Position) -> Bool {
+  claim if result {
+    at < @lines.slots.size == @lines.links.size and not @lines.slots[at].is_vacant()
+  }
+
   @lines.spots.get(id) is some(spot) and spot.at == at
 }
 
@@ -106,6 +110,10 @@ inline fn line_start(at: Position) -> Position {
   claim result == line_of(at)
 
   at & ~(line_size - 1)
+}
+
+pub proof fn Slots.has_usable_shortcut(self, id: u64) {
+  claim @contents().shortcuts.get(id) != nowhere
 }
 
 pub proof fn Slots.unknown_has_no_link(self, id: u64) {
@@ -162,12 +170,14 @@ pub simd fn Slots.shortcuts_nearby(
   require ids.size <= batch_size, shortcuts.size == ids.size, others.size >= ids.size
   claim shortcuts.size == ids.size and result <= ids.size and others.size == old others.size
   claim @has_sorted_out(ids, shortcuts, others[..result])
+  claim every other in others[..result] { other < ids.size }
 
   var starts = [Position(0); batch_size + lookahead], count: Size = 0
   for i, id in ids { starts[i] = line_start(@lines.home(id)) }
   for start in starts[..lookahead] { @lines.slots.prefetch(start) }
   for i, id in ids {
     invariant count <= i and @has_sorted_out(ids[..i], shortcuts[..i], others[..count])
+    invariant every other in others[..count] { other < i }
 
     @lines.slots.prefetch(starts[i + lookahead])
     shortcut = @lines.shortcut_in_line(starts[i], id)

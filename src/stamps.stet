@@ -20,7 +20,7 @@ spec fn is_among(stamps: [Stamp], shortcut: Shortcut) -> Bool {
 pub spec fn Stamps.is_issued(self, shortcut: Shortcut) -> Bool {
   opaque
 
-  claim if result { not shortcut.is_direct() }
+  claim if result { is_among(@stamps, shortcut) }
 
   is_among(@stamps, shortcut) and not @unused.has(shortcut)
 }
@@ -28,7 +28,9 @@ pub spec fn Stamps.is_issued(self, shortcut: Shortcut) -> Bool {
 pub spec fn Stamps.filed(self, shortcut: Shortcut) -> Piece? {
   opaque
 
-  claim if result is not none { @is_issued(shortcut) }
+  claim if result is not none {
+    @is_issued(shortcut) and @stamps[shortcut.stamp()] is :current(_)
+  }
 
   if is_among(@stamps, shortcut) and @stamps[shortcut.stamp()] is :current(work) {
     work

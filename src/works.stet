@@ -50,6 +50,11 @@ pub spec fn Works.answer(self, id: u64) -> u64? {
   if @knows(id) { @live(id) } else { none }
 }
 
+// The identifier's shortcut is its record or a current stamp, so a lookup follows no link.
+pub spec fn Works.is_short(self, id: u64) -> Bool {
+  not @knows(id) or @shortcut_of(id) == @shortcut_of(@live(id))
+}
+
 pub fn Works.new(capacity: Capacity, limits: Limits) -> Works {
   claim result.is_sound() and result.journal().size() == 0 and result.limits == limits
   claim result.size() == 0 and every id: u64 { not result.knows(id) }
@@ -109,6 +114,7 @@ fn Works.next(self, alias: Place) -> Place {
 fn Works.follow(self, start: Place) -> (Shortcut, u64) {
   proved require @is_sound() and @is_at(start)
   claim result.1 == @live(start.id) and result.0 == @shortcut_of(result.1)
+  claim never panics
 
   var place = start
   loop {
@@ -127,12 +133,21 @@ fn Works.follow(self, start: Place) -> (Shortcut, u64) {
 fn Works.shorten(edit self, start: Place) -> u64 {
   proved require @is_sound() and @is_at(start)
   claim @is_sound() and @differs_only_in_shortcuts(old self) and result == @live(start.id)
+  claim @is_short(start.id)
+  claim never panics
 
   (current, live) = @follow(start)
+  proof {
+    @look_at(start.id)
+    @slots.has_usable_shortcut(live)
+  }
+
   var place = start
   while @stamps.target(@slots.shortcut(place.at)) is none {
     invariant @is_sound() and @differs_only_in_shortcuts(old self)
     invariant @is_at(place) and @live(place.id) == live and @shortcut_of(live) == current
+    invariant @shortcut_of(place.id).is_direct() or @stamps.is_issued(@shortcut_of(place.id))
+    invariant place.id == start.id or @shortcut_of(start.id) == current
     decreases @depth(place.id)
 
     spec before = self
@@ -144,14 +159,18 @@ fn Works.shorten(edit self, start: Place) -> u64 {
     @slots.set_shortcut(place.at, current)
     proof @shortened(before, place.id)
     place = @next(place)
+    proof @look_at(place.id)
   }
 
+  proof @look_at(start.id)
   live
 }
 
 inline fn Works.resolve_slot(edit self, place: Place) -> u64 {
   proved require @is_sound() and @is_at(place)
   claim @is_sound() and @differs_only_in_shortcuts(old self) and result == @live(place.id)
+  claim @is_short(place.id)
+  claim never panics
 
   proof @look_at(place.id)
   @stamps.target(@slots.shortcut(place.at)) else @shorten(place)
@@ -175,6 +194,8 @@ fn Works.peek_further(self, id: u64) -> u64? {
 pub inline fn Works.resolve(edit self, id: u64) -> u64? {
   proved require @is_sound()
   claim @is_sound() and @differs_only_in_shortcuts(old self) and result == @answer(id)
+  claim @is_short(id)
+  claim never panics
 
   proof if @knows(id) { @look_at(id) }
   @slots.record_nearby(id) else @resolve_further(id)
@@ -183,6 +204,8 @@ pub inline fn Works.resolve(edit self, id: u64) -> u64? {
 fn Works.resolve_further(edit self, id: u64) -> u64? {
   proved require @is_sound()
   claim @is_sound() and @differs_only_in_shortcuts(old self) and result == @answer(id)
+  claim @is_short(id)
+  claim never panics
 
   @resolve_slot(Place { id, at: try @slots.find(id) })
 }
@@ -279,10 +302,16 @@ pub fn Works.merges(self, id: u64) -> List<Number>? {
   proved require @is_sound()
   claim (result is not none) == @knows(id)
   claim if result is some(merges) { @journal().is_work(@live(id), merges) }
+  claim never panics
 
   @slots.prefetch_link(id)
   live = try @peek(id)
-  proof @look_at(id)
+  proof {
+    @look_at(id)
+    @journal().lists(live, @merges_of(live))
+    @journal().list_fits(live, @merges_of(live))
+  }
+
   @slots.prefetch_link(live)
   at = @slots.at(live)
   shortcut = @slots.shortcut(at)

@@ -112,6 +112,14 @@ fn Works.path_by_links(self, start: u64) -> List<u64> {
   path
 }
 
+// A small work's count is only there to say when it needs a stamp, so no claim covers it.
+fn Works.expect_counted(self, id: u64) {
+  at = @slots.at(@peek(id) else panic("it was added"))
+  if not @slots.shortcut(at).is_direct() { return }
+  count = @history.count(@slots.link(at))
+  expect count == @merges(id)?.size and count <= @limits.small_work
+}
+
 type LowLimit = Int where 0 <= it <= 4
 
 test "links never loop, and a current shortcut leads where they do" (
@@ -132,6 +140,9 @@ test "links never loop, and a current shortcut leads where they do" (
       else => in_force.push(works.join(a, b))
     }
 
-    for id in 0..u64(works.size()) { expect works.path_by_links(id).last() == works.peek(id) }
+    for id in 0..u64(works.size()) {
+      expect works.path_by_links(id).last() == works.peek(id)
+      works.expect_counted(id)
+    }
   }
 }
