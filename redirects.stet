@@ -140,7 +140,6 @@ pub fn Table.aliases(self, id: Id) -> List<Id>? {
   merges = try @works.merges(id)
   prove every other: Id { @works.live(other) != @works.live(id) or @knows(other) } by {
     @works.knows_live(id)
-    @works.knows_live(other)
   }
 
   @works.history.retired_by(merges, proof_only(@works.live(id)))

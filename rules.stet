@@ -1,9 +1,9 @@
 // The terms that the table's claims use, and the rules that hold for every table.
 part of redirects
 
-pub type Logged = journal.Logged
-
+// The plain version. Only claims can use these two.
 pub type Journal = journal.Journal
+pub type Logged = journal.Logged
 
 // Every merge that has been recorded, and whether it still stands.
 pub spec fn Table.journal(self) -> Journal { @works.journal() }
@@ -24,6 +24,7 @@ pub proof fn leads_to_a_live_record(table: Table, id: Id) {
   claim (table.answer(id) is not none) == table.knows(id)
   claim if table.answer(id) is some(live) { table.answer(live) == live }
 
+  // The invariant gives each identifier's live record a slot, and no merge has retired that record.
   table.works.knows_live(id)
 }
 
@@ -32,6 +33,7 @@ pub proof fn distinct_records_stay_apart(table: Table, a: Id, b: Id) {
   require table.is_declared(a, b)
   claim if table.answer(a) is some(live) { table.answer(b) != live }
 
+  // Every merge has kept the declarations true, and an undo only splits works.
   table.distinctions.keeps_apart(table.journal(), a, b)
 }
 

@@ -58,12 +58,10 @@ pub fn Distinctions.declare(edit self, a: u64, b: u64, edit works: Works) {
     }
   }
 
-  proof unfold @hold_in(works.journal())
   @file(works.live_id(a), Side { own: a, other: b })
   @file(works.live_id(b), Side { own: b, other: a })
   @declared =
     proof_only(@declared.with_key(Side { own: a, other: b }).with_key(Side { own: b, other: a }))
-  proof unfold @hold_in(works.journal())
 }
 
 fn Distinctions.file(edit self, live: u64, side: Side) {
@@ -155,20 +153,9 @@ fn Distinctions.between(self, a: u64, b: u64, edit works: Works) -> (u64, u64)? 
   claim works.is_sound() and works.differs_only_in_shortcuts(old works)
   claim @is_lowest_between(result, a, b, journal)
 
-  prove every x: u64 {
-    every y: u64 {
-      not @separates((x, y), a, b, journal)
-        or (@is_filed(a, Side { own: x, other: y }) and @is_filed(b, Side { own: y, other: x }))
-    }
-  } by {
-    unfold @hold_in(journal)
-  }
-
   prove every side: Side {
     (not @is_filed(a, side) or (@has(side.own, side.other) and journal.live(side.own) == a))
       and (not @is_filed(b, side) or (@has(side.other, side.own) and journal.live(side.own) == b))
-  } by {
-    unfold @hold_in(journal)
   }
 
   if not @may_concern(b) { return none }
@@ -205,20 +192,6 @@ fn lowest_to(live: u64, sides: Set<Side>, is_flipped: Bool, edit works: Works) -
 
   var lowest: (u64, u64)? = none
   for side in sides {
-    invariant works.is_sound() and works.differs_only_in_shortcuts(old works)
-    invariant if lowest is some(found) {
-      any seen: Side {
-        sides.has(seen) and journal.live(seen.other) == live and found == seen.pair(is_flipped)
-      }
-    }
-
-    invariant every seen: Side {
-      not sides.has(seen)
-        or _rest.has(seen)
-        or journal.live(seen.other) != live
-        or (lowest is some(found) and found <= seen.pair(is_flipped))
-    }
-
     if works.live_id(side.other) != live { continue }
     pair = side.pair(is_flipped)
     if pair <= (lowest else pair) { lowest = pair }
@@ -251,11 +224,7 @@ pub fn Distinctions.refile_all(
   claim works.is_sound() and works.differs_only_in_shortcuts(old works)
   claim @has_pairs_of(old self) and @hold_in(journal)
 
-  proof unfold @hold_in(before)
   for i, record in records {
-    invariant works.is_sound()
-      and works.differs_only_in_shortcuts(old works)
-      and @has_pairs_of(old self)
     invariant every under: u64 {
       every side: Side {
         not @is_filed(under, side)
@@ -271,8 +240,6 @@ pub fn Distinctions.refile_all(
 
     @refile(record, edit works)
   }
-
-  proof unfold @hold_in(journal)
 }
 
 fn Distinctions.refile(edit self, record: u64, edit works: Works) {

@@ -41,10 +41,7 @@ fn Works.redirect_all(edit self, work: Piece, to: Shortcut) {
   proved require @journal().is_work(work.live, work.merges)
   claim @differs_only_in_shortcuts(old self) and @has_redirected(old self, work.live, to)
 
-  proof {
-    @journal().aliases_are_retired(work.live, work.merges)
-    @journal().lists(work.live, work.merges)
-  }
+  proof { @journal().aliases_are_retired(work.live, work.merges) }
 
   for i, number in work.merges {
     invariant @differs_only_in_shortcuts(old self)
@@ -72,10 +69,6 @@ fn Works.file_small(edit self, work: Piece, before: Shortcut, waiting: ProofOnly
   claim if (old self).is_spare(before, waiting) { @is_spare(before, waiting.without(work.live)) }
 
   spec start = self
-  proof {
-    @journal().lists(work.live, work.merges)
-    @journal().lists_once(work.live, work.merges)
-  }
 
   if before != Shortcut(work.live) { @redirect_all(work, Shortcut(work.live)) }
   at = @slots.at(work.live)

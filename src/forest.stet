@@ -88,9 +88,7 @@ pub inline fn Forest.find(edit self, id: u64, is_new: Bool) -> Node {
 
   @nodes[0].id = id  // So a probe also stops at a vacancy.
   at = probe(@nodes, @by_id, id)
-  prove if @places.has(id) { @places[id] == at } else { @by_id[at] == 0 } by {
-    if @places.get(id) is some(place) { prove is_reachable(@by_id, id, place) }
-  }
+  prove if @places.has(id) { @places[id] == at } else { @by_id[at] == 0 }
 
   @nodes[@size] = Member { id, live: id, parent: Node(@size), is_alone: true }
   node = @by_id[at] | Node(@size * Int(is_new))
@@ -113,8 +111,6 @@ inline fn probe(nodes: [Member], by_id: [Node], id: u64) -> Size {
   var at = home(by_id.size, id)
   prove at == home_among(by_id.size, id)
   while nodes[by_id[at]].id != id {
-    invariant at >= 0 and passes(nodes, by_id, id, at)
-
     at = if at + 1 == by_id.size { 0 } else { at + 1 }
   }
 
@@ -192,16 +188,10 @@ pub fn Forest.pieces(edit self) -> (List<Piece>, List<u32>) {
 
   var pieces = List<Piece>(), piece_of = List.filled(@size, u32(0))
   for node in @first..@size {
-    invariant piece_of.size == @size and are_apart(pieces)
     invariant every piece in pieces {
       piece.merges.is_empty()
         and piece.seam is none
         and any root in @first..node { @is_root(root) and @lives[root] == piece.live }
-    }
-
-    invariant every root in @first..node {
-      not @is_root(root)
-        or (piece_of[root] < pieces.size and pieces[piece_of[root]].live == @lives[root])
     }
 
     if @nodes[node].parent != node { continue }
@@ -210,7 +200,6 @@ pub fn Forest.pieces(edit self) -> (List<Piece>, List<u32>) {
   }
 
   for node in @first..@size {
-    invariant @is_like(old self) and piece_of.size == @size
     invariant every other in @first..@size {
       if other < node or @is_root(other) {
         piece_of[other] < pieces.size and pieces[piece_of[other]].live == @lives[other]

@@ -19,6 +19,7 @@ simd fn Lines.grow(edit self) {
 
   var block = [Moved {}; block_size], evicted = [Moved {}; block_size]
   while end > 0 {
+    // Each identifier is in just one of the table, `block`, `evicted` and `waiting`.
     invariant 0 <= end <= @slots.size and end % line_size == 0
     invariant @matches_contents()
     invariant @is_settled_from(end)
@@ -124,7 +125,6 @@ inline fn Lines.take_block(edit self, start: Position, end: Position, edit block
   edit links = @links[start..end]
   var count: Size = 0
   for i, slot in slots {
-    invariant count <= i and @is_held(:in_block, block, 0, count)
     invariant every id: u64 {
       if (old @spots).get(id) is some(was)
           and was.holder is :in_table

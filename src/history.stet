@@ -102,11 +102,7 @@ pub fn History.retired_by(self, merges: [Number], live: ProofOnly<u64>) -> List<
   claim every id: u64 { result.has(id) == (@journal.live(id) == live and id != live) }
   claim every i in 1..result.size { result[i - 1] < result[i] }
 
-  proof {
-    @journal.lists(live, merges)
-    @journal.lists_once(live, merges)
-    @journal.aliases_are_retired(live, merges)
-  }
+  proof { @journal.aliases_are_retired(live, merges) }
 
   var retired = List<u64>()
   retired.reserve(merges.size)
@@ -175,9 +171,6 @@ pub fn History.chain(edit self, merges: [Number]) -> Number {
   var last: Number = 0
   for i, number in merges {
     invariant @journal == old @journal and @has_marks_of(old self) and @is_chain(last, merges[..i])
-    invariant every other: Number {
-      merges.has(other) or @previous(other) == (old self).previous(other)
-    }
 
     @set_previous(number, last)
     @entries[Int(number) - 1].count = u8(i + 1)

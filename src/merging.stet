@@ -29,7 +29,6 @@ pub inline fn Works.merge(
     introduces_into: @is_alone(survivor),
   }
 
-  prove entry.comes_next(@journal())
   if @slots.shortcut(retired.at).is_direct() and @slots.shortcut(survivor.at).is_direct() {
     (number, count) = @join_small(retired, survivor, entry)
     if count > @limits.small_work { @enlarge(survivor) }
@@ -48,7 +47,6 @@ inline fn Works.is_alone(self, record: Record) -> Bool {
   claim result == not @journal().is_named_by(@journal().size(), record.id)
 
   proof {
-    @look_at(record.id)
     @journal().empty_if_unnamed(record.id, @merges_of(record.id))
   }
 
@@ -90,7 +88,6 @@ inline fn Works.join_small(
     @slots.set_shortcut(retired.at, Shortcut(survivor.id))
   }
 
-  prove @history.is_chain(last, chain)
   number = @history.record(Entry { ..entry, previous: last, count })
   @slots.set_link(retired.at, number)
   @slots.set_link(survivor.at, number)
@@ -120,10 +117,6 @@ inline fn Works.move_chain(edit self, retired: Record, survivor: Record) -> Numb
   }
 
   spec chain = @chain_of(retired.id)
-  proof {
-    @journal().lists(retired.id, chain)
-    @journal().lists(survivor.id, @chain_of(survivor.id))
-  }
 
   last = @slots.link(retired.at)
   if last == 0 {
@@ -132,9 +125,7 @@ inline fn Works.move_chain(edit self, retired: Record, survivor: Record) -> Numb
   }
 
   first = @redirect_chain(last, Shortcut(survivor.id), proof_only(retired.id))
-  spec earlier = @history
   @history.set_previous(first, @slots.link(survivor.at))
-  proof @history.chains_link_up(earlier, @link_of(survivor.id), @chain_of(survivor.id), last, chain)
   last
 }
 
@@ -153,10 +144,7 @@ fn Works.redirect_chain(edit self, last: Number, to: Shortcut, live: ProofOnly<u
     number = @history.entry(number).previous
   }
 
-  proof {
-    @journal().aliases_are_retired(live, chain)
-    @journal().lists(live, chain)
-  }
+  proof { @journal().aliases_are_retired(live, chain) }
 
   spec var left = chain.size
   number = last
@@ -180,14 +168,6 @@ fn Works.enlarge(edit self, record: Record) {
   claim @is_sound() and @has_slots_of(old self) and identical(@history, old @history)
 
   spec waiting = SpecSet<u64>().with_key(record.id)
-  proof @look_at(record.id)
-  prove @is_filing(waiting, Shortcut(record.id)) by {
-    prove every id: u64 {
-      not @knows(id) or @live(id) != record.id or @shortcut_of(id) == Shortcut(record.id)
-    } by {
-      @look_at(id)
-    }
-  }
 
   work = Piece {
     live: record.id,
@@ -259,11 +239,8 @@ fn Works.move_work(edit self, moved: Record, stamp: Shortcut) -> List<Number> {
     and @stamps.agrees_on(old @stamps, stamp)
   claim @has_moved(old self, moved.id, stamp) and @journal().is_work(moved.id, result)
 
-  proof @look_at(moved.id)
   prove every id: u64 {
     not @knows(id) or @live(id) != moved.id or @has_or_had(id, @shortcut_of(moved.id))
-  } by {
-    @look_at(id)
   }
 
   before = @slots.shortcut(moved.at)

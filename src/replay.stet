@@ -49,9 +49,7 @@ pub fn History.split(
   (kept_count, kept_live) = @rewind(work, undone_count, proof_only(was))
   proof @kept_alike(work, kept_count, kept_live)
   var forest = Forest(kept_live, kept_count > 0, work.merges.size - kept_count)
-  prove has_replayed(forest, was, now, kept_count) by {
-    unfold has_replayed(forest, was, now, kept_count)
-  }
+  prove has_replayed(forest, was, now, kept_count)
 
   joined = replay(
     edit @entries,
@@ -129,7 +127,6 @@ fn History.rewind(self, work: Piece, undone_count: Size, was: ProofOnly<Journal>
   while to_find > 0 or work_count > 1 {
     invariant 0 <= count <= work.merges.size and @count_marked(work.merges[..count]) <= to_find
     invariant records.size == work_count and live == exclusive_or(records)
-    invariant has_all_records(records, was, count)
 
     count -= 1
     if work.merges.get(count - lookahead) is some(earlier) { @prefetch(earlier) }
@@ -169,14 +166,11 @@ fn replay(
   var joined = List<Node>()
   joined.reserve(merges.size - kept_count)
   for at in kept_count..merges.size {
-    invariant has_replayed(forest, was, now, at)
-    invariant follows_on(forest, old forest, joined, now, kept_count, at)
     invariant are_retold(entries, old entries, merges, kept_count, at, now)
     invariant lists_changes(relinked, merges, kept_count, at, was, now)
 
     number = merges[at]
     spec earlier = forest
-    prove entries[Int(number) - 1] == (old entries)[Int(number) - 1]
     (node, is_relinked) = replay_one(
       edit entries[Int(number) - 1],
       edit forest,
@@ -210,11 +204,7 @@ inline fn replay_one(
   claim result.1 == now.retires_anew(was, place)
 
   spec start = forest
-  proof {
-    unfold has_replayed(forest, was, now, place - 1)
-    now.names_no_more(was, place - 1, entry.into)
-    now.names_no_more(was, place - 1, entry.duplicate)
-  }
+  proof { now.names_no_more(was, place - 1, entry.into) }
 
   survivor = forest.find(entry.into, entry.introduces_into)
   retired = forest.find(entry.duplicate, entry.introduces_duplicate)
@@ -257,7 +247,6 @@ fn History.share_out(
   var kept = take work.merges
   rewound = kept.split_off(kept_count)
   var (pieces, piece_of) = forest.pieces()
-  spec bare = pieces
   if kept_count > 0 { pieces[piece_of[0]].merges = kept }
   prove every piece in pieces {
     piece.merges == @journal.share(piece.live, merges, kept_count)
@@ -266,13 +255,10 @@ fn History.share_out(
   }
 
   for i, number in rewound {
-    invariant pieces.size == bare.size
-      and every j, piece in pieces { piece.live == bare[j].live and piece.seam is none }
     invariant every piece in pieces {
       piece.merges == @journal.share(piece.live, merges, kept_count + i)
     }
 
-    prove number == merges[kept_count + i]
     prove every piece in pieces {
       @journal.share(piece.live, merges, kept_count + i + 1)
         == piece.merges + if @journal.belongs(number, piece.live) { [number] } else { [] }

@@ -177,7 +177,6 @@ pub simd fn Slots.shortcuts_nearby(
   for start in starts[..lookahead] { @lines.slots.prefetch(start) }
   for i, id in ids {
     invariant count <= i and @has_sorted_out(ids[..i], shortcuts[..i], others[..count])
-    invariant every other in others[..count] { other < i }
 
     @lines.slots.prefetch(starts[i + lookahead])
     shortcut = @lines.shortcut_in_line(starts[i], id)
@@ -323,11 +322,8 @@ inline fn Lines.vacancy_in_line(self, home: Position) -> Position? {
     vacancies |= u32(line[(home ^ turn) & 3].is_vacant()) << turn
   }
 
-  prove vacancies < 16
   prove every turn in 0..line_size {
     ((vacancies >> turn) & 1 == 1) == line[(home ^ turn) & 3].is_vacant()
-  } by {
-    cases turn
   }
 
   proof if vacancies != 0 {
@@ -337,8 +333,6 @@ inline fn Lines.vacancy_in_line(self, home: Position) -> Position? {
 
   prove every other in line_of(home)..line_of(home) + line_size {
     (home ^ turn_of(home, other)) & 3 == other - line_of(home)
-  } by {
-    lane_of_turn(home, other)
   }
 
   if vacancies == 0 { none } else { home ^ vacancies.trailing_zeros() }

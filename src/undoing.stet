@@ -9,14 +9,10 @@ pub fn Works.undo(edit self, mistakes: [Number]) -> List<u64> {
   claim @journal().has_split_only((old self).journal(), result)
 
   var affected = @withdraw(mistakes)
-  spec unsorted = affected
   affected.sort()
-  prove every live: u64 { affected.count_of(live) == unsorted.count_of(live) }
   @take_out_marked(affected)
   proof @history.nothing_pending()
-  spec sorted = affected
   affected.dedup()
-  prove every live in sorted { affected.has(live) }
   affected
 }
 
@@ -31,13 +27,7 @@ fn Works.withdraw(edit self, mistakes: [Number]) -> List<u64> {
   claim @history.is_pending_in(result) and @are_records(result)
 
   var affected = List<u64>()
-  proof @history.nothing_pending()
   for i, number in mistakes {
-    invariant @is_sound() and @has_slots_of(old self) and @journal() == (old self).journal()
-    invariant every other: Number {
-      @history.is_marked(other) == ((old @history).is_marked(other) or mistakes[..i].has(other))
-    }
-
     invariant @history.is_pending_in(affected) and @are_records(affected)
 
     if mistakes.get(i + 2 * lookahead) is some(later) { @history.prefetch(later) }
@@ -72,23 +62,15 @@ fn Works.take_out_marked(edit self, affected: [u64]) {
   proof @journal().splits_nothing(affected)
   var start: Size = 0
   while start < affected.size {
-    invariant start <= affected.size
-      and @is_sound()
-      and @has_slots_of(old self)
-      and @history.is_settling(old @history)
+    // Only the works that are still to come have marked merges that stand.
     invariant @history.is_pending_in(affected[start..]) and @are_records(affected[start..])
-    invariant @journal().has_split_only((old self).journal(), affected)
 
     live = affected[start]
     count = run_size(affected[start..])
     @slots.prefetch_link(live)
     record = Record { id: live, at: @slots.at(live) }
     spec before = self
-    prove affected[start..][0] == live
-      and @is_record(record)
-      and @history.pending(live, @journal().size()) <= count
     if count > 1 or not @peel(record) { @split(record, count) }
-    prove affected[start..][count..] == affected[start + count..]
     proof @one_work_done(before, affected[start..], count)
     proof @journal().splits_one_more(before.journal(), (old self).journal(), affected, live)
     start += count
@@ -102,14 +84,8 @@ inline fn run_size(ids: [u64]) -> Size {
   claim every i, id in ids { (id == ids[0]) == (i < result) }
 
   var count: Size = 1
-  while count < ids.size and ids[count] == ids[0] {
-    invariant 1 <= count <= ids.size and ids[..count].count_of(ids[0]) == count
-    invariant every i in 0..count { ids[i] == ids[0] }
+  while count < ids.size and ids[count] == ids[0] { count += 1 }
 
-    count += 1
-  }
-
-  prove ids[count..].count_of(ids[0]) == 0
   count
 }
 
@@ -207,7 +183,6 @@ fn Works.split(edit self, record: Record, undone_count: Size) {
   claim @has_split(old self, record.id)
 
   spec start = self
-  proof @look_at(record.id)
   before = @slots.shortcut(record.at)
   work = @take_work(record)
   for number in work.merges.last_items(lookahead) { @prefetch(@history.entry(number).retired) }
@@ -229,10 +204,9 @@ inline fn Works.relink(edit self, merges: [Number]) {
   claim @has_links_but([], 0) and @has_relinked_only(old self, merges)
 
   for i, number in merges {
-    invariant identical(self, Works { ..old self, slots: @slots }) and @has_slots_of(old self)
-    invariant identical(@slots.contents().shortcuts, (old @slots).contents().shortcuts)
     invariant @has_links_but(merges, i) and @has_relinked_only(old self, merges)
 
+    // No two merges retire the same record, so this overwrites no link that's right.
     prove every other: Number {
       not @journal().retires(other)
         or other == number
@@ -260,18 +234,12 @@ fn Works.file_pieces(
   spec var waiting = all
   var large = List<Piece>()
   for i, piece in take pieces {
-    invariant @is_filing(waiting, before)
-      and @is_spare(before, waiting)
-      and @has_answers_of(old self)
     invariant are_waiting(listed, i, large, waiting, @journal())
 
-    prove identical(piece, listed[i])
     if @is_small(piece) {
-      proof one_filed(listed, i, large, waiting, @journal())
       @file_small(piece, before, proof_only(waiting))
       spec waiting = waiting.without(listed[i].live)
     } else {
-      proof one_set_aside(listed, i, large, waiting, @journal())
       large.push(piece)
     }
   }
@@ -306,12 +274,8 @@ fn Works.file_large_pieces(
   expires = not before.is_direct() and others > @limits.restamped_at_once
   spec var waiting = all
   for i, piece in take pieces {
-    invariant @is_filing(waiting, before) and @has_answers_of(old self)
-    invariant (i > 0 or @is_spare(before, waiting)) and (not expires or @stamps.is_expired(before))
     invariant are_waiting(listed, i, [], waiting, @journal())
 
-    prove identical(piece, listed[i])
-    proof one_filed(listed, i, [], waiting, @journal())
     stamping: Stamping = if expires {
       :expire
     } else if i == 0 and not before.is_direct() {
@@ -323,8 +287,6 @@ fn Works.file_large_pieces(
     @file_large(piece, before, stamping, proof_only(waiting))
     spec waiting = waiting.without(listed[i].live)
   }
-
-  proof all_set_aside(listed, [], waiting, @journal())
 }
 
 fn Works.is_small(self, work: Piece) -> Bool {

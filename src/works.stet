@@ -172,7 +172,6 @@ inline fn Works.resolve_slot(edit self, place: Place) -> u64 {
   claim @is_short(place.id)
   claim never panics
 
-  proof @look_at(place.id)
   @stamps.target(@slots.shortcut(place.at)) else @shorten(place)
 }
 
@@ -227,28 +226,15 @@ pub fn Works.resolve_all(edit self, ids: [u64]) -> List<u64?> {
 
   // For just a few, clearing the scratch space would cost more than it saves.
   if ids.size < 12 {
-    for i, id in ids {
-      invariant @is_sound() and @differs_only_in_shortcuts(old self) and answers.size == ids.size
-      invariant every j in 0..i { answers[j] == (old self).answer(ids[j]) }
-
-      answers[i] = @resolve(id)
-    }
+    for i, id in ids { answers[i] = @resolve(id) }
 
     return answers
   }
 
   var skipped = [u16(0); batch_size], start: Size = 0
   while start < ids.size {
-    invariant @is_sound()
-      and @differs_only_in_shortcuts(old self)
-      and start <= answers.size == ids.size
-    invariant every j in 0..start { answers[j] == (old self).answer(ids[j]) }
-
     end = min(start + batch_size, ids.size)
     @resolve_batch(ids[start..end], edit answers[start..end], edit skipped)
-    prove every j in start..end {
-      answers[start..end][j - start] == (old self).answer(ids[start..end][j - start])
-    }
 
     start = end
   }
@@ -263,13 +249,9 @@ inline fn Works.resolve_batch(edit self, ids: [u64], edit answers: [u64?], edit 
 
   count = @slots.shortcuts_nearby(ids, edit answers, edit skipped)
   others = skipped[..count]
-  prove every i, id in ids { answers[i] == @answer(id) or others.any(other => other == i) } by {
-    if @knows(id) { @look_at(id) }
-  }
 
   for i in others { @slots.prefetch_overflow(ids[i]) }
   for done, i in others {
-    invariant @is_sound() and @differs_only_in_shortcuts(old self) and answers.size == ids.size
     invariant every j, id in ids {
       answers[j] == (old self).answer(id) or any k in done..count { others[k] == j }
     }
@@ -291,7 +273,6 @@ pub inline fn Works.record(edit self, id: u64) -> Record? {
 
   at = try @slots.find(id)
   live = @resolve_slot(Place { id, at })
-  proof @knows_live(id)
   if live == id { return Record { id, at } }
   @slots.prefetch_link(live)
   Record { id: live, at: @slots.at(live) }

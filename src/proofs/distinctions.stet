@@ -23,8 +23,6 @@ spec fn Distinctions.is_filed(self, record: u64, side: Side) -> Bool {
 pub proof fn Distinctions.keeps_apart(self, journal: Journal, a: u64, b: u64) {
   require @hold_in(journal), @has(a, b)
   claim journal.live(a) != journal.live(b) and @has(b, a)
-
-  unfold @hold_in(journal)
 }
 
 pub spec fn Distinctions.has_joined(
@@ -63,12 +61,6 @@ pub proof fn Distinctions.merged(
 
   journal.appended(duplicate, into)
   unfold before.hold_in(journal)
-  prove every side: Side {
-    not @separates((side.own, side.other), retired, survivor, journal)
-      and not @separates((side.other, side.own), retired, survivor, journal)
-  }
-
-  unfold @hold_in(journal.with_merge(duplicate, into))
 }
 
 spec fn Distinctions.has_refiled(

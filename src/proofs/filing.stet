@@ -92,18 +92,9 @@ proof fn Works.filed(self, start: Works, live: u64, before: Shortcut, waiting: S
   require @has_filed(start, live, before, waiting)
   claim @is_filing(waiting.without(live), before)
 
-  prove every id: u64 { not @knows(id) or @is_linked(id) } by { @stays_linked(start, id) }
-  prove every id: u64 { not @knows(id) or @live(id) != live or @is_placed(id) } by {
-    unfold @is_placed(id)
-  }
-
   prove every id: u64 { not @knows(id) or waiting.has(@live(id)) or @is_placed(id) } by {
     start.look_at(id)
     @stays_placed(start, id)
-  }
-
-  prove every id: u64 {
-    not @knows(id) or not waiting.has(@live(id)) or @live(id) == live or @has_or_had(id, before)
   }
 }
 
@@ -114,10 +105,4 @@ proof fn Works.released(self, start: Works, before: Shortcut, waiting: SpecSet<u
   require identical(self, Works { ..start, stamps: @stamps }),
     @stamps.differs_only_in(start.stamps, before)
   claim @is_sound()
-
-  prove every id: u64 { not @knows(id) or (@is_placed(id) and @is_linked(id)) } by {
-    start.look_at(id)
-    @stays_placed(start, id)
-    @stays_linked(start, id)
-  }
 }

@@ -63,20 +63,3 @@ pub spec fn has_no_repeats(merges: [Number]) -> Bool {
     every i in 0..j { merges[i] != merges[j] }
   }
 }
-
-// Chaining one work's first merge to another's last makes one chain of the two.
-pub proof fn History.chains_link_up(
-  self,
-  before: History,
-  a: Number,
-  of_a: [Number],
-  b: Number,
-  of_b: [Number],
-) {
-  require before.is_chain(a, of_a), before.is_chain(b, of_b), of_b.size > 0, not of_a.has(of_b[0])
-  require every number: Int {
-    @previous(number) == if number == of_b[0] { a } else { before.previous(number) }
-  }
-
-  claim @is_chain(b, of_a + of_b)
-}

@@ -11,9 +11,6 @@ pub proof fn Journal.step(self, number: Int, id: u64) {
     }
 
   claim @is_named_by(number, id) == (@names(number, id) or @is_named_by(number - 1, id))
-
-  unfold @live_at(number, id)
-  unfold @is_named_by(number, id)
 }
 
 pub proof fn Journal.steps(self, number: Int) {
@@ -26,13 +23,7 @@ pub proof fn Journal.steps(self, number: Int) {
           @live_at(number - 1, id)
         })
       and @is_named_by(number, id) == (@names(number, id) or @is_named_by(number - 1, id))
-  } by {
-    @step(number, id)
   }
-}
-
-pub proof fn Journal.start(self, id: u64) {
-  claim @live_at(0, id) == id and not @is_named_by(0, id)
 }
 
 // A live record has always been live.
@@ -41,15 +32,10 @@ pub proof fn Journal.was_live(self, earlier: Int, later: Int, id: u64) {
   decreases later
   claim @live_at(earlier, @live_at(later, id)) == @live_at(later, id)
 
-  if later == 0 {
-    @start(id)
-    return
-  }
+  if later == 0 { return }
 
-  @step(later, id)
   @was_live(min(earlier, later - 1), later - 1, id)
   @was_live(min(earlier, later - 1), later - 1, @into(later))
-  @step(later, @live_at(later, id))
 }
 
 // Identifiers that share a record go on sharing one.
@@ -58,19 +44,12 @@ pub proof fn Journal.stay_joined(self, earlier: Int, later: Int, a: u64, b: u64)
   decreases later
   claim if @live_at(earlier, a) == @live_at(earlier, b) { @live_at(later, a) == @live_at(later, b) }
 
-  if earlier < later {
-    @stay_joined(earlier, later - 1, a, b)
-    @step(later, a)
-    @step(later, b)
-  }
+  if earlier < later { @stay_joined(earlier, later - 1, a, b) }
 }
 
 pub proof fn Journal.leads_on(self, earlier: Int, later: Int, id: u64) {
   require 0 <= earlier <= later
   claim @live_at(later, @live_at(earlier, id)) == @live_at(later, id)
-
-  @was_live(earlier, earlier, id)
-  @stay_joined(earlier, later, id, @live_at(earlier, id))
 }
 
 // All that a merge concerns is in one work from then on.
@@ -81,9 +60,6 @@ pub proof fn Journal.joins(self, number: Int, later: Int) {
   claim @live_at(later, @survivor(number)) == @live_at(later, @into(number))
   claim @live_at(number, @into(number)) == @survivor(number)
 
-  @step(number, @duplicate(number))
-  @step(number, @into(number))
-  @stay_joined(number, later, @duplicate(number), @into(number))
   @leads_on(number - 1, later, @duplicate(number))
   @leads_on(number - 1, later, @into(number))
 }
@@ -92,8 +68,6 @@ pub proof fn Journal.stays_retired(self, number: Int, later: Int) {
   require @retires(number), number <= later
   claim @live_at(later, @retired(number)) != @retired(number)
 
-  @was_live(number - 1, number - 1, @duplicate(number))
-  @step(number, @retired(number))
   @was_live(number, later, @retired(number))
 }
 
@@ -140,7 +114,6 @@ pub proof fn Journal.stays_named(self, number: Int, later: Int, id: u64) {
   decreases later
   claim @is_named_by(later, id)
 
-  @step(later, id)
   if number < later { @stays_named(number, later - 1, id) }
 }
 
@@ -151,13 +124,8 @@ pub proof fn Journal.alone(self, number: Int, id: u64) {
   claim @is_named_by(number, id) or @live_at(number, id) == id
   claim @is_named_by(number, id) == @is_named_by(number, @live_at(number, id))
 
-  if number == 0 {
-    @start(id)
-    return
-  }
+  if number == 0 { return }
 
-  @step(number, id)
-  @step(number, @live_at(number, id))
   @alone(number - 1, id)
   @alone(number - 1, @duplicate(number))
   @alone(number - 1, @into(number))
@@ -170,14 +138,8 @@ pub proof fn Journal.same_start(self, other: Journal, number: Int, id: u64) {
   claim @live_at(number, id) == other.live_at(number, id)
   claim @is_named_by(number, id) == other.is_named_by(number, id)
 
-  if number == 0 {
-    @start(id)
-    other.start(id)
-    return
-  }
+  if number == 0 { return }
 
-  @step(number, id)
-  other.step(number, id)
   @same_start(other, number - 1, id)
   @same_start(other, number - 1, @duplicate(number))
   @same_start(other, number - 1, @into(number))
@@ -202,8 +164,6 @@ pub proof fn Journal.link_leads_nearer(self, number: Int, later: Int) {
   decreases later
   claim @depth(later, @into(number)) < @depth(later, @retired(number))
 
-  unfold @depth(later, @into(number))
-  unfold @depth(later, @retired(number))
   if number == later {
     @was_live(number - 1, number - 1, @duplicate(number))
   } else {
@@ -223,14 +183,10 @@ pub proof fn Journal.appended(self, duplicate: u64, into: u64) {
       next.live_at(number, id) == @live_at(number, id)
         and next.is_named_by(number, id) == @is_named_by(number, id)
     }
-  } by {
-    @same_start(next, number, id)
   }
 
   claim every id: u64 {
     next.live(id) == if @live(id) == @live(duplicate) { @live(into) } else { @live(id) }
-  } by {
-    next.step(next.size(), id)
   }
 }
 
@@ -246,17 +202,10 @@ pub proof fn Journal.leaves_no_trace(self, before: Journal, undone: Int, number:
 
   claim @live_at(number, id) == rest.live_at(place, id)
 
-  if number == 0 {
-    @start(id)
-    rest.start(id)
-    return
-  }
+  if number == 0 { return }
 
-  @step(number, id)
   @leaves_no_trace(before, undone, number - 1, id)
   if number != undone {
-    prove rest.merge(place) == @merge(number)
-    rest.step(place, id)
     @leaves_no_trace(before, undone, number - 1, @duplicate(number))
     @leaves_no_trace(before, undone, number - 1, @into(number))
   }

@@ -35,8 +35,6 @@ pub proof fn Journal.lists(self, live: u64, merges: [u32]) {
   claim @live(live) == live
   claim every number in merges { @belongs(number, live) }
   claim every number: u32 { not @belongs(number, live) or merges.has(number) }
-
-  unfold @is_work(live, merges)
 }
 
 pub proof fn Journal.lists_once(self, live: u64, merges: [u32]) {
@@ -44,16 +42,12 @@ pub proof fn Journal.lists_once(self, live: u64, merges: [u32]) {
   claim every j in 0..merges.size {
     every i in 0..j { merges[i] != merges[j] }
   }
-
-  unfold @is_work(live, merges)
 }
 
 pub proof fn Journal.list_fits(self, live: u64, merges: [u32]) {
   require @is_work(live, merges)
   claim merges.size <= @size()
 
-  @lists(live, merges)
-  @lists_once(live, merges)
   pigeonhole_in_range(merges, number => Int(number), 1, @size() + 1)
 }
 
@@ -63,7 +57,6 @@ pub proof fn Journal.aliases_are_retired(self, live: u64, merges: [u32]) {
   claim every number in merges {
     not @retires(number) or (@live(@retired(number)) == live and @retired(number) != live)
   } by {
-    @lists(live, merges)
     @joins(number, @size())
     @stays_retired(number, @size())
   }
@@ -73,9 +66,7 @@ pub proof fn Journal.aliases_are_retired(self, live: u64, merges: [u32]) {
       or @live(id) != live
       or any number in merges { @retires(number) and @retired(number) == id }
   } by {
-    @lists(live, merges)
     @joins(@retirement(@size(), id), @size())
-    prove merges.has(u32(@retirement(@size(), id)))
   }
 }
 
@@ -83,27 +74,11 @@ pub proof fn Journal.empty_if_unnamed(self, live: u64, merges: [u32]) {
   require @is_work(live, merges), @size() <= u32.max_value()
   claim merges.is_empty() == not @is_named_by(@size(), live)
 
-  @lists(live, merges)
   if @is_named_by(@size(), live) {
     @joins(@naming(@size(), live), @size())
-    prove merges.has(u32(@naming(@size(), live)))
   } else if merges.size > 0 {
-    @stays_named(merges[0], @size(), @into(merges[0]))
     @alone(@size(), @into(merges[0]))
   }
-}
-
-pub proof fn Journal.unnamed_is_work(self, id: u64) {
-  require not @is_named_by(@size(), id)
-  claim @is_work(id, [])
-
-  @alone(@size(), id)
-  prove every number: u32 { not @belongs(number, id) } by {
-    @stays_named(number, @size(), @into(number))
-    @alone(@size(), @into(number))
-  }
-
-  unfold @is_work(id, [])
 }
 
 // If this merge stands, the earlier ones before `at` made `first`, and the rest made `second`.
@@ -149,19 +124,9 @@ pub spec fn Journal.keeps_work(self, before: Journal, live: u64) -> Bool {
     }
 }
 
-pub proof fn Journal.keeps_itself(self, live: u64) {
-  claim @keeps_work(self, live)
-
-  unfold @keeps_work(self, live)
-}
-
 pub proof fn Journal.work_stays(self, before: Journal, live: u64, merges: [u32]) {
   require @keeps_work(before, live), before.is_work(live, merges)
   claim @is_work(live, merges)
-
-  unfold @keeps_work(before, live)
-  unfold before.is_work(live, merges)
-  unfold @is_work(live, merges)
 }
 
 pub proof fn Journal.seam_stays(
@@ -179,18 +144,8 @@ pub proof fn Journal.seam_stays(
   claim @is_seam(live, merges, number, at, first, second)
 
   unfold @keeps_work(before, live)
-  unfold before.is_work(live, merges)
   unfold before.is_seam(live, merges, number, at, first, second)
-  unfold @is_seam(live, merges, number, at, first, second)
   if before.stands(number) { before.joins(number, before.size()) }
-}
-
-pub proof fn Journal.append_keeps(self, duplicate: u64, into: u64, live: u64) {
-  require live != @live(duplicate), live != @live(into)
-  claim @with_merge(duplicate, into).keeps_work(self, live)
-
-  @appended(duplicate, into)
-  unfold @with_merge(duplicate, into).keeps_work(self, live)
 }
 
 // A merge's work lists the merges of the two that it joined, in either order, and then itself.
@@ -217,12 +172,8 @@ pub proof fn Journal.lists_join(
 
   @appended(duplicate, into)
   @was_live(@size(), @size(), into)
-  @was_live(@size(), @size(), duplicate)
   unfold @is_work(a, of_a)
   unfold @is_work(b, of_b)
-  prove every i in 0..all.size - 1 {
-    @belongs(all[i], if i < of_a.size { a } else { b })
-  }
 
   prove every j in 0..all.size - 1 {
     every i in 0..j {
@@ -231,11 +182,6 @@ pub proof fn Journal.lists_join(
   } by {
     @stay_joined(all[i], @size(), @into(all[i]), @into(all[j]))
   }
-
-  prove next.is_ordered(all)
-  prove every other: u32 { not next.belongs(other, @live(into)) or all.has(other) }
-  unfold next.is_work(@live(into), all)
-  unfold next.is_seam(@live(into), all, number, of_a.size, a, b)
 }
 
 // A seam lasts while its work only gains merges at the end of its list.
@@ -259,9 +205,6 @@ pub proof fn Journal.seam_lasts(
   claim next.is_seam(@live(into), merges + [added], number, at, first, second)
 
   @appended(duplicate, into)
-  unfold @is_work(live, merges)
-  unfold @is_seam(live, merges, number, at, first, second)
-  unfold next.is_seam(@live(into), merges + [added], number, at, first, second)
 }
 
 // This is `before` with some of one work's merges undone.
@@ -279,17 +222,11 @@ pub proof fn Journal.joins_no_more(self, before: Journal, live: u64, number: Int
   decreases number
   claim before.live_at(number, @live_at(number, id)) == before.live_at(number, id)
 
-  if number == 0 {
-    @start(id)
-    return
-  }
+  if number == 0 { return }
 
-  @step(number, id)
   @joins_no_more(before, live, number - 1, id)
   @joins_no_more(before, live, number - 1, @duplicate(number))
   @joins_no_more(before, live, number - 1, @into(number))
-  before.step(number, id)
-  before.step(number, @live_at(number, id))
 }
 
 pub proof fn Journal.stays_within(self, before: Journal, live: u64, number: Int, id: u64) {
@@ -306,14 +243,8 @@ pub proof fn Journal.spares_others(self, before: Journal, live: u64, number: Int
   claim @live_at(number, id) == before.live_at(number, id)
   claim @is_named_by(number, id) == before.is_named_by(number, id)
 
-  if number == 0 {
-    @start(id)
-    before.start(id)
-    return
-  }
+  if number == 0 { return }
 
-  @step(number, id)
-  before.step(number, id)
   @spares_others(before, live, number - 1, id)
   if before.stands(number) {
     before.joins(number, @size())
@@ -343,26 +274,18 @@ pub proof fn Journal.undo_keeps(self, before: Journal, live: u64, other: u64) {
     @stays_within(before, live, @size(), id)
     before.was_live(@size(), @size(), id)
   }
-
-  prove every id: u64 { before.live(id) != other or before.live(id) != live } by {
-    before.was_live(@size(), @size(), id)
-  }
-
-  unfold @keeps_work(before, other)
 }
 
 pub proof fn Journal.stays_ordered(self, before: Journal, live: u64, merges: [u32]) {
   require @undoes(before, live), before.is_work(live, merges)
   claim @is_ordered(merges)
 
-  unfold before.is_work(live, merges)
   prove every j in 0..merges.size {
     every i in 0..j {
       before.touches(merges[i], @into(merges[j])) or not @touches(merges[i], @into(merges[j]))
     }
   } by {
     @joins_no_more(before, live, merges[i], @into(merges[i]))
-    @joins_no_more(before, live, merges[i], @into(merges[j]))
   }
 }
 

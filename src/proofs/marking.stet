@@ -47,7 +47,6 @@ proof fn History.pending_is_zero(self, live: u64, last: Int) {
   decreases max(last, 0)
   claim (@pending(live, last) == 0) == every number in 1..=last { not @is_pending(live, number) }
 
-  unfold @pending(live, last)
   if last > 0 { @pending_is_zero(live, last - 1) }
 }
 
@@ -61,19 +60,13 @@ proof fn History.pending_grows(self, before: History, live: u64, extra: Int, las
   claim @pending(live, last)
     <= before.pending(live, last) + Int(extra <= last and @is_pending(live, extra))
 
-  unfold @pending(live, last)
-  unfold before.pending(live, last)
   if last > 0 { @pending_grows(before, live, extra, last - 1) }
 }
 
 pub proof fn History.nothing_pending(self) {
   claim @is_at_rest() == @is_pending_in([])
 
-  if @is_at_rest() {
-    prove every live: u64 { @pending(live, @journal.size()) == 0 } by {
-      @pending_is_zero(live, @journal.size())
-    }
-  } else if @is_pending_in([]) {
+  if @is_at_rest() {} else if @is_pending_in([]) {
     prove every number: Int { not (@is_marked(number) and @journal.stands(number)) } by {
       @pending_is_zero(@journal.work(number), @journal.size())
     }
@@ -106,9 +99,6 @@ pub proof fn History.fewer_pending(self, before: History, taken: u64, live: u64)
   } by {
     @journal.spares_others(before.journal, taken, @journal.size(), @journal.into(number))
   }
-
-  @pending_grows(before, live, 0, @journal.size())
-  @pending_is_zero(live, @journal.size())
 }
 
 proof fn History.marked_up_to(self, live: u64, merges: [Number], last: Int) {
@@ -118,35 +108,13 @@ proof fn History.marked_up_to(self, live: u64, merges: [Number], last: Int) {
   decreases last
   claim merges.count(number => number <= last and @is_marked(number)) <= @pending(live, last)
 
-  unfold @pending(live, last)
   if last == 0 { return }
   @marked_up_to(live, merges, last - 1)
-  if merges.find_where(number => number == last) is some(at) {
-    count_differs_at(
-      merges,
-      at,
-      number => number <= last and @is_marked(number),
-      number => number <= last - 1 and @is_marked(number),
-    )
-  } else {
-    count_same(
-      merges,
-      number => number <= last and @is_marked(number),
-      number => number <= last - 1 and @is_marked(number),
-    )
-  }
 }
 
 pub proof fn History.marked_are_pending(self, live: u64, merges: [Number]) {
   require @journal.is_work(live, merges)
   claim @count_marked(merges) <= @pending(live, @journal.size())
 
-  @journal.lists(live, merges)
-  @journal.lists_once(live, merges)
   @marked_up_to(live, merges, @journal.size())
-  count_same(
-    merges,
-    number => number <= @journal.size() and @is_marked(number),
-    number => @is_marked(number),
-  )
 }

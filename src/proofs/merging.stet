@@ -54,21 +54,13 @@ proof fn Works.merged(self, before: Works, duplicate: u64, into: u64) {
 
   before.journal().appended(duplicate, into)
   before.knows_live(duplicate)
-  before.knows_live(into)
-  prove @knows_all_named()
   prove every id: u64 { not @knows(id) or @is_placed(id) } by {
-    if before.live(id) == retired or before.live(id) == survivor {
-      unfold @is_placed(id)
-    } else {
-      before.journal().append_keeps(duplicate, into, before.live(id))
+    if before.live(id) == retired or before.live(id) == survivor {} else {
       @outsider_stays(before, retired, survivor, id)
     }
   }
 
-  prove every id: u64 { not @knows(id) or @is_linked(id) } by {
-    unfold before.is_linked(id)
-    unfold @is_linked(id)
-  }
+  prove every id: u64 { not @knows(id) or @is_linked(id) } by { unfold before.is_linked(id) }
 }
 
 proof fn Works.chains_join(self, duplicate: u64, into: u64, number: Number) {
@@ -86,8 +78,6 @@ proof fn Works.chains_join(self, duplicate: u64, into: u64, number: Number) {
 
   @journal().lists_join(duplicate, into, survivor, @chain_of(survivor), retired, moved, number)
   @journal().with_merge(duplicate, into).list_fits(survivor, chain + [number])
-  @journal().lists(retired, @chain_of(retired))
-  @journal().lists(survivor, @chain_of(survivor))
 }
 
 proof fn Works.joined_small(self, before: Works, duplicate: u64, into: u64) {
@@ -107,13 +97,6 @@ proof fn Works.joined_small(self, before: Works, duplicate: u64, into: u64) {
 
   claim @is_sound() and @live(survivor) == survivor
 
-  prove every id: u64 {
-    not @knows(id) or before.live(id) != survivor or before.shortcut_of(id) == Shortcut(survivor)
-  } by {
-    before.look_at(id)
-  }
-
-  before.knows_live(into)
   @merged(before, duplicate, into)
 }
 
@@ -153,7 +136,6 @@ proof fn pieces_join(
 
   before.lists_join(duplicate, into, kept.live, kept.merges, moved, merges, number)
   if merges.is_empty() and kept.seam is some(seam) {
-    prove work.merges == kept.merges + [number]
     before.seam_lasts(
       duplicate, into, kept.live, kept.merges, number, seam.number, seam.at, seam.first,
       seam.second,
@@ -175,13 +157,9 @@ proof fn Works.joined_large(self, before: Works, duplicate: u64, into: u64, kept
   claim @is_sound()
 
   before.knows_live(duplicate)
-  before.knows_live(into)
-  before.look_at(moved)
   before.look_at(kept)
   prove every id: u64 {
     not @knows(id) or before.live(id) != kept or @has_or_had(id, stamp)
-  } by {
-    before.look_at(id)
   }
 
   @merged(before, duplicate, into)

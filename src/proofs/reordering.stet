@@ -26,8 +26,6 @@ proof fn Journal.is_listed(self, before: Journal, live: u64, merges: [u32], numb
 
   unfold before.is_work(live, merges)
   @stays_within(before, live, number, id)
-  @stays_within(before, live, number, @into(number))
-  prove before.belongs(u32(number), live)
 }
 
 // The first `count` of the list are, as far as this identifier goes, the merges up to `number`.
@@ -48,6 +46,8 @@ proof fn Journal.level_before(self, merges: [u32], at: Int, id: u64) {
   }
 }
 
+// Where the two are level they give the same answer. It goes back past any merge that doesn't touch
+// the identifier, and otherwise both end with the same merge, which finds the same two records.
 proof fn Journal.level_agrees(
   self,
   before: Journal,
@@ -68,8 +68,6 @@ proof fn Journal.level_agrees(
   claim excerpt.is_named_by(count, id) == @is_named_by(number, id)
 
   if number > 0 {
-    @step(number, id)
-    if @stands(number) { @joins(number, number) }
     if not (@stands(number) and @touches(number, id)) {
       @level_agrees(before, live, merges, count, number - 1, id)
       return
@@ -78,42 +76,26 @@ proof fn Journal.level_agrees(
     @is_listed(before, live, merges, number, id)
   }
 
-  if count == 0 {
-    @start(id)
-    excerpt.start(id)
-    return
-  }
+  if count == 0 { return }
 
   last = merges[count - 1]
   excerpt.step(count, id)
-  prove excerpt.merge(count) == @merge(last)
   if not @stands(last) {
     @level_agrees(before, live, merges, count - 1, number, id)
     return
   }
 
   @stays_ordered(before, live, merges)
-  prove before.belongs(last, live) by { unfold before.is_work(live, merges) }
-  before.joins(last, @size())
   @joins(last, last)
   @level_before(merges, count - 1, @duplicate(last))
-  @level_before(merges, count - 1, @into(last))
   @level_agrees(before, live, merges, count - 1, last - 1, @duplicate(last))
   @level_agrees(before, live, merges, count - 1, last - 1, @into(last))
   @step(last, id)
   if @touches(last, id) {
-    @level_before(merges, count - 1, id)
-    prove number == last
     @level_agrees(before, live, merges, count - 1, last - 1, id)
   } else {
     @level_agrees(before, live, merges, count - 1, number, id)
-    if number < last {
-      @leads_on(number, last - 1, id)
-      @was_live(last - 1, last - 1, @duplicate(last))
-    } else {
-      @was_live(last, number, id)
-      if @retires(last) { @stays_retired(last, last) }
-    }
+    if number < last { @leads_on(number, last - 1, id) } else { @was_live(last, number, id) }
   }
 }
 
@@ -152,12 +134,7 @@ pub proof fn Journal.place_replays(self, before: Journal, live: u64, merges: [u3
 
   number = merges[at]
   if not @stands(number) { return }
-  @stays_ordered(before, live, merges)
-  prove before.belongs(number, live) by { unfold before.is_work(live, merges) }
-  before.joins(number, @size())
-  @joins(number, number)
   @level_before(merges, at, @duplicate(number))
-  @level_before(merges, at, @into(number))
   @level_agrees(before, live, merges, at, number - 1, @duplicate(number))
   @level_agrees(before, live, merges, at, number - 1, @into(number))
 }
@@ -184,7 +161,6 @@ proof fn Journal.share_is_ordered(self, live: u64, merges: [u32], count: Int) {
   claim every i in 0..count { not @belongs(merges[i], live) or share.has(merges[i]) }
   claim @is_ordered(share)
 
-  unfold @share(live, merges, count)
   if count > 0 { @share_is_ordered(live, merges, count - 1) }
 }
 
@@ -196,12 +172,6 @@ pub proof fn Journal.share_is_work(self, before: Journal, live: u64, merges: [u3
 
   @stays_ordered(before, live, merges)
   @share_is_ordered(piece, merges, merges.size)
-  unfold before.is_work(live, merges)
-  prove every number: u32 { not @belongs(number, piece) or before.belongs(number, live) } by {
-    @stays_within(before, live, @size(), @into(number))
-  }
-
-  unfold @is_work(piece, @share(piece, merges, merges.size))
 }
 
 pub proof fn Journal.share_of_kept(self, live: u64, merges: [u32], count: Int, kept: u64) {
@@ -209,7 +179,6 @@ pub proof fn Journal.share_of_kept(self, live: u64, merges: [u32], count: Int, k
   decreases count
   claim @share(live, merges, count) == if live == kept { merges[..count] } else { [] }
 
-  unfold @share(live, merges, count)
   if count > 0 { @share_of_kept(live, merges, count - 1, kept) }
 }
 
@@ -239,24 +208,9 @@ pub proof fn Journal.last_undone(self, before: Journal, live: u64, merges: [u32]
     }
   }
 
-  unfold before.is_work(live, merges)
-  prove before.belongs(last, live)
-  before.undoes_nothing(live)
   before.last_is_latest(live, merges, @size())
-  prove every number in last + 1..=@size() { not before.belongs(number, live) } by {
-    prove number == u32(number)
-  }
 
-  before.joins(last, last)
   before.at_rest(before, live, last, @size(), @into(last))
-  prove every number in 0..last {
-    every id: u64 {
-      @live_at(number, id) == before.live_at(number, id)
-        and @is_named_by(number, id) == before.is_named_by(number, id)
-    }
-  } by {
-    @same_start(before, number, id)
-  }
 
   prove every id: u64 {
     if before.live(id) == live {
@@ -268,7 +222,6 @@ pub proof fn Journal.last_undone(self, before: Journal, live: u64, merges: [u32]
   } by {
     if before.live(id) == live {
       before.at_rest(before, live, last, @size(), id)
-      before.step(last, id)
       @at_rest(before, live, last - 1, @size(), id)
     } else {
       @spares_others(before, live, @size(), id)
@@ -283,8 +236,6 @@ pub spec fn Journal.is_without_last(self, before: Journal, merges: [u32]) -> Boo
       and @stands(number) == (before.stands(number) and number != merges[merges.size - 1])
   }
 }
-
-pub proof fn Journal.undoes_nothing(self, live: u64) { claim @undoes(self, live) }
 
 // Some of the works that undoing the last merge leaves have a stretch of the list as it stands.
 pub proof fn Journal.stretch_is_work(
@@ -301,21 +252,7 @@ pub proof fn Journal.stretch_is_work(
   require every i in 0..merges.size - 1 { (@work(merges[i]) == piece) == (from <= i < to) }
   claim @is_work(piece, merges[from..to])
 
-  prove @undoes(before, live) and every i in 0..merges.size - 1 { @stands(merges[i]) } by {
-    unfold before.is_work(live, merges)
-  }
-
   @stays_ordered(before, live, merges)
-  prove @is_ordered(merges[from..to])
-  prove every number: u32 { not @belongs(number, piece) or merges[from..to].has(number) } by {
-    @stays_within(before, live, @size(), @into(number))
-    unfold before.is_work(live, merges)
-    if merges.find(number) is some(at) {
-      prove not from <= at < to or merges[from..to][at - from] == number
-    }
-  }
-
-  unfold @is_work(piece, merges[from..to])
 }
 
 pub proof fn Journal.seam_undone(
@@ -338,15 +275,12 @@ pub proof fn Journal.seam_undone(
 
   last = merges[merges.size - 1]
   @last_undone(before, live, merges)
-  unfold before.is_seam(live, merges, last, at, first, second)
   before.joins(last, @size())
   before.was_live(last - 1, last - 1, before.duplicate(last))
-  before.was_live(last - 1, last - 1, before.into(last))
   prove every i in 0..merges.size - 1 {
     @work(merges[i]) == if i < at { first } else { second }
   } by {
-    prove before.belongs(merges[i], live) by { unfold before.is_work(live, merges) }
-    prove merges[..merges.size - 1][i] < last
+    prove before.belongs(merges[i], live)
   }
 
   @stretch_is_work(before, live, merges, 0, at, first)
@@ -375,7 +309,6 @@ pub proof fn Journal.peeled(self, before: Journal, live: u64, merges: [u32]) {
   claim every number in merges[..merges.size - 1] { @work(number) == live }
 
   @last_undone(before, live, merges)
-  before.lists(live, merges)
   before.joins(last, @size())
   before.alone(last - 1, alias)
   prove every id: u64 {
@@ -385,7 +318,6 @@ pub proof fn Journal.peeled(self, before: Journal, live: u64, merges: [u32]) {
   }
 
   prove every i in 0..merges.size - 1 { @work(merges[i]) == live } by {
-    prove merges[..merges.size - 1][i] < last
     before.stays_named(merges[i], last - 1, before.into(merges[i]))
   }
 
@@ -412,8 +344,6 @@ pub proof fn Journal.seam_outlasts(
   @peeled(before, live, merges)
   before.lists(live, merges)
   unfold before.is_seam(live, merges, number, at, first, second)
-  unfold @is_seam(live, merges[..merges.size - 1], number, at, first, second)
-  if @stands(number) { prove merges[..merges.size - 1].has(number) }
 }
 
 // All of `was` stood, and some of it has been undone.
@@ -430,7 +360,6 @@ pub proof fn Journal.names_no_more(self, was: Journal, count: Int, id: u64) {
   claim was.is_named_by(count, id) or (not @is_named_by(count, id) and @live_at(count, id) == id)
 
   @alone(count, id)
-  if @is_named_by(count, id) { was.stays_named(@naming(count, id), count, id) }
 }
 
 // The merge retires a record that it didn't before.
@@ -449,8 +378,6 @@ proof fn Journal.at_rest(self, before: Journal, live: u64, from: Int, to: Int, i
   @at_rest(before, live, from, to - 1, id)
   @step(to, id)
   @stays_within(before, live, to - 1, id)
-  @stays_within(before, live, to - 1, @duplicate(to))
-  if @stands(to) { before.joins(to, @size()) }
 }
 
 proof fn Journal.last_is_latest(self, live: u64, merges: [u32], limit: Int) {
@@ -459,9 +386,7 @@ proof fn Journal.last_is_latest(self, live: u64, merges: [u32], limit: Int) {
   decreases limit
   claim every number in merges { number <= merges[merges.size - 1] }
 
-  unfold @is_work(live, merges)
   last = merges[merges.size - 1]
-  prove @belongs(last, live)
   if not @belongs(limit, live) {
     @last_is_latest(live, merges, limit - 1)
     return
@@ -469,6 +394,4 @@ proof fn Journal.last_is_latest(self, live: u64, merges: [u32], limit: Int) {
 
   @at_rest(self, live, limit, @size(), @into(limit))
   @at_rest(self, live, limit, @size(), @into(last))
-  prove merges.has(u32(limit))
-  prove limit == last
 }

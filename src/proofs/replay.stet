@@ -81,15 +81,6 @@ proof fn History.last_settled(self, live: u64, merges: [Number]) {
   claim after.is_without_last(@journal, merges) and are_faithful(@entries, after)
   claim are_relinked([], after, @journal, live)
 
-  prove @count_marked(merges[..merges.size - 1]) == 0
-  prove every number in merges[..merges.size - 1] { not @is_marked(number) }
-  prove after.is_without_last(@journal, merges) by {
-    unfold @journal.is_work(live, merges)
-    prove every number in 1..=@journal.size() {
-      not @journal.belongs(number, live) or merges.has(Number(number))
-    }
-  }
-
   after.last_undone(@journal, live, merges)
   prove every number in 1..=@entries.size {
     @entries[number - 1].tells(after, number) and not after.retires_anew(@journal, number)
@@ -121,8 +112,6 @@ proof fn exclusive_or_without(ids: [u64], at: Int) {
   if at < ids.size - 1 {
     exclusive_or_without(ids[..ids.size - 1], at)
     prove ids.without(at)[..ids.size - 2] == ids[..ids.size - 1].without(at)
-  } else {
-    prove ids.without(at) == ids[..at]
   }
 }
 
@@ -171,7 +160,6 @@ proof fn step_back(records: [u64], was: Journal, place: Int, entry: Entry) {
   prove records.has(was.survivor(place))
   prove not entry.introduces_duplicate
     or (entry.status.retires and entry.retired == entry.duplicate)
-  unfold records_before(records, entry)
   at = records.find(entry.into) else 0
   rest = if entry.introduces_into { records.without(at) } else { records }
   exclusive_or_without(records, at)
@@ -189,9 +177,7 @@ proof fn step_back(records: [u64], was: Journal, place: Int, entry: Entry) {
   prove every id: u64 {
     not was.is_named_by(place - 1, id) or earlier.has(was.live_at(place - 1, id))
   } by {
-    was.step(place, id)
     was.alone(place - 1, id)
-    prove not was.is_named_by(place - 1, id) or records.has(was.live_at(place, id))
   }
 }
 
@@ -272,10 +258,6 @@ proof fn skips(found: Forest, start: Forest, joined: Node, was: Journal, now: Jo
   require place >= 1, has_found(found, start, was, now, place), not now.stands(place)
   require found.first <= joined < found.size, found.lives[joined] == now.survivor(place)
   claim has_replayed(found, was, now, place) and takes_step(found, start, joined, now, place)
-
-  was.steps(place)
-  now.steps(place)
-  unfold has_replayed(found, was, now, place)
 }
 
 proof fn rejoins(
@@ -306,12 +288,8 @@ proof fn rejoins(
       and not now.is_named_by(place - 1, now.duplicate(place)))
 
   was.steps(place)
-  now.steps(place)
   now.alone(place - 1, now.duplicate(place))
   now.alone(place - 1, now.into(place))
-  prove was.names(place, now.into(place)) and was.names(place, now.duplicate(place))
-  prove found.lives[found.node(now.into(place))] == now.survivor(place)
-  unfold has_replayed(forest, was, now, place)
 }
 
 // Node 0 and each of the joined nodes have kept up with the merges.
@@ -406,9 +384,7 @@ proof fn History.ready_to_replay(self, work: Piece) {
 
   claim every id: u64 { @journal.live(id) != work.live or was.live(id) == work.live }
 
-  @journal.undoes_nothing(work.live)
   @journal.list_replays(@journal, work.live, work.merges)
-  unfold @journal.is_work(work.live, work.merges)
   prove every place in 1..=was.size() { @journal.belongs(work.merges[place - 1], work.live) }
   prove every i, number in work.merges { @entries[number - 1].tells(was, i + 1) }
   prove every id: u64 {
@@ -448,12 +424,6 @@ proof fn History.kept_alike(self, work: Piece, kept_count: Size, kept_live: u64)
     was.is_named_by(kept_count, kept_live) and was.live_at(kept_count, kept_live) == kept_live
   }
 
-  @ready_to_replay(work)
-  prove every i in 0..kept_count { not @is_marked(work.merges[..kept_count][i]) }
-  prove every place in 1..=kept_count { now.merge(place) == was.merge(place) } by {
-    prove not @is_marked(work.merges[..kept_count][place - 1])
-  }
-
   prove every id: u64 {
     now.live_at(kept_count, id) == was.live_at(kept_count, id)
       and now.is_named_by(kept_count, id) == was.is_named_by(kept_count, id)
@@ -461,7 +431,6 @@ proof fn History.kept_alike(self, work: Piece, kept_count: Size, kept_live: u64)
     now.same_start(was, kept_count, id)
   }
 
-  prove every id: u64 { not was.is_named_by(0, id) } by { was.start(id) }
   if kept_count > 0 {
     was.stays_named(1, kept_count, was.into(1))
     was.alone(kept_count, was.into(1))
@@ -490,18 +459,12 @@ proof fn History.replayed(
   claim are_faithful(entries, after) and are_relinked(relinked, after, @journal, work.live)
   claim every number in work.merges { @is_marked(number) == not after.stands(number) }
 
-  prove every number in work.merges { @journal.belongs(number, work.live) } by {
-    unfold @journal.is_work(work.live, work.merges)
-  }
-
   prove every number in 1..=entries.size {
     entries[number - 1].tells(after, number)
       and (not after.retires_anew(@journal, number) or relinked.has(Number(number)))
   } by {
     @one_replayed(work, kept_count, entries, relinked, Number(number))
   }
-
-  after.list_replays(@journal, work.live, work.merges)
 }
 
 proof fn History.one_replayed(
@@ -528,22 +491,14 @@ proof fn History.one_replayed(
   claim entries[number - 1].tells(after, number)
   claim not after.retires_anew(@journal, number) or relinked.has(number)
 
-  prove work.merges.has(number) == @journal.belongs(number, work.live)
-      and has_no_repeats(work.merges) by {
-    unfold @journal.is_work(work.live, work.merges)
-  }
-
   if work.merges.find(number) is some(at) {
-    @journal.undoes_nothing(work.live)
     @journal.place_replays(@journal, work.live, work.merges, at)
     after.place_replays(@journal, work.live, work.merges, at)
     if at < kept_count {
       now.same_start(was, at, was.duplicate(at + 1))
       now.same_start(was, at, was.into(at + 1))
-      prove entries[number - 1] == @entries[number - 1]
     }
   } else {
-    prove entries[number - 1] == @entries[number - 1]
     others_still_tell(@entries[number - 1], after, @journal, work.live, number)
   }
 }
@@ -606,15 +561,9 @@ proof fn History.forest_is_final(
 
   @ready_to_replay(work)
   after.list_replays(@journal, work.live, work.merges)
-  prove every number in work.merges { @journal.belongs(number, work.live) } by {
-    unfold @journal.is_work(work.live, work.merges)
-  }
 
-  prove every i, number in work.merges { after.work(number) == now.work(i + 1) }
   prove every i in 0..kept_count { after.belongs(work.merges[i], forest.lives[0]) } by {
     now.stays_named(i + 1, kept_count, now.into(i + 1))
     now.leads_on(kept_count, now.size(), now.into(i + 1))
   }
-
-  unfold has_replayed(forest, was, now, work.merges.size)
 }

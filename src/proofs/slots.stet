@@ -33,8 +33,6 @@ proof fn turn_in_line(home: Int, first: Size, turn: Int) {
   require 0 <= turn < line_size, home >= 0, first % line_size == home % line_size
   claim first ^ turn >= 0 and line_of(first ^ turn) == line_of(first)
   claim turn_of(home, first ^ turn) == turn
-
-  unfold turn_of(home, first ^ turn)
 }
 
 proof fn turns_differ(home: Int, a: Int, b: Int) {
@@ -43,21 +41,6 @@ proof fn turns_differ(home: Int, a: Int, b: Int) {
   require home >= 0, a >= 0, b >= 0
 
   claim (turn_of(home, a) == turn_of(home, b)) == (a % line_size == b % line_size)
-
-  unfold turn_of(home, a)
-  unfold turn_of(home, b)
-}
-
-proof fn ranks_differ(count: Int, home: Int, a: Int, b: Int) {
-  require count % line_size == 0, 0 <= home < count, 0 <= a < count, 0 <= b < count, a != b
-  claim rank(count, home, a) != rank(count, home, b)
-}
-
-proof fn lane_of_turn(home: Size, at: Int) {
-  require at >= 0
-  claim (home ^ turn_of(home, at)) & 3 == at % line_size
-
-  unfold turn_of(home, at)
 }
 
 proof fn lowest_bit(bits: u32) {
@@ -149,9 +132,6 @@ proof fn probe_finds(lines: Lines, id: u64, at: Int) {
   if lines.spots.get(id) is some(spot) {
     prove lines.is_reachable(spot.at)
     prove lines.rank_of(id, spot.at) >= lines.rank_of(id, at)
-    if at != spot.at {
-      ranks_differ(lines.slots.size, lines.home_of(id), at, spot.at)
-    }
   }
 }
 

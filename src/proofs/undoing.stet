@@ -31,7 +31,6 @@ proof fn Works.one_work_done(self, before: Works, affected: [u64], count: Size) 
     @history.pending(live, @journal().size()) <= affected[count..].count_of(live)
   } by {
     @history.fewer_pending(before.history, affected[0], live)
-    prove live == affected[0] or affected[..count].count_of(live) == 0
   }
 }
 
@@ -57,7 +56,6 @@ proof fn Works.links_to(self, number: Number) {
   id = @journal().retired(number)
   @journal().stays_retired(number, @journal().size())
   if not @knows(id) { @unknown_is_alone(id) }
-  unfold @is_linked(id)
   @journal().retired_once(number, @link_of(id))
 }
 
@@ -80,7 +78,6 @@ proof fn Works.all_linked(self, id: u64) {
   require @has_links_but([], 0)
   claim @is_linked(id)
 
-  unfold @is_linked(id)
   if @live(id) != id {
     prove @journal().retires(Number(@journal().retirement(@journal().size(), id)))
   }
@@ -123,50 +120,15 @@ spec fn are_waiting(
     }
 }
 
-proof fn one_filed(
-  pieces: [Piece],
-  at: Int,
-  aside: [Piece],
-  waiting: SpecSet<u64>,
-  journal: Journal,
-) {
-  require 0 <= at < pieces.size, are_waiting(pieces, at, aside, waiting, journal)
-  claim waiting.has(pieces[at].live) and pieces[at].is_whole_in(journal)
-  claim are_waiting(pieces, at + 1, aside, waiting.without(pieces[at].live), journal)
-
-  unfold are_waiting(pieces, at, aside, waiting, journal)
-  unfold are_waiting(pieces, at + 1, aside, waiting.without(pieces[at].live), journal)
-}
-
-proof fn one_set_aside(
-  pieces: [Piece],
-  at: Int,
-  aside: [Piece],
-  waiting: SpecSet<u64>,
-  journal: Journal,
-) {
-  require 0 <= at < pieces.size, are_waiting(pieces, at, aside, waiting, journal)
-  claim are_waiting(pieces, at + 1, aside + [pieces[at]], waiting, journal)
-
-  unfold are_waiting(pieces, at, aside, waiting, journal)
-  unfold are_waiting(pieces, at + 1, aside + [pieces[at]], waiting, journal)
-}
-
 proof fn all_set_aside(pieces: [Piece], aside: [Piece], waiting: SpecSet<u64>, journal: Journal) {
   require are_waiting(pieces, pieces.size, aside, waiting, journal)
   claim are_waiting(aside, 0, [], waiting, journal)
   claim aside.size > 0 or every id: u64 { not waiting.has(id) }
-
-  unfold are_waiting(pieces, pieces.size, aside, waiting, journal)
-  unfold are_waiting(aside, 0, [], waiting, journal)
 }
 
 proof fn reordered(pieces: [Piece], unsorted: [Piece], waiting: SpecSet<u64>, journal: Journal) {
   require are_waiting(unsorted, 0, [], waiting, journal), is_permutation(pieces, unsorted)
   claim are_waiting(pieces, 0, [], waiting, journal)
-
-  unfold are_waiting(unsorted, 0, [], waiting, journal)
-  unfold are_waiting(pieces, 0, [], waiting, journal)
 }
 
 // The work has been replayed and relinked, and its pieces are all waiting to be filed.
@@ -205,16 +167,12 @@ proof fn Works.taken_apart(self, start: Works, live: u64, pieces: [Piece], relin
         @is_placed(id) and @shortcut_of(id) != before
       }
   } by {
-    if start.live(id) == live {
-      start.look_at(id)
-    } else {
+    if start.live(id) == live {} else {
       start.knows_live(id)
       @journal().undo_keeps(start.journal(), live, start.live(id))
       @outsider_stays(start, live, live, id)
     }
   }
-
-  unfold are_waiting(pieces, 0, [], lives_of(pieces), @journal())
 }
 
 // The work has lost its last merge, and the alias that it added, if it did.
@@ -265,9 +223,7 @@ proof fn Works.peeled(self, start: Works, live: u64) {
   prove every id: u64 { not @knows(id) or @is_placed(id) } by {
     if start.live(id) == live {
       start.look_at(id)
-      unfold @is_placed(id)
     } else {
-      start.knows_live(id)
       @journal().undo_keeps(start.journal(), live, start.live(id))
       @outsider_stays(start, live, live, id)
     }
@@ -281,5 +237,4 @@ proof fn Works.peeled(self, start: Works, live: u64) {
   }
 
   prove every id: u64 { @is_linked(id) } by { @all_linked(id) }
-  prove @knows_all_named()
 }

@@ -92,9 +92,6 @@ proof fn Works.look_at(self, id: u64) {
   claim @knows(id) and @live(live) == live and @is_filed(live)
   claim shortcut == @shortcut_of(live)
     or (not @shortcut_of(live).is_direct() and @stamps.is_expired(shortcut))
-
-  unfold @is_placed(id)
-  @journal().was_live(@journal().size(), @journal().size(), id)
 }
 
 // No merge has anything to do with an identifier that was never added.
@@ -104,11 +101,7 @@ pub proof fn Works.unknown_is_alone(self, id: u64) {
 
   size = @journal().size()
   @journal().alone(size, id)
-  prove not @journal().is_named_by(size, id) by {
-    prove @journal().naming(size, id) <= size or not @journal().is_named_by(size, id)
-  }
-
-  @journal().unnamed_is_work(id)
+  prove not @journal().is_named_by(size, id)
 }
 
 pub proof fn Works.knows_live(self, id: u64) {
@@ -142,8 +135,6 @@ proof fn Works.stays_placed(self, before: Works, id: u64) {
 
   live = before.live(id)
   before.look_at(id)
-  if @journal() == before.journal() { @journal().keeps_itself(live) }
-  prove @live(id) == live by { unfold @journal().keeps_work(before.journal(), live) }
   if before.stamps.filed(before.shortcut_of(live)) is some(work) {
     @journal().work_stays(before.journal(), live, work.merges)
     if work.seam is some(seam) {
@@ -157,12 +148,7 @@ proof fn Works.stays_placed(self, before: Works, id: u64) {
         seam.second,
       )
     }
-  } else {
-    @journal().work_stays(before.journal(), live, @chain_of(live))
-    before.journal().lists(live, @chain_of(live))
   }
-
-  unfold @is_placed(id)
 }
 
 // Nothing has changed outside of these two works, which may be the same.
@@ -201,23 +187,8 @@ proof fn Works.outsider_stays(self, before: Works, a: u64, b: u64, id: u64) {
     and @live(id) == before.live(id)
     and @shortcut_of(id) != before.shortcut_of(a)
 
-  before.look_at(a)
-  before.look_at(b)
   before.look_at(id)
   @stays_placed(before, id)
-}
-
-proof fn Works.stays_linked(self, before: Works, id: u64) {
-  require before.is_linked(id), before.live(id) == id or @link_of(id) == before.link_of(id)
-  require @journal() == before.journal() or @journal().keeps_work(before.journal(), before.live(id))
-  claim @is_linked(id)
-
-  unfold before.is_linked(id)
-  unfold @is_linked(id)
-  unfold @journal().keeps_work(before.journal(), before.live(id))
-  if before.live(id) != id {
-    before.journal().joins(@link_of(id), before.journal().size())
-  }
 }
 
 // An alias whose stamp has expired leads on to an identifier of the same work.
@@ -227,8 +198,6 @@ proof fn Works.leads_on(self, id: u64) {
   claim @journal().retires(@link_of(id)) and @journal().retired(@link_of(id)) == id
   claim @depth(@journal().into(@link_of(id))) < @depth(id)
 
-  @look_at(id)
-  unfold @is_linked(id)
   @journal().joins(@link_of(id), @journal().size())
   @journal().link_leads_nearer(@link_of(id), @journal().size())
 }
@@ -241,14 +210,6 @@ proof fn Works.shortened(self, before: Works, id: u64) {
   }
 
   claim @is_sound()
-
-  prove every other: u64 {
-    not @knows(other) or (@is_placed(other) and @is_linked(other))
-  } by {
-    before.look_at(other)
-    unfold @is_placed(other)
-    @stays_linked(before, other)
-  }
 }
 
 // It doesn't matter which merges are marked, or where the identifiers are.
@@ -257,12 +218,6 @@ proof fn Works.stays_sound(self, before: Works) {
   require @journal() == before.journal(), @history.has_chains_of(before.history)
   require identical(@stamps, before.stamps), identical(@chains, before.chains)
   claim @is_sound()
-
-  prove every id: u64 { not @knows(id) or (@is_placed(id) and @is_linked(id)) } by {
-    before.look_at(id)
-    @stays_placed(before, id)
-    @stays_linked(before, id)
-  }
 }
 
 // The table has one more identifier, which is alone in its work.
@@ -293,7 +248,5 @@ proof fn Works.added(self, before: Works, added: u64) {
   prove @is_linked(added) by { unfold @is_linked(added) }
   prove every id: u64 { not before.knows(id) or (@is_placed(id) and @is_linked(id)) } by {
     before.look_at(id)
-    @stays_placed(before, id)
-    @stays_linked(before, id)
   }
 }
