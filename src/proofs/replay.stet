@@ -109,9 +109,18 @@ proof fn exclusive_or_without(ids: [u64], at: Int) {
   decreases ids.size
   claim exclusive_or(ids.without(at)) == exclusive_or(ids) ^ ids[at]
 
+  // These steps spare a long search, which a program that imports this would have to repeat.
+  front = ids[..ids.size - 1]
+  last = ids[ids.size - 1]
+  prove exclusive_or(ids) == exclusive_or(front) ^ last
   if at < ids.size - 1 {
-    exclusive_or_without(ids[..ids.size - 1], at)
-    prove ids.without(at)[..ids.size - 2] == ids[..ids.size - 1].without(at)
+    exclusive_or_without(front, at)
+    prove ids.without(at) == front.without(at) + [last] and front[at] == ids[at]
+    exclusive_or_with(front.without(at), last)
+    commutes(exclusive_or(front), ids[at], last)
+  } else {
+    prove ids.without(at) == front
+    cancels(exclusive_or(front), last)
   }
 }
 
