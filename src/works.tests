@@ -1,4 +1,5 @@
 import random
+import sim
 
 const lazy = Limits { small_work: 0, restamped_at_once: 0 }
 
@@ -144,5 +145,58 @@ test "links never loop, and a current shortcut leads where they do" (
       expect works.path_by_links(id).last() == works.peek(id)
       works.expect_counted(id)
     }
+  }
+}
+
+const drawn_size = 300
+
+// Makes a run of merges, as a chain, as a star or at random, or undoes one merge or many.
+fn Works.take_drawn_step(edit self, edit rng: random.Rng, edit in_force: List<Number>) {
+  if in_force.is_empty() or rng.chance(0.25) {
+    for (duplicate, into) in drawn_merges(edit rng) { in_force.push(@join(duplicate, into)) }
+    return
+  }
+
+  mistakes = drawn_mistakes(edit rng, edit in_force)
+  if rng.chance(0.8) {
+    _ = @undo(mistakes)
+  } else {
+    for number in reverse mistakes { _ = @undo([number]) }
+  }
+}
+
+fn drawn_merges(edit rng: random.Rng) -> List<(u64, u64)> {
+  first = rng.below(drawn_size - 1)
+  shape = rng.below(3)
+  List.filled_by(rng.between(1, min(150, drawn_size - 1 - first)), n => {
+    newcomer = u64(first + n + 1)
+    match shape {
+      0 => (newcomer - 1, newcomer)
+      1 => (newcomer, u64(first))
+      else => (newcomer, u64(first + rng.below(n + 1)))
+    }
+  })
+}
+
+fn drawn_mistakes(edit rng: random.Rng, edit in_force: List<Number>) -> List<Number> {
+  start = rng.below(in_force.size)
+  end = if rng.chance(0.7) { start + 1 } else { min(start + rng.between(1, 150), in_force.size) }
+  mistakes = copy in_force[start..end]
+  in_force.remove_range(start, end)
+  mistakes
+}
+
+test "no work holds room for many more merges than it has, however it shrank" (seed: u64) {
+  var rng = random.new(seed), in_force = List<Number>()
+  var works = records(drawn_size, Limits { small_work: 2 })
+  for _ in 0..12 { works.take_drawn_step(edit rng, edit in_force) }
+  for id in 0..u64(drawn_size) {
+    stamp = works.slots.shortcut(works.slots.at(id))
+    if stamp.is_direct() or works.peek(id) != id { continue }
+
+    // A list only shows how much room it has by whether it has to grow.
+    var work = works.stamps.take_work(stamp)
+    expect sim.bytes_allocated(() => work.merges.reserve(8 * work.merges.size + 16)) > 0
+    works.stamps.file(stamp, work)
   }
 }
