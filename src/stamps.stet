@@ -5,13 +5,21 @@ import ./slots { Shortcut }
 type Stamp = expired | current(Piece)
 
 // A stamp is unused, expired or current. It's used again only once no slot has it.
-pub type Stamps { stamps: List<Stamp>, unused: List<Shortcut> }
+pub type Stamps {
+  stamps: List<Stamp>,
+  longest: List<Size>,  // How long each one's list of merges may have been since it was trimmed.
+  unused: List<Shortcut>,
+}
+  claim @longest.size == @stamps.size
   claim every shortcut in @unused {
     is_among(@stamps, shortcut) and @stamps[shortcut.stamp()] is :expired
   }
   claim every j in 0..@unused.size {
     every i in 0..j { @unused[i] != @unused[j] }
   }
+
+// A stamp's first list may have been cut from one of any length.
+const any_length = Size.max_items()
 
 spec fn is_among(stamps: [Stamp], shortcut: Shortcut) -> Bool {
   not shortcut.is_direct() and 0 <= shortcut.stamp() < stamps.size
@@ -52,7 +60,7 @@ pub spec fn Stamps.differs_only_in(self, other: Stamps, changed: Shortcut) -> Bo
   every shortcut: Shortcut { shortcut == changed or @agrees_on(other, shortcut) }
 }
 
-pub fn Stamps.new() -> Stamps { Stamps { stamps: [], unused: [] } }
+pub fn Stamps.new() -> Stamps { Stamps { stamps: [], longest: [], unused: [] } }
 
 // How many have ever been in use at once.
 pub fn Stamps.size(self) -> Size { @stamps.size }
@@ -65,6 +73,7 @@ pub fn Stamps.issue(edit self) -> Shortcut {
 
   if @unused.pop() is some(shortcut) { return shortcut }
   @stamps.push(:expired)
+  @longest.push(any_length)
   slots.stamped(@stamps.size - 1)
 }
 
@@ -73,13 +82,20 @@ pub fn Stamps.release(edit self, shortcut: Shortcut) {
   proved require shortcut.is_direct() or @is_expired(shortcut)
   claim @differs_only_in(old self, shortcut) and not @is_issued(shortcut)
 
-  if not shortcut.is_direct() { @unused.push(shortcut) }
+  if shortcut.is_direct() { return }
+  @longest[shortcut.stamp()] = any_length
+  @unused.push(shortcut)
 }
 
+// A list keeps its room when an undo shortens it, so it's trimmed once most of that is spare.
 pub inline fn Stamps.file(edit self, stamp: Shortcut, take work: Piece) {
   proved require @is_expired(stamp)
-  claim identical(@filed(stamp), some(work)) and @differs_only_in(old self, stamp)
+  claim identical(@filed(stamp), some(old work)) and @differs_only_in(old self, stamp)
 
+  edit longest = @longest[stamp.stamp()]
+  is_oversized = work.merges.size < longest / 4
+  if is_oversized { work.merges.shrink_to_fit() }
+  if is_oversized or work.merges.size > longest { longest = work.merges.size }
   @stamps[stamp.stamp()] = :current(work)
 }
 
