@@ -91,6 +91,13 @@ test "an undo expires only the shortcuts of the work that it splits" {
   for id in u64(0)..30 { expect works.lookups(id) == 2 }
 }
 
+test "cutting a few thousand aliases off a huge work leaves the rest their shortcuts" {
+  var works = records(20_000, Limits {})
+  merges = works.chain(0, 19_999)
+  _ = works.undo([merges[15_000]])
+  expect works.lookups(0) == 2 and works.peek(0) == 15_000
+}
+
 test "making and undoing a merge again and again doesn't use up stamps" {
   var works = records(60, Limits {})
   _ = works.chain(0, 29)
