@@ -207,3 +207,15 @@ test "no work holds room for many more merges than it has, however it shrank" (s
     works.stamps.file(stamp, work)
   }
 }
+
+fn Works.follows_link(self, id: u64) -> Bool { @lookups(id) > 2 }
+
+test "no undo takes a current shortcut from any identifier" (seed: u64, limit: LowLimit) {
+  var rng = random.new(seed), in_force = List<Number>()
+  var works = records(drawn_size, Limits { small_work: limit, restamped_at_once: limit })
+  for _ in 0..8 { works.take_drawn_step(edit rng, edit in_force) }
+  if in_force.is_empty() { return }
+  short = List.filled_by(drawn_size, id => u64(id)).filter(id => not works.follows_link(id))
+  _ = works.undo(drawn_mistakes(edit rng, edit in_force))
+  for id in short { expect not works.follows_link(id) }
+}
