@@ -80,7 +80,7 @@ fn Works.file_small(edit self, work: Piece, before: Shortcut, waiting: ProofOnly
 }
 
 // What becomes of the stamp that a large work's aliases had.
-type Stamping = keep | restamp | expire
+type Stamping = keep | restamp
 
 fn Works.file_large(
   edit self,
@@ -95,7 +95,6 @@ fn Works.file_large(
   claim @is_filing(waiting.without((old work).live), before)
     and @has_slots_of(old self)
     and identical(@history, old @history)
-  claim stamping is not :expire or @stamps.is_expired(before)
 
   spec start = self
   spec live = work.live

@@ -254,7 +254,7 @@ fn Works.file_pieces(
   }
 }
 
-// The largest piece keeps the stamp, unless that would leave too many others to restamp.
+// The largest piece keeps the stamp, so none of its slots is visited.
 fn Works.file_large_pieces(
   edit self,
   take pieces: List<Piece>,
@@ -270,20 +270,11 @@ fn Works.file_large_pieces(
   pieces.sort_by(piece => -piece.merges.size)
   spec listed = pieces
   proof reordered(listed, unsorted, all, @journal())
-  others = pieces.last_items(max(pieces.size - 1, 0)).sum(piece => piece.merges.size)
-  expires = not before.is_direct() and others > @limits.restamped_at_once
   spec var waiting = all
   for i, piece in take pieces {
     invariant are_waiting(listed, i, [], waiting, @journal())
 
-    stamping: Stamping = if expires {
-      :expire
-    } else if i == 0 and not before.is_direct() {
-      :keep
-    } else {
-      :restamp
-    }
-
+    stamping: Stamping = if i == 0 and not before.is_direct() { :keep } else { :restamp }
     @file_large(piece, before, stamping, proof_only(waiting))
     spec waiting = waiting.without(listed[i].live)
   }

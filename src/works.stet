@@ -6,9 +6,9 @@
 //   merge or an undo rewrites the few that it affects. The work's merges are chained together, and
 //   its live record's link is the last of them.
 // - In a large work it's a stamp, under which the live record and the merges are filed, so the
-//   record can change without visiting a slot. If too many aliases would need another stamp, theirs
-//   expires instead. Lookups then follow the links, and restamp the slots on the way. A live
-//   record's own shortcut is always current.
+//   record can change without visiting a slot. If a merge would have to restamp too many aliases,
+//   their stamp expires instead. Lookups then follow the links, and restamp the slots on the way. A
+//   live record's own shortcut is always current.
 part filing, merging, undoing, proofs/works, proofs/filing, proofs/merging, proofs/undoing
 
 import ./history {

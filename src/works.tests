@@ -77,17 +77,11 @@ test "a shortcut still helps after the table grows and its target is merged away
   expect works.lookups(0) == 2 and works.peek(0) == 111
 }
 
-test "an undo expires only the shortcuts of the work that it splits" {
+test "an undo leaves current shortcuts in both pieces, and in other works" {
   var works = records(30, lazy)
   _ = works.chain(0, 9)
   merges = works.chain(10, 29)
   _ = works.undo([merges[9]])
-  for id in u64(0)..30 {
-    expect (works.lookups(id) == 2) == (id < 10 or id == 19 or id == 29)
-  }
-
-  _ = works.resolve(10)
-  _ = works.resolve(20)
   for id in u64(0)..30 { expect works.lookups(id) == 2 }
 }
 
