@@ -92,6 +92,14 @@ test "cutting a few thousand aliases off a huge work leaves the rest their short
   expect works.lookups(0) == 2 and works.peek(0) == 15_000
 }
 
+test "a caller who can only read doesn't walk a long chain that was merged into another" {
+  var works = records(10_000, Limits {})
+  _ = works.chain(0, 4999)
+  _ = works.chain(5000, 9999)
+  works.join(0, 5000)
+  expect works.peek(0) == 9999 and works.lookups(0) == 2
+}
+
 test "making and undoing a merge again and again doesn't use up stamps" {
   var works = records(60, Limits {})
   _ = works.chain(0, 29)
