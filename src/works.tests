@@ -221,3 +221,26 @@ test "no undo takes a current shortcut from any identifier" (seed: u64, limit: L
   _ = works.undo(drawn_mistakes(edit rng, edit in_force))
   for id in short { expect not works.follows_link(id) }
 }
+
+test "no lookup follows more than one link, even if none has shortened it" (
+  seed: u64,
+  limit: LowLimit,
+) {
+  var rng = random.new(seed), in_force = List<Number>()
+  var works = records(drawn_size, Limits { small_work: limit, restamped_at_once: limit })
+  for _ in 0..8 {
+    works.take_drawn_step(edit rng, edit in_force)
+    for id in 0..u64(drawn_size) { expect works.lookups(id) <= 4 }
+  }
+}
+
+test "an undo that turns an expired star into a chain leaves no long walk" {
+  var works = records(50, lazy), mistakes = List<Number>()
+  for id in u64(0)..10 { mistakes.push(works.join(id, 10)) }
+  _ = works.chain(0, 10)
+  _ = works.chain(11, 49)
+  works.join(10, 11)
+  expect works.follows_link(0)
+  _ = works.undo(mistakes)
+  for id in u64(0)..50 { expect works.peek(id) == 49 and works.lookups(id) <= 4 }
+}
