@@ -227,7 +227,7 @@ fn Works.join_large(edit self, retired: Record, survivor: Record, entry: Entry) 
 }
 
 // Gives a work the stamp of the one that it's joining, and returns its merges. If it has too many
-// aliases to restamp, their own stamp expires.
+// aliases to restamp, and each is just one link from its record, their own stamp expires.
 fn Works.move_work(edit self, moved: Record, stamp: Shortcut) -> List<Number> {
   proved require @is_sound() and @is_record(moved)
   proved require @stamps.filed(stamp) is some(work) and work.live != moved.id
@@ -245,13 +245,24 @@ fn Works.move_work(edit self, moved: Record, stamp: Shortcut) -> List<Number> {
 
   before = @slots.shortcut(moved.at)
   work = @take_work(moved)
-  if before.is_direct() or work.merges.size <= @limits.restamped_at_once {
+  if before.is_direct() or work.merges.size <= @limits.restamped_at_once or not @is_star(work) {
     @redirect_all(work, stamp)
     @stamps.release(before)
   }
 
   @slots.set_shortcut(moved.at, stamp)
   work.merges
+}
+
+// Whether each alias's link leads straight to the live record.
+fn Works.is_star(self, work: Piece) -> Bool {
+  for i, number in work.merges {
+    if work.merges.get(i + lookahead) is some(later) { @history.prefetch(later) }
+    entry = @history.entry(number)
+    if entry.status.retires and entry.into != work.live { return false }
+  }
+
+  true
 }
 
 // In a merge, the heavier work keeps its stamp.

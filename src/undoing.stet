@@ -193,6 +193,15 @@ fn Works.split(edit self, record: Record, undone_count: Size) {
   @relink(relinked)
   proof @taken_apart(start, record.id, pieces, relinked)
   @file_pieces(pieces, before, proof_only(lives_of(pieces)))
+  if not before.is_direct() { @shorten_retired(relinked) }
+}
+
+// New links may chain together aliases whose stamps have expired, and `peek` couldn't shorten that.
+fn Works.shorten_retired(edit self, merges: [Number]) {
+  proved require @is_sound()
+  claim @is_sound() and @differs_only_in_shortcuts(old self)
+
+  for number in merges { _ = @live_id(@history.entry(number).retired) }
 }
 
 // Links each record that these merges now retire.

@@ -7,8 +7,8 @@
 //   its live record's link is the last of them.
 // - In a large work it's a stamp, under which the live record and the merges are filed, so the
 //   record can change without visiting a slot. If a merge would have to restamp too many aliases,
-//   their stamp expires instead. Lookups then follow the links, and restamp the slots on the way. A
-//   live record's own shortcut is always current.
+//   and each links straight to its record, their stamp expires instead. A lookup then follows that
+//   one link, and restamps the slot. A live record's own shortcut is always current.
 part filing, merging, undoing, proofs/works, proofs/filing, proofs/merging, proofs/undoing
 
 import ./history {

@@ -51,12 +51,15 @@ test "an alias takes one lookup in a small work and two in a large one, even aft
   }
 }
 
-// A chain from 0 to 50 whose stamp has expired, as it was merged into a longer one.
+// A chain from 0 to 50 that was merged into a longer one, and has an expired stamp. The table only
+// has such a chain partway through an undo, so this sets the stamps itself.
 fn expired_chain() -> Works {
   var works = records(111, lazy)
   _ = works.chain(0, 50)
   _ = works.chain(51, 110)
   works.join(50, 51)
+  expired = works.stamps.issue()
+  for id in u64(0)..50 { works.slots.set_shortcut(works.slots.at(id), expired) }
   works
 }
 

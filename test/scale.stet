@@ -15,8 +15,13 @@ fn records(count: Id) -> Table {
   index
 }
 
+// It peeks first, while no lookup has shortened anything.
 fn check_answers(edit index: Table, expected: fn(Id) -> Id) {
   ids = List.filled_by(Int(size), n => Id(n))
+  for id in ids {
+    check(index.peek(id) == expected(id), "a wrong answer for a reader")
+  }
+
   for n, answer in index.resolve_all(ids) { check(answer == expected(ids[n]), "a wrong answer") }
 }
 
@@ -33,6 +38,8 @@ fn long_chain() {
   middle = size / 2
   index.undo(merges[Int(middle)])
   check_answers(edit index, id => if id <= middle { middle } else { size - 1 })
+  index.merge(size - 1, into: 0)
+  check_answers(edit index, _ => middle)
 }
 
 // A matching job takes every record for the same work, and half of its merges are mistakes.
@@ -68,6 +75,8 @@ fn repeated_mistake() {
   for id in 2..size { index.merge(id, into: id % 2) }
   for _ in 0..500 { index.undo(index.merge(2, into: 3)) }
   check_answers(edit index, id => id % 2)
+  index.merge(2, into: 3)
+  check_answers(edit index, _ => 1)
 }
 
 type Made { number: MergeId, duplicate: Id, into: Id }
