@@ -56,6 +56,8 @@ pub fn Table.new(capacity: Capacity = 0) -> Table {
   claim result.is_new()
     and result.max_size() == 2_863_311_528
     and result.max_merges() == 4_294_967_295
+  claim terminates
+  claim never panics
 
   with_limits(capacity, Limits {})
 }
@@ -78,6 +80,7 @@ pub inline fn Table.add(edit self, id: Id) -> ignorable Bool fails Refusal {
   claim if succeeds { @answer(id) == ((old self).answer(id) else id) }
   claim every other: Id { other == id or @answer(other) == (old self).answer(other) }
   claim @has_merges_of(old self) and @has_declarations_of(old self)
+  claim terminates
 
   proof if not @knows(id) { @works.unknown_is_alone(id) }
   if not @works.can_add() and not @has(id) { fail :full }
@@ -199,6 +202,7 @@ pub fn Table.merge(edit self, duplicate: Id, into: Id) -> ignorable MergeId fail
   }
 
   claim @has_ids_of(before) and @has_declarations_of(before)
+  claim terminates
 
   @works.prefetch(duplicate)
   @works.prefetch(into)
@@ -235,6 +239,7 @@ pub fn Table.undo(edit self, merge: MergeId) fails Refusal {
   }
 
   claim @has_ids_of(before) and @has_declarations_of(before)
+  claim terminates
 
   @undo_all([merge])
   prove every id: Id {
@@ -259,6 +264,7 @@ pub fn Table.undo_all(edit self, merges: [MergeId]) fails Refusal {
   }
 
   claim @has_ids_of(before) and @has_declarations_of(before)
+  claim terminates
 
   for merge in merges {
     if not @works.history.has(u32(merge)) { fail :unknown_merge(merge) }
@@ -281,6 +287,8 @@ pub fn Table.declare_distinct(edit self, a: Id, b: Id) fails Refusal {
   claim if fails refusal { @refuses_declaration(a, b, refusal) and @is_as(before) }
   claim if succeeds { @has_declared(before, a, b) }
   claim @has_ids_of(before) and @has_merges_of(before)
+  claim terminates
+  claim never panics
 
   record = @live_record(a).id
   if @live_record(b).id == record { fail :same_record(record) }

@@ -22,7 +22,7 @@ pub type Forest {
   pub readonly lone: ProofOnly<SpecSet<u64>>,  // The records that no merge has named yet.
 }
   claim @first <= 1 <= @size <= @nodes.size and @lives.size == @size and @size <= 1 << 32
-  claim is_index(@nodes, @size, @by_id, @places)
+  claim is_index(@nodes, @size, @by_id, @places) and @nodes.size <= @by_id.size
   claim are_trees(@nodes, @first, @lives, @lone)
   claim @heights.rise_along(@nodes, @first, @size)
 
@@ -61,7 +61,7 @@ pub fn Forest.new(kept_live: u64, has_kept: Bool, merge_count: Size) -> Forest {
     size: 1,
     by_id: List.filled(8 * nodes.size, 0),
     places: proof_only(SpecMap()),
-    heights: proof_only(Heights { by_node: [0] }),
+    heights: proof_only(Heights { by_node: [0], top: 0 }),
     lives: proof_only([kept_live]),
     lone: proof_only(SpecSet()),
   }
@@ -87,6 +87,7 @@ pub inline fn Forest.find(edit self, id: u64, is_new: Bool) -> Node {
   claim every node in 0..old @size { @is_root(node) == (old self).is_root(node) }
 
   @nodes[0].id = id  // So a probe also stops at a vacancy.
+  proof has_vacancy(@nodes, @size, @by_id, @places)
   at = probe(@nodes, @by_id, id)
   prove if @places.has(id) { @places[id] == at } else { @by_id[at] == 0 }
 
@@ -96,7 +97,9 @@ pub inline fn Forest.find(edit self, id: u64, is_new: Bool) -> Node {
   @by_id[at] = node
   @size += Int(is_new)
   @places = proof_only(if is_new { @places.with_entry(id, at) } else { @places })
-  @heights = proof_only(if is_new { Heights { by_node: @heights.by_node + [0] } } else { @heights })
+  @heights = proof_only(
+    if is_new { Heights { ..@heights, by_node: @heights.by_node + [0] } } else { @heights }
+  )
   @lives = proof_only(if is_new { @lives + [id] } else { @lives })
   @lone = proof_only(if is_new { @lone.with_key(id) } else { @lone })
   @root(node)
@@ -105,12 +108,16 @@ pub inline fn Forest.find(edit self, id: u64, is_new: Bool) -> Node {
 inline fn home(count: Size, id: u64) -> Int { Int(splitmix.mix(id).mul_high(u64(count))) }
 
 inline fn probe(nodes: [Member], by_id: [Node], id: u64) -> Size {
+  proved require nodes.size > 0 and nodes[0].id == id and by_id.has(0)
   claim result < by_id.size and by_id[result] < nodes.size and nodes[by_id[result]].id == id
   claim passes(nodes, by_id, id, result)
 
   var at = home(by_id.size, id)
   prove at == home_among(by_id.size, id)
   while nodes[by_id[at]].id != id {
+    invariant 0 <= at < by_id.size and passes(nodes, by_id, id, at)
+    decreases by_id.size - distance(by_id.size, id, at)
+
     at = if at + 1 == by_id.size { 0 } else { at + 1 }
   }
 
@@ -121,9 +128,13 @@ inline fn Forest.root(edit self, start: Node) -> Node {
   proved require @first <= start < @size
   claim @is_like(old self) and @is_root(result) and @lives[result] == @lives[start]
 
+  spec heights = @heights.by_node
+  spec top = @heights.top
   var node = @nodes[start].parent
   while @nodes[node].parent != node {
     invariant @is_like(old self) and @first <= node < @size and @lives[node] == @lives[start]
+    invariant identical(@heights, old @heights)
+    decreases top - heights[node]
 
     @nodes[node].parent = @nodes[@nodes[node].parent].parent
     node = @nodes[node].parent
@@ -166,7 +177,7 @@ pub inline fn Forest.join(edit self, retired: Node, survivor: Node) -> Joined {
   @nodes[root].live = @nodes[survivor].live
   @nodes[retired].parent = root
   @nodes[survivor].parent = root
-  @heights = proof_only(@heights.raising(root, retired, survivor))
+  @heights = proof_only(@heights.raising(root))
   @lives = proof_only(@lives.map(live => if live == from { to } else { live }))
   @lone = proof_only(@lone.without(from).without(to))
   Joined { root, retired_was_alone, survivor_was_alone }

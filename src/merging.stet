@@ -139,14 +139,19 @@ fn Works.redirect_chain(edit self, last: Number, to: Shortcut, live: ProofOnly<u
     and result == chain[0]
 
   var number = last, first = last
+  spec var left = chain.size
   while number != 0 {
+    invariant 0 <= left <= chain.size and number == if left == 0 { 0 } else { chain[left - 1] }
+    decreases left
+
     @slots.prefetch(@history.entry(number).retired)
     number = @history.entry(number).previous
+    spec left -= 1
   }
 
   proof { @journal().aliases_are_retired(live, chain) }
 
-  spec var left = chain.size
+  spec left = chain.size
   number = last
   while number != 0 {
     invariant 0 <= left <= chain.size and number == if left == 0 { 0 } else { chain[left - 1] }

@@ -41,6 +41,14 @@ spec fn is_index(nodes: [Member], size: Int, by_id: [Node], places: SpecMap<u64,
     }
 }
 
+// No node is in two places, and there are more places than nodes.
+proof fn has_vacancy(nodes: [Member], size: Int, by_id: [Node], places: SpecMap<u64, Size>) {
+  require is_index(nodes, size, by_id, places), 1 <= size <= by_id.size
+  claim by_id.has(0)
+
+  if not by_id.has(0) { pigeonhole_in_range(by_id, node => Int(node), 1, size) }
+}
+
 // A node has its parent's live record, and no two roots have the same one.
 spec fn are_trees(nodes: [Member], first: Size, lives: [u64], lone: SpecSet<u64>) -> Bool {
   lives.size <= nodes.size
@@ -57,18 +65,20 @@ spec fn are_trees(nodes: [Member], first: Size, lives: [u64], lone: SpecSet<u64>
     }
 }
 
-// A parent is higher than its child, so parents never loop.
-spec data Heights { by_node: List<Int> }
+// A parent is higher than its child, so parents never loop. None is above `top`.
+spec data Heights { by_node: List<Int>, top: Int }
 
 spec fn Heights.rise_along(self, nodes: [Member], first: Size, size: Size) -> Bool {
-  @by_node.size == size <= nodes.size and every node in first..size {
+  @by_node.size == size <= nodes.size and @top >= 0 and every node in first..size {
     parent = nodes[node].parent
-    parent < size and (parent == node or @by_node[parent] > @by_node[node])
+    @by_node[node] <= @top
+      and parent < size
+      and (parent == node or @by_node[parent] > @by_node[node])
   }
 }
 
-spec fn Heights.raising(self, root: Node, a: Node, b: Node) -> Heights {
-  require root < @by_node.size, a < @by_node.size, b < @by_node.size
+spec fn Heights.raising(self, root: Node) -> Heights {
+  require root < @by_node.size
 
-  Heights { by_node: @by_node.with_item_at(root, max(@by_node[a], @by_node[b]) + 1) }
+  Heights { by_node: @by_node.with_item_at(root, @top + 1), top: @top + 1 }
 }
