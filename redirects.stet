@@ -103,7 +103,7 @@ pub fn Table.size(self) -> Size { @works.size() }
 // chain that it follows, so that next time it takes one or two lookups.
 pub inline fn Table.resolve(edit self, id: Id) -> Id? {
   claim result == @answer(id) and @is_as(old self)
-  claim @works.is_short(id)
+  claim @works.is_short(id) and @works.keeps_shortcuts_of(old @works)
   claim terminates
   claim never panics
   claim never allocates
@@ -116,6 +116,7 @@ pub inline fn Table.resolve(edit self, id: Id) -> Id? {
 pub fn Table.resolve_all(edit self, references: [Id]) -> List<Id?> {
   claim result.size == references.size and every i, id in references { result[i] == @answer(id) }
   claim @is_as(old self)
+  claim @works.keeps_shortcuts_of(old @works) and every id in references { @works.is_short(id) }
   claim terminates
   claim never panics
 

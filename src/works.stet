@@ -55,6 +55,10 @@ pub spec fn Works.is_short(self, id: u64) -> Bool {
   not @knows(id) or @shortcut_of(id) == @shortcut_of(@live(id))
 }
 
+pub spec fn Works.keeps_shortcuts_of(self, before: Works) -> Bool {
+  every id: u64 { @is_short(id) or not before.is_short(id) }
+}
+
 pub fn Works.new(capacity: Capacity, limits: Limits) -> Works {
   claim result.is_sound() and result.journal().size() == 0 and result.limits == limits
   claim result.size() == 0 and every id: u64 { not result.knows(id) }
@@ -133,7 +137,7 @@ fn Works.follow(self, start: Place) -> (Shortcut, u64) {
 fn Works.shorten(edit self, start: Place) -> u64 {
   proved require @is_sound() and @is_at(start)
   claim @is_sound() and @differs_only_in_shortcuts(old self) and result == @live(start.id)
-  claim @is_short(start.id)
+  claim @is_short(start.id) and @keeps_shortcuts_of(old self)
   claim never panics
 
   (current, live) = @follow(start)
@@ -147,6 +151,7 @@ fn Works.shorten(edit self, start: Place) -> u64 {
     invariant @is_sound() and @differs_only_in_shortcuts(old self)
     invariant @is_at(place) and @live(place.id) == live and @shortcut_of(live) == current
     invariant @shortcut_of(place.id).is_direct() or @stamps.is_issued(@shortcut_of(place.id))
+    invariant @keeps_shortcuts_of(old self)
     invariant place.id == start.id or @shortcut_of(start.id) == current
     decreases @depth(place.id)
 
@@ -169,7 +174,7 @@ fn Works.shorten(edit self, start: Place) -> u64 {
 inline fn Works.resolve_slot(edit self, place: Place) -> u64 {
   proved require @is_sound() and @is_at(place)
   claim @is_sound() and @differs_only_in_shortcuts(old self) and result == @live(place.id)
-  claim @is_short(place.id)
+  claim @is_short(place.id) and @keeps_shortcuts_of(old self)
   claim never panics
 
   @stamps.target(@slots.shortcut(place.at)) else @shorten(place)
@@ -193,7 +198,7 @@ fn Works.peek_further(self, id: u64) -> u64? {
 pub inline fn Works.resolve(edit self, id: u64) -> u64? {
   proved require @is_sound()
   claim @is_sound() and @differs_only_in_shortcuts(old self) and result == @answer(id)
-  claim @is_short(id)
+  claim @is_short(id) and @keeps_shortcuts_of(old self)
   claim never panics
 
   proof if @knows(id) { @look_at(id) }
@@ -203,7 +208,7 @@ pub inline fn Works.resolve(edit self, id: u64) -> u64? {
 fn Works.resolve_further(edit self, id: u64) -> u64? {
   proved require @is_sound()
   claim @is_sound() and @differs_only_in_shortcuts(old self) and result == @answer(id)
-  claim @is_short(id)
+  claim @is_short(id) and @keeps_shortcuts_of(old self)
   claim never panics
 
   @resolve_slot(Place { id, at: try @slots.find(id) })
@@ -221,6 +226,7 @@ pub fn Works.resolve_all(edit self, ids: [u64]) -> List<u64?> {
   proved require @is_sound()
   claim @is_sound() and @differs_only_in_shortcuts(old self)
   claim result.size == ids.size and every i, id in ids { result[i] == (old self).answer(id) }
+  claim @keeps_shortcuts_of(old self) and every id in ids { @is_short(id) }
 
   var answers = List<u64?>.filled(ids.size, none)
 
@@ -246,14 +252,17 @@ inline fn Works.resolve_batch(edit self, ids: [u64], edit answers: [u64?], edit 
   proved require @is_sound()
   claim @is_sound() and @differs_only_in_shortcuts(old self)
   claim answers.size == ids.size and every i, id in ids { answers[i] == (old self).answer(id) }
+  claim @keeps_shortcuts_of(old self) and every id in ids { @is_short(id) }
 
   count = @slots.shortcuts_nearby(ids, edit answers, edit skipped)
   others = skipped[..count]
 
   for i in others { @slots.prefetch_overflow(ids[i]) }
   for done, i in others {
+    invariant @keeps_shortcuts_of(old self)
     invariant every j, id in ids {
-      answers[j] == (old self).answer(id) or any k in done..count { others[k] == j }
+      (answers[j] == (old self).answer(id) and @is_short(id))
+        or any k in done..count { others[k] == j }
     }
 
     answers[i] = @resolve_further(ids[i])
