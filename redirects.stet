@@ -81,6 +81,7 @@ pub inline fn Table.add(edit self, id: Id) -> ignorable Bool fails Refusal {
   claim every other: Id { other == id or @answer(other) == (old self).answer(other) }
   claim @has_merges_of(old self) and @has_declarations_of(old self)
   claim terminates
+  claim never panics except [slots.stamped]
 
   proof if not @knows(id) { @works.unknown_is_alone(id) }
   if not @works.can_add() and not @has(id) { fail :full }

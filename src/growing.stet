@@ -104,6 +104,7 @@ inline fn Lines.hold_back(edit self, moved: Moved, edit waiting: List<Moved>) {
 // Empties a range of slots into `block`, and returns how many were in use.
 inline fn Lines.take_block(edit self, start: Position, end: Position, edit block: [Moved]) -> Size {
   proved require @matches_contents() and @is_held(:in_block, block, 0, 0)
+  proved require start <= end <= @slots.size and end - start <= block.size
   claim @slots.size == old @slots.size
     and block.size == old block.size
     and start <= end <= @slots.size

@@ -18,11 +18,16 @@ pub type Capacity = Int where 0 <= it <= max_capacity
 // just below 2^63, so a record whose own identifier is among those always goes by a stamp.
 pub type Shortcut = distinct u64
 
-const first_stamp: Int = Int.max_value() - (1 << 40)
+pub const max_stamps = 1 << 40
+const first_stamp: Int = Int.max_value() - max_stamps
 
 pub inline fn Shortcut.is_direct(self) -> Bool { Int.wrap(u64(self)) < first_stamp }
 pub fn Shortcut.stamp(self) -> Int { Int.wrap(u64(self)) -% first_stamp }
-pub fn stamped(stamp: Int) -> Shortcut { Shortcut(u64(first_stamp + stamp)) }
+
+pub fn stamped(stamp: Size) -> Shortcut {
+  if stamp >= max_stamps { panic("memory runs out long before stamps do") }
+  Shortcut(u64(first_stamp + stamp))
+}
 
 // The half of a slot that a lookup needs.
 type Slot { id: u64, shortcut: Shortcut }
@@ -306,6 +311,7 @@ pub inline fn Slots.prefetch_link(self, id: u64) { @lines.links.prefetch(@lines.
 
 // Returns the first vacant slot that a probe from `home` tries in its own line.
 inline fn Lines.vacancy_in_line(self, home: Position) -> Position? {
+  proved require home < @slots.size and @slots.size % line_size == 0
   claim if result is some(at) {
     at < @slots.size
       and line_of(at) == line_of(home)

@@ -10,7 +10,7 @@ pub type Stamps {
   longest: List<Size>,  // How long each one's list of merges may have been since it was trimmed.
   unused: List<Shortcut>,
 }
-  claim @longest.size == @stamps.size
+  claim @longest.size == @stamps.size <= slots.max_stamps
   claim every shortcut in @unused {
     is_among(@stamps, shortcut) and @stamps[shortcut.stamp()] is :expired
   }
@@ -70,6 +70,7 @@ pub fn Stamps.issue(edit self) -> Shortcut {
   claim not (old self).is_issued(result)
     and @is_expired(result)
     and @differs_only_in(old self, result)
+  claim result.stamp() < slots.max_stamps
 
   if @unused.pop() is some(shortcut) { return shortcut }
   @stamps.push(:expired)
