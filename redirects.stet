@@ -5,6 +5,7 @@ pub module
 part rules
 
 import ./src/distinctions { Distinctions }
+import ./src/history { History }
 import ./src/journal
 import ./src/slots
 import ./src/works { Limits, Record, Works }
@@ -47,7 +48,7 @@ Refusal is Shown {
 // The claims below are in the terms that rules.stet defines.
 pub type Table { works: Works, distinctions: Distinctions }
   claim @works.is_sound() and @works.history.is_at_rest()
-  claim @distinctions.hold_in(@works.journal())
+  claim @distinctions.hold_in(@works.journal()) and @distinctions.are_known_to(@works)
   // No identifier or declaration is ever lost.
   claim every method { @keeps_all_of(old self) }
 
@@ -205,6 +206,7 @@ pub fn Table.merge(edit self, duplicate: Id, into: Id) -> ignorable MergeId fail
 
   claim @has_ids_of(before) and @has_declarations_of(before)
   claim terminates
+  claim never panics except [slots.stamped, History.count_joined]
 
   @works.prefetch(duplicate)
   @works.prefetch(into)
@@ -219,6 +221,7 @@ pub fn Table.merge(edit self, duplicate: Id, into: Id) -> ignorable MergeId fail
     before.journal().appended(duplicate, into)
   }
 
+  prove @works.can_join(duplicate, into, retired, survivor)
   MergeId(@works.merge(duplicate, into, retired, survivor))
 }
 

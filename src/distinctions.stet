@@ -111,7 +111,7 @@ pub inline fn Distinctions.prepare_merge(
 ) -> (u64, u64)? {
   spec journal = (old works).journal()
 
-  proved require works.is_sound() and @hold_in(journal)
+  proved require works.is_sound() and @hold_in(journal) and @are_known_to(works)
   claim works.is_sound() and works.differs_only_in_shortcuts(old works) and @has_pairs_of(old self)
   claim @is_lowest_between(result, retired, survivor, journal)
   claim if result is none {
@@ -149,9 +149,10 @@ pub spec fn Distinctions.is_lowest_between(
 fn Distinctions.between(self, a: u64, b: u64, edit works: Works) -> (u64, u64)? {
   spec journal = (old works).journal()
 
-  proved require works.is_sound() and @hold_in(journal)
+  proved require works.is_sound() and @hold_in(journal) and @are_known_to(works)
   claim works.is_sound() and works.differs_only_in_shortcuts(old works)
   claim @is_lowest_between(result, a, b, journal)
+  claim never panics
 
   prove every side: Side {
     (not @is_filed(a, side) or (@has(side.own, side.other) and journal.live(side.own) == a))
@@ -176,7 +177,7 @@ fn Side.pair(self, is_flipped: Bool) -> (u64, u64) {
 fn lowest_to(live: u64, sides: Set<Side>, is_flipped: Bool, edit works: Works) -> (u64, u64)? {
   spec journal = (old works).journal()
 
-  proved require works.is_sound()
+  proved require works.is_sound() and every side in sides { works.knows(side.other) }
   claim works.is_sound() and works.differs_only_in_shortcuts(old works)
   claim if result is some(found) {
     any side: Side {
@@ -189,6 +190,8 @@ fn lowest_to(live: u64, sides: Set<Side>, is_flipped: Bool, edit works: Works) -
       or journal.live(side.other) != live
       or (result is some(found) and found <= side.pair(is_flipped))
   }
+
+  claim never panics
 
   var lowest: (u64, u64)? = none
   for side in sides {

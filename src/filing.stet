@@ -10,6 +10,7 @@ fn Works.take_work(edit self, record: Record) -> Piece {
   claim result.live == record.id and result.is_whole_in(@journal())
   claim @stamps.differs_only_in(old @stamps, stamp)
     and (stamp.is_direct() or @stamps.is_expired(stamp))
+  claim never panics
 
   shortcut = @slots.shortcut(record.at)
   if not shortcut.is_direct() { return @stamps.take_work(shortcut) }
@@ -19,7 +20,7 @@ fn Works.take_work(edit self, record: Record) -> Piece {
 
 // Gives another shortcut to the record that a merge retired, if it did.
 inline fn Works.redirect(edit self, number: Number, to: Shortcut) {
-  proved require @journal().stands(number)
+  proved require @journal().stands(number) and @knows_all_named() and to.is_usable()
   claim @differs_only_in_shortcuts(old self)
   claim every id: u64 {
     @shortcut_of(id)
@@ -30,6 +31,7 @@ inline fn Works.redirect(edit self, number: Number, to: Shortcut) {
       }
   }
 
+  proof @knows_retired(number)
   entry = @history.entry(number)
   if entry.status.retires { @slots.set_shortcut(@slots.at(entry.retired), to) }
 }
@@ -39,6 +41,8 @@ const redirected_at_once = 4 * lookahead
 // Gives another shortcut to each of a work's aliases.
 fn Works.redirect_all(edit self, work: Piece, to: Shortcut) {
   proved require @journal().is_work(work.live, work.merges)
+    and @knows_all_named()
+    and to.is_usable()
   claim @differs_only_in_shortcuts(old self) and @has_redirected(old self, work.live, to)
 
   proof { @journal().aliases_are_retired(work.live, work.merges) }
@@ -56,6 +60,9 @@ fn Works.redirect_all(edit self, work: Piece, to: Shortcut) {
 }
 
 inline fn Works.prefetch_retired(self, merges: [Number]) {
+  proved require every number in merges { @journal().stands(number) }
+  claim never panics
+
   @history.each_listed(merges, (_, entry) => @slots.prefetch(entry.retired))
 }
 

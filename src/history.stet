@@ -54,7 +54,7 @@ pub fn History.has(self, number: Number) -> Bool { 1 <= number <= @entries.size 
 pub fn History.is_undone(self, number: Number) -> Bool { @entry(number).status.is_undone }
 
 pub inline fn History.record(edit self, entry: Entry) -> Number {
-  proved require entry.comes_next(@journal)
+  proved require entry.comes_next(@journal) and @journal.size() < u32.max_value()
   claim @journal == (old @journal).with_merge(entry.duplicate, entry.into)
     and result == @journal.size()
   claim @has_marks_of(old self)
@@ -83,6 +83,13 @@ pub fn History.withdraw(edit self, number: Number) {
 // How many merges a small work has, given the last of them.
 pub fn History.count(self, last: Number) -> u8 {
   if last == 0 { 0 } else { @entry(last).count }
+}
+
+// How many there will be once another merge has joined two small works.
+pub inline fn History.count_joined(self, a: Number, b: Number) -> u8 {
+  proved require a <= @journal.size() and b <= @journal.size()
+
+  @count(a) + @count(b) + 1
 }
 
 // How far ahead a loop over a work's merges starts loading them.
@@ -139,8 +146,9 @@ pub fn History.retired_by(self, merges: [Number], live: ProofOnly<u64>) -> List<
 
 // Returns a small work's merges, from the first to the last.
 pub fn History.unchain(self, last: Number, chain: ProofOnly<List<Number>>) -> List<Number> {
-  proved require @is_chain(last, chain)
+  proved require @is_chain(last, chain) and every number in chain { number <= @journal.size() }
   claim result == chain
+  claim never panics
 
   var merges = List<Number>(), number = last
   merges.reserve(@count(last))

@@ -9,11 +9,12 @@ pub inline fn Works.merge(
   retired: Record,
   survivor: Record,
 ) -> Number {
-  // Neither record leads anywhere yet, so a link between them can't close a loop.
-  require @is_live(retired), @is_live(survivor)
   proved require @can_join(duplicate, into, retired, survivor)
   claim @is_sound() and @has_recorded(old self, duplicate, into) and result == @journal().size()
+  claim never panics except [slots.stamped, History.count_joined]
 
+  // Neither record leads anywhere yet, so a link between them can't close a loop.
+  if not (@is_live(retired) and @is_live(survivor)) { panic("a merge joins two live records") }
   proof {
     @journal().alone(@journal().size(), duplicate)
     @journal().alone(@journal().size(), into)
@@ -39,14 +40,21 @@ pub inline fn Works.merge(
 }
 
 inline fn Works.is_live(self, record: Record) -> Bool {
+  proved require @is_sound() and @is_record(record)
+  claim result
+  claim never panics
+
+  proof @look_at(record.id)
   @stamps.target(@slots.shortcut(record.at)) == record.id
 }
 
 inline fn Works.is_alone(self, record: Record) -> Bool {
   proved require @is_sound() and @is_record(record)
   claim result == not @journal().is_named_by(@journal().size(), record.id)
+  claim never panics
 
   proof {
+    @look_at(record.id)
     @journal().empty_if_unnamed(record.id, @merges_of(record.id))
   }
 
@@ -72,6 +80,7 @@ inline fn Works.join_small(
     and @has_recorded(old self, entry.duplicate, entry.into)
     and result.0 == @journal().size()
   claim @is_record(survivor) and @shortcut_of(survivor.id).is_direct()
+  claim never panics except [History.count_joined]
 
   spec before = self
   spec chain = @chain_of(survivor.id)
@@ -79,11 +88,14 @@ inline fn Works.join_small(
   proof {
     @look_at(retired.id)
     @look_at(survivor.id)
+    @journal().lists(retired.id, @chain_of(retired.id))
+    @journal().lists(survivor.id, @chain_of(survivor.id))
   }
 
-  var last = @slots.link(survivor.at), count = @history.count(last) + 1
+  var last = @slots.link(survivor.at)
+  moved = if retired.id == survivor.id { 0 } else { @slots.link(retired.at) }
+  count = @history.count_joined(last, moved)
   if retired.id != survivor.id {
-    count += @history.count(@slots.link(retired.at))
     last = @move_chain(retired, survivor)
     @slots.set_shortcut(retired.at, Shortcut(survivor.id))
   }
@@ -102,6 +114,7 @@ inline fn Works.join_small(
 // the last of them all.
 inline fn Works.move_chain(edit self, retired: Record, survivor: Record) -> Number {
   proved require @is_record(retired) and @is_record(survivor) and retired.id != survivor.id
+  proved require @knows_all_named()
   proved require @is_filed(retired.id) and @shortcut_of(retired.id).is_direct()
   proved require @is_filed(survivor.id) and @shortcut_of(survivor.id).is_direct()
   claim @has_slots_of(old self)
@@ -115,6 +128,8 @@ inline fn Works.move_chain(edit self, retired: Record, survivor: Record) -> Numb
     @journal().belongs(number, retired.id)
       or @history.previous(number) == (old @history).previous(number)
   }
+
+  claim never panics
 
   spec chain = @chain_of(retired.id)
 
@@ -133,10 +148,12 @@ inline fn Works.move_chain(edit self, retired: Record, survivor: Record) -> Numb
 fn Works.redirect_chain(edit self, last: Number, to: Shortcut, live: ProofOnly<u64>) -> Number {
   spec chain = (old self).chain_of(live)
 
+  proved require @knows_all_named() and to.is_direct()
   proved require last != 0 and @journal().is_work(live, chain) and @history.is_chain(last, chain)
   claim @differs_only_in_shortcuts(old self)
     and @has_redirected(old self, live, to)
     and result == chain[0]
+  claim never panics
 
   var number = last, first = last
   spec var left = chain.size
@@ -171,8 +188,11 @@ fn Works.redirect_chain(edit self, last: Number, to: Shortcut, live: ProofOnly<u
 fn Works.enlarge(edit self, record: Record) {
   proved require @is_sound() and @is_record(record) and @shortcut_of(record.id).is_direct()
   claim @is_sound() and @has_slots_of(old self) and identical(@history, old @history)
+  claim never panics except [slots.stamped]
 
   spec waiting = SpecSet<u64>().with_key(record.id)
+  proof @look_at(record.id)
+  proof @journal().lists(record.id, @chain_of(record.id))
 
   work = Piece {
     live: record.id,
@@ -190,17 +210,18 @@ fn Works.join_large(edit self, retired: Record, survivor: Record, entry: Entry) 
   claim @is_sound()
     and @has_recorded(old self, entry.duplicate, entry.into)
     and result == @journal().size()
+  claim never panics
 
   spec before = self
+  proof {
+    @look_at(retired.id)
+    @look_at(survivor.id)
+  }
+
   (kept, moved) = if @weight(retired) > @weight(survivor) {
     (retired, survivor)
   } else {
     (survivor, retired)
-  }
-
-  proof {
-    @look_at(kept.id)
-    @look_at(moved.id)
   }
 
   stamp = @slots.shortcut(kept.at)
@@ -243,6 +264,7 @@ fn Works.move_work(edit self, moved: Record, stamp: Shortcut) -> List<Number> {
   claim @stamps.differs_only_in(old @stamps, (old self).shortcut_of(moved.id))
     and @stamps.agrees_on(old @stamps, stamp)
   claim @has_moved(old self, moved.id, stamp) and @journal().is_work(moved.id, result)
+  claim never panics
 
   prove every id: u64 {
     not @knows(id) or @live(id) != moved.id or @has_or_had(id, @shortcut_of(moved.id))
@@ -261,6 +283,10 @@ fn Works.move_work(edit self, moved: Record, stamp: Shortcut) -> List<Number> {
 
 // Whether each alias's link leads straight to the live record.
 fn Works.is_star(self, work: Piece) -> Bool {
+  proved require @journal().is_work(work.live, work.merges)
+  claim never panics
+
+  proof @journal().lists(work.live, work.merges)
   for i, number in work.merges {
     if work.merges.get(i + lookahead) is some(later) { @history.prefetch(later) }
     entry = @history.entry(number)
@@ -272,7 +298,8 @@ fn Works.is_star(self, work: Piece) -> Bool {
 
 // In a merge, the heavier work keeps its stamp.
 fn Works.weight(self, record: Record) -> Int {
-  proved require @is_record(record)
+  proved require @is_record(record) and @is_filed(record.id)
+  claim never panics
   claim if @shortcut_of(record.id).is_direct() { result == -1 } else { result >= 0 }
 
   shortcut = @slots.shortcut(record.at)

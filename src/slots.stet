@@ -36,6 +36,7 @@ type Slot { id: u64, shortcut: Shortcut }
 const nowhere = Shortcut(u64(Int.max_value()))
 const vacant = Slot { id: 0, shortcut: nowhere }
 
+pub spec fn Shortcut.is_usable(self) -> Bool { self != nowhere }
 inline fn Slot.is_vacant(self) -> Bool { @shortcut == nowhere }
 
 const line_size = 4
@@ -264,6 +265,7 @@ pub inline fn Slots.at(self, id: u64) -> Position {
 }
 
 pub fn Slots.shortcut(self, at: Position) -> Shortcut {
+  proved require at < @lines.slots.size
   claim every id: u64 {
     if @is_at(id, at) { @contents().shortcuts.get(id) == result }
   }
@@ -285,6 +287,7 @@ pub fn Slots.set_shortcut(edit self, at: Position, to: Shortcut) {
 }
 
 pub fn Slots.link(self, at: Position) -> u32 {
+  proved require at < @lines.links.size
   claim every id: u64 {
     if @is_at(id, at) { @contents().link(id) == result }
   }
@@ -293,7 +296,7 @@ pub fn Slots.link(self, at: Position) -> u32 {
 }
 
 pub fn Slots.set_link(edit self, at: Position, number: u32) {
-  require not @lines.slots[at].is_vacant()
+  proved require at < @lines.slots.size and not @lines.slots[at].is_vacant()
   claim @has_places_of(old self)
   claim identical(@contents().shortcuts, (old self).contents().shortcuts)
   claim every id: u64 {

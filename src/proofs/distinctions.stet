@@ -16,6 +16,10 @@ pub spec fn Distinctions.hold_in(self, journal: Journal) -> Bool {
     }
 }
 
+pub spec fn Distinctions.are_known_to(self, works: Works) -> Bool {
+  every side: Side { not @declared.has(side) or works.knows(side.other) }
+}
+
 spec fn Distinctions.is_filed(self, record: u64, side: Side) -> Bool {
   @by_record.get(record) is some(sides) and sides.has(side)
 }

@@ -36,7 +36,7 @@ spec fn Works.has_answers_of(self, other: Works) -> Bool {
 spec fn Works.is_filing(self, waiting: SpecSet<u64>, before: Shortcut) -> Bool {
   @knows_all_named()
     and (before.is_direct() or @stamps.is_issued(before))
-    and (every id: u64 { @knows(id) or not @chains.has(id) })
+    and (every id: u64 { @knows(id) or not (@chains.has(id) or waiting.has(id)) })
     and every id: u64 {
       not @knows(id)
         or (@is_linked(id)

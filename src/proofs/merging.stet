@@ -9,6 +9,7 @@ pub spec fn Works.can_join(
   survivor: Record,
 ) -> Bool {
   @is_sound()
+    and @journal().size() < @limits.merges
     and @knows(duplicate)
     and @knows(into)
     and @is_record(retired)

@@ -158,6 +158,7 @@ proof fn Works.taken_apart(self, start: Works, live: u64, pieces: [Piece], relin
     @journal().stays_within(start.journal(), live, size, id)
   }
 
+  prove every id: u64 { @knows(id) or not lives_of(pieces).has(id) } by { start.knows_live(id) }
   prove every id: u64 { @is_linked(id) } by { @all_linked(id) }
   prove every id: u64 {
     not @knows(id)
