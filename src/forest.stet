@@ -113,7 +113,6 @@ inline fn probe(nodes: [Member], by_id: [Node], id: u64) -> Size {
   claim passes(nodes, by_id, id, result)
 
   var at = home(by_id.size, id)
-  prove at == home_among(by_id.size, id)
   while nodes[by_id[at]].id != id {
     invariant 0 <= at < by_id.size and passes(nodes, by_id, id, at)
     decreases by_id.size - distance(by_id.size, id, at)
@@ -133,7 +132,6 @@ inline fn Forest.root(edit self, start: Node) -> Node {
   var node = @nodes[start].parent
   while @nodes[node].parent != node {
     invariant @is_like(old self) and @first <= node < @size and @lives[node] == @lives[start]
-    invariant identical(@heights, old @heights)
     decreases top - heights[node]
 
     @nodes[node].parent = @nodes[@nodes[node].parent].parent

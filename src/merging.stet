@@ -44,7 +44,6 @@ inline fn Works.is_live(self, record: Record) -> Bool {
   claim result
   claim never panics
 
-  proof @look_at(record.id)
   @stamps.target(@slots.shortcut(record.at)) == record.id
 }
 
@@ -54,7 +53,6 @@ inline fn Works.is_alone(self, record: Record) -> Bool {
   claim never panics
 
   proof {
-    @look_at(record.id)
     @journal().empty_if_unnamed(record.id, @merges_of(record.id))
   }
 
@@ -191,7 +189,6 @@ fn Works.enlarge(edit self, record: Record) {
   claim never panics except [slots.stamped]
 
   spec waiting = SpecSet<u64>().with_key(record.id)
-  proof @look_at(record.id)
   proof @journal().lists(record.id, @chain_of(record.id))
 
   work = Piece {
@@ -286,7 +283,6 @@ fn Works.is_star(self, work: Piece) -> Bool {
   proved require @journal().is_work(work.live, work.merges)
   claim never panics
 
-  proof @journal().lists(work.live, work.merges)
   for i, number in work.merges {
     if work.merges.get(i + lookahead) is some(later) { @history.prefetch(later) }
     entry = @history.entry(number)

@@ -331,6 +331,7 @@ inline fn Lines.vacancy_in_line(self, home: Position) -> Position? {
     vacancies |= u32(line[(home ^ turn) & 3].is_vacant()) << turn
   }
 
+  // Each bit says whether the slot of that turn is vacant, so the lowest is the first vacancy.
   prove every turn in 0..line_size {
     ((vacancies >> turn) & 1 == 1) == line[(home ^ turn) & 3].is_vacant()
   }

@@ -253,7 +253,6 @@ fn Works.file_pieces(
     }
   }
 
-  proof all_set_aside(listed, large, waiting, @journal())
   if large.is_empty() {
     spec start = self
     @stamps.release(before)
@@ -275,10 +274,8 @@ fn Works.file_large_pieces(
     and are_waiting(pieces, 0, [], all, @journal())
   claim @is_sound() and @has_answers_of(old self)
 
-  spec unsorted = pieces
   pieces.sort_by(piece => -piece.merges.size)
   spec listed = pieces
-  proof reordered(listed, unsorted, all, @journal())
   spec var waiting = all
   for i, piece in take pieces {
     invariant are_waiting(listed, i, [], waiting, @journal())

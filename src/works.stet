@@ -259,7 +259,6 @@ inline fn Works.resolve_batch(edit self, ids: [u64], edit answers: [u64?], edit 
 
   for i in others { @slots.prefetch_overflow(ids[i]) }
   for done, i in others {
-    invariant @keeps_shortcuts_of(old self)
     invariant every j, id in ids {
       (answers[j] == (old self).answer(id) and @is_short(id))
         or any k in done..count { others[k] == j }
@@ -299,7 +298,6 @@ pub fn Works.merges(self, id: u64) -> List<Number>? {
   proof {
     @look_at(id)
     @journal().lists(live, @merges_of(live))
-    @journal().list_fits(live, @merges_of(live))
   }
 
   @slots.prefetch_link(live)

@@ -143,8 +143,6 @@ pub proof fn Journal.seam_stays(
   require before.is_seam(live, merges, number, at, first, second)
   claim @is_seam(live, merges, number, at, first, second)
 
-  unfold @keeps_work(before, live)
-  unfold before.is_seam(live, merges, number, at, first, second)
   if before.stands(number) { before.joins(number, before.size()) }
 }
 
@@ -171,9 +169,6 @@ pub proof fn Journal.lists_join(
   claim a == b or next.is_seam(@live(into), all, number, of_a.size, a, b)
 
   @appended(duplicate, into)
-  @was_live(@size(), @size(), into)
-  unfold @is_work(a, of_a)
-  unfold @is_work(b, of_b)
 
   prove every j in 0..all.size - 1 {
     every i in 0..j {

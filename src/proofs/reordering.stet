@@ -79,7 +79,6 @@ proof fn Journal.level_agrees(
   if count == 0 { return }
 
   last = merges[count - 1]
-  excerpt.step(count, id)
   if not @stands(last) {
     @level_agrees(before, live, merges, count - 1, number, id)
     return
@@ -90,7 +89,6 @@ proof fn Journal.level_agrees(
   @level_before(merges, count - 1, @duplicate(last))
   @level_agrees(before, live, merges, count - 1, last - 1, @duplicate(last))
   @level_agrees(before, live, merges, count - 1, last - 1, @into(last))
-  @step(last, id)
   if @touches(last, id) {
     @level_agrees(before, live, merges, count - 1, last - 1, id)
   } else {

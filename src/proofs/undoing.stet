@@ -120,17 +120,6 @@ spec fn are_waiting(
     }
 }
 
-proof fn all_set_aside(pieces: [Piece], aside: [Piece], waiting: SpecSet<u64>, journal: Journal) {
-  require are_waiting(pieces, pieces.size, aside, waiting, journal)
-  claim are_waiting(aside, 0, [], waiting, journal)
-  claim aside.size > 0 or every id: u64 { not waiting.has(id) }
-}
-
-proof fn reordered(pieces: [Piece], unsorted: [Piece], waiting: SpecSet<u64>, journal: Journal) {
-  require are_waiting(unsorted, 0, [], waiting, journal), is_permutation(pieces, unsorted)
-  claim are_waiting(pieces, 0, [], waiting, journal)
-}
-
 // The work has been replayed and relinked, and its pieces are all waiting to be filed.
 proof fn Works.taken_apart(self, start: Works, live: u64, pieces: [Piece], relinked: [Number]) {
   spec before = start.shortcut_of(live)
@@ -169,7 +158,6 @@ proof fn Works.taken_apart(self, start: Works, live: u64, pieces: [Piece], relin
       }
   } by {
     if start.live(id) == live {} else {
-      start.knows_live(id)
       @journal().undo_keeps(start.journal(), live, start.live(id))
       @outsider_stays(start, live, live, id)
     }

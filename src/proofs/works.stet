@@ -115,12 +115,7 @@ proof fn Works.knows_retired(self, number: Number) {
   require @knows_all_named(), @journal().stands(number)
   claim @knows(@journal().retired(number))
 
-  id = @journal().retired(number)
   @journal().alone(number - 1, @journal().duplicate(number))
-  @journal().alone(number - 1, id)
-  if @journal().is_named_by(number - 1, id) {
-    prove @journal().names(@journal().naming(number - 1, id), id)
-  }
 }
 
 // Nothing that this identifier relies on has changed.
