@@ -126,7 +126,7 @@ pub fn Table.resolve_all(edit self, references: [Id]) -> List<Id?> {
 }
 
 // Returns the same as `resolve`, for a caller that can't edit the table. It uses the shortcuts that
-// are there, and makes none.
+// are there, and makes none, but never has more than one link to follow.
 pub inline fn Table.peek(self, id: Id) -> Id? {
   claim result == @answer(id)
   claim terminates
