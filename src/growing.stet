@@ -48,10 +48,13 @@ simd fn Lines.grow(edit self) {
         continue
       }
 
+      spec before = self
+      spec place = evicted_count
       evicted[evicted_count] = Moved { slot: @slots[home], link: @links[home] }
       @spots = proof_only(@spots_with(@slots[home], :in_evicted, evicted_count))
       evicted_count += Int(not @slots[home].is_vacant())
       @put(home, moved)
+      proof @matches_after_evicting(before, home, moved, place)
     }
 
     for i, moved in evicted[..evicted_count] {
@@ -69,8 +72,11 @@ simd fn Lines.grow(edit self) {
       prove @slots[at].is_vacant()
       prove identical(moved, evicted[i]) and @is_filed(moved.slot, moved.link, :in_evicted, i)
 
+      spec before = self
+
       // A probe that wraps around may have passed slots that are about to be vacated.
       if at < line_start(home) { @hold_back(moved, edit waiting) } else { @put(at, moved) }
+      proof @holds_one_fewer(before, :in_evicted, evicted, i, evicted_count)
     }
 
     end = start

@@ -144,6 +144,48 @@ spec fn Lines.is_held(self, holder: Holder, items: [Moved], from: Int, to: Int) 
     }
 }
 
+// The next two spare `grow` a long search, which a program that imports this would have to repeat.
+proof fn Lines.holds_one_fewer(
+  self,
+  before: Lines,
+  holder: Holder,
+  items: [Moved],
+  from: Int,
+  to: Int,
+) {
+  require before.is_held(holder, items, from, to), from < to, identical(@contents, before.contents)
+  require every id: u64 {
+    if id == items[from].slot.id {
+      @spots.get(id) is some(spot) and spot.holder != holder
+    } else {
+      identical(@spots.get(id), before.spots.get(id))
+    }
+  }
+
+  claim @is_held(holder, items, from + 1, to)
+}
+
+proof fn Lines.matches_after_evicting(
+  self,
+  before: Lines,
+  at: Position,
+  moved: Moved,
+  place: Size,
+) {
+  require before.matches_contents(), at < before.slots.size, identical(@contents, before.contents)
+  require before.spots.get(moved.slot.id) is some(spot)
+    and before.is_filed(moved.slot, moved.link, :in_block, spot.at)
+  require @slots == before.slots.with_item_at(at, moved.slot)
+  require @links == before.links.with_item_at(at, moved.link)
+  require identical(
+    @spots,
+    before.spots_with(before.slots[at], :in_evicted, place)
+      .with_entry(moved.slot.id, Spot { holder: :in_table, at }),
+  )
+
+  claim @matches_contents()
+}
+
 // The slots from `floor` on can be found in the grown table, whatever becomes of those below.
 spec fn Lines.is_settled_from(self, floor: Size) -> Bool {
   every at in floor..@slots.size {
