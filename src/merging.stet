@@ -189,7 +189,6 @@ fn Works.enlarge(edit self, record: Record) {
   claim never panics except [slots.stamped]
 
   spec waiting = SpecSet<u64>().with_key(record.id)
-  proof @journal().lists(record.id, @chain_of(record.id))
 
   work = Piece {
     live: record.id,

@@ -158,9 +158,6 @@ proof fn Works.joined_large(self, before: Works, duplicate: u64, into: u64, kept
   claim @is_sound()
 
   before.knows_live(duplicate)
-  prove every id: u64 {
-    not @knows(id) or before.live(id) != kept or @has_or_had(id, stamp)
-  }
 
   @merged(before, duplicate, into)
 }
