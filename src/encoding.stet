@@ -1,0 +1,96 @@
+// The bytes of a save or an update. README.md describes them, and later releases have to read them.
+import crc
+import ./changes { Changes, Pair }
+
+pub table Kind | signature: Str | wrong_kind: Fault {
+  save         | "RDIRSAVE"     | :not_a_save
+  update       | "RDIRUPDT"     | :not_an_update
+}
+
+// What's wrong with a save or an update.
+pub type Fault = not_a_save | not_an_update | later_version | damaged | out_of_sequence
+
+const version = 1
+
+// Where each part of the header is. The signature is at 0.
+const version_at = 8
+const start_at = 12
+const counts_at = 20
+const header_size = 52
+
+const checksum_size = 8
+
+fn size_for(added: Size, merges: Size, undone: Size, declared: Size) -> Int {
+  header_size + 8 * added + 16 * merges + 4 * undone + 16 * declared + checksum_size
+}
+
+pub fn encode(kind: Kind, changes: Changes) -> List<u8> {
+  Changes { start, added, merges, undone, declared } = changes
+  var out = List<u8>()
+  out.reserve_exact(size_for(added.size, merges.size, undone.size, declared.size))
+  out.extend(kind.signature)
+  out.put_le32(version)
+  out.put_le64(start)
+  for count in [added.size, merges.size, undone.size, declared.size] { out.put_le64(u64(count)) }
+  for id in added { out.put_le64(id) }
+  put_pairs(edit out, merges)
+  for number in undone { out.put_le32(number) }
+  put_pairs(edit out, declared)
+  out.put_le64(crc.crc64(0, out))
+  out
+}
+
+fn put_pairs(edit out: List<u8>, pairs: [Pair]) {
+  for (first, second) in pairs {
+    out.put_le64(first)
+    out.put_le64(second)
+  }
+}
+
+pub fn decode(kind: Kind, bytes: [u8]) -> Changes fails Fault {
+  check_envelope(kind, bytes)
+  if bytes.size < header_size { fail :damaged }
+  (added, merges) = (count_at(bytes, counts_at), count_at(bytes, counts_at + 8))
+  (undone, declared) = (count_at(bytes, counts_at + 16), count_at(bytes, counts_at + 24))
+
+  // Nothing is allocated until the counts are known to match the bytes.
+  if bytes.size != size_for(added, merges, undone, declared) { fail :damaged }
+  merges_at = header_size + 8 * added
+  undone_at = merges_at + 16 * merges
+  declared_at = undone_at + 4 * undone
+  changes = Changes {
+    start: bytes.load_le64(start_at),
+    added: List.filled_by(added, i => bytes.load_le64(header_size + 8 * i)),
+    merges: List.filled_by(merges, i => pair_at(bytes, merges_at + 16 * i)),
+    undone: List.filled_by(undone, i => bytes.load_le32(undone_at + 4 * i)),
+    declared: List.filled_by(declared, i => pair_at(bytes, declared_at + 16 * i)),
+  }
+
+  if not changes.are_in_order() { fail :damaged }
+  changes
+}
+
+// Every version keeps the signature, the version and the checksum where they are. So damage to one
+// of those isn't mistaken for another kind of file, or for a later version.
+fn check_envelope(kind: Kind, bytes: [u8]) fails Fault {
+  is_signed = kind.signature.bytes.starts_with(bytes.first_items(version_at))
+  is_intact = has_checksum(kind, bytes)
+  if not is_signed and not is_intact { fail kind.wrong_kind }
+  if not is_signed or not is_intact { fail :damaged }
+  found = bytes.load_le32(version_at)
+  if found > version { fail :later_version }
+  if found < version { fail :damaged }
+}
+
+// Whether the checksum would be right if the bytes had this kind's signature.
+fn has_checksum(kind: Kind, bytes: [u8]) -> Bool {
+  end = bytes.size - checksum_size
+  end >= start_at
+    and bytes.load_le64(end) == crc.crc64(crc.crc64(0, kind.signature), bytes[version_at..end])
+}
+
+fn count_at(bytes: [u8], at: Size) -> Size fails Fault {
+  Size.of(bytes.load_le64(at)) else fail :damaged
+}
+
+inline fn pair_at(bytes: [u8], at: Int) -> Pair { (bytes.load_le64(at), bytes.load_le64(at + 8)) }
