@@ -2,9 +2,11 @@
 
 pub module
 
-part rules
+part rules, saving
 
+import ./src/changes { Changes }
 import ./src/distinctions { Distinctions }
+import ./src/encoding
 import ./src/history { History }
 import ./src/journal
 import ./src/slots

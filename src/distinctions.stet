@@ -64,6 +64,18 @@ pub fn Distinctions.declare(edit self, a: u64, b: u64, edit works: Works) {
     proof_only(@declared.with_key(Side { own: a, other: b }).with_key(Side { own: b, other: a }))
 }
 
+// Returns each declaration once, with its lower identifier first, in no particular order.
+pub fn Distinctions.pairs(self) -> List<(u64, u64)> {
+  var pairs = List<(u64, u64)>()
+  for _, sides in @by_record {
+    for side in sides {
+      if side.own < side.other { pairs.push((side.own, side.other)) }
+    }
+  }
+
+  pairs
+}
+
 fn Distinctions.file(edit self, live: u64, side: Side) {
   claim @has_pairs_of(old self)
   claim every record: u64 {

@@ -53,6 +53,21 @@ pub fn History.size(self) -> Size { @entries.size }
 pub fn History.has(self, number: Number) -> Bool { 1 <= number <= @entries.size }
 pub fn History.is_undone(self, number: Number) -> Bool { @entry(number).status.is_undone }
 
+// Returns the `duplicate` and `into` of each merge after the first `count`, even if it's undone.
+pub fn History.merges_after(self, count: Size) -> List<(u64, u64)> {
+  @entries[count..].map(entry => (entry.duplicate, entry.into))
+}
+
+// Returns the numbers of the merges that are undone.
+pub fn History.undone(self) -> List<Number> {
+  var numbers = List<Number>()
+  for i, entry in @entries {
+    if entry.status.is_undone { numbers.push(Number(i + 1)) }
+  }
+
+  numbers
+}
+
 pub inline fn History.record(edit self, entry: Entry) -> Number {
   proved require entry.comes_next(@journal) and @journal.size() < u32.max_value()
   claim @journal == (old @journal).with_merge(entry.duplicate, entry.into)

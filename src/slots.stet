@@ -264,6 +264,17 @@ pub inline fn Slots.at(self, id: u64) -> Position {
   @find(id) else panic("no identifier is ever removed")
 }
 
+// Returns every identifier, in no particular order.
+pub fn Slots.ids(self) -> List<u64> {
+  var ids = List<u64>()
+  ids.reserve_exact(@size)
+  for slot in @lines.slots {
+    if not slot.is_vacant() { ids.push(slot.id) }
+  }
+
+  ids
+}
+
 pub fn Slots.shortcut(self, at: Position) -> Shortcut {
   proved require at < @lines.slots.size
   claim every id: u64 {

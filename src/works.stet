@@ -73,6 +73,7 @@ pub fn Works.new(capacity: Capacity, limits: Limits) -> Works {
 }
 
 pub fn Works.size(self) -> Size { @slots.size }
+pub fn Works.ids(self) -> List<u64> { @slots.ids() }
 pub fn Works.can_add(self) -> Bool { @slots.size < @limits.identifiers }
 pub fn Works.can_merge(self) -> Bool { @history.size() < @limits.merges }
 
