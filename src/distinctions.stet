@@ -47,7 +47,8 @@ pub fn Distinctions.new() -> Distinctions {
   Distinctions { by_record: Map(), filter: Filter(0), declared: proof_only(SpecSet()) }
 }
 
-pub fn Distinctions.declare(edit self, a: u64, b: u64, edit works: Works) {
+// Returns false if the two had already been declared distinct.
+pub fn Distinctions.declare(edit self, a: u64, b: u64, edit works: Works) -> ignorable Bool {
   proved require works.is_sound() and @hold_in(works.journal()) and works.live(a) != works.live(b)
   claim works.is_sound()
     and works.differs_only_in_shortcuts(old works)
@@ -58,10 +59,11 @@ pub fn Distinctions.declare(edit self, a: u64, b: u64, edit works: Works) {
     }
   }
 
-  @file(works.live_id(a), Side { own: a, other: b })
+  is_new = @file(works.live_id(a), Side { own: a, other: b })
   @file(works.live_id(b), Side { own: b, other: a })
   @declared =
     proof_only(@declared.with_key(Side { own: a, other: b }).with_key(Side { own: b, other: a }))
+  is_new
 }
 
 // Returns each declaration once, with its lower identifier first, in no particular order.
@@ -76,7 +78,7 @@ pub fn Distinctions.pairs(self) -> List<(u64, u64)> {
   pairs
 }
 
-fn Distinctions.file(edit self, live: u64, side: Side) {
+fn Distinctions.file(edit self, live: u64, side: Side) -> ignorable Bool {
   claim @has_pairs_of(old self)
   claim every record: u64 {
     every other: Side {

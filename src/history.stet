@@ -84,6 +84,20 @@ pub inline fn History.record(edit self, entry: Entry) -> Number {
   number
 }
 
+// Records a merge that's already undone, and so is in no work.
+pub fn History.record_undone(edit self, duplicate: u64, into: u64) {
+  @entries.push(Entry {
+    duplicate,
+    into,
+    retired: duplicate,
+    status: :dropped,
+    introduces_duplicate: false,
+    introduces_into: false,
+  })
+
+  @journal = proof_only(@journal.with_undone(duplicate, into))
+}
+
 // Marks a merge as undone. The caller has to take it out of its work.
 pub fn History.withdraw(edit self, number: Number) {
   claim @journal == old @journal and @has_chains_of(old self)

@@ -47,6 +47,10 @@ pub spec fn Journal.with_merge(self, duplicate: u64, into: u64) -> Journal {
   Journal { merges: @merges + [Logged { duplicate, into, stands: true }] }
 }
 
+pub spec fn Journal.with_undone(self, duplicate: u64, into: u64) -> Journal {
+  Journal { merges: @merges + [Logged { duplicate, into, stands: false }] }
+}
+
 // This is `before` with just these merges undone.
 pub spec fn Journal.has_undone(self, before: Journal, mistakes: [u32]) -> Bool {
   @size() == before.size() and every number in 1..=@size() {

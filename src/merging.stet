@@ -39,6 +39,11 @@ pub inline fn Works.merge(
   }
 }
 
+// Gives the next number to a merge that's already undone, which joins nothing.
+pub fn Works.record_undone(edit self, duplicate: u64, into: u64) {
+  @history.record_undone(duplicate, into)
+}
+
 inline fn Works.is_live(self, record: Record) -> Bool {
   proved require @is_sound() and @is_record(record)
   claim result

@@ -269,6 +269,14 @@ inline fn Works.resolve_batch(edit self, ids: [u64], edit answers: [u64?], edit 
   }
 }
 
+// Gives every identifier a current shortcut.
+pub fn Works.shorten_all(edit self) {
+  for number in 1..=@history.size() {
+    entry = @history.entry(Number(number))
+    if entry.status.retires { _ = @resolve(entry.retired) }
+  }
+}
+
 // Starts loading what a merge of this identifier will need.
 pub inline fn Works.prefetch(self, id: u64) {
   @slots.prefetch(id)

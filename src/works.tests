@@ -247,3 +247,11 @@ test "an undo that turns an expired star into a chain leaves no long walk" {
   _ = works.undo(mistakes)
   for id in u64(0)..50 { expect works.peek(id) == 49 and works.lookups(id) <= 4 }
 }
+
+test "shortening them all leaves no identifier with a link to follow" (seed: u64, limit: LowLimit) {
+  var rng = random.new(seed), in_force = List<Number>()
+  var works = records(drawn_size, Limits { small_work: limit, restamped_at_once: limit })
+  for _ in 0..8 { works.take_drawn_step(edit rng, edit in_force) }
+  works.shorten_all()
+  for id in 0..u64(drawn_size) { expect works.lookups(id) <= 2 }
+}

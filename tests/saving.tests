@@ -1,5 +1,5 @@
 // Saves tables, updates them and opens them again, as a caller would.
-import /redirects { Id, Table }
+import /redirects { Id, Merge, Table }
 
 fn table_of(ids: [Id], capacity: u16 = 0) -> Table {
   var index = Table(capacity)
@@ -18,7 +18,14 @@ test "tables that hold the same have the same save, however they came to" {
   for _ in 0..2 { second.declare_distinct(4, 3) }
   second.merge(1, into: 2)
   second.merge(2, into: 3)
-  expect first.save() == second.save()
+  save = first.save()
+  var opened = Table.open(save)
+  expect second.save() == save and opened.save() == save
+}
+
+test "an empty table's save opens" {
+  var index = Table()
+  expect Table.open(index.save()).size() == 0
 }
 
 test "a save is within its size limit, even if every merge is undone" {
@@ -31,4 +38,40 @@ test "a save is within its size limit, even if every merge is undone" {
   }
 
   expect index.save().size <= 8 * 300 + 20 * (299 + 299) + 100
+}
+
+test "a merge can still be undone in an opened table, which leaves the original alone" {
+  var index = table_of([101, 202, 303])
+  index.merge(101, into: 202)
+  index.merge(303, into: 101)
+  var opened = Table.open(index.save())
+  expect opened.resolve(303) == 202 and opened.aliases(202) == [101, 303]
+  opened.undo(1)
+  expect opened.resolve_all([303, 101, 202]) == [101, 101, 202]
+  expect index.resolve(303) == 202
+}
+
+test "undone merges stay undone, numbering carries on, and declarations still hold" {
+  var index = table_of([1, 2, 3])
+  index.undo(index.merge(1, into: 2))
+  index.declare_distinct(1, 2)
+  index.undo(index.merge(3, into: 2))
+  var opened = Table.open(index.save())
+  expect opened.undo(each(1, 2)) fails :already_undone(_)
+  expect opened.undo(3) fails :unknown_merge(3)
+  expect opened.merge(3, into: 1) == 3
+  expect opened.merge(3, into: 2) fails :declared_distinct(1, 2)
+}
+
+test "the extreme identifiers are kept, and so is a merge that joined nothing new" {
+  var index = table_of([0, 5, 18446744073709551615])
+  index.merge(0, into: 5)
+  index.merge(5, into: 0)
+  var opened = Table.open(index.save())
+  expect opened.size() == 3 and opened.resolve(u64.max_value()) == u64.max_value()
+  expect opened.resolve_all([0, 5]) == [5, 5]
+  expect opened.merges(5)
+    == [Merge { id: 1, duplicate: 0, into: 5 }, Merge { id: 2, duplicate: 5, into: 0 }]
+  opened.undo(1)
+  expect opened.resolve_all([0, 5]) == [0, 0]
 }
