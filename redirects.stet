@@ -4,10 +4,10 @@ pub module
 
 part rules, saving
 
-import ./src/changes { Changes }
+import ./src/changes { Changes, Pair }
 import ./src/distinctions { Distinctions }
 import ./src/encoding
-import ./src/history { History }
+import ./src/history { History, Number }
 import ./src/journal
 import ./src/slots
 import ./src/works { Limits, Record, Works }
@@ -32,7 +32,8 @@ pub type Refusal =
   | same_record(Id)  // The live record that both identifiers of a declaration lead to.
   | unknown_merge(MergeId)
   | already_undone(MergeId)
-  | full  // The table has run out of 32-bit numbers for its slots or its merges.
+  | full         // The table has run out of 32-bit numbers for its slots or its merges.
+  | never_saved  // An update needs a save or an opening to start from.
 
 Refusal is Shown {
   fn text(self) -> Text {
@@ -43,12 +44,13 @@ Refusal is Shown {
       :unknown_merge(merge) => "merge {merge} isn't known"
       :already_undone(merge) => "merge {merge} has already been undone"
       :full => "the redirect table is full"
+      :never_saved => "the redirect table has never been saved or opened"
     }
   }
 }
 
 // The claims below are in the terms that rules.stet defines.
-pub type Table { works: Works, distinctions: Distinctions }
+pub type Table { works: Works, distinctions: Distinctions, unsaved: Unsaved? = none }
   claim @works.is_sound() and @works.history.is_at_rest()
   claim @distinctions.hold_in(@works.journal()) and @distinctions.are_known_to(@works)
   // No identifier or declaration is ever lost.
@@ -88,7 +90,9 @@ pub inline fn Table.add(edit self, id: Id) -> ignorable Bool fails Refusal {
 
   proof if not @knows(id) { @works.unknown_is_alone(id) }
   if not @works.can_add() and not @has(id) { fail :full }
-  @works.add(id)
+  is_new = @works.add(id)
+  if is_new and edit @unsaved is some(unsaved) { unsaved.added.push(id) }
+  is_new
 }
 
 // Whether an identifier has been added.
@@ -279,8 +283,10 @@ pub fn Table.undo_all(edit self, merges: [MergeId]) fails Refusal {
   }
 
   // Fewer merges can't join more identifiers, so those that are replayed need no checking.
-  affected = @works.undo(merges.map(merge => u32(merge)))
+  numbers = merges.map(merge => u32(merge))
+  affected = @works.undo(numbers)
   @distinctions.refile_all(affected, edit @works, proof_only(before.journal()))
+  if edit @unsaved is some(unsaved) { unsaved.undone.extend(numbers) }
 }
 
 // Declares that two identifiers are different works, so that no merge can ever join them. The
@@ -299,7 +305,8 @@ pub fn Table.declare_distinct(edit self, a: Id, b: Id) fails Refusal {
 
   record = @live_record(a).id
   if @live_record(b).id == record { fail :same_record(record) }
-  @distinctions.declare(a, b, edit @works)
+  is_new = @distinctions.declare(a, b, edit @works)
+  if is_new and edit @unsaved is some(unsaved) { unsaved.declared.push((min(a, b), max(a, b))) }
 }
 
 // An unknown identifier is refused and not added, or a typing mistake could become a live record.

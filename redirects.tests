@@ -248,4 +248,5 @@ test message {
   :unknown_merge(7)        => "merge 7 isn't known"
   :already_undone(7)       => "merge 7 has already been undone"
   :full                    => "the redirect table is full"
+  :never_saved             => "the redirect table has never been saved or opened"
 }

@@ -5,8 +5,17 @@ part of redirects
 // or `out_of_sequence`.
 pub type Fault = encoding.Fault
 
+// What the next update will list. Its merges are those in the history after `merge_count`.
+type Unsaved {
+  start: u64,
+  merge_count: Size,
+  added: List<Id> = [],
+  undone: Set<Number> = Set(),
+  declared: List<Pair> = [],
+}
+
 // Returns the whole table as bytes. Two tables that have the same identifiers, declarations and
-// merges, with the same ones undone, give the same bytes.
+// merges, with the same ones undone, give the same bytes. The next update starts from here.
 pub fn Table.save(edit self) -> List<u8> {
   var changes = Changes {
     added: @works.ids(),
@@ -16,7 +25,23 @@ pub fn Table.save(edit self) -> List<u8> {
   }
 
   changes.sort()
+  @start_update(changes.end(0))
   encoding.encode(:save, changes)
+}
+
+// Returns the changes since the latest save, update or opening as bytes, and the next update starts
+// from here. It takes time for just those changes, and there may be none.
+pub fn Table.update(edit self) -> List<u8> fails Refusal {
+  Unsaved { start, merge_count, added, undone, declared } = @unsaved.take() else fail :never_saved
+  merges = @works.history.merges_after(merge_count)
+  var changes = Changes { start, added, merges, undone: undone.into_list(), declared }
+  changes.sort()
+  @start_update(changes.end(merge_count))
+  encoding.encode(:update, changes)
+}
+
+fn Table.start_update(edit self, fingerprint: u64) {
+  @unsaved = Unsaved { start: fingerprint, merge_count: @works.history.size() }
 }
 
 // Makes a table that holds what the saved one did.
@@ -34,6 +59,7 @@ internal fn open_with_limits(save: [u8], limits: Limits) -> Table fails Fault {
   var index = with_limits(capacity_for(changes.added.size), limits)
   if not index.restore(changes, is_undone) { fail :damaged }
   index.works.shorten_all()
+  index.start_update(changes.end(0))
   index
 }
 

@@ -1,4 +1,5 @@
 // What a save or an update lists. A save has the changes that make its table from an empty one.
+import splitmix
 import sorted/numbers
 import ./history { Number }
 
@@ -32,4 +33,25 @@ pub fn Changes.sort(edit self) {
   numbers.sort_u64s(edit @added)
   numbers.sort_u32s(edit @undone)
   @declared.sort()
+}
+
+// Returns the fingerprint of what a table holds after these changes, given how many merges it had
+// before. It's a sum with a term for each thing that's held, so it doesn't depend on the order of
+// the changes, or on how they were divided into updates. It's part of the format.
+pub fn Changes.end(self, merge_count: Size) -> u64 {
+  var sum = @start
+  for id in @added { sum = sum +% term(1, [id]) }
+  for i, (duplicate, into) in @merges {
+    sum = sum +% term(2, [u64(merge_count + i + 1), duplicate, into])
+  }
+
+  for number in @undone { sum = sum +% term(3, [u64(number)]) }
+  for (a, b) in @declared { sum = sum +% term(4, [a, b]) }
+  sum
+}
+
+inline fn term(tag: u64, words: [u64]) -> u64 {
+  var hash = splitmix.mix(tag)
+  for word in words { hash = splitmix.mix(hash ^ word) }
+  hash
 }

@@ -48,7 +48,7 @@ pub fn Distinctions.new() -> Distinctions {
 }
 
 // Returns false if the two had already been declared distinct.
-pub fn Distinctions.declare(edit self, a: u64, b: u64, edit works: Works) -> ignorable Bool {
+pub fn Distinctions.declare(edit self, a: u64, b: u64, edit works: Works) -> Bool {
   proved require works.is_sound() and @hold_in(works.journal()) and works.live(a) != works.live(b)
   claim works.is_sound()
     and works.differs_only_in_shortcuts(old works)

@@ -1,5 +1,8 @@
 // Saves tables, updates them and opens them again, as a caller would.
+import sim
 import /redirects { Id, Merge, Table }
+import /src/changes { Changes }
+import /src/encoding
 
 fn table_of(ids: [Id], capacity: u16 = 0) -> Table {
   var index = Table(capacity)
@@ -74,4 +77,60 @@ test "the extreme identifiers are kept, and so is a merge that joined nothing ne
     == [Merge { id: 1, duplicate: 0, into: 5 }, Merge { id: 2, duplicate: 5, into: 0 }]
   opened.undo(1)
   expect opened.resolve_all([0, 5]) == [0, 0]
+}
+
+test "a table that was never saved or opened refuses to give an update" {
+  var index = table_of([1, 2])
+  expect index.update() fails :never_saved
+  expect index.update() fails :never_saved
+}
+
+test "a table that was never saved spends no memory on updates" {
+  var index = Table(1000)
+  spent = sim.bytes_allocated(() => {
+    for id in Id(0)..1000 { index.add(id) }
+  })
+
+  expect spent == 0
+}
+
+test "an update lists each change once, and nothing from before the latest save" {
+  var index = table_of([1, 2, 3])
+  _ = index.save()
+  index.merge(1, into: 2)
+  index.declare_distinct(1, 3)
+  _ = index.save()
+  for id in [Id(5), 4, 5, 1] { index.add(id) }
+  index.merge(4, into: 1)
+  index.undo_all([2, 1, 2])
+  for (a, b) in [(Id(5), Id(4)), (4, 5), (3, 1)] { index.declare_distinct(a, b) }
+  expect encoding.decode(:update, index.update())
+    is Changes { added: [4, 5], merges: [(4, 1)], undone: [1, 2], declared: [(4, 5)], .. }
+}
+
+test "lookups, refused calls and repeats add nothing to an update" {
+  var index = table_of([1, 2, 3])
+  index.merge(1, into: 2)
+  index.declare_distinct(2, 3)
+  _ = index.save()
+  empty = index.update()
+  _ = index.resolve_all([1, 2, 9])
+  index.add(1)
+  index.declare_distinct(3, 2)
+  expect index.merge(1, into: 3) fails :declared_distinct(2, 3)
+  expect index.undo_all([1, 2]) fails :unknown_merge(2)
+  expect index.declare_distinct(1, 2) fails :same_record(2)
+  expect index.update() == empty
+}
+
+test "an update costs the same, however large the table is" {
+  costs = [10, 10_000].map(size => {
+    var index = table_of(List.filled_by(size, n => Id(n)))
+    for id in 2..Id(size) { index.merge(id, into: 1) }
+    _ = index.save()
+    index.undo(index.merge(0, into: 1))
+    sim.bytes_allocated(() => { _ = index.update() })
+  })
+
+  expect costs[0] == costs[1]
 }
