@@ -5,6 +5,29 @@ part of redirects
 // or `out_of_sequence`.
 pub type Fault = encoding.Fault
 
+// Updates are counted from 1.
+pub type StoredPiece = save | update(Size)
+
+// Why a table wasn't opened. It names the first piece that's at fault.
+pub data OpenRefusal { piece: StoredPiece, fault: Fault }
+
+OpenRefusal is Shown {
+  fn text(self) -> Text {
+    name = match @piece {
+      :save => "the save"
+      :update(number) => "update {number}"
+    }
+
+    match @fault {
+      :not_a_save => "{name} isn't a redirect table's save"
+      :not_an_update => "{name} isn't a redirect table's update"
+      :later_version => "{name} is in a later version of the format"
+      :damaged => "{name} is damaged"
+      :out_of_sequence => "{name} doesn't start from what the pieces before it hold"
+    }
+  }
+}
+
 // What the next update will list. Its merges are those in the history after `merge_count`.
 type Unsaved {
   start: u64,
@@ -44,37 +67,59 @@ fn Table.start_update(edit self, fingerprint: u64) {
   @unsaved = Unsaved { start: fingerprint, merge_count: @works.history.size() }
 }
 
-// Makes a table that holds what the saved one did.
-pub fn Table.open(save: [u8]) -> Table fails Fault { open_with_limits(save, Limits {}) }
+// Makes a table from a save and its updates, in order. It holds what the original did at the last
+// of them, and its own updates continue the sequence.
+pub fn Table.open(save: [u8], updates: [List<u8>] = []) -> Table fails OpenRefusal {
+  open_with_limits(save, updates, Limits {})
+}
 
-internal fn open_with_limits(save: [u8], limits: Limits) -> Table fails Fault {
-  changes = encoding.decode(:save, save)
-  if changes.start != 0 { fail :damaged }
-  var is_undone = List.filled(changes.merges.size, false)
-  for number in changes.undone {
-    if not 1 <= number <= is_undone.size { fail :damaged }
-    is_undone[number - 1] = true
+internal fn open_with_limits(save: [u8], updates: [List<u8>], limits: Limits) -> Table
+    fails OpenRefusal {
+  var sequence = Sequence()
+  unread = read_pieces(edit sequence, save, updates)
+
+  // Even if a piece couldn't be read, one of those before it may be the first at fault.
+  var index = with_limits(capacity_for(sequence.pieces), limits)
+  for at, changes in sequence.pieces {
+    if not index.restore(changes, sequence.is_undone) { fail refusal_at(at, :damaged) }
   }
 
-  var index = with_limits(capacity_for(changes.added.size), limits)
-  if not index.restore(changes, is_undone) { fail :damaged }
+  if unread is some(fault) { fail refusal_at(sequence.pieces.size, fault) }
   index.works.shorten_all()
-  index.start_update(changes.end(0))
+  index.start_update(sequence.fingerprint)
   index
 }
 
+// Reads pieces until one is refused, and returns what's wrong with that one.
+fn read_pieces(edit sequence: Sequence, save: [u8], updates: [List<u8>]) -> Fault? {
+  sequence.read(:save, save) catch fault { return fault }
+  for update in updates {
+    sequence.read(:update, update) catch fault { return fault }
+  }
+
+  none
+}
+
+fn refusal_at(at: Size, fault: Fault) -> OpenRefusal {
+  OpenRefusal { piece: if at == 0 { :save } else { :update(at) }, fault }
+}
+
 // There's some room to spare, or the first addition would double the table.
-fn capacity_for(size: Size) -> Capacity { min(size + size / 8, slots.max_capacity) }
+fn capacity_for(pieces: [Changes]) -> Capacity {
+  var size: Capacity = 0
+  for changes in pieces { size = min(size + changes.added.size, slots.max_capacity) }
+  min(size + size / 8, slots.max_capacity)
+}
 
 // Makes these changes, or returns false if no table could hold them. They get the checks that a
-// curator's calls do. A merge that's undone is never made, so no work has to be split.
+// curator's calls do. A merge that ends up undone is never made, so no work has to be split.
 fn Table.restore(edit self, changes: Changes, is_undone: [Bool]) -> Bool {
   for id in changes.added {
     if not (@add(id) catch _ { false }) { return false }
   }
 
-  for i, (duplicate, into) in changes.merges {
-    if not @restore_merge(duplicate, into, is_undone[i]) { return false }
+  for (duplicate, into) in changes.merges {
+    if not @restore_merge(duplicate, into, is_undone[@works.history.size()]) { return false }
   }
 
   for (a, b) in changes.declared {

@@ -1,6 +1,6 @@
 // Saves tables, updates them and opens them again, as a caller would.
 import sim
-import /redirects { Id, Merge, Table }
+import /redirects { Fault, Id, Merge, OpenRefusal, StoredPiece, Table }
 import /src/changes { Changes }
 import /src/encoding
 
@@ -133,4 +133,117 @@ test "an update costs the same, however large the table is" {
   })
 
   expect costs[0] == costs[1]
+}
+
+// A save, and the two updates that follow it.
+fn sample() -> (List<u8>, List<u8>, List<u8>) {
+  var index = table_of([1, 2, 3])
+  index.merge(1, into: 2)
+  save = index.save()
+  index.add(4)
+  index.merge(3, into: 1)
+  first = index.update()
+  index.undo(1)
+  index.declare_distinct(1, 2)
+  index.merge(4, into: 2)
+  (save, first, index.update())
+}
+
+fn answers(index: Table) -> List<Id?> { [Id(1), 2, 3, 4].map(id => index.peek(id)) }
+
+test "a table opens as it was at the last update that it's given" {
+  (s, a, b) = sample()
+  expect answers(Table.open(s)) == [2, 2, 3, none]
+  expect answers(Table.open(s, [a])) == [2, 2, 2, 4]
+  expect answers(Table.open(s, [a, b])) == [1, 2, 1, 2]
+}
+
+test "an opened table's updates continue the sequence" {
+  (s, a, b) = sample()
+  var opened = Table.open(s, [a, b])
+  opened.undo(2)
+  c = opened.update()
+  _ = opened.resolve(4)
+  opened.add(4)
+  expect opened.merge(4, into: 1) fails :declared_distinct(2, 1)
+  d = opened.update()
+  expect encoding.decode(:update, d)
+    is Changes { added: [], merges: [], undone: [], declared: [], .. }
+
+  var last = Table.open(s, [a, b, c, d])
+  expect answers(last) == [1, 2, 3, 2]
+  expect last.merge(3, into: 1) == 4
+}
+
+fn refusal(save: [u8], updates: [List<u8>]) -> (StoredPiece, Fault)? {
+  _ = Table.open(save, updates) catch e { return (e.piece, e.fault) }
+  none
+}
+
+test "an update that's missing, repeated or from another table is out of sequence" {
+  (s, a, b) = sample()
+  expect refusal(s, [b]) == (:update(1), :out_of_sequence)
+  expect refusal(s, [a, a]) == (:update(2), :out_of_sequence)
+  var other = table_of([1, 2, 3])
+  other.merge(2, into: 1)
+  expect refusal(other.save(), [a]) == (:update(1), :out_of_sequence)
+}
+
+test "a missing update is noticed, however little it changed" {
+  var index = table_of([1, 2])
+  index.merge(1, into: 1)
+  save = index.save()
+  match each(0..4) {
+    0 => index.add(0)
+    1 => index.merge(1, into: 1)
+    2 => index.undo(1)
+    else => index.declare_distinct(1, 2)
+  }
+
+  _ = index.update()
+  expect refusal(save, [index.update()]) == (:update(1), :out_of_sequence)
+}
+
+test "an update follows any pieces that hold what it starts from" {
+  (s, a, b) = sample()
+  var opened = Table.open(s, [a])
+  empty = opened.update()
+  expect answers(Table.open(opened.save(), [empty, empty, b])) == [1, 2, 1, 2]
+}
+
+test "a save and an update can't stand in for each other" {
+  (s, a, _) = sample()
+  expect refusal(a, []) == (:save, :not_a_save)
+  expect refusal(s, [s]) == (:update(1), :not_an_update)
+}
+
+// The bytes cut short at each length, with a byte added, and with each byte changed.
+fn damaged(bytes: [u8]) -> List<List<u8>> {
+  var copies = List.filled_by(bytes.size, size => copy bytes[..size])
+  copies.push(concat([bytes, [0]]))
+  for at in 0..bytes.size {
+    var altered = copy bytes
+    altered[at] ^= 1 << (at % 8)
+    copies.push(altered)
+  }
+
+  copies
+}
+
+test "the refusal names the first piece that's damaged" {
+  (s, a, b) = sample()
+  for bad in damaged(s) { expect refusal(bad, [a, b]) == (:save, :damaged) }
+  for bad in damaged(a) { expect refusal(s, [bad, b]) == (:update(1), :damaged) }
+  for bad in damaged(b) { expect refusal(s, [a, bad]) == (:update(2), :damaged) }
+  expect refusal(s, [copy a[..20], s]) == (:update(1), :damaged)
+}
+
+fn message(piece: StoredPiece, fault: Fault) -> Text { "{OpenRefusal { piece, fault }}" }
+
+test message {
+  :save, :not_a_save           => "the save isn't a redirect table's save"
+  :update(1), :not_an_update   => "update 1 isn't a redirect table's update"
+  :save, :later_version        => "the save is in a later version of the format"
+  :update(7), :damaged         => "update 7 is damaged"
+  :update(7), :out_of_sequence => "update 7 doesn't start from what the pieces before it hold"
 }
