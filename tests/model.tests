@@ -1,6 +1,8 @@
 // Compares the package with a plain version that's written from the spec's words.
 import random
-import /redirects { Id, Merge, MergeId, Refusal, Table }
+import /redirects { Id, Merge, MergeId, OpenRefusal, Refusal, Table }
+import /src/changes { Changes }
+import /src/encoding
 import /src/works { Limits }
 
 // It has no links or shortcuts. It keeps what the curators said, forgets a merge that's undone, and
@@ -193,4 +195,98 @@ test "undoing several merges at once is the same as undoing each" (
     for mistake in mistakes { both.model.undo(mistake) }
     both.expect_same_answers()
   }
+}
+
+// The plain version is never saved, so it's what each opened table has to go on agreeing with.
+test "a history gives the same answers, however often it's saved, updated and opened" (
+  seed: u64,
+  id_count: IdCount,
+  tuning: Tuning,
+) {
+  var rng = random.new(seed), both = with_records(id_count / 2, tuning)
+  var save = both.index.save(), updates = List<List<u8>>()
+  for _ in 0..20 {
+    for _ in 0..rng.below(10) { both.step(random_step(edit rng, both.model, id_count)) }
+    if rng.chance(0.2) {
+      (save, updates) = (both.index.save(), [])
+    } else {
+      updates.push(both.index.update())
+    }
+
+    opened = redirects.open_with_limits(save, updates, tuning.limits)
+    expect save_of(opened) == save_of(both.index)
+    if rng.chance(0.4) { both.index = opened }
+    both.expect_same_answers()
+  }
+}
+
+fn save_of(take index: Table) -> List<u8> { index.save() }
+
+// Changes that are in order, and otherwise pay no attention to what's allowed.
+fn forged_changes(edit rng: random.Rng, model: Model, start: u64) -> Changes {
+  var changes = Changes { start }
+  for _ in 0..rng.below(5) {
+    (a, b) = (nth_id(rng.below(8)), nth_id(rng.below(8)))
+    match rng.below(8) {
+      0 => changes.added.push_unique(a)
+      1 | 2 => changes.undone.push_unique(u32(random_merge(edit rng, model)))
+      3 if a != b => changes.declared.push_unique((min(a, b), max(a, b)))
+      else => changes.merges.push((a, b))
+    }
+  }
+
+  changes.sort()
+  changes
+}
+
+// Returns what a table would hold after these changes, or none if no table could hold that.
+fn Model.after(take self, changes: Changes) -> Model? {
+  for id in changes.added {
+    if not @known.add(id) { return none }
+  }
+
+  for (duplicate, into) in changes.merges {
+    @check_known([duplicate, into]) catch _ { return none }
+    @merge_count += 1
+    @merges.push(Merge { id: MergeId(@merge_count), duplicate, into })
+  }
+
+  for number in changes.undone {
+    @undo(MergeId(number)) catch _ { return none }
+  }
+
+  for (a, b) in changes.declared {
+    if @declared.has((a, b)) { return none }
+    @declare_distinct(a, b) catch _ { return none }
+  }
+
+  answers = @answers()
+  if @declared.any(((a, b)) => answers[a] == answers[b]) { none } else { self }
+}
+
+test "a forged update opens just if a table could hold the result, which keeps the rules" (
+  seed: u64,
+  tuning: Tuning,
+) {
+  var rng = random.new(seed), both = with_records(6, tuning), updates = List<List<u8>>()
+  save = both.index.save()
+  var start = encoding.decode(:save, save).end(0)
+  for _ in 0..30 {
+    changes = forged_changes(edit rng, both.model, start)
+    updates.push(encoding.encode(:update, changes))
+    if both.model.after(changes) is some(model) {
+      start = changes.end(both.model.merge_count)
+      both = Both { index: redirects.open_with_limits(save, updates, tuning.limits), model }
+      both.expect_same_answers()
+    } else {
+      expect Table.open(save, updates) fails OpenRefusal {
+        piece: :update(updates.size),
+        fault: :damaged,
+      }
+
+      updates.pop()
+    }
+  }
+
+  for _ in 0..20 { both.step(random_step(edit rng, both.model, 10)) }
 }

@@ -1,8 +1,10 @@
 // Saves tables, updates them and opens them again, as a caller would.
+import codec
 import sim
 import /redirects { Fault, Id, Merge, OpenRefusal, StoredPiece, Table }
 import /src/changes { Changes }
 import /src/encoding
+import /src/works { Limits }
 
 fn table_of(ids: [Id], capacity: u16 = 0) -> Table {
   var index = Table(capacity)
@@ -246,4 +248,81 @@ test message {
   :save, :later_version        => "the save is in a later version of the format"
   :update(7), :damaged         => "update 7 is damaged"
   :update(7), :out_of_sequence => "update 7 doesn't start from what the pieces before it hold"
+}
+
+// These were worked out from the format's description by another program. Never change them, since
+// every later release has to open them.
+const first_save: List<Text> = [
+  "5244495253415645010000000000000000000000",
+  "0300000000000000020000000000000001000000000000000100000000000000",
+  "01000000000000000200000000000000ffffffffffffffff",
+  "01000000000000000200000000000000ffffffffffffffff0100000000000000",
+  "020000000200000000000000ffffffffffffffff",
+  "fed479c6c4ec0d53",
+]
+
+const first_update: List<Text> = [
+  "5244495255504454010000003e5deb4378bcb83d",
+  "0100000000000000010000000000000001000000000000000100000000000000",
+  "0000000000000000",
+  "0000000000000000ffffffffffffffff",
+  "0100000001000000000000000200000000000000",
+  "7281f6052c361cb0",
+]
+
+fn bytes_of(lines: [Text]) -> List<u8> { codec.from_hex(lines.join("")) else panic("it's hex") }
+
+test "the format's first version is written, byte for byte" {
+  var index = table_of([1, 2, u64.max_value()])
+  index.merge(1, into: 2)
+  index.undo(index.merge(u64.max_value(), into: 1))
+  index.declare_distinct(u64.max_value(), 2)
+  expect index.save() == bytes_of(first_save)
+  index.add(0)
+  index.merge(0, into: u64.max_value())
+  index.undo(1)
+  index.declare_distinct(1, 2)
+  expect index.update() == bytes_of(first_update)
+}
+
+test "the format's first version opens" {
+  var opened = Table.open(bytes_of(first_save), [bytes_of(first_update)])
+  expect opened.resolve_all([0, 1, 2, 3]) == [u64.max_value(), 1, 2, none]
+  expect opened.merge(2, into: 0) fails :declared_distinct(2, u64.max_value())
+  expect opened.merge(1, into: 0) == 4
+}
+
+test "a forged save that no table could hold is damaged, and is named before a later fault" {
+  forged = each(
+    Changes { start: 1 },
+    Changes { added: [1], merges: [(1, 2)] },
+    Changes { added: [1], merges: [(2, 1)], undone: [1] },
+    Changes { added: [1, 2], merges: [(1, 2)], undone: [0] },
+    Changes { added: [1, 2], merges: [(1, 2)], undone: [2] },
+    Changes { added: [1], declared: [(1, 2)] },
+    Changes { added: [1, 2, 3], merges: [(1, 2), (2, 3)], declared: [(1, 3)] },
+  )
+
+  (_, a, _) = sample()
+  expect refusal(encoding.encode(:save, forged), []) == (:save, :damaged)
+  expect refusal(encoding.encode(:save, forged), [a]) == (:save, :damaged)
+}
+
+test "a forged join of distinct records is never made, even if a later update undoes it" {
+  joined = Changes { added: [1, 2], merges: [(1, 2)], declared: [(1, 2)] }
+  save = encoding.encode(:save, joined)
+  update = encoding.encode(:update, Changes { start: joined.end(0), undone: [1] })
+  expect refusal(save, []) == (:save, :damaged)
+  expect answers(Table.open(save, [update])) == [1, 2, none, none]
+}
+
+test "a save with more than a table has room for is damaged" {
+  var index = table_of([1, 2, 3])
+  index.merge(1, into: 2)
+  index.undo(index.merge(2, into: 3))
+  limits = each(Limits { identifiers: 2 }, Limits { merges: 0 }, Limits { merges: 1 })
+  expect redirects.open_with_limits(index.save(), [], limits) fails OpenRefusal {
+    piece: :save,
+    fault: :damaged,
+  }
 }
