@@ -1,4 +1,5 @@
 // Holds the table to the memory that its identifiers and merges need.
+import sim
 import tasks
 import /redirects { Id, MergeId, Table }
 
@@ -10,4 +11,18 @@ test "a long chain that's cut into short works fits in the memory that they need
     for at in 19..merges.size by 20 { index.undo(merges[at]) }
     for id in Id(0)..10_000 { expect index.peek(id) == id / 20 * 20 + 19 }
   })
+}
+
+test "opening takes memory in proportion to the bytes, even for what costs the most" {
+  // These identifiers each need a stamp, and each has its own set of declarations.
+  var index = Table()
+  for n in 0..2000 { index.add(Id(Int.max_value() - n)) }
+  for n in 0..2000 by 2 {
+    index.declare_distinct(Id(Int.max_value() - n), Id(Int.max_value() - n - 1))
+  }
+
+  save = index.save()
+  updates = List.filled_by(each(0, 2000), _ => index.update())
+  size = save.size + updates.sum(update => update.size)
+  expect sim.bytes_allocated(() => { _ = Table.open(save, updates) }) < 64 * size
 }
