@@ -54,6 +54,7 @@ Refusal is Shown {
 pub type Table { works: Works, distinctions: Distinctions, unsaved: Unsaved? = none }
   claim @works.is_sound() and @works.history.is_at_rest()
   claim @distinctions.hold_in(@works.journal()) and @distinctions.are_known_to(@works)
+  claim if @unsaved is some(unsaved) { unsaved.merge_count <= @works.journal().size() }
   // No identifier or declaration is ever lost.
   claim every method { @keeps_all_of(old self) }
 

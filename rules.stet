@@ -11,6 +11,7 @@ pub spec fn Table.journal(self) -> Journal { @works.journal() }
 pub spec fn Table.knows(self, id: Id) -> Bool { @works.knows(id) }
 pub spec fn Table.is_declared(self, a: Id, b: Id) -> Bool { @distinctions.has(a, b) }
 pub spec fn Table.stands(self, merge: MergeId) -> Bool { @journal().stands(u32(merge)) }
+pub spec fn Table.has_been_saved(self) -> Bool { @unsaved is not none }
 pub spec fn Table.max_size(self) -> Int { @works.limits.identifiers }
 pub spec fn Table.max_merges(self) -> Int { @works.limits.merges }
 
@@ -38,7 +39,7 @@ pub proof fn distinct_records_stay_apart(table: Table, a: Id, b: Id) {
 }
 
 pub spec fn Table.is_new(self) -> Bool {
-  @size() == 0 and @journal().size() == 0 and every a: Id {
+  @size() == 0 and @journal().size() == 0 and not @has_been_saved() and every a: Id {
     not @knows(a) and every b: Id { not @is_declared(a, b) }
   }
 }

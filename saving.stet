@@ -40,6 +40,10 @@ type Unsaved {
 // Returns the whole table as bytes. Two tables that have the same identifiers, declarations and
 // merges, with the same ones undone, give the same bytes. The next update starts from here.
 pub fn Table.save(edit self) -> List<u8> {
+  claim @is_as(old self) and @has_been_saved()
+  claim terminates
+  claim never panics
+
   var changes = Changes {
     added: @works.ids(),
     merges: @works.history.merges_after(0),
@@ -55,6 +59,12 @@ pub fn Table.save(edit self) -> List<u8> {
 // Returns the changes since the latest save, update or opening as bytes, and the next update starts
 // from here. It takes time for just those changes, and there may be none.
 pub fn Table.update(edit self) -> List<u8> fails Refusal {
+  claim fails == not (old self).has_been_saved()
+  claim if fails { fails :never_saved and identical(self, old self) }
+  claim @is_as(old self)
+  claim terminates
+  claim never panics
+
   Unsaved { start, merge_count, added, undone, declared } = @unsaved.take() else fail :never_saved
   merges = @works.history.merges_after(merge_count)
   var changes = Changes { start, added, merges, undone: undone.into_list(), declared }
@@ -70,6 +80,13 @@ fn Table.start_update(edit self, fingerprint: u64) {
 // Makes a table from a save and its updates, in order. It holds what the original did at the last
 // of them, and its own updates continue the sequence.
 pub fn Table.open(save: [u8], updates: [List<u8>] = []) -> Table fails OpenRefusal {
+  claim if succeeds {
+    result.has_been_saved() and every id: Id { result.works.is_short(id) }
+  }
+
+  claim terminates
+  claim never panics except [slots.stamped, History.count_joined]
+
   open_with_limits(save, updates, Limits {})
 }
 
@@ -81,6 +98,8 @@ internal fn open_with_limits(save: [u8], updates: [List<u8>], limits: Limits) ->
   // Even if a piece couldn't be read, one of those before it may be the first at fault.
   var index = with_limits(capacity_for(sequence.pieces), limits)
   for at, changes in sequence.pieces {
+    invariant index.journal().size() == sequence.pieces[..at].sum(piece => piece.merges.size)
+
     if not index.restore(changes, sequence.is_undone) { fail refusal_at(at, :damaged) }
   }
 
@@ -114,11 +133,20 @@ fn capacity_for(pieces: [Changes]) -> Capacity {
 // Makes these changes, or returns false if no table could hold them. They get the checks that a
 // curator's calls do. A merge that ends up undone is never made, so no work has to be split.
 fn Table.restore(edit self, changes: Changes, is_undone: [Bool]) -> Bool {
+  proved require @journal().size() + changes.merges.size <= is_undone.size
+  claim if result {
+    @journal().size() == (old self).journal().size() + changes.merges.size
+  }
+
+  claim never panics except [slots.stamped, History.count_joined]
+
   for id in changes.added {
     if not (@add(id) catch _ { false }) { return false }
   }
 
-  for (duplicate, into) in changes.merges {
+  for i, (duplicate, into) in changes.merges {
+    invariant @journal().size() == (old self).journal().size() + i
+
     if not @restore_merge(duplicate, into, is_undone[@works.history.size()]) { return false }
   }
 
@@ -130,8 +158,12 @@ fn Table.restore(edit self, changes: Changes, is_undone: [Bool]) -> Bool {
 }
 
 fn Table.restore_merge(edit self, duplicate: Id, into: Id, is_undone: Bool) -> Bool {
+  claim if result { @journal().size() == (old self).journal().size() + 1 }
+  claim never panics except [slots.stamped, History.count_joined]
+
   if is_undone {
     if not (@has(duplicate) and @has(into) and @works.can_merge()) { return false }
+    proof @journal().appended_undone(duplicate, into)
     @works.record_undone(duplicate, into)
   } else {
     _ = @merge(duplicate, into) catch _ { return false }
@@ -141,6 +173,9 @@ fn Table.restore_merge(edit self, duplicate: Id, into: Id, is_undone: Bool) -> B
 }
 
 fn Table.restore_declaration(edit self, a: Id, b: Id) -> Bool {
+  claim @has_merges_of(old self)
+  claim never panics
+
   first = @resolve(a) else return false
   second = @resolve(b) else return false
   first != second and @distinctions.declare(a, b, edit @works)

@@ -86,6 +86,13 @@ pub inline fn History.record(edit self, entry: Entry) -> Number {
 
 // Records a merge that's already undone, and so is in no work.
 pub fn History.record_undone(edit self, duplicate: u64, into: u64) {
+  proved require @journal.size() < u32.max_value()
+  claim @journal == (old @journal).with_undone(duplicate, into) and @has_chains_of(old self)
+  claim every number: Int {
+    @is_marked(number) == (number == @journal.size() or (old self).is_marked(number))
+  }
+
+  proof @journal.appended_undone(duplicate, into)
   @entries.push(Entry {
     duplicate,
     into,

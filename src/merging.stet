@@ -41,7 +41,20 @@ pub inline fn Works.merge(
 
 // Gives the next number to a merge that's already undone, which joins nothing.
 pub fn Works.record_undone(edit self, duplicate: u64, into: u64) {
+  proved require @is_sound() and @history.is_at_rest() and @journal().size() < @limits.merges
+  proved require @knows(duplicate) and @knows(into)
+  claim @is_sound() and @history.is_at_rest() and @has_slots_of(old self)
+  claim @journal() == (old self).journal().with_undone(duplicate, into)
+
+  spec before = self
   @history.record_undone(duplicate, into)
+  proof before.journal().appended_undone(duplicate, into)
+  prove every id: u64 { not @knows(id) or @is_placed(id) } by {
+    before.look_at(id)
+    @stays_placed(before, id)
+  }
+
+  prove every id: u64 { not @knows(id) or @is_linked(id) } by { unfold before.is_linked(id) }
 }
 
 inline fn Works.is_live(self, record: Record) -> Bool {

@@ -8,6 +8,7 @@ pub type Sequence {
   pub readonly fingerprint: u64 = 0,        // It's of what the pieces hold together.
   pub readonly is_undone: List<Bool> = [],  // It has an item for each of their merges.
 }
+  claim @is_undone.size == @pieces.sum(piece => piece.merges.size)
 
 pub fn Sequence.new() -> Sequence { Sequence {} }
 

@@ -271,10 +271,20 @@ inline fn Works.resolve_batch(edit self, ids: [u64], edit answers: [u64?], edit 
 
 // Gives every identifier a current shortcut.
 pub fn Works.shorten_all(edit self) {
-  for number in 1..=@history.size() {
-    entry = @history.entry(Number(number))
+  proved require @is_sound()
+  claim @is_sound() and @differs_only_in_shortcuts(old self) and every id: u64 { @is_short(id) }
+
+  for count in 0..@history.size() {
+    invariant @is_sound() and @differs_only_in_shortcuts(old self)
+    invariant every number in 1..=count {
+      not @journal().retires(number) or @is_short(@journal().retired(number))
+    }
+
+    entry = @history.entry(Number(count + 1))
     if entry.status.retires { _ = @resolve(entry.retired) }
   }
+
+  prove every id: u64 { @is_short(id) } by { unfold @is_linked(id) }
 }
 
 // Starts loading what a merge of this identifier will need.

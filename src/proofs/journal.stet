@@ -190,6 +190,23 @@ pub proof fn Journal.appended(self, duplicate: u64, into: u64) {
   }
 }
 
+// Recording one that's already undone changes no work.
+pub proof fn Journal.appended_undone(self, duplicate: u64, into: u64) {
+  spec next = @with_undone(duplicate, into)
+  claim next.size() == @size() + 1
+  claim every number in 1..=@size() { next.merge(number) == @merge(number) }
+  claim next.merge(next.size()) == Logged { duplicate, into, stands: false }
+  claim every number in 0..=@size() {
+    every id: u64 {
+      next.live_at(number, id) == @live_at(number, id)
+        and next.is_named_by(number, id) == @is_named_by(number, id)
+    }
+  }
+
+  claim every id: u64 { next.live(id) == @live(id) }
+  claim every live: u64 { next.keeps_work(self, live) }
+}
+
 // A merge that's undone has no effect on any answer.
 pub proof fn Journal.leaves_no_trace(self, before: Journal, undone: Int, number: Int, id: u64) {
   require @size() == before.size(), 1 <= undone <= @size(), not @stands(undone)
