@@ -13,6 +13,18 @@ pub data Changes {
   declared: List<Pair> = [],  // The lower identifier is first.
 }
 
+// The same lists for proofs, which join those of several pieces.
+pub spec data Listed {
+  added: List<u64>,
+  merges: List<Pair>,
+  undone: List<Number>,
+  declared: List<Pair>,
+}
+
+pub spec fn Changes.listed(self) -> Listed {
+  Listed { added: @added, merges: @merges, undone: @undone, declared: @declared }
+}
+
 // Whether they're in the one order that a save or an update has, with no repeats.
 pub fn Changes.are_in_order(self) -> Bool {
   is_increasing(@added)

@@ -1,6 +1,8 @@
 // The bytes of a save or an update. README.md describes them, and later releases have to read them.
+part proofs/encoding
+
 import crc
-import ./changes { Changes, Pair }
+import ./changes { Changes, Listed, Pair }
 
 pub table Kind | signature: Str | wrong_kind: Fault {
   save         | "RDIRSAVE"     | :not_a_save
@@ -25,29 +27,70 @@ fn size_for(added: Size, merges: Size, undone: Size, declared: Size) -> Int {
 }
 
 pub fn encode(kind: Kind, changes: Changes) -> List<u8> {
+  claim listed_in(result) == changes.listed()
+
   Changes { start, added, merges, undone, declared } = changes
   var out = List<u8>()
   out.reserve_exact(size_for(added.size, merges.size, undone.size, declared.size))
   out.extend(kind.signature)
   out.put_le32(version)
   out.put_le64(start)
-  for count in [added.size, merges.size, undone.size, declared.size] { out.put_le64(u64(count)) }
-  for id in added { out.put_le64(id) }
+  put_words(edit out, [u64(added.size), u64(merges.size), u64(undone.size), u64(declared.size)])
+  put_words(edit out, added)
   put_pairs(edit out, merges)
-  for number in undone { out.put_le32(number) }
+  put_numbers(edit out, undone)
   put_pairs(edit out, declared)
-  out.put_le64(crc.crc64(0, out))
+  put_word(edit out, crc.crc64(0, out))
   out
 }
 
+inline fn put_word(edit out: List<u8>, word: u64) {
+  claim out.size == old out.size + 8 and extends(out, old out)
+  claim word_in(out, old out.size) == word
+
+  out.put_le64(word)
+}
+
+fn put_words(edit out: List<u8>, words: [u64]) {
+  claim out.size == old out.size + 8 * words.size and extends(out, old out)
+  claim every i, word in words { word_in(out, old out.size + 8 * i) == word }
+
+  for done, word in words {
+    invariant out.size == old out.size + 8 * done and extends(out, old out)
+    invariant every i in 0..done { word_in(out, old out.size + 8 * i) == words[i] }
+
+    put_word(edit out, word)
+  }
+}
+
 fn put_pairs(edit out: List<u8>, pairs: [Pair]) {
-  for (first, second) in pairs {
-    out.put_le64(first)
-    out.put_le64(second)
+  claim out.size == old out.size + 16 * pairs.size and extends(out, old out)
+  claim every i, pair in pairs { pair_in(out, old out.size + 16 * i) == pair }
+
+  for done, (first, second) in pairs {
+    invariant out.size == old out.size + 16 * done and extends(out, old out)
+    invariant every i in 0..done { pair_in(out, old out.size + 16 * i) == pairs[i] }
+
+    put_word(edit out, first)
+    put_word(edit out, second)
+  }
+}
+
+fn put_numbers(edit out: List<u8>, numbers: [u32]) {
+  claim out.size == old out.size + 4 * numbers.size and extends(out, old out)
+  claim every i, number in numbers { number_in(out, old out.size + 4 * i) == number }
+
+  for done, number in numbers {
+    invariant out.size == old out.size + 4 * done and extends(out, old out)
+    invariant every i in 0..done { number_in(out, old out.size + 4 * i) == numbers[i] }
+
+    out.put_le32(number)
   }
 }
 
 pub fn decode(kind: Kind, bytes: [u8]) -> Changes fails Fault {
+  claim if succeeds { result.listed() == listed_in(bytes) }
+
   check_envelope(kind, bytes)
   if bytes.size < header_size { fail :damaged }
   (added, merges) = (count_at(bytes, counts_at), count_at(bytes, counts_at + 8))
@@ -66,6 +109,13 @@ pub fn decode(kind: Kind, bytes: [u8]) -> Changes fails Fault {
     declared: List.filled_by(declared, i => pair_at(bytes, declared_at + 16 * i)),
   }
 
+  prove word_in(bytes, counts_at) == added and word_in(bytes, counts_at + 8) == merges
+  prove word_in(bytes, counts_at + 16) == undone and word_in(bytes, counts_at + 24) == declared
+  prove every i in 0..added { changes.added[i] == word_in(bytes, header_size + 8 * i) }
+  prove every i in 0..merges { changes.merges[i] == pair_in(bytes, merges_at + 16 * i) }
+  prove every i in 0..undone { changes.undone[i] == number_in(bytes, undone_at + 4 * i) }
+  prove every i in 0..declared { changes.declared[i] == pair_in(bytes, declared_at + 16 * i) }
+  prove changes.listed() == listed_in(bytes) by { unfold listed_in(bytes) }
   if not changes.are_in_order() { fail :damaged }
   changes
 }
