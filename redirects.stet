@@ -2,14 +2,14 @@
 
 pub module
 
-part rules, saving
+part rules, saving, src/proofs/saving
 
 import ./src/changes { Changes, Pair }
 import ./src/distinctions { Distinctions }
 import ./src/encoding
 import ./src/history { History, Number }
 import ./src/journal
-import ./src/sequence { Sequence }
+import ./src/sequence { Sequence, joined, joins_one_more }
 import ./src/slots
 import ./src/works { Limits, Record, Works }
 
@@ -54,7 +54,9 @@ Refusal is Shown {
 pub type Table { works: Works, distinctions: Distinctions, unsaved: Unsaved? = none }
   claim @works.is_sound() and @works.history.is_at_rest()
   claim @distinctions.hold_in(@works.journal()) and @distinctions.are_known_to(@works)
-  claim if @unsaved is some(unsaved) { unsaved.merge_count <= @works.journal().size() }
+  claim if @unsaved is some(unsaved) { unsaved.completes(@works, @distinctions) }
+  // Only a save or an update changes what the caller has been given.
+  claim every pub method except [save, update] { @stored() == (old self).stored() }
   // No identifier or declaration is ever lost.
   claim every method { @keeps_all_of(old self) }
 

@@ -5,13 +5,15 @@ part of redirects
 pub type Journal = journal.Journal
 pub type Logged = journal.Logged
 
+// The additions, merges, undos and declarations that some pieces list. It's also only for claims.
+pub type Listed = changes.Listed
+
 // Every merge that has been recorded, and whether it still stands.
 pub spec fn Table.journal(self) -> Journal { @works.journal() }
 
 pub spec fn Table.knows(self, id: Id) -> Bool { @works.knows(id) }
 pub spec fn Table.is_declared(self, a: Id, b: Id) -> Bool { @distinctions.has(a, b) }
 pub spec fn Table.stands(self, merge: MergeId) -> Bool { @journal().stands(u32(merge)) }
-pub spec fn Table.has_been_saved(self) -> Bool { @unsaved is not none }
 pub spec fn Table.max_size(self) -> Int { @works.limits.identifiers }
 pub spec fn Table.max_merges(self) -> Int { @works.limits.merges }
 
@@ -39,7 +41,7 @@ pub proof fn distinct_records_stay_apart(table: Table, a: Id, b: Id) {
 }
 
 pub spec fn Table.is_new(self) -> Bool {
-  @size() == 0 and @journal().size() == 0 and not @has_been_saved() and every a: Id {
+  @size() == 0 and @journal().size() == 0 and @stored() is none and every a: Id {
     not @knows(a) and every b: Id { not @is_declared(a, b) }
   }
 }
@@ -135,5 +137,47 @@ pub spec fn Table.refuses_declaration(self, a: Id, b: Id, refusal: Refusal) -> B
     :unknown_id(id) => (id == a or id == b) and not @knows(id)
     :same_record(live) => @answer(a) == live and @answer(b) == live
     else => false
+  }
+}
+
+// What the pieces list, from the table's latest save or opening to its latest update.
+pub spec fn Table.stored(self) -> Listed? {
+  if @unsaved is some(unsaved) { unsaved.stored } else { none }
+}
+
+pub spec fn listed_in(piece: [u8]) -> Listed { encoding.listed_in(piece) }
+
+pub spec fn listed_by(save: [u8], updates: [List<u8>]) -> Listed {
+  decreases updates.size
+
+  last = updates.last() else return listed_in(save)
+  listed_by(save, updates[..updates.size - 1]).then(listed_in(last))
+}
+
+// The table has just these identifiers, merges and declarations, with just these merges undone.
+pub spec fn Table.holds(self, listed: Listed) -> Bool {
+  (every id: Id { listed.added.has(id) == @knows(id) })
+    and listed.merges.size == @journal().size()
+    and @journal().starts_with(listed.merges)
+    and (every number: Number { listed.undone.has(number) == @journal().is_undone(number) })
+    and every a: Id {
+      every b: Id {
+        listed.declared.has((a, b)) == (a < b and @is_declared(a, b))
+      }
+    }
+}
+
+// So an opened table has what the original had, and those decide every answer.
+pub proof fn holding_the_same(original: Table, opened: Table, listed: Listed) {
+  require original.holds(listed), opened.holds(listed)
+  claim opened.is_as(original) and every id: Id { opened.answer(id) == original.answer(id) }
+
+  opened.works.has_size_of(original.works)
+  prove every number in 1..=opened.journal().size() {
+    opened.journal().merge(number) == original.journal().merge(number)
+  }
+
+  prove every a: Id {
+    every b: Id { opened.is_declared(a, b) == original.is_declared(a, b) }
   }
 }

@@ -30,6 +30,7 @@ OpenRefusal is Shown {
 
 // What the next update will list. Its merges are those in the history after `merge_count`.
 type Unsaved {
+  stored: ProofOnly<Listed>,
   start: u64,
   merge_count: Size,
   added: List<Id> = [],
@@ -40,7 +41,7 @@ type Unsaved {
 // Returns the whole table as bytes. Two tables that have the same identifiers, declarations and
 // merges, with the same ones undone, give the same bytes. The next update starts from here.
 pub fn Table.save(edit self) -> List<u8> {
-  claim @is_as(old self) and @has_been_saved()
+  claim @holds(listed_in(result)) and @stored() == listed_in(result) and @is_as(old self)
   claim terminates
   claim never panics
 
@@ -48,40 +49,51 @@ pub fn Table.save(edit self) -> List<u8> {
     added: @works.ids(),
     merges: @works.history.merges_after(0),
     undone: @works.history.undone(),
-    declared: @distinctions.pairs(),
+    declared: @distinctions.pairs(proof_only(@journal())),
   }
 
   changes.sort()
-  @start_update(changes.end(0))
+  @start_update(changes.end(0), proof_only(changes.listed()))
   encoding.encode(:save, changes)
 }
 
 // Returns the changes since the latest save, update or opening as bytes, and the next update starts
 // from here. It takes time for just those changes, and there may be none.
 pub fn Table.update(edit self) -> List<u8> fails Refusal {
-  claim fails == not (old self).has_been_saved()
+  claim fails == ((old self).stored() is none)
   claim if fails { fails :never_saved and identical(self, old self) }
+  claim if succeeds and (old self).stored() is some(earlier) {
+    @holds(earlier.then(listed_in(result))) and @stored() == earlier.then(listed_in(result))
+  }
+
   claim @is_as(old self)
   claim terminates
   claim never panics
 
-  Unsaved { start, merge_count, added, undone, declared } = @unsaved.take() else fail :never_saved
+  Unsaved { stored, start, merge_count, added, undone, declared } =
+    @unsaved.take() else fail :never_saved
   merges = @works.history.merges_after(merge_count)
   var changes = Changes { start, added, merges, undone: undone.into_list(), declared }
   changes.sort()
-  @start_update(changes.end(merge_count))
+  @start_update(changes.end(merge_count), proof_only(stored.then(changes.listed())))
   encoding.encode(:update, changes)
 }
 
-fn Table.start_update(edit self, fingerprint: u64) {
-  @unsaved = Unsaved { start: fingerprint, merge_count: @works.history.size() }
+fn Table.start_update(edit self, fingerprint: u64, stored: ProofOnly<Listed>) {
+  proved require @holds(stored)
+
+  @unsaved = Unsaved { stored, start: fingerprint, merge_count: @works.history.size() }
 }
 
 // Makes a table from a save and its updates, in order. It holds what the original did at the last
 // of them, and its own updates continue the sequence.
 pub fn Table.open(save: [u8], updates: [List<u8>] = []) -> Table fails OpenRefusal {
   claim if succeeds {
-    result.has_been_saved() and every id: Id { result.works.is_short(id) }
+    result.holds(listed_by(save, updates)) and result.stored() == listed_by(save, updates)
+  }
+
+  claim if succeeds {
+    every id: Id { result.works.is_short(id) }
   }
 
   claim terminates
@@ -92,27 +104,43 @@ pub fn Table.open(save: [u8], updates: [List<u8>] = []) -> Table fails OpenRefus
 
 internal fn open_with_limits(save: [u8], updates: [List<u8>], limits: Limits) -> Table
     fails OpenRefusal {
+  claim if succeeds {
+    result.holds(listed_by(save, updates)) and result.stored() == listed_by(save, updates)
+  }
+
+  claim if succeeds {
+    every id: Id { result.works.is_short(id) }
+  }
+
   var sequence = Sequence()
   unread = read_pieces(edit sequence, save, updates)
 
   // Even if a piece couldn't be read, one of those before it may be the first at fault.
   var index = with_limits(capacity_for(sequence.pieces), limits)
   for at, changes in sequence.pieces {
-    invariant index.journal().size() == sequence.pieces[..at].sum(piece => piece.merges.size)
+    invariant index.has_restored(joined(sequence.pieces[..at]), sequence.is_undone)
 
-    if not index.restore(changes, sequence.is_undone) { fail refusal_at(at, :damaged) }
+    proof joins_one_more(sequence.pieces, at)
+    if not index.restore(changes, sequence.is_undone, proof_only(joined(sequence.pieces[..at]))) {
+      fail refusal_at(at, :damaged)
+    }
   }
 
   if unread is some(fault) { fail refusal_at(sequence.pieces.size, fault) }
   index.works.shorten_all()
-  index.start_update(sequence.fingerprint)
+  index.start_update(sequence.fingerprint, proof_only(joined(sequence.pieces)))
   index
 }
 
 // Reads pieces until one is refused, and returns what's wrong with that one.
 fn read_pieces(edit sequence: Sequence, save: [u8], updates: [List<u8>]) -> Fault? {
+  proved require sequence.pieces.is_empty()
+  claim if result is none { joined(sequence.pieces) == listed_by(save, updates) }
+
   sequence.read(:save, save) catch fault { return fault }
-  for update in updates {
+  for i, update in updates {
+    invariant joined(sequence.pieces) == listed_by(save, updates[..i])
+
     sequence.read(:update, update) catch fault { return fault }
   }
 
@@ -132,25 +160,49 @@ fn capacity_for(pieces: [Changes]) -> Capacity {
 
 // Makes these changes, or returns false if no table could hold them. They get the checks that a
 // curator's calls do. A merge that ends up undone is never made, so no work has to be split.
-fn Table.restore(edit self, changes: Changes, is_undone: [Bool]) -> Bool {
-  proved require @journal().size() + changes.merges.size <= is_undone.size
-  claim if result {
-    @journal().size() == (old self).journal().size() + changes.merges.size
-  }
-
+fn Table.restore(
+  edit self,
+  changes: Changes,
+  is_undone: [Bool],
+  earlier: ProofOnly<Listed>,
+) -> Bool {
+  proved require @has_restored(earlier, is_undone)
+  proved require changes.name_lower_first()
+  proved require earlier.merges.size + changes.merges.size <= is_undone.size
+  claim if result { @has_restored(earlier.then(changes.listed()), is_undone) }
   claim never panics except [slots.stamped, History.count_joined]
 
-  for id in changes.added {
+  for i, id in changes.added {
+    invariant @has_restored(
+      Listed { ..earlier, added: earlier.added + changes.added[..i] },
+      is_undone,
+    )
+
     if not (@add(id) catch _ { false }) { return false }
   }
 
   for i, (duplicate, into) in changes.merges {
-    invariant @journal().size() == (old self).journal().size() + i
+    invariant @has_restored(
+      Listed {
+        ..earlier,
+        added: earlier.added + changes.added,
+        merges: earlier.merges + changes.merges[..i],
+      },
+      is_undone,
+    )
 
     if not @restore_merge(duplicate, into, is_undone[@works.history.size()]) { return false }
   }
 
-  for (a, b) in changes.declared {
+  for i, (a, b) in changes.declared {
+    invariant @has_restored(
+      Listed {
+        ..earlier.then(changes.listed()),
+        declared: earlier.declared + changes.declared[..i],
+      },
+      is_undone,
+    )
+
     if not @restore_declaration(a, b) { return false }
   }
 
@@ -158,7 +210,13 @@ fn Table.restore(edit self, changes: Changes, is_undone: [Bool]) -> Bool {
 }
 
 fn Table.restore_merge(edit self, duplicate: Id, into: Id, is_undone: Bool) -> Bool {
-  claim if result { @journal().size() == (old self).journal().size() + 1 }
+  proved require @unsaved is none
+  claim @unsaved is none and @has_ids_of(old self) and @has_declarations_of(old self)
+  claim if result {
+    @journal().merges
+      == (old self).journal().merges + [Logged { duplicate, into, stands: not is_undone }]
+  }
+
   claim never panics except [slots.stamped, History.count_joined]
 
   if is_undone {
@@ -173,7 +231,9 @@ fn Table.restore_merge(edit self, duplicate: Id, into: Id, is_undone: Bool) -> B
 }
 
 fn Table.restore_declaration(edit self, a: Id, b: Id) -> Bool {
-  claim @has_merges_of(old self)
+  proved require @unsaved is none
+  claim @unsaved is none and @has_ids_of(old self) and @has_merges_of(old self)
+  claim if result { @has_declared(old self, a, b) }
   claim never panics
 
   first = @resolve(a) else return false

@@ -25,6 +25,19 @@ pub spec fn Changes.listed(self) -> Listed {
   Listed { added: @added, merges: @merges, undone: @undone, declared: @declared }
 }
 
+pub spec fn Changes.name_lower_first(self) -> Bool {
+  every pair in @declared { pair.0 < pair.1 }
+}
+
+pub spec fn Listed.then(self, later: Listed) -> Listed {
+  Listed {
+    added: @added + later.added,
+    merges: @merges + later.merges,
+    undone: @undone + later.undone,
+    declared: @declared + later.declared,
+  }
+}
+
 // Whether they're in the one order that a save or an update has, with no repeats.
 pub fn Changes.are_in_order(self) -> Bool {
   is_increasing(@added)
@@ -42,6 +55,11 @@ fn is_increasing<T: Ordered>(items: [T]) -> Bool {
 }
 
 pub fn Changes.sort(edit self) {
+  claim @start == old @start and @merges == old @merges
+  claim every id: u64 { @added.has(id) == (old @added).has(id) }
+  claim every number: Number { @undone.has(number) == (old @undone).has(number) }
+  claim every pair: Pair { @declared.has(pair) == (old @declared).has(pair) }
+
   numbers.sort_u64s(edit @added)
   numbers.sort_u32s(edit @undone)
   @declared.sort()

@@ -59,6 +59,8 @@ pub fn Distinctions.declare(edit self, a: u64, b: u64, edit works: Works) -> Boo
     }
   }
 
+  claim result == not (old self).has(a, b)
+
   is_new = @file(works.live_id(a), Side { own: a, other: b })
   @file(works.live_id(b), Side { own: b, other: a })
   @declared =
@@ -67,10 +69,32 @@ pub fn Distinctions.declare(edit self, a: u64, b: u64, edit works: Works) -> Boo
 }
 
 // Returns each declaration once, with its lower identifier first, in no particular order.
-pub fn Distinctions.pairs(self) -> List<(u64, u64)> {
+pub fn Distinctions.pairs(self, journal: ProofOnly<Journal>) -> List<(u64, u64)> {
+  proved require @hold_in(journal)
+  claim every a: u64 {
+    every b: u64 { result.has((a, b)) == (a < b and @has(a, b)) }
+  }
+
   var pairs = List<(u64, u64)>()
   for _, sides in @by_record {
+    invariant every a: u64 {
+      every b: u64 {
+        pairs.has((a, b)) == (a < b and @has(a, b) and not _rest.has(journal.live(a)))
+      }
+    }
+
+    spec earlier = pairs
     for side in sides {
+      invariant every a: u64 {
+        every b: u64 {
+          pairs.has((a, b))
+            == (earlier.has((a, b))
+              or (a < b
+                and sides.has(Side { own: a, other: b })
+                and not _rest.has(Side { own: a, other: b })))
+        }
+      }
+
       if side.own < side.other { pairs.push((side.own, side.other)) }
     }
   }
@@ -79,7 +103,7 @@ pub fn Distinctions.pairs(self) -> List<(u64, u64)> {
 }
 
 fn Distinctions.file(edit self, live: u64, side: Side) -> ignorable Bool {
-  claim @has_pairs_of(old self)
+  claim @has_pairs_of(old self) and result == not (old self).is_filed(live, side)
   claim every record: u64 {
     every other: Side {
       @is_filed(record, other)

@@ -89,7 +89,9 @@ fn put_numbers(edit out: List<u8>, numbers: [u32]) {
 }
 
 pub fn decode(kind: Kind, bytes: [u8]) -> Changes fails Fault {
-  claim if succeeds { result.listed() == listed_in(bytes) }
+  claim if succeeds {
+    result.listed() == listed_in(bytes) and result.name_lower_first()
+  }
 
   check_envelope(kind, bytes)
   if bytes.size < header_size { fail :damaged }

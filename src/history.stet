@@ -55,13 +55,23 @@ pub fn History.is_undone(self, number: Number) -> Bool { @entry(number).status.i
 
 // Returns the `duplicate` and `into` of each merge after the first `count`, even if it's undone.
 pub fn History.merges_after(self, count: Size) -> List<(u64, u64)> {
+  claim result.size == @journal.size() - count
+  claim every i, pair in result {
+    pair == (@journal.duplicate(count + i + 1), @journal.into(count + i + 1))
+  }
+
   @entries[count..].map(entry => (entry.duplicate, entry.into))
 }
 
 // Returns the numbers of the merges that are undone.
 pub fn History.undone(self) -> List<Number> {
+  proved require @is_at_rest()
+  claim every number: Number { result.has(number) == @journal.is_undone(number) }
+
   var numbers = List<Number>()
   for i, entry in @entries {
+    invariant every number: Number { numbers.has(number) == (number <= i and @is_marked(number)) }
+
     if entry.status.is_undone { numbers.push(Number(i + 1)) }
   }
 

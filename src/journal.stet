@@ -22,6 +22,15 @@ pub spec fn Journal.duplicate(self, number: Int) -> u64 { @merge(number).duplica
 pub spec fn Journal.into(self, number: Int) -> u64 { @merge(number).into }
 pub spec fn Journal.stands(self, number: Int) -> Bool { @merge(number).stands }
 
+pub spec fn Journal.is_undone(self, number: Int) -> Bool {
+  1 <= number <= @size() and not @stands(number)
+}
+
+// Its first merges name these identifiers, whether or not they stand.
+pub spec fn Journal.starts_with(self, pairs: [(u64, u64)]) -> Bool {
+  pairs.size <= @size() and every i, pair in pairs { pair == (@duplicate(i + 1), @into(i + 1)) }
+}
+
 // An identifier's live record, after the merges up to this number. A merge takes whatever led to
 // its duplicate's record, and sends it to the other's.
 pub spec fn Journal.live_at(self, number: Int, id: u64) -> u64 {

@@ -126,6 +126,14 @@ pub proof fn Slots.unknown_has_no_link(self, id: u64) {
   claim @contents().has(id) or @contents().link(id) == 0
 }
 
+pub proof fn Slots.has_size_of(self, other: Slots) {
+  require every id: u64 { @contents().has(id) == other.contents().has(id) }
+  claim @size == other.size
+
+  pigeonhole(@contents().shortcuts.keys(), id => id, other.contents().shortcuts.keys())
+  pigeonhole(other.contents().shortcuts.keys(), id => id, @contents().shortcuts.keys())
+}
+
 // Returns an identifier's live record, if it's in its home line with a direct shortcut.
 pub inline fn Slots.record_nearby(self, id: u64) -> u64? {
   claim if result is some(live) {
@@ -266,9 +274,15 @@ pub inline fn Slots.at(self, id: u64) -> Position {
 
 // Returns every identifier, in no particular order.
 pub fn Slots.ids(self) -> List<u64> {
+  claim every id: u64 { result.has(id) == @contents().has(id) }
+
   var ids = List<u64>()
   ids.reserve_exact(@size)
-  for slot in @lines.slots {
+  for at, slot in @lines.slots {
+    invariant every id: u64 {
+      ids.has(id) == (@lines.spots.get(id) is some(spot) and spot.at < at)
+    }
+
     if not slot.is_vacant() { ids.push(slot.id) }
   }
 

@@ -111,6 +111,13 @@ pub proof fn Works.knows_live(self, id: u64) {
   if @knows(id) { @look_at(id) } else { @unknown_is_alone(id) }
 }
 
+pub proof fn Works.has_size_of(self, other: Works) {
+  require every id: u64 { @knows(id) == other.knows(id) }
+  claim @size() == other.size()
+
+  @slots.has_size_of(other.slots)
+}
+
 proof fn Works.knows_retired(self, number: Number) {
   require @knows_all_named(), @journal().stands(number)
   claim @knows(@journal().retired(number))
