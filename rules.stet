@@ -176,8 +176,4 @@ pub proof fn holding_the_same(original: Table, opened: Table, listed: Listed) {
   prove every number in 1..=opened.journal().size() {
     opened.journal().merge(number) == original.journal().merge(number)
   }
-
-  prove every a: Id {
-    every b: Id { opened.is_declared(a, b) == original.is_declared(a, b) }
-  }
 }

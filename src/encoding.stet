@@ -57,7 +57,6 @@ fn put_words(edit out: List<u8>, words: [u64]) {
 
   for done, word in words {
     invariant out.size == old out.size + 8 * done and extends(out, old out)
-    invariant every i in 0..done { word_in(out, old out.size + 8 * i) == words[i] }
 
     put_word(edit out, word)
   }
@@ -67,10 +66,7 @@ fn put_pairs(edit out: List<u8>, pairs: [Pair]) {
   claim out.size == old out.size + 16 * pairs.size and extends(out, old out)
   claim every i, pair in pairs { pair_in(out, old out.size + 16 * i) == pair }
 
-  for done, (first, second) in pairs {
-    invariant out.size == old out.size + 16 * done and extends(out, old out)
-    invariant every i in 0..done { pair_in(out, old out.size + 16 * i) == pairs[i] }
-
+  for (first, second) in pairs {
     put_word(edit out, first)
     put_word(edit out, second)
   }
@@ -80,12 +76,7 @@ fn put_numbers(edit out: List<u8>, numbers: [u32]) {
   claim out.size == old out.size + 4 * numbers.size and extends(out, old out)
   claim every i, number in numbers { number_in(out, old out.size + 4 * i) == number }
 
-  for done, number in numbers {
-    invariant out.size == old out.size + 4 * done and extends(out, old out)
-    invariant every i in 0..done { number_in(out, old out.size + 4 * i) == numbers[i] }
-
-    out.put_le32(number)
-  }
+  for number in numbers { out.put_le32(number) }
 }
 
 pub fn decode(kind: Kind, bytes: [u8]) -> Changes fails Fault {

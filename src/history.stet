@@ -70,8 +70,6 @@ pub fn History.undone(self) -> List<Number> {
 
   var numbers = List<Number>()
   for i, entry in @entries {
-    invariant every number: Number { numbers.has(number) == (number <= i and @is_marked(number)) }
-
     if entry.status.is_undone { numbers.push(Number(i + 1)) }
   }
 

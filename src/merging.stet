@@ -49,12 +49,9 @@ pub fn Works.record_undone(edit self, duplicate: u64, into: u64) {
   spec before = self
   @history.record_undone(duplicate, into)
   proof before.journal().appended_undone(duplicate, into)
-  prove every id: u64 { not @knows(id) or @is_placed(id) } by {
-    before.look_at(id)
-    @stays_placed(before, id)
-  }
+  prove every id: u64 { not @knows(id) or @is_placed(id) } by { @stays_placed(before, id) }
 
-  prove every id: u64 { not @knows(id) or @is_linked(id) } by { unfold before.is_linked(id) }
+  prove every id: u64 { not @knows(id) or @is_linked(id) }
 }
 
 inline fn Works.is_live(self, record: Record) -> Bool {

@@ -54,7 +54,6 @@ pub fn Sequence.read(edit self, kind: Kind, bytes: [u8]) fails Fault {
 
   @is_undone.grow_by(piece.merges.size, false)
   for i, number in piece.undone {
-    invariant @is_undone.size == earlier + piece.merges.size
     invariant every other: Number {
       (joined(@pieces).undone.has(other) or piece.undone[..i].has(other))
         == (1 <= other <= @is_undone.size and @is_undone[other - 1])

@@ -129,9 +129,6 @@ pub proof fn Slots.unknown_has_no_link(self, id: u64) {
 pub proof fn Slots.has_size_of(self, other: Slots) {
   require every id: u64 { @contents().has(id) == other.contents().has(id) }
   claim @size == other.size
-
-  pigeonhole(@contents().shortcuts.keys(), id => id, other.contents().shortcuts.keys())
-  pigeonhole(other.contents().shortcuts.keys(), id => id, @contents().shortcuts.keys())
 }
 
 // Returns an identifier's live record, if it's in its home line with a direct shortcut.

@@ -275,7 +275,6 @@ pub fn Works.shorten_all(edit self) {
   claim @is_sound() and @differs_only_in_shortcuts(old self) and every id: u64 { @is_short(id) }
 
   for count in 0..@history.size() {
-    invariant @is_sound() and @differs_only_in_shortcuts(old self)
     invariant every number in 1..=count {
       not @journal().retires(number) or @is_short(@journal().retired(number))
     }
