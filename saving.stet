@@ -96,6 +96,10 @@ pub fn Table.open(save: [u8], updates: [List<u8>] = []) -> Table fails OpenRefus
     every id: Id { result.works.is_short(id) }
   }
 
+  claim if succeeds {
+    result.max_size() == 2_863_311_528 and result.max_merges() == 4_294_967_295
+  }
+
   claim terminates
   claim never panics except [slots.stamped, History.count_joined]
 
@@ -110,6 +114,10 @@ internal fn open_with_limits(save: [u8], updates: [List<u8>], limits: Limits) ->
 
   claim if succeeds {
     every id: Id { result.works.is_short(id) }
+  }
+
+  claim if succeeds {
+    result.max_size() == limits.identifiers and result.max_merges() == limits.merges
   }
 
   var sequence = Sequence()
