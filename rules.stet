@@ -5,7 +5,7 @@ part of redirects
 pub type Journal = journal.Journal
 pub type Logged = journal.Logged
 
-// The additions, merges, undos and declarations that some pieces list. It's also only for claims.
+// The changes that a save and its updates list. It's also only for claims.
 pub type Listed = changes.Listed
 
 // Every merge that has been recorded, and whether it still stands.
