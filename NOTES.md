@@ -1,7 +1,8 @@
 # Notes
 
 ## Open questions
-- **Must opening refuse a forged piece that joins distinct records, if a later update undoes that merge?** It's taken that it needn't. Opening never makes a merge that any of its pieces undoes, which is why undos don't slow it, and the table that it gives keeps every rule. Without that later update, the piece is refused. The alternative is to check the declarations against the works as they stood after each piece, which slows every opening that has undos.
+- **What happens to a group that would join distinct records, or that the table has too few merge numbers for?** The ticket doesn't say. It's taken that the whole group is refused and nothing is recorded, as rules 3 and 5 require of a refusal. That includes two duplicates that are only distinct from each other. The alternative is to make the merges that are allowed and report the rest, which a caller's own loop can still do.
+- **If a group lists the identifier to keep, and that's unknown, is it an unknown duplicate?** It's taken that it isn't, since that entry is skipped. So the group 7, 9 into 7 is refused for 9 if both are unknown. The alternative is to name 7.
 
 ## Rules that must always hold
 1. Every identifier that we've ever published leads to exactly one live record.
@@ -14,6 +15,8 @@
 8. An opened table answers every call, now and after any further changes, as the original would have, apart from where its next update starts.
 9. Whatever bytes are opened, we get a refusal or a table that keeps all our rules. They never crash the program, or take memory out of proportion to their length.
 10. A table's own save and updates, whole and in order, always open, on any machine and in every later release.
+11. After a group is merged, each of its identifiers leads to the record that the one to keep led to before, and no other work has changed.
+12. After a group is merged, the table holds just what its merges would have given if made singly.
 
 ## Other rules
 - Identifiers are 64-bit numbers that the index chooses, never an outsider.
@@ -25,6 +28,10 @@
 - Two identifiers that share a record can't be declared distinct until what joins them is undone.
 - Declarations are permanent. Each stays with the two identifiers that it named, and not with the records that they led to then.
 - If several declarations stop a merge, the refusal names the lowest pair, with the duplicate's side first.
+- A group gets one ordinary merge for each duplicate, in the list's order, even for one that already leads to the same record. A repeat counts at its first place, and the identifier to keep is skipped, though its aliases and its record aren't.
+- A group is refused for its first unknown duplicate, or else an unknown identifier to keep, even if the list is empty. Next comes a lack of merge numbers, and then a declaration.
+- If declarations stop a group, the refusal names the pair that its first refused merge would have named, had they been made singly.
+- Merging a group takes no more than a few times as long as its single merges would.
 - Merges are numbered from 1. Each can be undone once, and making it again gives it a new number.
 - Many undos in one work should be made as a batch. Made singly, their time grows with the square of their number.
 - Aliases are listed in ascending order, without the live record. Merges are listed oldest first, without those that are undone.
@@ -32,3 +39,4 @@
 - An update is in sequence after any pieces that hold what it starts from, whichever table gave them. So one with no changes can be repeated or left out.
 - A piece that's cut to nothing is damaged, and so is one whose signature or version alone was altered. Only an intact piece is refused as a later version.
 - A forged piece is damaged if it lists anything out of order, or repeats an addition, an undo or a declaration.
+- Opening needn't refuse a forged piece for a merge that a later update undoes, even one that joins distinct records. That merge is never made. Without the later update, the piece is refused.
