@@ -235,6 +235,39 @@ pub fn Table.merge(edit self, duplicate: Id, into: Id) -> ignorable MergeId fail
   MergeId(@works.merge(duplicate, into, retired, survivor))
 }
 
+// Merges each duplicate into one identifier, in the list's order, and returns the merges' numbers.
+// They're ordinary merges, which can be undone singly or by `undo_all`. A duplicate that's listed
+// again counts at its first place, and `into` itself is skipped.
+//
+// If any of the merges would be refused, none is made. That includes two duplicates that were
+// declared distinct from each other.
+pub fn Table.merge_all(edit self, duplicates: [Id], into: Id) -> ignorable List<MergeId>
+    fails Refusal {
+  group = to_merge(duplicates, into)
+
+  // Every check comes first, since a merge's number stays used even if it's undone.
+  for duplicate in group {
+    if not @has(duplicate) { fail :unknown_id(duplicate) }
+  }
+
+  if not @has(into) { fail :unknown_id(into) }
+  if not @works.can_merge(group.size) { fail :full }
+  conflict = @distinctions.first_conflict(group, into, edit @works)
+  if conflict is some((a, b)) { fail :declared_distinct(a, b) }
+
+  var numbers = List<MergeId>()
+  numbers.reserve(group.size)
+  for duplicate in group { numbers.push(@merge(duplicate, into)) }
+  numbers
+}
+
+// Returns the duplicates that get a merge.
+fn to_merge(duplicates: [Id], into: Id) -> List<Id> {
+  var group = Set.of(duplicates).into_list()
+  group.retain(duplicate => duplicate != into)
+  group
+}
+
 // Makes every answer what it would be if this merge alone had never been recorded. It takes time
 // for each later merge of the same work, for the smaller side that this merge or those joined, and
 // for each of the work's declarations.

@@ -2,7 +2,7 @@
 //
 // A declaration is filed twice, under the live record of each of its identifiers. So checking a
 // merge never visits a work's aliases, and costs almost nothing if either work has no declarations.
-part proofs/distinctions
+part gathering, proofs/distinctions
 
 import ./filter { Filter }
 import ./journal { Journal }

@@ -75,7 +75,7 @@ pub fn Works.new(capacity: Capacity, limits: Limits) -> Works {
 pub fn Works.size(self) -> Size { @slots.size }
 pub fn Works.ids(self) -> List<u64> { @slots.ids() }
 pub fn Works.can_add(self) -> Bool { @slots.size < @limits.identifiers }
-pub fn Works.can_merge(self) -> Bool { @history.size() < @limits.merges }
+pub fn Works.can_merge(self, count: Size = 1) -> Bool { @history.size() + count <= @limits.merges }
 
 pub fn Works.has(self, id: u64) -> Bool {
   claim result == @knows(id)
