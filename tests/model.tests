@@ -47,6 +47,20 @@ fn Model.merge(edit self, duplicate: Id, into: Id) -> MergeId fails Refusal {
   MergeId(@merge_count)
 }
 
+// It makes the merges singly in a copy, which it only keeps if none is refused.
+fn Model.merge_all(edit self, duplicates: [Id], into: Id) -> List<MergeId> fails Refusal {
+  var group = List<Id>()
+  for i, id in duplicates {
+    if id != into and not duplicates[..i].has(id) { group.push(id) }
+  }
+
+  @check_known(group + [into])
+  var trial = copy self, numbers = List<MergeId>()
+  for duplicate in group { numbers.push(trial.merge(duplicate, into)) }
+  self = trial
+  numbers
+}
+
 fn Model.undo(edit self, id: MergeId) fails Refusal {
   if not 1 <= u32(id) <= @merge_count { fail :unknown_merge(id) }
   at = @merges.find_where(merge => merge.id == id) else fail :already_undone(id)
@@ -60,14 +74,28 @@ fn Model.declare_distinct(edit self, a: Id, b: Id) fails Refusal {
   @declared.extend([(a, b), (b, a)])
 }
 
-type Step = add(Id) | resolve(Id) | merge(Id, Id) | undo(MergeId) | declare_distinct(Id, Id)
-type Outcome = done | is_new(Bool) | resolved(Id?) | merged(MergeId) | refused(Refusal)
+type Step =
+  | add(Id)
+  | resolve(Id)
+  | merge(Id, Id)
+  | merge_all(List<Id>, Id)
+  | undo(MergeId)
+  | declare_distinct(Id, Id)
+
+type Outcome =
+  | done
+  | is_new(Bool)
+  | resolved(Id?)
+  | merged(MergeId)
+  | merged_all(List<MergeId>)
+  | refused(Refusal)
 
 fn Model.perform(edit self, step: Step) -> Outcome fails Refusal {
   match step {
     :add(id) => return :is_new(@known.add(id))
     :resolve(id) => return :resolved(@answers().get(id))
     :merge(duplicate, into) => return :merged(@merge(duplicate, into))
+    :merge_all(duplicates, into) => return :merged_all(@merge_all(duplicates, into))
     :undo(id) => @undo(id)
     :declare_distinct(a, b) => @declare_distinct(a, b)
   }
@@ -80,6 +108,7 @@ fn perform(edit index: Table, step: Step) -> Outcome fails Refusal {
     :add(id) => return :is_new(index.add(id))
     :resolve(id) => return :resolved(index.resolve(id))
     :merge(duplicate, into) => return :merged(index.merge(duplicate, into))
+    :merge_all(duplicates, into) => return :merged_all(index.merge_all(duplicates, into))
     :undo(id) => index.undo(id)
     :declare_distinct(a, b) => index.declare_distinct(a, b)
   }
@@ -130,13 +159,18 @@ fn with_records(count: Int, tuning: Tuning) -> Both {
 
 fn random_step(edit rng: random.Rng, model: Model, id_count: Int) -> Step {
   (a, b) = (nth_id(rng.below(id_count)), nth_id(rng.below(id_count)))
-  match rng.below(20) {
+  match rng.below(21) {
     0..=2 => :add(a)
     3..=6 => :resolve(a)
     7..=9 => :undo(random_merge(edit rng, model))
     10..=11 => :declare_distinct(a, b)
+    12 => :merge_all(random_group(edit rng, id_count), a)
     else => :merge(a, b)
   }
+}
+
+fn random_group(edit rng: random.Rng, id_count: Int) -> List<Id> {
+  List.filled_by(rng.below(7), _ => nth_id(rng.below(id_count)))
 }
 
 // Usually a merge that's in force, and sometimes one that's undone or unknown.
@@ -194,6 +228,26 @@ test "undoing several merges at once is the same as undoing each" (
     both.index.undo_all(mistakes)
     for mistake in mistakes { both.model.undo(mistake) }
     both.expect_same_answers()
+  }
+}
+
+// Each group is tried on a copy, so the works stay apart while their declarations pile up.
+test "a group is refused or merged just as the plain version's single merges are" (
+  seed: u64,
+  id_count: IdCount,
+  tuning: Tuning,
+) {
+  var rng = random.new(seed), both = with_records(id_count, tuning)
+  for _ in 0..30 {
+    (a, b) = (nth_id(rng.below(id_count)), nth_id(rng.below(id_count)))
+    both.step(if rng.chance(0.25) { :merge(a, b) } else { :declare_distinct(a, b) })
+    var branch = copy both, singly = copy both.index
+    branch.step(:merge_all(random_group(edit rng, id_count), nth_id(rng.below(id_count))))
+    for merge in branch.model.merges[both.model.merges.size..] {
+      singly.merge(merge.duplicate, merge.into)
+    }
+
+    expect save_of(branch.index) == save_of(singly)
   }
 }
 
