@@ -243,29 +243,111 @@ pub fn Table.merge(edit self, duplicate: Id, into: Id) -> ignorable MergeId fail
 // declared distinct from each other.
 pub fn Table.merge_all(edit self, duplicates: [Id], into: Id) -> ignorable List<MergeId>
     fails Refusal {
-  group = to_merge(duplicates, into)
+  spec before = old self
+  spec merged = merged_in(duplicates, into)
+
+  claim fails == not before.can_merge_all(duplicates, into)
+  claim if fails refusal {
+    before.refuses_group(duplicates, into, refusal) and @is_as(before)
+  }
+
+  claim if succeeds { @journal() == before.journal().with_merges(merged, into) }
+  claim if succeeds {
+    result.size == merged.size
+      and every i, number in result { u32(number) == before.journal().size() + i + 1 }
+  }
+
+  claim every id: Id {
+    @answer(id)
+      == if succeeds and before.journal().is_in_group(id, duplicates, into) {
+        before.answer(into)
+      } else {
+        before.answer(id)
+      }
+  }
+
+  claim @has_ids_of(before) and @has_declarations_of(before)
+  claim terminates
+  claim never panics except [slots.stamped, History.count_joined]
 
   // Every check comes first, since a merge's number stays used even if it's undone.
-  for duplicate in group {
-    if not @has(duplicate) { fail :unknown_id(duplicate) }
+  for i, duplicate in duplicates {
+    invariant every other in duplicates[..i] { other == into or @knows(other) }
+
+    if duplicate != into and not @has(duplicate) { fail :unknown_id(duplicate) }
   }
 
   if not @has(into) { fail :unknown_id(into) }
+  group = to_merge(duplicates, into)
   if not @works.can_merge(group.size) { fail :full }
+  prove every id: Id {
+    @journal().is_in_group(id, group, into) == @journal().is_in_group(id, duplicates, into)
+  }
+
   conflict = @distinctions.first_conflict(group, into, edit @works)
   if conflict is some((a, b)) { fail :declared_distinct(a, b) }
+  numbers = @merge_each(group, into)
+  prove every id: Id {
+    not before.journal().is_in_group(id, group, into) or before.knows(id)
+  } by {
+    before.works.knows_live(id)
+  }
 
-  var numbers = List<MergeId>()
-  numbers.reserve(group.size)
-  for duplicate in group { numbers.push(@merge(duplicate, into)) }
   numbers
 }
 
 // Returns the duplicates that get a merge.
 fn to_merge(duplicates: [Id], into: Id) -> List<Id> {
-  var group = Set.of(duplicates).into_list()
-  group.retain(duplicate => duplicate != into)
+  claim result == merged_in(duplicates, into)
+
+  var group = List<Id>(), seen = Set<Id>()
+  group.reserve(duplicates.size)
+  seen.reserve(duplicates.size)
+  for i, duplicate in duplicates {
+    invariant group == merged_in(duplicates[..i], into)
+    invariant every id: Id { seen.has(id) == (id != into and duplicates[..i].has(id)) }
+
+    if duplicate != into and seen.add(duplicate) { group.push(duplicate) }
+  }
+
   group
+}
+
+// Makes the merges of a group that has passed every check, so none of them is refused.
+fn Table.merge_each(edit self, group: [Id], into: Id) -> List<MergeId> fails Refusal {
+  spec before = old self
+
+  proved require @knows_group(group, into) and @journal().size() + group.size <= @max_merges()
+  proved require every a: Id {
+    every b: Id { not @would_gather(group, into, a, b) }
+  }
+
+  claim succeeds and @journal() == before.journal().with_merges(group, into)
+  claim if succeeds {
+    result.size == group.size
+      and every i, number in result { u32(number) == before.journal().size() + i + 1 }
+  }
+
+  claim @journal().has_gathered(before.journal(), group, into)
+  claim @has_ids_of(before) and @has_declarations_of(before) and @stored() == before.stored()
+  claim never panics except [slots.stamped, History.count_joined]
+
+  var numbers = List<MergeId>()
+  numbers.reserve(group.size)
+  for i, duplicate in group {
+    invariant @journal() == before.journal().with_merges(group[..i], into)
+    invariant @journal().size() == before.journal().size() + i and numbers.size == i
+    invariant every j, number in numbers { u32(number) == before.journal().size() + j + 1 }
+    invariant @has_ids_of(before) and @has_declarations_of(before) and @stored() == before.stored()
+    invariant @max_size() == before.max_size() and @max_merges() == before.max_merges()
+
+    proof before.journal().gathers(group[..i], into)
+    prove @can_merge(duplicate, into)
+    numbers.push(@merge(duplicate, into))
+  }
+
+  proof before.journal().gathers(group, into)
+  numbers
 }
 
 // Makes every answer what it would be if this merge alone had never been recorded. It takes time

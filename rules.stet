@@ -111,7 +111,38 @@ pub spec fn Table.can_merge(self, duplicate: Id, into: Id) -> Bool {
   }
 }
 
-// Each of these three says that a refusal gives a true reason.
+// The entries of a group that get a merge: each at its first place, and not the one to keep.
+pub spec fn merged_in(duplicates: [Id], into: Id) -> [Id] {
+  decreases duplicates.size
+  claim every id: Id { result.has(id) == (id != into and duplicates.has(id)) }
+
+  last = duplicates.last() else return []
+  earlier = duplicates[..duplicates.size - 1]
+  merged_in(earlier, into) + if last == into or earlier.has(last) { [] } else { [last] }
+}
+
+// Whether a group would join two identifiers that were declared distinct.
+pub spec fn Table.would_gather(self, duplicates: [Id], into: Id, a: Id, b: Id) -> Bool {
+  @is_declared(a, b)
+    and @journal().is_in_group(a, duplicates, into)
+    and @journal().is_in_group(b, duplicates, into)
+}
+
+pub spec fn Table.knows_group(self, duplicates: [Id], into: Id) -> Bool {
+  @knows(into) and every duplicate in duplicates { @knows(duplicate) }
+}
+
+pub spec fn Table.has_numbers_for(self, duplicates: [Id], into: Id) -> Bool {
+  @journal().size() + merged_in(duplicates, into).size <= @max_merges()
+}
+
+pub spec fn Table.can_merge_all(self, duplicates: [Id], into: Id) -> Bool {
+  @knows_group(duplicates, into) and @has_numbers_for(duplicates, into) and every a: Id {
+    every b: Id { not @would_gather(duplicates, into, a, b) }
+  }
+}
+
+// Each of these four says that a refusal gives a true reason.
 pub spec fn Table.refuses_merge(self, duplicate: Id, into: Id, refusal: Refusal) -> Bool {
   match refusal {
     :unknown_id(id) => (id == duplicate or id == into) and not @knows(id)
@@ -119,6 +150,18 @@ pub spec fn Table.refuses_merge(self, duplicate: Id, into: Id, refusal: Refusal)
     :declared_distinct(a, b) => @would_join(duplicate, into, a, b) and every x: Id {
       every y: Id { not @would_join(duplicate, into, x, y) or (a, b) <= (x, y) }
     }
+    else => false
+  }
+}
+
+pub spec fn Table.refuses_group(self, duplicates: [Id], into: Id, refusal: Refusal) -> Bool {
+  match refusal {
+    :unknown_id(id) => not @knows(id)
+      and id == (duplicates.first_where(other => other != into and not @knows(other)) else into)
+    :full => @knows_group(duplicates, into) and not @has_numbers_for(duplicates, into)
+    :declared_distinct(a, b) => @knows_group(duplicates, into)
+      and @has_numbers_for(duplicates, into)
+      and @would_gather(duplicates, into, a, b)
     else => false
   }
 }

@@ -1,6 +1,25 @@
 // Checks a whole group's merges against the declarations, before any of them is made.
 part of distinctions
 
+// Whether this pair was declared, and has both of its identifiers in the group's works.
+pub spec fn Distinctions.divides(
+  self,
+  pair: (u64, u64),
+  duplicates: [u64],
+  into: u64,
+  journal: Journal,
+) -> Bool {
+  @has(pair.0, pair.1)
+    and journal.is_in_group(pair.0, duplicates, into)
+    and journal.is_in_group(pair.1, duplicates, into)
+}
+
+pub spec fn Distinctions.allow(self, duplicates: [u64], into: u64, journal: Journal) -> Bool {
+  every a: u64 {
+    every b: u64 { not @divides((a, b), duplicates, into, journal) }
+  }
+}
+
 // Returns the declaration that would stop the first refused merge, if each duplicate were merged in
 // turn. Like those merges, it only visits the declarations of the side that has fewer.
 pub fn Distinctions.first_conflict(
@@ -9,6 +28,21 @@ pub fn Distinctions.first_conflict(
   into: u64,
   edit works: Works,
 ) -> (u64, u64)? {
+  spec journal = (old works).journal()
+
+  proved require works.is_sound() and @hold_in(journal) and @are_known_to(works)
+  proved require works.knows(into) and every duplicate in duplicates { works.knows(duplicate) }
+  claim works.is_sound() and works.differs_only_in_shortcuts(old works)
+  claim if result is some(pair) {
+    @divides(pair, duplicates, into, journal)
+  } else {
+    @allow(duplicates, into, journal)
+  }
+
+  claim never panics
+
+  proof unfold @hold_in(journal)
+
   // The works that would be joined by now, without those that have no declarations.
   var gathered = Set<u64>(), side_count: i128 = 0
   survivor = works.live_id(into)
@@ -17,7 +51,15 @@ pub fn Distinctions.first_conflict(
     side_count += sides.size
   }
 
-  for duplicate in duplicates {
+  for i, duplicate in duplicates {
+    invariant works.is_sound() and works.differs_only_in_shortcuts(old works)
+    invariant 0 <= side_count <= (i + 1) * (1 << 56)
+    invariant @allow(duplicates[..i], into, journal)
+    invariant every id: u64 {
+      gathered.has(journal.live(id))
+        == (@by_record.has(journal.live(id)) and journal.is_in_group(id, duplicates[..i], into))
+    }
+
     live = works.live_id(duplicate)
     sides = @sides_of(live) else continue
     if gathered.has(live) { continue }
@@ -35,12 +77,24 @@ pub fn Distinctions.first_conflict(
 }
 
 inline fn Distinctions.sides_of(self, live: u64) -> read Set<Side>? {
+  claim identical(result, @by_record.get(live))
+
   if not @may_concern(live) { return none }
   @by_record.get(live)
 }
 
 // Whether any side's other identifier leads to one of these records.
 fn leads_to_any(records: Set<u64>, sides: Set<Side>, edit works: Works) -> Bool {
+  spec journal = (old works).journal()
+
+  proved require works.is_sound() and every side in sides { works.knows(side.other) }
+  claim works.is_sound() and works.differs_only_in_shortcuts(old works)
+  claim result or every side: Side {
+    not sides.has(side) or not records.has(journal.live(side.other))
+  }
+
+  claim never panics
+
   for side in sides {
     if records.has(works.live_id(side.other)) { return true }
   }
@@ -48,10 +102,44 @@ fn leads_to_any(records: Set<u64>, sides: Set<Side>, edit works: Works) -> Bool 
   false
 }
 
+spec fn Distinctions.separates_from(
+  self,
+  pair: (u64, u64),
+  live: u64,
+  records: Set<u64>,
+  journal: Journal,
+) -> Bool {
+  @has(pair.0, pair.1) and journal.live(pair.0) == live and records.has(journal.live(pair.1))
+}
+
 // Returns the lowest declaration that keeps a live record apart from any of these.
 fn Distinctions.between_any(self, live: u64, records: Set<u64>, edit works: Works) -> (u64, u64)? {
+  spec journal = (old works).journal()
+
+  proved require works.is_sound() and @hold_in(journal) and @are_known_to(works)
+  claim works.is_sound() and works.differs_only_in_shortcuts(old works)
+  claim if result is some(pair) { @separates_from(pair, live, records, journal) }
+  claim every x: u64 {
+    every y: u64 {
+      not @separates_from((x, y), live, records, journal)
+        or (result is some(lowest) and lowest <= (x, y))
+    }
+  }
+
+  claim never panics
+
   var lowest: (u64, u64)? = none
   for record in records {
+    invariant works.is_sound() and works.differs_only_in_shortcuts(old works)
+    invariant if lowest is some(found) { @separates_from(found, live, records, journal) }
+    invariant every x: u64 {
+      every y: u64 {
+        not @separates_from((x, y), live, records, journal)
+          or _rest.has(journal.live(y))
+          or (lowest is some(found) and found <= (x, y))
+      }
+    }
+
     pair = @between(live, record, edit works) else continue
     if pair <= (lowest else pair) { lowest = pair }
   }

@@ -56,6 +56,19 @@ pub spec fn Journal.with_merge(self, duplicate: u64, into: u64) -> Journal {
   Journal { merges: @merges + [Logged { duplicate, into, stands: true }] }
 }
 
+// The journal after each duplicate is merged singly, in order.
+pub spec fn Journal.with_merges(self, duplicates: [u64], into: u64) -> Journal {
+  decreases duplicates.size
+
+  last = duplicates.last() else return self
+  @with_merges(duplicates[..duplicates.size - 1], into).with_merge(last, into)
+}
+
+// Whether an identifier shares a record with one of these duplicates, or with `into`.
+pub spec fn Journal.is_in_group(self, id: u64, duplicates: [u64], into: u64) -> Bool {
+  @live(id) == @live(into) or any duplicate in duplicates { @live(id) == @live(duplicate) }
+}
+
 pub spec fn Journal.with_undone(self, duplicate: u64, into: u64) -> Journal {
   Journal { merges: @merges + [Logged { duplicate, into, stands: false }] }
 }

@@ -190,6 +190,24 @@ pub proof fn Journal.appended(self, duplicate: u64, into: u64) {
   }
 }
 
+// The group's works all lead where `into` did, and no other work has changed.
+pub spec fn Journal.has_gathered(self, before: Journal, duplicates: [u64], into: u64) -> Bool {
+  every id: u64 {
+    @live(id) == before.live(if before.is_in_group(id, duplicates, into) { into } else { id })
+  }
+}
+
+// What recording a group's merges does.
+pub proof fn Journal.gathers(self, duplicates: [u64], into: u64) {
+  decreases duplicates.size
+  claim @with_merges(duplicates, into).has_gathered(self, duplicates, into)
+
+  last = duplicates.last() else return
+  earlier = duplicates[..duplicates.size - 1]
+  @gathers(earlier, into)
+  @with_merges(earlier, into).appended(last, into)
+}
+
 // Recording one that's already undone changes no work.
 pub proof fn Journal.appended_undone(self, duplicate: u64, into: u64) {
   spec next = @with_undone(duplicate, into)
