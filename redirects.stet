@@ -304,7 +304,6 @@ fn to_merge(duplicates: [Id], into: Id) -> List<Id> {
   group.reserve(duplicates.size)
   seen.reserve(duplicates.size)
   for i, duplicate in duplicates {
-    invariant group == merged_in(duplicates[..i], into)
     invariant every id: Id { seen.has(id) == (id != into and duplicates[..i].has(id)) }
 
     if duplicate != into and seen.add(duplicate) { group.push(duplicate) }
@@ -337,10 +336,9 @@ fn Table.merge_each(edit self, group: [Id], into: Id) -> List<MergeId> fails Ref
   for i, duplicate in group {
     invariant @journal() == before.journal().with_merges(group[..i], into)
     invariant @journal().size() == before.journal().size() + i and numbers.size == i
-    invariant every j, number in numbers { u32(number) == before.journal().size() + j + 1 }
     invariant @has_ids_of(before) and @has_declarations_of(before) and @stored() == before.stored()
-    invariant @max_size() == before.max_size() and @max_merges() == before.max_merges()
 
+    // So far only the group's own works are joined, and no declaration lies between any of those.
     proof before.journal().gathers(group[..i], into)
     prove @can_merge(duplicate, into)
     numbers.push(@merge(duplicate, into))

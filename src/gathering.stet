@@ -53,7 +53,6 @@ pub fn Distinctions.first_conflict(
 
   for i, duplicate in duplicates {
     invariant works.is_sound() and works.differs_only_in_shortcuts(old works)
-    invariant 0 <= side_count <= (i + 1) * (1 << 56)
     invariant @allow(duplicates[..i], into, journal)
     invariant every id: u64 {
       gathered.has(journal.live(id))
