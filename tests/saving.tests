@@ -206,6 +206,45 @@ test "a missing update is noticed, however little it changed" {
   expect refusal(save, [index.update()]) == (:update(1), :out_of_sequence)
 }
 
+// Adding this identifier leaves a table's fingerprint as it was.
+const traceless: Id = 6238072747940578789
+
+test "an addition that leaves the fingerprint alone can't be left out, repeated or moved" {
+  var index = table_of([1])
+  s = index.save()
+  index.add(traceless)
+  a = index.update()
+  index.add(2)
+  b = index.update()
+  index.merge(traceless, into: 2)
+  c = index.update()
+  expect refusal(s, [b]) == (:update(1), :out_of_sequence)
+  expect refusal(s, [b, c]) == (:update(1), :out_of_sequence)
+  expect refusal(s, [b, a]) == (:update(1), :out_of_sequence)
+  expect refusal(s, [a, a]) == (:update(2), :out_of_sequence)
+  expect Table.open(s, [a, b, c]).peek(traceless) == 2
+}
+
+test "a declaration or a merge that leaves the fingerprint alone can't be left out" {
+  is_declaring = each(true, false)
+  other: Id = if is_declaring { 16615945980102658620 } else { 18192437453328564145 }
+  var index = table_of([1, other])
+  save = index.save()
+  if is_declaring { index.declare_distinct(1, other) } else { index.merge(1, into: other) }
+  _ = index.update()
+  index.add(2)
+  expect refusal(save, [index.update()]) == (:update(1), :out_of_sequence)
+}
+
+test "an update with no changes can be left out or repeated" {
+  var index = table_of([1])
+  s = index.save()
+  a = index.update()
+  index.add(2)
+  b = index.update()
+  expect Table.open(s, [b]).size() == 2 and Table.open(s, [a, a, b]).size() == 2
+}
+
 test "an update follows any pieces that hold what it starts from" {
   (s, a, b) = sample()
   var opened = Table.open(s, [a])
@@ -290,6 +329,34 @@ test "the format's first version opens" {
   expect opened.resolve_all([0, 1, 2, 3]) == [u64.max_value(), 1, 2, none]
   expect opened.merge(2, into: 0) fails :declared_distinct(2, u64.max_value())
   expect opened.merge(1, into: 0) == 4
+}
+
+// The release that wrote version 1 gave these: a save of 1 and 2, and an update that merges them.
+const stored_save: List<Text> = [
+  "5244495253415645010000000000000000000000",
+  "0200000000000000000000000000000000000000000000000000000000000000",
+  "01000000000000000200000000000000",
+  "2c8b298af142a870",
+]
+
+const stored_update: List<Text> = [
+  "524449525550445401000000f5f4743f88181d73",
+  "0000000000000000010000000000000000000000000000000000000000000000",
+  "01000000000000000200000000000000",
+  "13c0382a8542e278",
+]
+
+test "new updates follow pieces of the first version, and one that's missing is noticed" {
+  (s, stored) = (bytes_of(stored_save), bytes_of(stored_update))
+  var index = Table.open(s, [stored])
+  expect index.peek(1) == 2
+  index.add(traceless)
+  a = index.update()
+  index.undo(1)
+  b = index.update()
+  opened = Table.open(s, [stored, a, b])
+  expect opened.size() == 3 and opened.peek(1) == 1
+  expect refusal(s, [stored, b]) == (:update(2), :out_of_sequence)
 }
 
 test "a forged save that no table could hold is damaged, and is named before a later fault" {
