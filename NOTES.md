@@ -14,9 +14,10 @@
 7. A reference usually takes one or two lookups, however long its chain of merges is. It never follows more than one link, even for a caller who can only read, and follows none in a table that's just been opened.
 8. An opened table answers every call, now and after any further changes, as the original would have, apart from where its next update starts.
 9. Whatever bytes are opened, we get a refusal or a table that keeps all our rules. They never crash the program, or take memory out of proportion to their length.
-10. A table's own save and updates, whole and in order, always open, on any machine and in every later release.
+10. A table's own save and updates, whole and in order, always open and give the same answers, on any machine and in every later release.
 11. After a group is merged, each of its identifiers leads to the record that the one to keep led to before, and no other work has changed.
 12. After a group is merged, the table holds just what its merges would have given if made singly.
+13. If one table's pieces open, and the updates are of version 2, the table holds just what the original did at the last of them, whichever were left out, repeated or moved.
 
 ## Other rules
 - Identifiers are 64-bit numbers that the index chooses, never an outsider.

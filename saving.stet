@@ -32,6 +32,7 @@ OpenRefusal is Shown {
 type Unsaved {
   stored: ProofOnly<Listed>,
   start: u64,
+  start_count: u64,
   merge_count: Size,
   added: List<Id> = [],
   undone: Set<Number> = Set(),
@@ -53,7 +54,7 @@ pub fn Table.save(edit self) -> List<u8> {
   }
 
   changes.sort()
-  @start_update(changes.end(0), proof_only(changes.listed()))
+  @start_update(changes.end(0), changes.count_after(0), proof_only(changes.listed()))
   encoding.encode(:save, changes)
 }
 
@@ -70,19 +71,28 @@ pub fn Table.update(edit self) -> List<u8> fails Refusal {
   claim terminates
   claim never panics
 
-  Unsaved { stored, start, merge_count, added, undone, declared } =
+  Unsaved { stored, start, start_count, merge_count, added, undone, declared } =
     @unsaved.take() else fail :never_saved
   merges = @works.history.merges_after(merge_count)
-  var changes = Changes { start, added, merges, undone: undone.into_list(), declared }
+  var changes = Changes { start, start_count, added, merges, undone: undone.into_list(), declared }
   changes.sort()
-  @start_update(changes.end(merge_count), proof_only(stored.then(changes.listed())))
+  @start_update(
+    changes.end(merge_count),
+    changes.count_after(start_count),
+    proof_only(stored.then(changes.listed())),
+  )
   encoding.encode(:update, changes)
 }
 
-fn Table.start_update(edit self, fingerprint: u64, stored: ProofOnly<Listed>) {
+fn Table.start_update(edit self, fingerprint: u64, count: u64, stored: ProofOnly<Listed>) {
   proved require @holds(stored)
 
-  @unsaved = Unsaved { stored, start: fingerprint, merge_count: @works.history.size() }
+  @unsaved = Unsaved {
+    stored,
+    start: fingerprint,
+    start_count: count,
+    merge_count: @works.history.size(),
+  }
 }
 
 // Makes a table from a save and its updates, in order. It holds what the original did at the last
@@ -136,7 +146,7 @@ internal fn open_with_limits(save: [u8], updates: [List<u8>], limits: Limits) ->
 
   if unread is some(fault) { fail refusal_at(sequence.pieces.size, fault) }
   index.works.shorten_all()
-  index.start_update(sequence.fingerprint, proof_only(joined(sequence.pieces)))
+  index.start_update(sequence.fingerprint, sequence.count, proof_only(joined(sequence.pieces)))
   index
 }
 

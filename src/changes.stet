@@ -7,6 +7,8 @@ pub type Pair = (u64, u64)
 
 pub data Changes {
   start: u64 = 0,  // The fingerprint of what the table held before them.
+  // How many changes it held. A save doesn't say, and nor does an update of the first version.
+  start_count: u64? = none,
   added: List<u64> = [],
   merges: List<Pair> = [],  // Each one's `duplicate` and `into`, oldest first.
   undone: List<Number> = [],
@@ -55,7 +57,7 @@ fn is_increasing<T: Ordered>(items: [T]) -> Bool {
 }
 
 pub fn Changes.sort(edit self) {
-  claim @start == old @start and @merges == old @merges
+  claim @start == old @start and @start_count == old @start_count and @merges == old @merges
   claim every id: u64 { @added.has(id) == (old @added).has(id) }
   claim every number: Number { @undone.has(number) == (old @undone).has(number) }
   claim every pair: Pair { @declared.has(pair) == (old @declared).has(pair) }
@@ -63,6 +65,13 @@ pub fn Changes.sort(edit self) {
   numbers.sort_u64s(edit @added)
   numbers.sort_u32s(edit @undone)
   @declared.sort()
+}
+
+// Returns how many changes a table holds after these. Every change raises that count, so it tells
+// apart any two points in one table's history, which a fingerprint can't. The format takes it
+// modulo 2^64, which is more than a table has room for.
+pub fn Changes.count_after(self, earlier: u64) -> u64 {
+  earlier +% u64(@added.size + @merges.size + @undone.size + @declared.size)
 }
 
 // Returns the fingerprint of what a table holds after these changes, given how many merges it had

@@ -4,15 +4,13 @@ part proofs/encoding
 import crc
 import ./changes { Changes, Listed, Pair }
 
-pub table Kind | signature: Str | wrong_kind: Fault {
-  save         | "RDIRSAVE"     | :not_a_save
-  update       | "RDIRUPDT"     | :not_an_update
+pub table Kind | signature: Str | wrong_kind: Fault | latest_version: u32 {
+  save         | "RDIRSAVE"     | :not_a_save       | 1
+  update       | "RDIRUPDT"     | :not_an_update    | 2
 }
 
 // What's wrong with a save or an update.
 pub type Fault = not_a_save | not_an_update | later_version | damaged | out_of_sequence
-
-const version = 1
 
 // Where each part of the header is. The signature is at 0.
 const version_at = 8
@@ -20,18 +18,22 @@ const start_at = 12
 const counts_at = 20
 const header_size = 52
 
+// Version 2 only adds the start's count, which goes between the lists and the checksum.
+const start_count_size = 8
 const checksum_size = 8
 
-fn size_for(added: Size, merges: Size, undone: Size, declared: Size) -> Int {
-  header_size + 8 * added + 16 * merges + 4 * undone + 16 * declared + checksum_size
+fn size_for(version: u32, added: Size, merges: Size, undone: Size, declared: Size) -> Int {
+  lists = 8 * added + 16 * merges + 4 * undone + 16 * declared
+  header_size + lists + (if version == 1 { 0 } else { start_count_size }) + checksum_size
 }
 
 pub fn encode(kind: Kind, changes: Changes) -> List<u8> {
   claim listed_in(result) == changes.listed()
 
-  Changes { start, added, merges, undone, declared } = changes
+  Changes { start, start_count, added, merges, undone, declared } = changes
+  version: u32 = if start_count is none { 1 } else { 2 }
   var out = List<u8>()
-  out.reserve_exact(size_for(added.size, merges.size, undone.size, declared.size))
+  out.reserve_exact(size_for(version, added.size, merges.size, undone.size, declared.size))
   out.extend(kind.signature)
   out.put_le32(version)
   out.put_le64(start)
@@ -40,6 +42,7 @@ pub fn encode(kind: Kind, changes: Changes) -> List<u8> {
   put_pairs(edit out, merges)
   put_numbers(edit out, undone)
   put_pairs(edit out, declared)
+  if start_count is some(count) { put_word(edit out, count) }
   put_word(edit out, crc.crc64(0, out))
   out
 }
@@ -84,18 +87,19 @@ pub fn decode(kind: Kind, bytes: [u8]) -> Changes fails Fault {
     result.listed() == listed_in(bytes) and result.name_lower_first()
   }
 
-  check_envelope(kind, bytes)
+  version = check_envelope(kind, bytes)
   if bytes.size < header_size { fail :damaged }
   (added, merges) = (count_at(bytes, counts_at), count_at(bytes, counts_at + 8))
   (undone, declared) = (count_at(bytes, counts_at + 16), count_at(bytes, counts_at + 24))
 
   // Nothing is allocated until the counts are known to match the bytes.
-  if bytes.size != size_for(added, merges, undone, declared) { fail :damaged }
+  if bytes.size != size_for(version, added, merges, undone, declared) { fail :damaged }
   merges_at = header_size + 8 * added
   undone_at = merges_at + 16 * merges
   declared_at = undone_at + 4 * undone
   changes = Changes {
     start: bytes.load_le64(start_at),
+    start_count: if version == 1 { none } else { bytes.load_le64(declared_at + 16 * declared) },
     added: List.filled_by(added, i => bytes.load_le64(header_size + 8 * i)),
     merges: List.filled_by(merges, i => pair_at(bytes, merges_at + 16 * i)),
     undone: List.filled_by(undone, i => bytes.load_le32(undone_at + 4 * i)),
@@ -113,16 +117,17 @@ pub fn decode(kind: Kind, bytes: [u8]) -> Changes fails Fault {
   changes
 }
 
-// Every version keeps the signature, the version and the checksum where they are. So damage to one
-// of those isn't mistaken for another kind of file, or for a later version.
-fn check_envelope(kind: Kind, bytes: [u8]) fails Fault {
+// Returns the version. Every one keeps the signature, the version and the checksum where they are,
+// so damage to one of those isn't mistaken for another kind of file, or for a later version.
+fn check_envelope(kind: Kind, bytes: [u8]) -> u32 fails Fault {
   is_signed = kind.signature.bytes.starts_with(bytes.first_items(version_at))
   is_intact = has_checksum(kind, bytes)
   if not is_signed and not is_intact { fail kind.wrong_kind }
   if not is_signed or not is_intact { fail :damaged }
-  found = bytes.load_le32(version_at)
-  if found > version { fail :later_version }
-  if found < version { fail :damaged }
+  version = bytes.load_le32(version_at)
+  if version > kind.latest_version { fail :later_version }
+  if version == 0 { fail :damaged }
+  version
 }
 
 // Whether the checksum would be right if the bytes had this kind's signature.

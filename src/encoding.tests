@@ -9,14 +9,26 @@ const sample = Changes {
 // Gives bytes the checksum that a forger would.
 fn sealed(body: [u8]) -> List<u8> { concat([body, crc.crc64(0, body).le_bytes()]) }
 
-fn sample_body() -> List<u8> {
-  bytes = encode(:save, sample)
+// Every kind of piece that has been written: a save, and an update of each version.
+table Layout   | kind: Kind | start_count: u64? {
+  save         | :save      | none
+  first_update | :update    | none
+  update       | :update    | 9
+}
+
+fn Layout.sample(self) -> List<u8> {
+  encode(@kind, Changes { ..sample, start_count: @start_count })
+}
+
+fn sample_body(layout: Layout) -> List<u8> {
+  bytes = layout.sample()
   copy bytes[..bytes.size - checksum_size]
 }
 
 test "changes read back as they were written" (kind: Kind, drawn: Changes) {
   var changes = Changes {
     ..drawn,
+    start_count: if kind is :save { none } else { drawn.start_count },
     added: Set.of(drawn.added).keys(),
     undone: Set.of(drawn.undone).keys(),
     declared: Set.of(drawn.declared).keys().filter(((a, b)) => a < b),
@@ -33,8 +45,8 @@ test "neither kind is taken for the other, and nor is some other file" {
 }
 
 test "bytes that are cut short, lengthened or altered are damaged" {
-  kind = each(Kind.all)
-  bytes = encode(kind, sample)
+  layout = each(Layout.all)
+  (kind, bytes) = (layout.kind, layout.sample())
   for size in 0..bytes.size { expect decode(kind, bytes[..size]) fails :damaged }
   for byte in u8(0)..=255 { expect decode(kind, concat([bytes, [byte]])) fails :damaged }
   for at in 0..bytes.size {
@@ -47,28 +59,42 @@ test "bytes that are cut short, lengthened or altered are damaged" {
 }
 
 test "a later version is refused as that, whatever follows its number" {
-  var body = sample_body()
-  body.store_le32(version_at, each(2, u32.max_value()))
-  expect decode(:save, sealed(body.first_items(each(start_at, body.size)))) fails :later_version
+  layout = each(Layout.all)
+  var body = sample_body(layout)
+  body.store_le32(version_at, each(if layout is :save { 2 } else { 3 }, u32.max_value()))
+  expect decode(
+    layout.kind,
+    sealed(body.first_items(each(start_at, body.size))),
+  ) fails :later_version
 }
 
 test "there was never a version 0" {
-  var body = sample_body()
+  layout = each(Layout.all)
+  var body = sample_body(layout)
   body.store_le32(version_at, 0)
-  expect decode(:save, sealed(body)) fails :damaged
+  expect decode(layout.kind, sealed(body)) fails :damaged
+}
+
+test "an update that has the other version's layout is damaged" {
+  layout = each(Layout.first_update, :update)
+  var body = sample_body(layout)
+  body.store_le32(version_at, if layout is :update { 1 } else { 2 })
+  expect decode(:update, sealed(body)) fails :damaged
 }
 
 test "a forged count is refused, even one that would wrap around to the right size" {
-  var body = sample_body()
+  layout = each(Layout.all)
+  var body = sample_body(layout)
   at = counts_at + 8 * each(0..4)
   body.store_le64(at, body.load_le64(at) +% each(1, 1 << 40, 1 << 62, 1 << 63, u64.max_value()))
-  expect decode(:save, sealed(body)) fails :damaged
+  expect decode(layout.kind, sealed(body)) fails :damaged
 }
 
 test "a forged checksum doesn't hide a wrong size" {
-  body = sample_body()
-  for size in version_at..body.size { expect decode(:save, sealed(body[..size])) fails :damaged }
-  expect decode(:save, sealed(concat([body, "?"]))) fails :damaged
+  layout = each(Layout.all)
+  (kind, body) = (layout.kind, sample_body(layout))
+  for size in version_at..body.size { expect decode(kind, sealed(body[..size])) fails :damaged }
+  expect decode(kind, sealed(concat([body, "?"]))) fails :damaged
 }
 
 test "a list that's out of order, or has a repeat, is damaged" {

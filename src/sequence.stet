@@ -7,6 +7,7 @@ import ./history { Number }
 pub type Sequence {
   pub readonly pieces: List<Changes> = [],
   pub readonly fingerprint: u64 = 0,        // It's of what the pieces hold together.
+  pub readonly count: u64 = 0,              // How many changes they list.
   pub readonly is_undone: List<Bool> = [],  // It has an item for each of their merges.
 }
   claim every piece in @pieces { piece.name_lower_first() }
@@ -42,7 +43,7 @@ pub fn Sequence.read(edit self, kind: Kind, bytes: [u8]) fails Fault {
   }
 
   piece = encoding.decode(kind, bytes)
-  if piece.start != @fingerprint {
+  if piece.start != @fingerprint or (piece.start_count is some(count) and count != @count) {
     fail if kind is :save { :damaged } else { :out_of_sequence }
   }
 
@@ -63,5 +64,6 @@ pub fn Sequence.read(edit self, kind: Kind, bytes: [u8]) fails Fault {
   }
 
   @fingerprint = piece.end(earlier)
+  @count = piece.count_after(@count)
   @pieces.push(piece)
 }

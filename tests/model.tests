@@ -351,8 +351,8 @@ test "a table's pieces open just if each update follows what it starts from" (se
 }
 
 // Changes that are in order, and otherwise pay no attention to what's allowed.
-fn forged_changes(edit rng: random.Rng, model: Model, start: u64) -> Changes {
-  var changes = Changes { start }
+fn forged_changes(edit rng: random.Rng, model: Model, start: u64, count: u64) -> Changes {
+  var changes = Changes { start, start_count: if rng.chance(0.5) { count } else { none } }
   for _ in 0..rng.below(5) {
     (a, b) = (nth_id(rng.below(8)), nth_id(rng.below(8)))
     match rng.below(8) {
@@ -398,12 +398,12 @@ test "a forged update opens just if a table could hold the result, which keeps t
 ) {
   var rng = random.new(seed), both = with_records(6, tuning), updates = List<List<u8>>()
   save = both.index.save()
-  var start = encoding.decode(:save, save).end(0)
+  var start = fingerprint_of(save), count: u64 = 6
   for _ in 0..30 {
-    changes = forged_changes(edit rng, both.model, start)
+    changes = forged_changes(edit rng, both.model, start, count)
     updates.push(encoding.encode(:update, changes))
     if both.model.after(changes) is some(model) {
-      start = changes.end(both.model.merge_count)
+      (start, count) = (changes.end(both.model.merge_count), changes.count_after(count))
       both = Both { index: redirects.open_with_limits(save, updates, tuning.limits), model }
       both.expect_same_answers()
     } else {

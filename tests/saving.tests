@@ -309,9 +309,20 @@ const first_update: List<Text> = [
   "7281f6052c361cb0",
 ]
 
+// The same update in version 2.
+const counted_update: List<Text> = [
+  "5244495255504454020000003e5deb4378bcb83d",
+  "0100000000000000010000000000000001000000000000000100000000000000",
+  "0000000000000000",
+  "0000000000000000ffffffffffffffff",
+  "0100000001000000000000000200000000000000",
+  "0700000000000000",
+  "46d147dc784aef96",
+]
+
 fn bytes_of(lines: [Text]) -> List<u8> { codec.from_hex(lines.join("")) else panic("it's hex") }
 
-test "the format's first version is written, byte for byte" {
+test "a save and an update are written in the format, byte for byte" {
   var index = table_of([1, 2, u64.max_value()])
   index.merge(1, into: 2)
   index.undo(index.merge(u64.max_value(), into: 1))
@@ -321,11 +332,12 @@ test "the format's first version is written, byte for byte" {
   index.merge(0, into: u64.max_value())
   index.undo(1)
   index.declare_distinct(1, 2)
-  expect index.update() == bytes_of(first_update)
+  expect index.update() == bytes_of(counted_update)
 }
 
-test "the format's first version opens" {
-  var opened = Table.open(bytes_of(first_save), [bytes_of(first_update)])
+test "every version of the format opens" {
+  update = each(bytes_of(first_update), bytes_of(counted_update))
+  var opened = Table.open(bytes_of(first_save), [update])
   expect opened.resolve_all([0, 1, 2, 3]) == [u64.max_value(), 1, 2, none]
   expect opened.merge(2, into: 0) fails :declared_distinct(2, u64.max_value())
   expect opened.merge(1, into: 0) == 4
@@ -357,6 +369,12 @@ test "new updates follow pieces of the first version, and one that's missing is 
   opened = Table.open(s, [stored, a, b])
   expect opened.size() == 3 and opened.peek(1) == 1
   expect refusal(s, [stored, b]) == (:update(2), :out_of_sequence)
+}
+
+test "an update of the first version is out of sequence by its fingerprint" {
+  (s, stored) = (bytes_of(stored_save), bytes_of(stored_update))
+  expect refusal(s, [stored, stored]) == (:update(2), :out_of_sequence)
+  expect refusal(bytes_of(first_save), [stored]) == (:update(1), :out_of_sequence)
 }
 
 test "a forged save that no table could hold is damaged, and is named before a later fault" {
