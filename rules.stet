@@ -197,6 +197,40 @@ pub spec fn listed_by(save: [u8], updates: [List<u8>]) -> Listed {
   listed_by(save, updates[..updates.size - 1]).then(listed_in(last))
 }
 
+// The update says that it comes after as many changes as these.
+pub spec fn starts_after(update: [u8], earlier: Listed) -> Bool {
+  encoding.start_count_in(update) is not none and encoding.may_follow(update, earlier)
+}
+
+// Each update that says how many changes come before it has that many in the pieces before it.
+pub spec fn are_in_sequence(save: [u8], updates: [List<u8>]) -> Bool {
+  every i, update in updates { encoding.may_follow(update, listed_by(save, updates[..i])) }
+}
+
+// A table gave these updates after the save, and `given` is any choice of them in any order, whose
+// last is `updates[last]`. If that opens, it lists just what the table had given by then.
+pub proof fn no_update_is_missed(save: [u8], updates: [List<u8>], given: [List<u8>], last: Int) {
+  require every i, update in updates { starts_after(update, listed_by(save, updates[..i])) }
+  require listed_by(save, updates).size() < 1 << 64
+  require every update in given { updates.has(update) }
+  require 0 <= last < updates.size and given.size > 0 and given[given.size - 1] == updates[last]
+  require are_in_sequence(save, given)
+  decreases given.size
+  claim listed_by(save, given) == listed_by(save, updates[..last + 1])
+
+  spec earlier = given[..given.size - 1]
+  if earlier.size == 0 {
+    same_count_lists_the_same(save, updates, 0, last)
+  } else {
+    spec previous = updates.find(earlier[earlier.size - 1]) else 0
+    prove every i in 0..earlier.size { earlier[..i] == given[..i] }
+    no_update_is_missed(save, updates, earlier, previous)
+    same_count_lists_the_same(save, updates, previous + 1, last)
+  }
+
+  prove listed_by(save, earlier) == listed_by(save, updates[..last])
+}
+
 // The table has just these identifiers, merges and declarations, with just these merges undone.
 pub spec fn Table.holds(self, listed: Listed) -> Bool {
   (every id: Id { listed.added.has(id) == @knows(id) })

@@ -67,6 +67,7 @@ pub fn Table.update(edit self) -> List<u8> fails Refusal {
     @holds(earlier.then(listed_in(result))) and @stored() == earlier.then(listed_in(result))
   }
 
+  claim if succeeds and (old self).stored() is some(earlier) { starts_after(result, earlier) }
   claim @is_as(old self)
   claim terminates
   claim never panics
@@ -85,7 +86,7 @@ pub fn Table.update(edit self) -> List<u8> fails Refusal {
 }
 
 fn Table.start_update(edit self, fingerprint: u64, count: u64, stored: ProofOnly<Listed>) {
-  proved require @holds(stored)
+  proved require @holds(stored) and count == stored.count()
 
   @unsaved = Unsaved {
     stored,
@@ -102,6 +103,7 @@ pub fn Table.open(save: [u8], updates: [List<u8>] = []) -> Table fails OpenRefus
     result.holds(listed_by(save, updates)) and result.stored() == listed_by(save, updates)
   }
 
+  claim if succeeds { are_in_sequence(save, updates) }
   claim if succeeds {
     every id: Id { result.works.is_short(id) }
   }
@@ -122,6 +124,7 @@ internal fn open_with_limits(save: [u8], updates: [List<u8>], limits: Limits) ->
     result.holds(listed_by(save, updates)) and result.stored() == listed_by(save, updates)
   }
 
+  claim if succeeds { are_in_sequence(save, updates) }
   claim if succeeds {
     every id: Id { result.works.is_short(id) }
   }
@@ -154,10 +157,14 @@ internal fn open_with_limits(save: [u8], updates: [List<u8>], limits: Limits) ->
 fn read_pieces(edit sequence: Sequence, save: [u8], updates: [List<u8>]) -> Fault? {
   proved require sequence.pieces.is_empty()
   claim if result is none { joined(sequence.pieces) == listed_by(save, updates) }
+  claim if result is none { are_in_sequence(save, updates) }
 
   sequence.read(:save, save) catch fault { return fault }
   for i, update in updates {
     invariant joined(sequence.pieces) == listed_by(save, updates[..i])
+    invariant every j in 0..i {
+      encoding.may_follow(updates[j], listed_by(save, updates[..j]))
+    }
 
     sequence.read(:update, update) catch fault { return fault }
   }

@@ -31,6 +31,11 @@ pub spec fn Changes.name_lower_first(self) -> Bool {
   every pair in @declared { pair.0 < pair.1 }
 }
 
+pub spec fn Listed.size(self) -> Int { @added.size + @merges.size + @undone.size + @declared.size }
+
+// The size as the format gives it.
+pub spec fn Listed.count(self) -> Int { @size() % (1 << 64) }
+
 pub spec fn Listed.then(self, later: Listed) -> Listed {
   Listed {
     added: @added + later.added,
@@ -58,6 +63,7 @@ fn is_increasing<T: Ordered>(items: [T]) -> Bool {
 
 pub fn Changes.sort(edit self) {
   claim @start == old @start and @start_count == old @start_count and @merges == old @merges
+  claim @listed().size() == (old self).listed().size()
   claim every id: u64 { @added.has(id) == (old @added).has(id) }
   claim every number: Number { @undone.has(number) == (old @undone).has(number) }
   claim every pair: Pair { @declared.has(pair) == (old @declared).has(pair) }
@@ -71,6 +77,8 @@ pub fn Changes.sort(edit self) {
 // apart any two points in one table's history, which a fingerprint can't. The format takes it
 // modulo 2^64, which is more than a table has room for.
 pub fn Changes.count_after(self, earlier: u64) -> u64 {
+  claim result == (earlier + @listed().size()) % (1 << 64)
+
   earlier +% u64(@added.size + @merges.size + @undone.size + @declared.size)
 }
 

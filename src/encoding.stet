@@ -29,6 +29,7 @@ fn size_for(version: u32, added: Size, merges: Size, undone: Size, declared: Siz
 
 pub fn encode(kind: Kind, changes: Changes) -> List<u8> {
   claim listed_in(result) == changes.listed()
+  claim start_count_in(result) == changes.start_count
 
   Changes { start, start_count, added, merges, undone, declared } = changes
   version: u32 = if start_count is none { 1 } else { 2 }
@@ -86,6 +87,8 @@ pub fn decode(kind: Kind, bytes: [u8]) -> Changes fails Fault {
   claim if succeeds {
     result.listed() == listed_in(bytes) and result.name_lower_first()
   }
+
+  claim if succeeds { result.start_count == start_count_in(bytes) }
 
   version = check_envelope(kind, bytes)
   if bytes.size < header_size { fail :damaged }

@@ -11,6 +11,7 @@ pub type Sequence {
   pub readonly is_undone: List<Bool> = [],  // It has an item for each of their merges.
 }
   claim every piece in @pieces { piece.name_lower_first() }
+  claim @count == joined(@pieces).count()
   claim @is_undone.size == joined(@pieces).merges.size
   claim every number: Number {
     joined(@pieces).undone.has(number)
@@ -38,6 +39,7 @@ pub fn Sequence.new() -> Sequence { Sequence {} }
 // Reads the next piece. If that's refused, nothing changes.
 pub fn Sequence.read(edit self, kind: Kind, bytes: [u8]) fails Fault {
   claim if fails { identical(self, old self) }
+  claim if succeeds { encoding.may_follow(bytes, joined(old @pieces)) }
   claim if succeeds {
     joined(@pieces) == joined(old @pieces).then(encoding.listed_in(bytes))
   }

@@ -34,6 +34,18 @@ pub spec fn listed_in(bytes: [u8]) -> Listed {
   }
 }
 
+pub spec fn start_count_in(bytes: [u8]) -> u64? {
+  opaque
+
+  at = bytes.size - checksum_size - start_count_size
+  if number_in(bytes, version_at) == 1 { none } else { word_in(bytes, at) }
+}
+
+// If the piece says how many changes come before it, that's how many are listed here.
+pub spec fn may_follow(bytes: [u8], earlier: Listed) -> Bool {
+  if start_count_in(bytes) is some(count) { count == earlier.count() } else { true }
+}
+
 // Appending has left every number that was there as it was.
 spec fn extends(bytes: [u8], before: [u8]) -> Bool {
   (every at in 0..before.size - 7 { word_in(bytes, at) == word_in(before, at) })
