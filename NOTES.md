@@ -18,6 +18,7 @@
 11. After a group is merged, each of its identifiers leads to the record that the one to keep led to before, and no other work has changed.
 12. After a group is merged, the table holds just what its merges would have given if made singly.
 13. If one table's pieces open, and the updates are of version 2, the table holds just what the original did at the last of them, whichever were left out, repeated or moved.
+14. If an update is taken just before a save, later updates follow both the old pieces and that save.
 
 ## Other rules
 - Identifiers are 64-bit numbers that the index chooses, never an outsider.

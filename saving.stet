@@ -41,6 +41,9 @@ type Unsaved {
 
 // Returns the whole table as bytes. Two tables that have the same identifiers, declarations and
 // merges, with the same ones undone, give the same bytes. The next update starts from here.
+//
+// That's so even for a backup. If later updates have to follow the old pieces too, take an update
+// just before the save, and store it with them.
 pub fn Table.save(edit self) -> List<u8> {
   claim @holds(listed_in(result)) and @stored() == listed_in(result) and @is_as(old self)
   claim terminates

@@ -252,6 +252,30 @@ test "an update follows any pieces that hold what it starts from" {
   expect answers(Table.open(opened.save(), [empty, empty, b])) == [1, 2, 1, 2]
 }
 
+test "after an update and then a backup, later updates follow both the old pieces and the backup" {
+  var index = table_of([1])
+  s = index.save()
+  index.add(2)
+  a = index.update()
+  backup = index.save()
+  index.add(3)
+  b = index.update()
+  var first = Table.open(s, [a, b]), second = Table.open(backup, [b])
+  expect first.size() == 3 and second.size() == 3 and first.save() == second.save()
+  expect refusal(s, [b]) == (:update(1), :out_of_sequence)
+}
+
+test "changes that only a backup holds are missed by the old pieces" {
+  var index = table_of([1])
+  s = index.save()
+  index.add(2)
+  backup = index.save()
+  index.add(3)
+  update = index.update()
+  expect refusal(s, [update]) == (:update(1), :out_of_sequence)
+  expect Table.open(backup, [update]).size() == 3
+}
+
 test "a save and an update can't stand in for each other" {
   (s, a, _) = sample()
   expect refusal(a, []) == (:save, :not_a_save)
