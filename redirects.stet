@@ -19,7 +19,9 @@ pub type Id = u64
 // A number of identifiers. A table holds about 2.8 billion at most.
 pub type Capacity = slots.Capacity
 
-// Merges are numbered from 1 in the order that they're recorded. A number is never used again.
+// Merges are numbered from 1 in the order that they're recorded. A number is never used again,
+// unless the table is opened from pieces that lack its merge. So store a piece that holds a merge
+// before you hand out its number.
 pub type MergeId = distinct u32
 
 // A merge, with its identifiers as the curator named them.

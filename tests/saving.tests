@@ -68,6 +68,14 @@ test "undone merges stay undone, numbering carries on, and declarations still ho
   expect opened.merge(3, into: 2) fails :declared_distinct(1, 2)
 }
 
+test "a merge's number is given again if no piece that's opened holds the merge" {
+  var index = table_of([1, 2, 3, 4])
+  save = index.save()
+  expect index.merge(1, into: 2) == 1
+  var without = Table.open(save), whole = Table.open(save, [index.update()])
+  expect without.merge(3, into: 4) == 1 and whole.merge(3, into: 4) == 2
+}
+
 test "the extreme identifiers are kept, and so is a merge that joined nothing new" {
   var index = table_of([0, 5, 18446744073709551615])
   index.merge(0, into: 5)
