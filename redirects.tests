@@ -175,6 +175,21 @@ test "a refused merge doesn't come back when what stopped it is undone" {
   expect index.answers() == [1, 2, 3]
 }
 
+test "a repeated refusal follows the declarations and undos in between" {
+  var index = records(4)
+  index.merge(1, into: 2)
+  index.merge(3, into: 4)
+  index.declare_distinct(2, 4)
+  expect index.merge(2, into: 4) fails :declared_distinct(2, 4)
+  index.declare_distinct(1, 3)
+  expect index.merge(2, into: 4) fails :declared_distinct(1, 3)
+  index.undo(1)
+  expect index.merge(2, into: 4) fails :declared_distinct(2, 4)
+  expect index.merge(1, into: 4) fails :declared_distinct(1, 3)
+  index.undo(2)
+  expect index.merge(1, into: 4) == 3
+}
+
 test "one record can't be declared distinct from itself, or from an unknown one" {
   var index = records(2)
   index.merge(1, into: 2)
