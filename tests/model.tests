@@ -252,6 +252,29 @@ test "a group is refused or merged just as the plain version's single merges are
   }
 }
 
+// Proposes every merge that the plain version refuses, so that each is asked for again and again.
+fn Both.propose_refused(edit self) {
+  answers = @model.answers()
+  for (a, b) in Set.of(@model.declared.map(((a, b)) => (answers[a], answers[b]))) {
+    expected = @model.perform(:merge(a, b)) catch e { :refused(e) }
+    expect (perform(edit @index, :merge(a, b)) catch e { :refused(e) }) == expected
+  }
+}
+
+type FewIds = Int where 3 <= it <= 9
+
+test "a merge is refused just as the plain version's is, whatever was refused before" (
+  seed: u64,
+  id_count: FewIds,
+  tuning: Tuning,
+) {
+  var rng = random.new(seed), both = with_records(id_count, tuning)
+  for _ in 0..60 {
+    both.step(random_step(edit rng, both.model, id_count))
+    if rng.chance(0.7) { both.propose_refused() }
+  }
+}
+
 // The plain version is never saved, so it's what each opened table has to go on agreeing with.
 test "a history gives the same answers, however often it's saved, updated and opened" (
   seed: u64,
