@@ -19,6 +19,7 @@
 12. After a group is merged, the table holds just what its merges would have given if made singly.
 13. If one table's pieces open, and the updates are of version 2, the table holds just what the original did at the last of them, whichever were left out, repeated or moved.
 14. If an update is taken just before a save, later updates follow both the old pieces and that save.
+15. A merge is refused just when it would join distinct records, names an unknown identifier or has no number left, whatever was refused before.
 
 ## Other rules
 - Identifiers are 64-bit numbers that the index chooses, never an outsider.
@@ -30,6 +31,7 @@
 - Two identifiers that share a record can't be declared distinct until what joins them is undone.
 - Declarations are permanent. Each stays with the two identifiers that it named, and not with the records that they led to then.
 - If several declarations stop a merge, the refusal names the lowest pair, with the duplicate's side first.
+- While neither of two works changes, refusing to join them again is quick, however many declarations they have.
 - A group gets one ordinary merge for each duplicate, in the list's order, even for one that already leads to the same record. A repeat counts at its first place, and the identifier to keep is skipped, though its aliases and its record aren't.
 - A group is refused for its first unknown duplicate, or else an unknown identifier to keep, even if the list is empty. Next comes a lack of merge numbers, and then a declaration.
 - If declarations stop a group, the refusal names the pair that its first refused merge would have named, had they been made singly.

@@ -176,7 +176,8 @@ test "a refused merge doesn't come back when what stopped it is undone" {
 }
 
 test "a repeated refusal follows the declarations and undos in between" {
-  var index = records(4)
+  var index = with_limits(0, each(Limits {}, Limits { few_declarations: 0 }))
+  for id in u64(1)..=4 { index.add(id) }
   index.merge(1, into: 2)
   index.merge(3, into: 4)
   index.declare_distinct(2, 4)

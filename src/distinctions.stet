@@ -2,8 +2,10 @@
 //
 // A declaration is filed twice, under the live record of each of its identifiers. So checking a
 // merge never visits a work's aliases, and costs almost nothing if either work has no declarations.
+// If both have many, what stops their merge is remembered until one of them changes.
 part gathering, proofs/distinctions
 
+import ./conflicts { Conflict, Conflicts }
 import ./filter { Filter }
 import ./journal { Journal }
 import ./works { Works }
@@ -15,6 +17,7 @@ type Side { own: u64, other: u64 }
 pub type Distinctions {
   by_record: Map<u64, Set<Side>>,
   filter: Filter,
+  conflicts: Conflicts,
   declared: ProofOnly<SpecSet<Side>>,
 }
   claim every record: u64 { not @by_record.has(record) or @filter.has(record) }
@@ -44,7 +47,12 @@ pub fn Distinctions.new() -> Distinctions {
     every b: u64 { not result.has(a, b) }
   }
 
-  Distinctions { by_record: Map(), filter: Filter(0), declared: proof_only(SpecSet()) }
+  Distinctions {
+    by_record: Map(),
+    filter: Filter(0),
+    conflicts: Conflicts(),
+    declared: proof_only(SpecSet()),
+  }
 }
 
 // Returns false if the two had already been declared distinct.
@@ -61,8 +69,13 @@ pub fn Distinctions.declare(edit self, a: u64, b: u64, edit works: Works) -> Boo
 
   claim result == not (old self).has(a, b)
 
-  is_new = @file(works.live_id(a), Side { own: a, other: b })
-  @file(works.live_id(b), Side { own: b, other: a })
+  (first, second) = (works.live_id(a), works.live_id(b))
+  is_new = @file(first, Side { own: a, other: b })
+  @file(second, Side { own: b, other: a })
+  if @conflicts.get(first, second) is some(known) {
+    @conflicts.remember(first, second, known.lowest(Conflict.of(a, b)))
+  }
+
   @declared =
     proof_only(@declared.with_key(Side { own: a, other: b }).with_key(Side { own: b, other: a }))
   is_new
@@ -140,7 +153,7 @@ inline fn Distinctions.may_concern(self, live: u64) -> Bool { @filter.may_have(l
 pub inline fn Distinctions.prefetch(self, live: u64) { @filter.prefetch(live) }
 
 // Gets ready for a merge of two live records, by giving the retired one's declarations to the
-// survivor. If one keeps the two apart, it changes nothing and returns that.
+// survivor. If one keeps the two apart, it moves none and returns that.
 pub inline fn Distinctions.prepare_merge(
   edit self,
   retired: u64,
@@ -184,7 +197,7 @@ pub spec fn Distinctions.is_lowest_between(
 
 // Returns a declaration that keeps two live records apart, with the identifier of `a`'s work first.
 // Of several it returns the lowest, so that the answer doesn't depend on how they were filed.
-fn Distinctions.between(self, a: u64, b: u64, edit works: Works) -> (u64, u64)? {
+fn Distinctions.between(edit self, a: u64, b: u64, edit works: Works) -> (u64, u64)? {
   spec journal = (old works).journal()
 
   proved require works.is_sound() and @hold_in(journal) and @are_known_to(works)
@@ -200,42 +213,46 @@ fn Distinctions.between(self, a: u64, b: u64, edit works: Works) -> (u64, u64)? 
   if not @may_concern(b) { return none }
   of_a = try @by_record.get(a)
   of_b = try @by_record.get(b)
-  if of_a.size <= of_b.size {
-    lowest_to(b, of_a, false, edit works)
+  are_many = min(of_a.size, of_b.size) > works.limits.few_declarations
+  if are_many and @conflicts.get(a, b) is some(known) { return known.forward }
+  conflict = if of_a.size <= of_b.size {
+    try lowest_to(b, of_a, edit works)
   } else {
-    lowest_to(a, of_b, true, edit works)
+    (try lowest_to(a, of_b, edit works)).reversed()
   }
+
+  if are_many { @conflicts.remember(a, b, conflict) }
+  conflict.forward
 }
 
-fn Side.pair(self, is_flipped: Bool) -> (u64, u64) {
-  if is_flipped { (@other, @own) } else { (@own, @other) }
-}
-
-// Returns the lowest pair among the sides whose other identifier leads to this record.
-fn lowest_to(live: u64, sides: Set<Side>, is_flipped: Bool, edit works: Works) -> (u64, u64)? {
+// Returns the lowest pairs among the sides whose other identifier leads to this record.
+fn lowest_to(live: u64, sides: Set<Side>, edit works: Works) -> Conflict? {
   spec journal = (old works).journal()
 
   proved require works.is_sound() and every side in sides { works.knows(side.other) }
   claim works.is_sound() and works.differs_only_in_shortcuts(old works)
-  claim if result is some(found) {
-    any side: Side {
-      sides.has(side) and journal.live(side.other) == live and found == side.pair(is_flipped)
-    }
+  claim if result is some(Conflict { forward, backward }) {
+    sides.has(Side { own: forward.0, other: forward.1 })
+      and journal.live(forward.1) == live
+      and sides.has(Side { own: backward.1, other: backward.0 })
+      and journal.live(backward.0) == live
   }
 
   claim every side: Side {
     not sides.has(side)
       or journal.live(side.other) != live
-      or (result is some(found) and found <= side.pair(is_flipped))
+      or (result is some(found)
+        and found.forward <= (side.own, side.other)
+        and found.backward <= (side.other, side.own))
   }
 
   claim never panics
 
-  var lowest: (u64, u64)? = none
+  var lowest: Conflict? = none
   for side in sides {
     if works.live_id(side.other) != live { continue }
-    pair = side.pair(is_flipped)
-    if pair <= (lowest else pair) { lowest = pair }
+    conflict = Conflict.of(side.own, side.other)
+    lowest = conflict.lowest(lowest else conflict)
   }
 
   lowest
@@ -246,6 +263,8 @@ fn Distinctions.join(edit self, retired: u64, survivor: u64) {
   claim @has_joined(old self, retired, survivor)
 
   var moved = @by_record.swap_remove(retired) else return
+  @conflicts.forget(retired)
+  @conflicts.forget(survivor)
   @note(survivor)
   edit kept = @by_record.get_or_insert(survivor, Set())
   if moved.size > kept.size { swap(edit moved, edit kept) }
@@ -265,6 +284,7 @@ pub fn Distinctions.refile_all(
   claim works.is_sound() and works.differs_only_in_shortcuts(old works)
   claim @has_pairs_of(old self) and @hold_in(journal)
 
+  for record in records { @conflicts.forget(record) }
   for i, record in records {
     invariant every under: u64 {
       every side: Side {

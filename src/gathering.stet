@@ -23,7 +23,7 @@ pub spec fn Distinctions.allow(self, duplicates: [u64], into: u64, journal: Jour
 // Returns the declaration that would stop the first refused merge, if each duplicate were merged in
 // turn. Like those merges, it only visits the declarations of the side that has fewer.
 pub fn Distinctions.first_conflict(
-  self,
+  edit self,
   duplicates: [u64],
   into: u64,
   edit works: Works,
@@ -44,11 +44,12 @@ pub fn Distinctions.first_conflict(
   proof unfold @hold_in(journal)
 
   // The works that would be joined by now, without those that have no declarations.
-  var gathered = Set<u64>(), side_count: i128 = 0
+  var gathered = Set<u64>(), side_count: i128 = 0, most_sides: Size = 0
   survivor = works.live_id(into)
   if @sides_of(survivor) is some(sides) {
     gathered.add(survivor)
     side_count += sides.size
+    most_sides = sides.size
   }
 
   for i, duplicate in duplicates {
@@ -64,12 +65,21 @@ pub fn Distinctions.first_conflict(
     if gathered.has(live) { continue }
 
     // If this work has fewer declarations, a look at those usually shows that it's free to join.
-    if sides.size > side_count or leads_to_any(gathered, sides, edit works) {
+    // If it has many, the work with the most isn't counted, as their conflict may be remembered.
+    count = sides.size
+    others = if count > works.limits.few_declarations {
+      side_count - most_sides
+    } else {
+      side_count
+    }
+
+    if count > others or leads_to_any(gathered, sides, edit works) {
       if @between_any(live, gathered, edit works) is some(conflict) { return conflict }
     }
 
     gathered.add(live)
-    side_count += sides.size
+    side_count += count
+    most_sides = max(most_sides, count)
   }
 
   none
@@ -112,7 +122,12 @@ spec fn Distinctions.separates_from(
 }
 
 // Returns the lowest declaration that keeps a live record apart from any of these.
-fn Distinctions.between_any(self, live: u64, records: Set<u64>, edit works: Works) -> (u64, u64)? {
+fn Distinctions.between_any(
+  edit self,
+  live: u64,
+  records: Set<u64>,
+  edit works: Works,
+) -> (u64, u64)? {
   spec journal = (old works).journal()
 
   proved require works.is_sound() and @hold_in(journal) and @are_known_to(works)

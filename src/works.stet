@@ -23,6 +23,8 @@ pub data Limits {
   // These two count merges, and change no answer.
   small_work: Int where 0 <= it < 100 = 15,
   restamped_at_once: Size = 4096,
+  // A conflict is only remembered if both works have more than this. It changes no answer.
+  few_declarations: Size = 128,
   // The table is full once it has this many.
   identifiers: Capacity = slots.max_capacity,
   merges: Number = u32.max_value(),

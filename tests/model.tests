@@ -144,12 +144,13 @@ fn nth_id(n: Int) -> Id {
   if n % 5 == 3 { Id(Int.max_value() - n / 5) } else { Id(n) << 56 }
 }
 
-// With the lower limits, small histories have stamps, and stamps that expire.
+// With the lower limits, small histories have stamps, stamps that expire, and refusals that
+// are remembered.
 table Tuning | limits: Limits {
   shipped    | Limits {}
-  restamping | Limits { small_work: 2 }
-  mixed      | Limits { small_work: 1, restamped_at_once: 2 }
-  expiring   | Limits { small_work: 0, restamped_at_once: 0 }
+  restamping | Limits { small_work: 2, few_declarations: 0 }
+  mixed      | Limits { small_work: 1, restamped_at_once: 2, few_declarations: 1 }
+  expiring   | Limits { small_work: 0, restamped_at_once: 0, few_declarations: 0 }
 }
 
 fn with_records(count: Int, tuning: Tuning) -> Both {

@@ -1,0 +1,44 @@
+// Remembers which declaration keeps two works apart, so that refusing to join them again needs no
+// search. Each entry stands for at least one declaration, so there are never more than those.
+
+type Pair = (u64, u64)
+
+// The lowest declaration between two works depends on whose identifier is put first.
+pub data Conflict { forward: Pair, backward: Pair }
+
+pub fn Conflict.of(a: u64, b: u64) -> Conflict { Conflict { forward: (a, b), backward: (b, a) } }
+pub fn Conflict.reversed(self) -> Conflict { Conflict { forward: @backward, backward: @forward } }
+
+pub inline fn Conflict.lowest(self, other: Conflict) -> Conflict {
+  Conflict { forward: lower(@forward, other.forward), backward: lower(@backward, other.backward) }
+}
+
+inline fn lower(a: Pair, b: Pair) -> Pair {
+  if a <= b { a } else { b }
+}
+
+// A conflict is filed under both live records, so that either can forget it.
+pub type Conflicts { by_record: Map<u64, Map<u64, Conflict>> }
+
+pub fn Conflicts.new() -> Conflicts { Conflicts { by_record: Map() } }
+
+// Most tables have no conflicts, so this and `forget` test for that before they hash anything.
+pub inline fn Conflicts.get(self, a: u64, b: u64) -> Conflict? {
+  if @by_record.is_empty() { return none }
+  of_a = try @by_record.get(a)
+  try of_a.get(b)
+}
+
+pub fn Conflicts.remember(edit self, a: u64, b: u64, conflict: Conflict) {
+  @by_record.get_or_insert(a, Map()).put(b, conflict)
+  @by_record.get_or_insert(b, Map()).put(a, conflict.reversed())
+}
+
+// Call this whenever a work gains or loses an identifier that has a declaration.
+pub inline fn Conflicts.forget(edit self, record: u64) {
+  if @by_record.is_empty() { return }
+  others = @by_record.swap_remove(record) else return
+  for other, _ in others {
+    if edit @by_record.get(other) is some(conflicts) { conflicts.swap_remove(record) }
+  }
+}
