@@ -19,8 +19,17 @@ inline fn lower(a: Pair, b: Pair) -> Pair {
 
 // A conflict is filed under both live records, so that either can forget it.
 pub type Conflicts { by_record: Map<u64, Map<u64, Conflict>> }
+  claim every a: u64 {
+    every b: u64 { (@get(a, b) is none) == (@get(b, a) is none) }
+  }
 
-pub fn Conflicts.new() -> Conflicts { Conflicts { by_record: Map() } }
+pub fn Conflicts.new() -> Conflicts {
+  claim every a: u64 {
+    every b: u64 { result.get(a, b) is none }
+  }
+
+  Conflicts { by_record: Map() }
+}
 
 // Most tables have no conflicts, so this and `forget` test for that before they hash anything.
 pub inline fn Conflicts.get(self, a: u64, b: u64) -> Conflict? {
@@ -30,15 +39,40 @@ pub inline fn Conflicts.get(self, a: u64, b: u64) -> Conflict? {
 }
 
 pub fn Conflicts.remember(edit self, a: u64, b: u64, conflict: Conflict) {
+  proved require a != b
+  claim @get(a, b) == conflict and @get(b, a) == conflict.reversed()
+  claim every x: u64 {
+    every y: u64 {
+      (x, y) == (a, b) or (x, y) == (b, a) or @get(x, y) == (old self).get(x, y)
+    }
+  }
+
   @by_record.get_or_insert(a, Map()).put(b, conflict)
   @by_record.get_or_insert(b, Map()).put(a, conflict.reversed())
 }
 
 // Call this whenever a work gains or loses an identifier that has a declaration.
 pub inline fn Conflicts.forget(edit self, record: u64) {
+  claim every a: u64 {
+    every b: u64 {
+      @get(a, b) == if a == record or b == record { none } else { (old self).get(a, b) }
+    }
+  }
+
   if @by_record.is_empty() { return }
   others = @by_record.swap_remove(record) else return
   for other, _ in others {
+    invariant every a: u64 {
+      every b: u64 {
+        @get(a, b)
+          == if a == record or (b == record and not _rest.has(a)) {
+            none
+          } else {
+            (old self).get(a, b)
+          }
+      }
+    }
+
     if edit @by_record.get(other) is some(conflicts) { conflicts.swap_remove(record) }
   }
 }

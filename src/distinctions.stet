@@ -117,6 +117,7 @@ pub fn Distinctions.pairs(self, journal: ProofOnly<Journal>) -> List<(u64, u64)>
 
 fn Distinctions.file(edit self, live: u64, side: Side) -> ignorable Bool {
   claim @has_pairs_of(old self) and result == not (old self).is_filed(live, side)
+  claim identical(@conflicts, old @conflicts)
   claim every record: u64 {
     every other: Side {
       @is_filed(record, other)
@@ -132,6 +133,7 @@ fn Distinctions.file(edit self, live: u64, side: Side) -> ignorable Bool {
 // that have been retired.
 fn Distinctions.note(edit self, live: u64) {
   claim identical(@by_record, old @by_record) and @has_pairs_of(old self) and @filter.has(live)
+  claim identical(@conflicts, old @conflicts)
 
   if @filter.is_full() {
     var filter = Filter(2 * @by_record.size + 1)
@@ -165,11 +167,7 @@ pub inline fn Distinctions.prepare_merge(
   proved require works.is_sound() and @hold_in(journal) and @are_known_to(works)
   claim works.is_sound() and works.differs_only_in_shortcuts(old works) and @has_pairs_of(old self)
   claim @is_lowest_between(result, retired, survivor, journal)
-  claim if result is none {
-    @has_joined(old self, retired, survivor)
-  } else {
-    identical(self, old self)
-  }
+  claim if result is none { @has_joined(old self, retired, survivor) } else { @hold_in(journal) }
 
   if retired == survivor or not @may_concern(retired) {
     proof unfold @hold_in(journal)
@@ -202,6 +200,8 @@ fn Distinctions.between(edit self, a: u64, b: u64, edit works: Works) -> (u64, u
 
   proved require works.is_sound() and @hold_in(journal) and @are_known_to(works)
   claim works.is_sound() and works.differs_only_in_shortcuts(old works)
+  claim @differs_only_in_conflicts(old self) and @hold_in(journal)
+  claim result is not none or identical(self, old self)
   claim @is_lowest_between(result, a, b, journal)
   claim never panics
 
@@ -260,6 +260,7 @@ fn lowest_to(live: u64, sides: Set<Side>, edit works: Works) -> Conflict? {
 
 // Only the smaller set is copied, or a long chain of merges would take quadratic time.
 fn Distinctions.join(edit self, retired: u64, survivor: u64) {
+  proved require retired != survivor
   claim @has_joined(old self, retired, survivor)
 
   var moved = @by_record.swap_remove(retired) else return
@@ -284,7 +285,21 @@ pub fn Distinctions.refile_all(
   claim works.is_sound() and works.differs_only_in_shortcuts(old works)
   claim @has_pairs_of(old self) and @hold_in(journal)
 
-  for record in records { @conflicts.forget(record) }
+  for i, record in records {
+    invariant every a: u64 {
+      every b: u64 {
+        @conflicts.get(a, b)
+          == if records[..i].has(a) or records[..i].has(b) {
+            none
+          } else {
+            (old @conflicts).get(a, b)
+          }
+      }
+    }
+
+    @conflicts.forget(record)
+  }
+
   for i, record in records {
     invariant every under: u64 {
       every side: Side {
@@ -308,7 +323,7 @@ fn Distinctions.refile(edit self, record: u64, edit works: Works) {
 
   proved require works.is_sound()
   claim works.is_sound() and works.differs_only_in_shortcuts(old works) and @has_pairs_of(old self)
-  claim @has_refiled(old self, record, journal, SpecSet())
+  claim @has_refiled(old self, record, journal, SpecSet()) and identical(@conflicts, old @conflicts)
 
   if not @may_concern(record) { return }
   sides = @by_record.swap_remove(record) else return

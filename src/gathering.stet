@@ -33,6 +33,7 @@ pub fn Distinctions.first_conflict(
   proved require works.is_sound() and @hold_in(journal) and @are_known_to(works)
   proved require works.knows(into) and every duplicate in duplicates { works.knows(duplicate) }
   claim works.is_sound() and works.differs_only_in_shortcuts(old works)
+  claim @differs_only_in_conflicts(old self) and @hold_in(journal)
   claim if result is some(pair) {
     @divides(pair, duplicates, into, journal)
   } else {
@@ -54,6 +55,7 @@ pub fn Distinctions.first_conflict(
 
   for i, duplicate in duplicates {
     invariant works.is_sound() and works.differs_only_in_shortcuts(old works)
+    invariant @differs_only_in_conflicts(old self) and @hold_in(journal)
     invariant @allow(duplicates[..i], into, journal)
     invariant every id: u64 {
       gathered.has(journal.live(id))
@@ -132,6 +134,7 @@ fn Distinctions.between_any(
 
   proved require works.is_sound() and @hold_in(journal) and @are_known_to(works)
   claim works.is_sound() and works.differs_only_in_shortcuts(old works)
+  claim @differs_only_in_conflicts(old self) and @hold_in(journal)
   claim if result is some(pair) { @separates_from(pair, live, records, journal) }
   claim every x: u64 {
     every y: u64 {
@@ -145,6 +148,7 @@ fn Distinctions.between_any(
   var lowest: (u64, u64)? = none
   for record in records {
     invariant works.is_sound() and works.differs_only_in_shortcuts(old works)
+    invariant @differs_only_in_conflicts(old self) and @hold_in(journal)
     invariant if lowest is some(found) { @separates_from(found, live, records, journal) }
     invariant every x: u64 {
       every y: u64 {

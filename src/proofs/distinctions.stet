@@ -2,6 +2,7 @@
 part of distinctions
 
 // Each declaration is filed where it should be, and its two identifiers are in different works.
+// No conflict that's remembered is stale.
 pub spec fn Distinctions.hold_in(self, journal: Journal) -> Bool {
   opaque
 
@@ -14,6 +15,20 @@ pub spec fn Distinctions.hold_in(self, journal: Journal) -> Bool {
       not @declared.has(side)
         or (@has(side.other, side.own) and journal.live(side.own) != journal.live(side.other))
     }
+    and every a: u64 {
+      every b: u64 {
+        if @conflicts.get(a, b) is some(known) {
+          @is_lowest_between(known.forward, a, b, journal)
+            and @is_lowest_between(known.backward, b, a, journal)
+        } else {
+          true
+        }
+      }
+    }
+}
+
+spec fn Distinctions.differs_only_in_conflicts(self, other: Distinctions) -> Bool {
+  identical(self, Distinctions { ..other, conflicts: @conflicts })
 }
 
 pub spec fn Distinctions.are_known_to(self, works: Works) -> Bool {
@@ -35,16 +50,29 @@ pub spec fn Distinctions.has_joined(
   retired: u64,
   survivor: u64,
 ) -> Bool {
-  @has_pairs_of(before) and every record: u64 {
-    every side: Side {
-      @is_filed(record, side)
-        == if record == survivor {
-          before.is_filed(record, side) or before.is_filed(retired, side)
-        } else {
-          record != retired and before.is_filed(record, side)
-        }
+  @has_pairs_of(before)
+    and (every a: u64 {
+      every b: u64 {
+        @conflicts.get(a, b)
+          == if retired != survivor
+              and before.by_record.has(retired)
+              and (a == retired or a == survivor or b == retired or b == survivor) {
+                none
+              } else {
+                before.conflicts.get(a, b)
+              }
+      }
+    })
+    and every record: u64 {
+      every side: Side {
+        @is_filed(record, side)
+          == if record == survivor {
+            before.is_filed(record, side) or before.is_filed(retired, side)
+          } else {
+            record != retired and before.is_filed(record, side)
+          }
+      }
     }
-  }
 }
 
 pub proof fn Distinctions.merged(
