@@ -1,8 +1,7 @@
 # Notes
 
 ## Open questions
-- **What happens to a group that would join distinct records, or that the table has too few merge numbers for?** The ticket doesn't say. It's taken that the whole group is refused and nothing is recorded, as rules 3 and 5 require of a refusal. That includes two duplicates that are only distinct from each other. The alternative is to make the merges that are allowed and report the rest, which a caller's own loop can still do.
-- **If a group lists the identifier to keep, and that's unknown, is it an unknown duplicate?** It's taken that it isn't, since that entry is skipped. So the group 7, 9 into 7 is refused for 9 if both are unknown. The alternative is to name 7.
+- **Should a group be quick to refuse again if it has a third work with many declarations?** The rule for repeated refusals speaks of two works. It's taken to cover a group's two conflicting works, while any others are checked each time, as their single merges would be. The alternative is to remember which works may be joined too, whose memory wouldn't be bounded by the declarations.
 
 ## Rules that must always hold
 1. Every identifier that we've ever published leads to exactly one live record.
@@ -29,10 +28,12 @@
 - A merge that joins nothing new is kept, and holds the two together if what joined them is undone.
 - A refused merge isn't recorded, so it doesn't take effect if what stopped it is later undone.
 - Two identifiers that share a record can't be declared distinct until what joins them is undone.
-- Declarations are permanent. Each stays with the two identifiers that it named, and not with the records that they led to then.
+- A declaration stays with the two identifiers that it named, and not with the records that they led to then.
 - If several declarations stop a merge, the refusal names the lowest pair, with the duplicate's side first.
 - While neither of two works changes, refusing to join them again is quick, however many declarations they have.
 - A group gets one ordinary merge for each duplicate, in the list's order, even for one that already leads to the same record. A repeat counts at its first place, and the identifier to keep is skipped, though its aliases and its record aren't.
+- A group that would join distinct records, even two of its duplicates, or that the table has too few merge numbers for, is refused whole.
+- A group's entry for the identifier to keep is skipped even if it's unknown. So the group 7, 9 into 7 is refused for 9 if both are unknown.
 - A group is refused for its first unknown duplicate, or else an unknown identifier to keep, even if the list is empty. Next comes a lack of merge numbers, and then a declaration.
 - If declarations stop a group, the refusal names the pair that its first refused merge would have named, had they been made singly.
 - Merging a group takes no more than a few times as long as its single merges would.

@@ -409,7 +409,7 @@ pub fn Table.undo_all(edit self, merges: [MergeId]) fails Refusal {
 }
 
 // Declares that two identifiers are different works, so that no merge can ever join them. The
-// declaration stays with these two identifiers, whatever is later merged or undone.
+// declaration is permanent, and stays with these two identifiers whatever is merged or undone.
 //
 // It's refused if they already lead to the same record. Undo the mistaken merge first.
 pub fn Table.declare_distinct(edit self, a: Id, b: Id) fails Refusal {
