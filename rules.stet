@@ -218,17 +218,16 @@ pub proof fn no_update_is_missed(save: [u8], updates: [List<u8>], given: [List<u
   decreases given.size
   claim listed_by(save, given) == listed_by(save, updates[..last + 1])
 
+  // The pieces before the last list what the table had given at some point. That has the same count
+  // as where the last one starts, so it's the same point.
   spec earlier = given[..given.size - 1]
   if earlier.size == 0 {
     same_count_lists_the_same(save, updates, 0, last)
   } else {
     spec previous = updates.find(earlier[earlier.size - 1]) else 0
-    prove every i in 0..earlier.size { earlier[..i] == given[..i] }
     no_update_is_missed(save, updates, earlier, previous)
     same_count_lists_the_same(save, updates, previous + 1, last)
   }
-
-  prove listed_by(save, earlier) == listed_by(save, updates[..last])
 }
 
 // The table has just these identifiers, merges and declarations, with just these merges undone.

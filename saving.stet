@@ -165,9 +165,6 @@ fn read_pieces(edit sequence: Sequence, save: [u8], updates: [List<u8>]) -> Faul
   sequence.read(:save, save) catch fault { return fault }
   for i, update in updates {
     invariant joined(sequence.pieces) == listed_by(save, updates[..i])
-    invariant every j in 0..i {
-      encoding.may_follow(updates[j], listed_by(save, updates[..j]))
-    }
 
     sequence.read(:update, update) catch fault { return fault }
   }

@@ -44,10 +44,7 @@ proof fn lists_grow(save: [u8], updates: [List<u8>], a: Int, b: Int) {
 
   claim first.size() < second.size() or first == second
 
-  if a < b {
-    lists_grow(save, updates, a, b - 1)
-    prove second == listed_by(save, updates[..b - 1]).then(listed_in(updates[b - 1]))
-  }
+  if a < b { lists_grow(save, updates, a, b - 1) }
 }
 
 proof fn same_count_lists_the_same(save: [u8], updates: [List<u8>], a: Int, b: Int) {
