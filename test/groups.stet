@@ -1,30 +1,18 @@
 // Times `merge_all` against the single merges that it stands for, and prints how long each takes.
 import redirects { Id, MergeId, Table }
+import ./helpers { check, ids_from, table_of }
 
 const size: Id = 100_000
 
 data Group { duplicates: List<Id>, into: Id }
 
-fn check(holds: Bool, what: Literal) {
-  if not holds { panic(what) }
-}
-
-fn ids(first: Id, count: Id) -> List<Id> { List.filled_by(Int(count), n => first + Id(n)) }
-
-// A table whose records are 0 to `last`.
-fn records(last: Id) -> Table {
-  var index = Table()
-  for id in 0..=last { index.add(id) }
-  index
-}
-
 fn largest_group() {
-  var index = records(size)
+  var index = table_of(ids_from(0, size + 1))
   start = Clock.monotonic()
-  numbers = index.merge_all(ids(1, size), into: 0)
+  numbers = index.merge_all(ids_from(1, size), into: 0)
   check(Clock.monotonic() - start < 500ms, "too slow")
-  check(numbers == ids(1, size).map(id => MergeId(u32(id))), "wrong numbers")
-  check(index.aliases(0) == ids(1, size), "wrong aliases")
+  check(numbers == ids_from(1, size).map(id => MergeId(u32(id))), "wrong numbers")
+  check(index.aliases(0) == ids_from(1, size), "wrong aliases")
   index.undo_all(numbers)
   for id in 0..=size { check(index.peek(id) == id, "a merge wasn't undone") }
 }
@@ -64,7 +52,7 @@ fn compare(name: Str, index: Table, groups: [Group]) {
 fn runs(count: Id) -> List<Group> {
   List.filled_by(Int(size / count), n => {
     into = Id(n) * (count + 1)
-    Group { duplicates: ids(into + 1, count), into }
+    Group { duplicates: ids_from(into + 1, count), into }
   })
 }
 
@@ -72,7 +60,7 @@ fn main() {
   largest_group()
 
   outsider = 2 * size
-  var index = records(outsider)
+  var index = table_of(ids_from(0, outsider + 1))
   for count in [1, 8, size] { compare("groups of {count}", index, runs(count)) }
 
   for id in 0..outsider { index.declare_distinct(id, outsider) }
@@ -81,8 +69,8 @@ fn main() {
   }
 
   // A work's declarations pile up, and would take quadratic time if each call visited them all.
-  compare("many declarations on the one to keep", index, ids(1, size)
+  compare("many declarations on the one to keep", index, ids_from(1, size)
     .map(id => Group { duplicates: [id], into: 0 }))
-  compare("many declarations on a duplicate", index, ids(1, size)
+  compare("many declarations on a duplicate", index, ids_from(1, size)
     .map(id => Group { duplicates: [id - 1], into: id }))
 }

@@ -2,12 +2,7 @@
 // takes a fraction of a second, and would take minutes if every refusal visited them all.
 import random
 import redirects { Id, Refusal, Table }
-
-fn check(holds: Bool, what: Literal) {
-  if not holds { panic(what) }
-}
-
-fn ids(first: Id, count: Id) -> List<Id> { List.filled_by(Int(count), n => first + Id(n)) }
+import ./helpers { check, ids_from, table_of }
 
 fn refusal(edit index: Table, duplicate: Id, into: Id) -> Refusal? {
   _ = index.merge(duplicate, into) catch e { return e }
@@ -17,9 +12,8 @@ fn refusal(edit index: Table, duplicate: Id, into: Id) -> Refusal? {
 // A matching run proposes each pair that was rejected, in both directions.
 fn rejected_pairs() {
   size: Id = 100_000
-  var index = Table()
-  for id in 1..=2 * size { index.add(id) }
-  for first in [1, size + 1] { index.merge_all(ids(first, size), into: first) }
+  var index = table_of(ids_from(1, 2 * size))
+  for first in [1, size + 1] { index.merge_all(ids_from(first, size), into: first) }
   for id in 1..=size { index.declare_distinct(id, size + id) }
 
   start = Clock.monotonic()
@@ -60,7 +54,7 @@ fn Run.load(edit self) {
   for id in 0..=rival { @index.add(id) }
   @index.declare_distinct(bystander, rival)
   for a in 0..work_count {
-    @index.merge_all(ids(a * work_size, work_size), into: a * work_size)
+    @index.merge_all(ids_from(a * work_size, work_size), into: a * work_size)
     for _ in 0..work_size { @index.declare_distinct(@member(a), @outsider()) }
     for b in 0..a {
       for _ in 0..(if @rng.chance(0.5) { 1 } else { work_size }) { @declare_between(a, b) }

@@ -1,10 +1,7 @@
 // Saves and opens tables at the sizes that have to be fast, and prints how long that takes.
 import random
 import redirects { Id, MergeId, Table }
-
-fn check(holds: Bool, what: Literal) {
-  if not holds { panic(what) }
-}
+import ./helpers { check, ids_from, table_of }
 
 fn time<T, E>(name: Str, work: fn() -> T fails E) -> (T, Duration) fails E {
   start = Clock.monotonic()
@@ -16,8 +13,7 @@ fn time<T, E>(name: Str, work: fn() -> T fails E) -> (T, Duration) fails E {
 
 // Half of a work's merges are undone singly, oldest first, with an update after each.
 fn single_undos(is_declaring: Bool) {
-  var index = Table(), updates = List<List<u8>>()
-  for id in Id(0)..=10_000 { index.add(id) }
+  var index = table_of(ids_from(0, 10_001)), updates = List<List<u8>>()
   for id in Id(1)..=10_000 { index.merge(id, into: 0) }
   save = index.save()
   (_, undoing) = time("5,000 single undos", () => {

@@ -2,22 +2,13 @@
 // would take far longer if a call had become quadratic.
 import random
 import redirects { Id, MergeId, Table }
+import ./helpers { check, ids_from, table_of }
 
 const size: Id = 1_000_000
 
-fn check(holds: Bool, what: Literal) {
-  if not holds { panic(what) }
-}
-
-fn records(count: Id) -> Table {
-  var index = Table()
-  for id in 0..count { index.add(id) }
-  index
-}
-
 // It peeks first, while no lookup has shortened anything.
 fn check_answers(edit index: Table, expected: fn(Id) -> Id) {
-  ids = List.filled_by(Int(size), n => Id(n))
+  ids = ids_from(0, size)
   for id in ids {
     check(index.peek(id) == expected(id), "a wrong answer for a reader")
   }
@@ -27,14 +18,14 @@ fn check_answers(edit index: Table, expected: fn(Id) -> Id) {
 
 // The oldest identifier is cited after every merge, so its shortcut is always one step behind.
 fn long_chain() {
-  var index = records(size), merges = List<MergeId>()
+  var index = table_of(ids_from(0, size)), merges = List<MergeId>()
   for id in 1..size {
     merges.push(index.merge(id - 1, into: id))
     check(index.resolve(0) == id, "the chain's start was left behind")
   }
 
   check_answers(edit index, _ => size - 1)
-  check(index.aliases(0) == List.filled_by(Int(size) - 1, n => Id(n)), "wrong aliases")
+  check(index.aliases(0) == ids_from(0, size - 1), "wrong aliases")
   middle = size / 2
   index.undo(merges[Int(middle)])
   check_answers(edit index, id => if id <= middle { middle } else { size - 1 })
@@ -44,7 +35,7 @@ fn long_chain() {
 
 // A matching job takes every record for the same work, and half of its merges are mistakes.
 fn bad_batch() {
-  var index = records(size), mistakes = List<MergeId>(), others = List<MergeId>()
+  var index = table_of(ids_from(0, size)), mistakes = List<MergeId>(), others = List<MergeId>()
   for id in 1..size {
     merge = index.merge(id, into: 0)
     if id % 2 == 1 { mistakes.push(merge) } else { others.push(merge) }
@@ -58,7 +49,7 @@ fn bad_batch() {
 
 // Every record of a chain is distinct from one outsider, so the declarations pile up as it grows.
 fn many_declarations() {
-  var index = records(size + 1)
+  var index = table_of(ids_from(0, size + 1))
   for id in 0..size { index.declare_distinct(id, size) }
   for id in 1..size { index.merge(id - 1, into: id) }
   _ = index.merge(size - 1, into: size) catch refusal {
@@ -71,7 +62,7 @@ fn many_declarations() {
 
 // Two huge works are mistaken for each other again and again.
 fn repeated_mistake() {
-  var index = records(size)
+  var index = table_of(ids_from(0, size))
   for id in 2..size { index.merge(id, into: id % 2) }
   for _ in 0..500 { index.undo(index.merge(2, into: 3)) }
   check_answers(edit index, id => id % 2)
@@ -93,7 +84,7 @@ fn root(edit parents: [Id], start: Id) -> Id {
 
 // The plain version makes the merges that are in force from the start, and knows nothing of undos.
 fn plain_answers(in_force: [Made]) -> List<Id> {
-  var parents = List.filled_by(Int(size), n => Id(n))
+  var parents = ids_from(0, size)
   for made in in_force {
     retired = root(edit parents, made.duplicate)
     survivor = root(edit parents, made.into)
@@ -105,7 +96,7 @@ fn plain_answers(in_force: [Made]) -> List<Id> {
 
 // Merges that mostly name near neighbors make works of every size, up to tens of thousands.
 fn random_history() {
-  var rng = random.new(1), index = records(size), in_force = List<Made>()
+  var rng = random.new(1), index = table_of(ids_from(0, size)), in_force = List<Made>()
   for _ in 0..8 {
     for _ in 0..200_000 {
       duplicate = Id(rng.below(Int(size)))
