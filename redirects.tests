@@ -1,3 +1,7 @@
+// Adds, merges, undoes, declares and looks up, in small cases that can be followed by hand.
+import ./test/helpers { ids_from, table_of }
+import ./tests/helpers/tables { resolved }
+
 test "an empty table knows no identifier" { expect not Table().has(each(0, 1, u64.max_value())) }
 
 test "an identifier is added once, even the smallest or the largest" {
@@ -19,116 +23,102 @@ test "it knows exactly the identifiers that were added" (capacity: u8, ids: List
   expect index.has(other) == known.has(other)
 }
 
-// A table whose records are 1 to `count`.
-fn records(count: u64) -> Table {
-  var index = Table()
-  for id in 1..=count { index.add(id) }
-  index
-}
-
-// What each identifier of a table from `records` resolves to.
-fn Table.answers(edit self) -> List<Id?> {
-  var answers = List<Id?>()
-  for id in 1..=Id(@size()) { answers.push(@resolve(id)) }
-  answers
-}
-
 test "a chain of merges leads to its last record" {
-  var index = records(4)
+  var index = table_of([1, 2, 3, 4])
   index.merge(1, into: 2)
   index.merge(2, into: 3)
   expect index.peek(1) == 3
-  expect index.answers() == [3, 3, 3, 4]
+  expect resolved(edit index) == [3, 3, 3, 4]
   expect index.resolve(5) is none and index.peek(5) is none
 }
 
 test "a merge that names aliases joins their whole records" {
-  var index = records(4)
+  var index = table_of([1, 2, 3, 4])
   index.merge(1, into: 2)
   index.merge(3, into: 4)
   index.merge(1, into: 3)
-  expect index.answers() == [4, 4, 4, 4]
+  expect resolved(edit index) == [4, 4, 4, 4]
 }
 
 test "merging a record into itself or its own alias makes no loop" {
-  var index = records(2)
+  var index = table_of([1, 2])
   index.merge(1, into: 2)
   index.merge(2, into: each(1, 2))
-  expect index.answers() == [2, 2]
+  expect resolved(edit index) == [2, 2]
 }
 
 test "adding an alias again doesn't revive it" {
-  var index = records(2)
+  var index = table_of([1, 2])
   index.merge(1, into: 2)
   expect not index.add(1)
   expect index.resolve(1) == 2
 }
 
 test "a merge that names an unknown identifier is refused" {
-  var index = records(1)
+  var index = table_of([1])
   expect index.merge(1, into: 9) fails :unknown_id(9)
   expect index.merge(8, into: 1) fails :unknown_id(8)
-  expect index.answers() == [1]
+  expect resolved(edit index) == [1]
 }
 
 test "undoing the middle of a shortened chain splits it there" {
-  var index = records(4)
+  var index = table_of([1, 2, 3, 4])
   index.merge(1, into: 2)
   mistake = index.merge(2, into: 3)
   index.merge(3, into: 4)
-  expect index.answers() == [4, 4, 4, 4]
+  expect resolved(edit index) == [4, 4, 4, 4]
   index.undo(mistake)
-  expect index.answers() == [2, 2, 4, 4]
+  expect resolved(edit index) == [2, 2, 4, 4]
 }
 
 test "a record that was merged into an alias goes back with that alias" {
-  var index = records(3)
+  var index = table_of([1, 2, 3])
   mistake = index.merge(1, into: 2)
   index.merge(3, into: 1)
   index.undo(mistake)
-  expect index.answers() == [1, 2, 1]
+  expect resolved(edit index) == [1, 2, 1]
 }
 
 test "a record that was only merged away through a mistaken alias is live again" {
-  var index = records(3)
+  var index = table_of([1, 2, 3])
   mistake = index.merge(1, into: 2)
   index.merge(1, into: 3)
-  expect index.answers() == [3, 3, 3]
+  expect resolved(edit index) == [3, 3, 3]
   index.undo(mistake)
-  expect index.answers() == [3, 2, 3]
+  expect resolved(edit index) == [3, 2, 3]
 }
 
 test "a merge that changed nothing takes effect once an earlier one is undone" {
-  var index = records(2)
+  var index = table_of([1, 2])
   backward = index.merge(1, into: 2)
   index.merge(2, into: 1)
   index.undo(backward)
-  expect index.answers() == [1, 1]
+  expect resolved(edit index) == [1, 1]
 }
 
 test "an expired shortcut stays expired when its target is merged into the old alias" {
-  var index = records(4)
+  var index = table_of([1, 2, 3, 4])
   index.merge(1, into: 2)
   mistake = index.merge(2, into: 3)
   expect index.resolve(1) == 3
   index.undo(mistake)
   index.undo(index.merge(3, into: 1))
   index.merge(3, into: 4)
-  expect index.answers() == [2, 2, 4, 4]
+  expect resolved(edit index) == [2, 2, 4, 4]
 }
 
 test "a merge is undone only once, even if it's been made again" {
-  var index = records(2)
+  var index = table_of([1, 2])
   first = index.merge(1, into: 2)
   index.undo(first)
   index.merge(1, into: 2)
   expect index.undo(first) fails :already_undone(1)
   expect index.undo(each(0, 3)) fails :unknown_merge(_)
-  expect index.answers() == [2, 2]
+  expect resolved(edit index) == [2, 2]
 }
 
 test "any of a work's identifiers lists all of its aliases" {
-  var index = records(5)
+  var index = table_of([1, 2, 3, 4, 5])
   index.merge(4, into: 1)
   index.merge(1, into: 2)
   index.merge(3, into: 4)
@@ -137,7 +127,7 @@ test "any of a work's identifiers lists all of its aliases" {
 }
 
 test "a work's merges are listed as the curator named them" {
-  var index = records(4)
+  var index = table_of([1, 2, 3, 4])
   index.merge(1, into: 2)
   index.undo(index.merge(4, into: 2))
   index.merge(3, into: 1)
@@ -147,18 +137,18 @@ test "a work's merges are listed as the curator named them" {
 }
 
 test "distinct records can't be merged, in either direction or through other records" {
-  var index = records(4)
+  var index = table_of([1, 2, 3, 4])
   index.declare_distinct(1, 2)
   index.merge(1, into: 3)
   index.merge(4, into: 2)
   (first, second) = (Id(each(1, 3)), Id(each(2, 4)))
   expect index.merge(first, into: second) fails :declared_distinct(1, 2)
   expect index.merge(second, into: first) fails :declared_distinct(2, 1)
-  expect index.answers() == [3, 2, 3, 2]
+  expect resolved(edit index) == [3, 2, 3, 2]
 }
 
 test "a declaration leaves with its identifier when a merge is undone" {
-  var index = records(3)
+  var index = table_of([1, 2, 3])
   mistake = index.merge(1, into: 2)
   index.declare_distinct(1, 3)
   index.undo(mistake)
@@ -167,17 +157,17 @@ test "a declaration leaves with its identifier when a merge is undone" {
 }
 
 test "a refused merge doesn't come back when what stopped it is undone" {
-  var index = records(3)
+  var index = table_of([1, 2, 3])
   index.declare_distinct(1, 3)
   mistake = index.merge(1, into: 2)
   expect index.merge(2, into: 3) fails :declared_distinct(1, 3)
   index.undo(mistake)
-  expect index.answers() == [1, 2, 3]
+  expect resolved(edit index) == [1, 2, 3]
 }
 
 test "a repeated refusal follows the declarations and undos in between" {
-  var index = with_limits(0, each(Limits {}, Limits { few_declarations: 0 }))
-  for id in u64(1)..=4 { index.add(id) }
+  var index =
+    table_of([1, 2, 3, 4], with_limits(0, each(Limits {}, Limits { few_declarations: 0 })))
   index.merge(1, into: 2)
   index.merge(3, into: 4)
   index.declare_distinct(2, 4)
@@ -192,14 +182,14 @@ test "a repeated refusal follows the declarations and undos in between" {
 }
 
 test "one record can't be declared distinct from itself, or from an unknown one" {
-  var index = records(2)
+  var index = table_of([1, 2])
   index.merge(1, into: 2)
   expect index.declare_distinct(1, each(1, 2)) fails :same_record(2)
   expect index.declare_distinct(1, 3) fails :unknown_id(3)
 }
 
 test "a batch of any size has an answer for each reference" {
-  var index = records(2)
+  var index = table_of([1, 2])
   index.merge(1, into: 2)
   size = each(0, 1, 63, 64, 65, 128, 129, 1023, 1024, 1025, 2049)
   answers = index.resolve_all(List.filled_by(size, i => Id(i % 3)))
@@ -210,17 +200,17 @@ test "a batch of any size has an answer for each reference" {
 }
 
 test "a batch of undos is done whole or not at all" {
-  var index = records(3)
+  var index = table_of([1, 2, 3])
   first = index.merge(1, into: 2)
   second = index.merge(2, into: 3)
   expect index.undo_all([first, 9]) fails :unknown_merge(9)
-  expect index.answers() == [3, 3, 3]
+  expect resolved(edit index) == [3, 3, 3]
   index.undo_all([second, first, second])
-  expect index.answers() == [1, 2, 3]
+  expect resolved(edit index) == [1, 2, 3]
 }
 
 test "a batch of undos may be longer than the merges that it loads ahead" {
-  var index = records(100), mistakes = List<MergeId>()
+  var index = table_of(ids_from(1, 100)), mistakes = List<MergeId>()
   for id in u64(1)..100 {
     merge = index.merge(id, into: id + 1)
     if id % 2 == 0 { mistakes.push(merge) }
@@ -231,28 +221,26 @@ test "a batch of undos may be longer than the merges that it loads ahead" {
 }
 
 test "a table that's full refuses a new identifier, and still serves the ones that it has" {
-  var index = with_limits(0, Limits { identifiers: 2 })
-  for id in u64(1)..=2 { index.add(id) }
+  var index = table_of([1, 2], with_limits(0, Limits { identifiers: 2 }))
   refused: Id = each(3, Id(Int.max_value()))
   expect index.add(refused) fails :full
   expect not index.has(refused) and not index.add(2)
   index.merge(1, into: 2)
-  expect index.answers() == [2, 2]
+  expect resolved(edit index) == [2, 2]
 }
 
 test "a table that's out of merge numbers refuses a merge, even after an undo" {
-  var index = with_limits(0, Limits { merges: 2 })
-  for id in u64(1)..=4 { index.add(id) }
+  var index = table_of([1, 2, 3, 4], with_limits(0, Limits { merges: 2 }))
   index.declare_distinct(2, 4)
   index.merge(1, into: 2)
   last = index.merge(2, into: 3)
   expect index.merge(3, into: each(1, 4)) fails :full
   expect index.merge(3, into: 5) fails :unknown_id(5)
-  expect index.answers() == [3, 3, 3, 4]
+  expect resolved(edit index) == [3, 3, 3, 4]
   index.undo(last)
   expect index.merge(2, into: 3) fails :full
   expect index.undo(3) fails :unknown_merge(3)
-  expect index.answers() == [2, 2, 3, 4]
+  expect resolved(edit index) == [2, 2, 3, 4]
 }
 
 fn message(refusal: Refusal) -> Text { "{refusal}" }

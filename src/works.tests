@@ -1,11 +1,12 @@
 import random
 import sim
+import /test/helpers { ids_from }
 
 const lazy = Limits { small_work: 0, restamped_at_once: 0 }
 
-fn records(count: u64, limits: Limits) -> Works {
+fn works_of(ids: [u64], limits: Limits) -> Works {
   var works = Works(0, limits)
-  for id in 0..count { _ = works.add(id) }
+  for id in ids { _ = works.add(id) }
   works
 }
 
@@ -38,7 +39,7 @@ fn Works.links(self) -> List<Number> {
 }
 
 test "an alias takes one lookup in a small work and two in a large one, even after an undo" {
-  var works = records(100, Limits {})
+  var works = works_of(ids_from(0, 100), Limits {})
   _ = works.chain(0, 9)
   merges = works.chain(10, 99)
   for id in u64(0)..100 {
@@ -54,7 +55,7 @@ test "an alias takes one lookup in a small work and two in a large one, even aft
 // A chain from 0 to 50 that was merged into a longer one, and has an expired stamp. The table only
 // has such a chain partway through an undo, so this sets the stamps itself.
 fn expired_chain() -> Works {
-  var works = records(111, lazy)
+  var works = works_of(ids_from(0, 111), lazy)
   _ = works.chain(0, 50)
   _ = works.chain(51, 110)
   works.join(50, 51)
@@ -81,7 +82,7 @@ test "a shortcut still helps after the table grows and its target is merged away
 }
 
 test "an undo leaves current shortcuts in both pieces, and in other works" {
-  var works = records(30, lazy)
+  var works = works_of(ids_from(0, 30), lazy)
   _ = works.chain(0, 9)
   merges = works.chain(10, 29)
   _ = works.undo([merges[9]])
@@ -89,14 +90,14 @@ test "an undo leaves current shortcuts in both pieces, and in other works" {
 }
 
 test "cutting a few thousand aliases off a huge work leaves the rest their shortcuts" {
-  var works = records(20_000, Limits {})
+  var works = works_of(ids_from(0, 20_000), Limits {})
   merges = works.chain(0, 19_999)
   _ = works.undo([merges[15_000]])
   expect works.lookups(0) == 2 and works.peek(0) == 15_000
 }
 
 test "a caller who can only read doesn't walk a long chain that was merged into another" {
-  var works = records(10_000, Limits {})
+  var works = works_of(ids_from(0, 10_000), Limits {})
   _ = works.chain(0, 4999)
   _ = works.chain(5000, 9999)
   works.join(0, 5000)
@@ -104,7 +105,7 @@ test "a caller who can only read doesn't walk a long chain that was merged into 
 }
 
 test "making and undoing a merge again and again doesn't use up stamps" {
-  var works = records(60, Limits {})
+  var works = works_of(ids_from(0, 60), Limits {})
   _ = works.chain(0, 29)
   _ = works.chain(30, 59)
   for _ in 0..10 { _ = works.undo([works.join(0, 30)]) }
@@ -141,7 +142,7 @@ test "links never loop, and a current shortcut leads where they do" (
   restamped_at_once: LowLimit,
 ) {
   var rng = random.new(seed), in_force = List<Number>()
-  var works = records(1, Limits { small_work, restamped_at_once })
+  var works = works_of(ids_from(0, 1), Limits { small_work, restamped_at_once })
   for _ in 0..120 {
     (a, b) = (u64(rng.below(works.size())), u64(rng.below(works.size())))
     match rng.below(6) {
@@ -200,7 +201,7 @@ fn drawn_mistakes(edit rng: random.Rng, edit in_force: List<Number>) -> List<Num
 
 test "no work holds room for many more merges than it has, however it shrank" (seed: u64) {
   var rng = random.new(seed), in_force = List<Number>()
-  var works = records(drawn_size, Limits { small_work: 2 })
+  var works = works_of(ids_from(0, drawn_size), Limits { small_work: 2 })
   for _ in 0..12 { works.take_drawn_step(edit rng, edit in_force) }
   for id in 0..u64(drawn_size) {
     stamp = works.slots.shortcut(works.slots.at(id))
@@ -217,7 +218,8 @@ fn Works.follows_link(self, id: u64) -> Bool { @lookups(id) > 2 }
 
 test "no undo takes a current shortcut from any identifier" (seed: u64, limit: LowLimit) {
   var rng = random.new(seed), in_force = List<Number>()
-  var works = records(drawn_size, Limits { small_work: limit, restamped_at_once: limit })
+  var works =
+    works_of(ids_from(0, drawn_size), Limits { small_work: limit, restamped_at_once: limit })
   for _ in 0..8 { works.take_drawn_step(edit rng, edit in_force) }
   if in_force.is_empty() { return }
   short = List.filled_by(drawn_size, id => u64(id)).filter(id => not works.follows_link(id))
@@ -230,7 +232,8 @@ test "no lookup follows more than one link, even if none has shortened it" (
   limit: LowLimit,
 ) {
   var rng = random.new(seed), in_force = List<Number>()
-  var works = records(drawn_size, Limits { small_work: limit, restamped_at_once: limit })
+  var works =
+    works_of(ids_from(0, drawn_size), Limits { small_work: limit, restamped_at_once: limit })
   for _ in 0..8 {
     works.take_drawn_step(edit rng, edit in_force)
     for id in 0..u64(drawn_size) { expect works.lookups(id) <= 4 }
@@ -238,7 +241,7 @@ test "no lookup follows more than one link, even if none has shortened it" (
 }
 
 test "an undo that turns an expired star into a chain leaves no long walk" {
-  var works = records(50, lazy), mistakes = List<Number>()
+  var works = works_of(ids_from(0, 50), lazy), mistakes = List<Number>()
   for id in u64(0)..10 { mistakes.push(works.join(id, 10)) }
   _ = works.chain(0, 10)
   _ = works.chain(11, 49)
@@ -250,7 +253,8 @@ test "an undo that turns an expired star into a chain leaves no long walk" {
 
 test "shortening them all leaves no identifier with a link to follow" (seed: u64, limit: LowLimit) {
   var rng = random.new(seed), in_force = List<Number>()
-  var works = records(drawn_size, Limits { small_work: limit, restamped_at_once: limit })
+  var works =
+    works_of(ids_from(0, drawn_size), Limits { small_work: limit, restamped_at_once: limit })
   for _ in 0..8 { works.take_drawn_step(edit rng, edit in_force) }
   works.shorten_all()
   for id in 0..u64(drawn_size) { expect works.lookups(id) <= 2 }

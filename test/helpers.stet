@@ -1,4 +1,4 @@
-// What the scripts in this folder share.
+// What the scripts in this folder share. The tests make their tables with these too.
 import redirects { Id, Table }
 
 pub fn check(holds: Bool, what: Literal) {

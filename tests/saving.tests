@@ -5,12 +5,8 @@ import /redirects { Fault, Id, Merge, OpenRefusal, StoredPiece, Table }
 import /src/changes { Changes }
 import /src/encoding
 import /src/works { Limits }
-
-fn table_of(ids: [Id], capacity: u16 = 0) -> Table {
-  var index = Table(capacity)
-  for id in ids { index.add(id) }
-  index
-}
+import /test/helpers { ids_from, table_of }
+import ./helpers/tables { peeked }
 
 test "tables that hold the same have the same save, however they came to" {
   var first = table_of([1, 2, 3, 4])
@@ -19,7 +15,7 @@ test "tables that hold the same have the same save, however they came to" {
   first.declare_distinct(3, 4)
   _ = first.resolve(1)
 
-  var second = table_of([4, 3, 2, 1], capacity: 1000)
+  var second = table_of([4, 3, 2, 1], Table(1000))
   for _ in 0..2 { second.declare_distinct(4, 3) }
   second.merge(1, into: 2)
   second.merge(2, into: 3)
@@ -135,7 +131,7 @@ test "lookups, refused calls and repeats add nothing to an update" {
 
 test "an update costs the same, however large the table is" {
   costs = [10, 10_000].map(size => {
-    var index = table_of(List.filled_by(size, n => Id(n)))
+    var index = table_of(ids_from(0, Id(size)))
     for id in 2..Id(size) { index.merge(id, into: 1) }
     _ = index.save()
     index.undo(index.merge(0, into: 1))
@@ -159,13 +155,11 @@ fn sample() -> (List<u8>, List<u8>, List<u8>) {
   (save, first, index.update())
 }
 
-fn answers(index: Table) -> List<Id?> { [Id(1), 2, 3, 4].map(id => index.peek(id)) }
-
 test "a table opens as it was at the last update that it's given" {
   (s, a, b) = sample()
-  expect answers(Table.open(s)) == [2, 2, 3, none]
-  expect answers(Table.open(s, [a])) == [2, 2, 2, 4]
-  expect answers(Table.open(s, [a, b])) == [1, 2, 1, 2]
+  expect peeked(Table.open(s)) == [2, 2, 3] and Table.open(s).peek(4) is none
+  expect peeked(Table.open(s, [a])) == [2, 2, 2, 4]
+  expect peeked(Table.open(s, [a, b])) == [1, 2, 1, 2]
 }
 
 test "an opened table's updates continue the sequence" {
@@ -181,7 +175,7 @@ test "an opened table's updates continue the sequence" {
     is Changes { added: [], merges: [], undone: [], declared: [], .. }
 
   var last = Table.open(s, [a, b, c, d])
-  expect answers(last) == [1, 2, 3, 2]
+  expect peeked(last) == [1, 2, 3, 2]
   expect last.merge(3, into: 1) == 4
 }
 
@@ -257,7 +251,7 @@ test "an update follows any pieces that hold what it starts from" {
   (s, a, b) = sample()
   var opened = Table.open(s, [a])
   empty = opened.update()
-  expect answers(Table.open(opened.save(), [empty, empty, b])) == [1, 2, 1, 2]
+  expect peeked(Table.open(opened.save(), [empty, empty, b])) == [1, 2, 1, 2]
 }
 
 test "after an update and then a backup, later updates follow both the old pieces and the backup" {
@@ -430,7 +424,8 @@ test "a forged join of distinct records is never made, even if a later update un
   save = encoding.encode(:save, joined)
   update = encoding.encode(:update, Changes { start: joined.end(0), undone: [1] })
   expect refusal(save, []) == (:save, :damaged)
-  expect answers(Table.open(save, [update])) == [1, 2, none, none]
+  opened = Table.open(save, [update])
+  expect peeked(opened) == [1, 2] and opened.peek(3) is none and opened.peek(4) is none
 }
 
 test "a save with more than a table has room for is damaged" {
