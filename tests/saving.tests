@@ -1,11 +1,10 @@
 // Saves tables, updates them and opens them again, as a caller would.
-import codec
 import sim
-import /redirects { Fault, Id, Merge, OpenRefusal, StoredPiece, Table }
+import /redirects { Id, Merge, Table }
 import /src/changes { Changes }
 import /src/encoding
-import /src/works { Limits }
 import /test/helpers { ids_from, table_of }
+import ./helpers/pieces { sample }
 import ./helpers/tables { peeked }
 
 test "tables that hold the same have the same save, however they came to" {
@@ -141,20 +140,6 @@ test "an update costs the same, however large the table is" {
   expect costs[0] == costs[1]
 }
 
-// A save, and the two updates that follow it.
-fn sample() -> (List<u8>, List<u8>, List<u8>) {
-  var index = table_of([1, 2, 3])
-  index.merge(1, into: 2)
-  save = index.save()
-  index.add(4)
-  index.merge(3, into: 1)
-  first = index.update()
-  index.undo(1)
-  index.declare_distinct(1, 2)
-  index.merge(4, into: 2)
-  (save, first, index.update())
-}
-
 test "a table opens as it was at the last update that it's given" {
   (s, a, b) = sample()
   expect peeked(Table.open(s)) == [2, 2, 3] and Table.open(s).peek(4) is none
@@ -177,264 +162,4 @@ test "an opened table's updates continue the sequence" {
   var last = Table.open(s, [a, b, c, d])
   expect peeked(last) == [1, 2, 3, 2]
   expect last.merge(3, into: 1) == 4
-}
-
-fn refusal(save: [u8], updates: [List<u8>]) -> (StoredPiece, Fault)? {
-  _ = Table.open(save, updates) catch e { return (e.piece, e.fault) }
-  none
-}
-
-test "an update that's missing, repeated or from another table is out of sequence" {
-  (s, a, b) = sample()
-  expect refusal(s, [b]) == (:update(1), :out_of_sequence)
-  expect refusal(s, [a, a]) == (:update(2), :out_of_sequence)
-  var other = table_of([1, 2, 3])
-  other.merge(2, into: 1)
-  expect refusal(other.save(), [a]) == (:update(1), :out_of_sequence)
-}
-
-test "a missing update is noticed, however little it changed" {
-  var index = table_of([1, 2])
-  index.merge(1, into: 1)
-  save = index.save()
-  match each(0..4) {
-    0 => index.add(0)
-    1 => index.merge(1, into: 1)
-    2 => index.undo(1)
-    else => index.declare_distinct(1, 2)
-  }
-
-  _ = index.update()
-  expect refusal(save, [index.update()]) == (:update(1), :out_of_sequence)
-}
-
-// Adding this identifier leaves a table's fingerprint as it was.
-const traceless: Id = 6238072747940578789
-
-test "an addition that leaves the fingerprint alone can't be left out, repeated or moved" {
-  var index = table_of([1])
-  s = index.save()
-  index.add(traceless)
-  a = index.update()
-  index.add(2)
-  b = index.update()
-  index.merge(traceless, into: 2)
-  c = index.update()
-  expect refusal(s, [b]) == (:update(1), :out_of_sequence)
-  expect refusal(s, [b, c]) == (:update(1), :out_of_sequence)
-  expect refusal(s, [b, a]) == (:update(1), :out_of_sequence)
-  expect refusal(s, [a, a]) == (:update(2), :out_of_sequence)
-  expect Table.open(s, [a, b, c]).peek(traceless) == 2
-}
-
-test "a declaration or a merge that leaves the fingerprint alone can't be left out" {
-  is_declaring = each(true, false)
-  other: Id = if is_declaring { 16615945980102658620 } else { 18192437453328564145 }
-  var index = table_of([1, other])
-  save = index.save()
-  if is_declaring { index.declare_distinct(1, other) } else { index.merge(1, into: other) }
-  _ = index.update()
-  index.add(2)
-  expect refusal(save, [index.update()]) == (:update(1), :out_of_sequence)
-}
-
-test "an update with no changes can be left out or repeated" {
-  var index = table_of([1])
-  s = index.save()
-  a = index.update()
-  index.add(2)
-  b = index.update()
-  expect Table.open(s, [b]).size() == 2 and Table.open(s, [a, a, b]).size() == 2
-}
-
-test "an update follows any pieces that hold what it starts from" {
-  (s, a, b) = sample()
-  var opened = Table.open(s, [a])
-  empty = opened.update()
-  expect peeked(Table.open(opened.save(), [empty, empty, b])) == [1, 2, 1, 2]
-}
-
-test "after an update and then a backup, later updates follow both the old pieces and the backup" {
-  var index = table_of([1])
-  s = index.save()
-  index.add(2)
-  a = index.update()
-  backup = index.save()
-  index.add(3)
-  b = index.update()
-  var first = Table.open(s, [a, b]), second = Table.open(backup, [b])
-  expect first.size() == 3 and second.size() == 3 and first.save() == second.save()
-  expect refusal(s, [b]) == (:update(1), :out_of_sequence)
-}
-
-test "changes that only a backup holds are missed by the old pieces" {
-  var index = table_of([1])
-  s = index.save()
-  index.add(2)
-  backup = index.save()
-  index.add(3)
-  update = index.update()
-  expect refusal(s, [update]) == (:update(1), :out_of_sequence)
-  expect Table.open(backup, [update]).size() == 3
-}
-
-test "a save and an update can't stand in for each other" {
-  (s, a, _) = sample()
-  expect refusal(a, []) == (:save, :not_a_save)
-  expect refusal(s, [s]) == (:update(1), :not_an_update)
-}
-
-// The bytes cut short at each length, with a byte added, and with each byte changed.
-fn damaged(bytes: [u8]) -> List<List<u8>> {
-  var copies = List.filled_by(bytes.size, size => copy bytes[..size])
-  copies.push(concat([bytes, [0]]))
-  for at in 0..bytes.size {
-    var altered = copy bytes
-    altered[at] ^= 1 << (at % 8)
-    copies.push(altered)
-  }
-
-  copies
-}
-
-test "the refusal names the first piece that's damaged" {
-  (s, a, b) = sample()
-  for bad in damaged(s) { expect refusal(bad, [a, b]) == (:save, :damaged) }
-  for bad in damaged(a) { expect refusal(s, [bad, b]) == (:update(1), :damaged) }
-  for bad in damaged(b) { expect refusal(s, [a, bad]) == (:update(2), :damaged) }
-  expect refusal(s, [copy a[..20], s]) == (:update(1), :damaged)
-}
-
-fn message(piece: StoredPiece, fault: Fault) -> Text { "{OpenRefusal { piece, fault }}" }
-
-test message {
-  :save, :not_a_save           => "the save isn't a redirect table's save"
-  :update(1), :not_an_update   => "update 1 isn't a redirect table's update"
-  :save, :later_version        => "the save is in a later version of the format"
-  :update(7), :damaged         => "update 7 is damaged"
-  :update(7), :out_of_sequence => "update 7 doesn't start from what the pieces before it hold"
-}
-
-// These were worked out from the format's description by another program. Never change them, since
-// every later release has to open them.
-const first_save: List<Text> = [
-  "5244495253415645010000000000000000000000",
-  "0300000000000000020000000000000001000000000000000100000000000000",
-  "01000000000000000200000000000000ffffffffffffffff",
-  "01000000000000000200000000000000ffffffffffffffff0100000000000000",
-  "020000000200000000000000ffffffffffffffff",
-  "fed479c6c4ec0d53",
-]
-
-const first_update: List<Text> = [
-  "5244495255504454010000003e5deb4378bcb83d",
-  "0100000000000000010000000000000001000000000000000100000000000000",
-  "0000000000000000",
-  "0000000000000000ffffffffffffffff",
-  "0100000001000000000000000200000000000000",
-  "7281f6052c361cb0",
-]
-
-// The same update in version 2.
-const counted_update: List<Text> = [
-  "5244495255504454020000003e5deb4378bcb83d",
-  "0100000000000000010000000000000001000000000000000100000000000000",
-  "0000000000000000",
-  "0000000000000000ffffffffffffffff",
-  "0100000001000000000000000200000000000000",
-  "0700000000000000",
-  "46d147dc784aef96",
-]
-
-fn bytes_of(lines: [Text]) -> List<u8> { codec.from_hex(lines.join("")) else panic("it's hex") }
-
-test "a save and an update are written in the format, byte for byte" {
-  var index = table_of([1, 2, u64.max_value()])
-  index.merge(1, into: 2)
-  index.undo(index.merge(u64.max_value(), into: 1))
-  index.declare_distinct(u64.max_value(), 2)
-  expect index.save() == bytes_of(first_save)
-  index.add(0)
-  index.merge(0, into: u64.max_value())
-  index.undo(1)
-  index.declare_distinct(1, 2)
-  expect index.update() == bytes_of(counted_update)
-}
-
-test "every version of the format opens" {
-  update = each(bytes_of(first_update), bytes_of(counted_update))
-  var opened = Table.open(bytes_of(first_save), [update])
-  expect opened.resolve_all([0, 1, 2, 3]) == [u64.max_value(), 1, 2, none]
-  expect opened.merge(2, into: 0) fails :declared_distinct(2, u64.max_value())
-  expect opened.merge(1, into: 0) == 4
-}
-
-// The release that wrote version 1 gave these: a save of 1 and 2, and an update that merges them.
-const stored_save: List<Text> = [
-  "5244495253415645010000000000000000000000",
-  "0200000000000000000000000000000000000000000000000000000000000000",
-  "01000000000000000200000000000000",
-  "2c8b298af142a870",
-]
-
-const stored_update: List<Text> = [
-  "524449525550445401000000f5f4743f88181d73",
-  "0000000000000000010000000000000000000000000000000000000000000000",
-  "01000000000000000200000000000000",
-  "13c0382a8542e278",
-]
-
-test "new updates follow pieces of the first version, and one that's missing is noticed" {
-  (s, stored) = (bytes_of(stored_save), bytes_of(stored_update))
-  var index = Table.open(s, [stored])
-  expect index.peek(1) == 2
-  index.add(traceless)
-  a = index.update()
-  index.undo(1)
-  b = index.update()
-  opened = Table.open(s, [stored, a, b])
-  expect opened.size() == 3 and opened.peek(1) == 1
-  expect refusal(s, [stored, b]) == (:update(2), :out_of_sequence)
-}
-
-test "an update of the first version is out of sequence by its fingerprint" {
-  (s, stored) = (bytes_of(stored_save), bytes_of(stored_update))
-  expect refusal(s, [stored, stored]) == (:update(2), :out_of_sequence)
-  expect refusal(bytes_of(first_save), [stored]) == (:update(1), :out_of_sequence)
-}
-
-test "a forged save that no table could hold is damaged, and is named before a later fault" {
-  forged = each(
-    Changes { start: 1 },
-    Changes { added: [1], merges: [(1, 2)] },
-    Changes { added: [1], merges: [(2, 1)], undone: [1] },
-    Changes { added: [1, 2], merges: [(1, 2)], undone: [0] },
-    Changes { added: [1, 2], merges: [(1, 2)], undone: [2] },
-    Changes { added: [1], declared: [(1, 2)] },
-    Changes { added: [1, 2, 3], merges: [(1, 2), (2, 3)], declared: [(1, 3)] },
-  )
-
-  (_, a, _) = sample()
-  expect refusal(encoding.encode(:save, forged), []) == (:save, :damaged)
-  expect refusal(encoding.encode(:save, forged), [a]) == (:save, :damaged)
-}
-
-test "a forged join of distinct records is never made, even if a later update undoes it" {
-  joined = Changes { added: [1, 2], merges: [(1, 2)], declared: [(1, 2)] }
-  save = encoding.encode(:save, joined)
-  update = encoding.encode(:update, Changes { start: joined.end(0), undone: [1] })
-  expect refusal(save, []) == (:save, :damaged)
-  opened = Table.open(save, [update])
-  expect peeked(opened) == [1, 2] and opened.peek(3) is none and opened.peek(4) is none
-}
-
-test "a save with more than a table has room for is damaged" {
-  var index = table_of([1, 2, 3])
-  index.merge(1, into: 2)
-  index.undo(index.merge(2, into: 3))
-  limits = each(Limits { identifiers: 2 }, Limits { merges: 0 }, Limits { merges: 1 })
-  expect redirects.open_with_limits(index.save(), [], limits) fails OpenRefusal {
-    piece: :save,
-    fault: :damaged,
-  }
 }
