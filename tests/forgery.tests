@@ -1,10 +1,13 @@
 // Opens pieces that have the right checksum, but that no table gave.
+import random
 import /redirects { OpenRefusal, Table }
 import /src/changes { Changes }
 import /src/encoding
 import /src/works { Limits }
 import /test/helpers { table_of }
-import ./helpers/pieces { refusal, sample }
+import ./helpers/histories { Both, Tuning, nth_id, random_merge, random_step, with_records }
+import ./helpers/pieces { fingerprint_of, refusal, sample }
+import ./helpers/plain { Model }
 import ./helpers/tables { peeked }
 
 test "a forged save that no table could hold is damaged, and is named before a later fault" {
@@ -41,4 +44,48 @@ test "a save with more than a table has room for is damaged" {
     piece: :save,
     fault: :damaged,
   }
+}
+
+// Changes that are in order, and otherwise pay no attention to what's allowed.
+fn forged_changes(edit rng: random.Rng, model: Model, start: u64, count: u64) -> Changes {
+  var changes = Changes { start, start_count: if rng.chance(0.5) { count } else { none } }
+  for _ in 0..rng.below(5) {
+    (a, b) = (nth_id(rng.below(8)), nth_id(rng.below(8)))
+    match rng.below(8) {
+      0 => changes.added.push_unique(a)
+      1 | 2 => changes.undone.push_unique(u32(random_merge(edit rng, model)))
+      3 if a != b => changes.declared.push_unique((min(a, b), max(a, b)))
+      else => changes.merges.push((a, b))
+    }
+  }
+
+  changes.sort()
+  changes
+}
+
+test "a forged update opens just if a table could hold the result, which keeps the rules" (
+  seed: u64,
+  tuning: Tuning,
+) {
+  var rng = random.new(seed), both = with_records(6, tuning), updates = List<List<u8>>()
+  save = both.index.save()
+  var start = fingerprint_of(save), count: u64 = 6
+  for _ in 0..30 {
+    changes = forged_changes(edit rng, both.model, start, count)
+    updates.push(encoding.encode(:update, changes))
+    if both.model.after(changes) is some(model) {
+      (start, count) = (changes.end(both.model.merge_count), changes.count_after(count))
+      both = Both { index: redirects.open_with_limits(save, updates, tuning.limits), model }
+      both.expect_same_answers()
+    } else {
+      expect Table.open(save, updates) fails OpenRefusal {
+        piece: :update(updates.size),
+        fault: :damaged,
+      }
+
+      updates.pop()
+    }
+  }
+
+  for _ in 0..20 { both.step(random_step(edit rng, both.model, 10)) }
 }

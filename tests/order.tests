@@ -1,8 +1,11 @@
 // Opens updates that were left out, repeated or moved, or that follow another save.
-import /redirects { Id, Table }
+import random
+import splitmix
+import /redirects { Id, OpenRefusal, Table }
 import /test/helpers { table_of }
-import ./helpers/pieces { refusal, sample, traceless }
-import ./helpers/tables { peeked }
+import ./helpers/histories { random_step, with_records }
+import ./helpers/pieces { fingerprint_of, refusal, sample, traceless }
+import ./helpers/tables { peeked, save_of }
 
 test "an update that's missing, repeated or from another table is out of sequence" {
   (s, a, b) = sample()
@@ -93,4 +96,75 @@ test "changes that only a backup holds are missed by the old pieces" {
   update = index.update()
   expect refusal(s, [update]) == (:update(1), :out_of_sequence)
   expect Table.open(backup, [update]).size() == 3
+}
+
+// The inverse of `splitmix.mix`.
+fn unmix(mixed: u64) -> u64 {
+  var n = (mixed ^ (mixed >> 31) ^ (mixed >> 62)) *% 0x3196_42b2_d24d_8ec3
+  n = (n ^ (n >> 27) ^ (n >> 54)) *% 0x96de_1b17_3f11_9089
+  n ^ (n >> 30) ^ (n >> 60)
+}
+
+// The identifier whose addition gives a table the same fingerprint as this save.
+fn disguise(index: Table, save: [u8]) -> Id {
+  unmix(fingerprint_of(save) -% fingerprint_of(save_of(index))) ^ splitmix.mix(1)
+}
+
+test "one identifier can give a table any other's fingerprint" (id: Id) {
+  var index = Table(), other = Table()
+  other.add(id)
+  other.merge(id, into: id)
+  index.add(disguise(index, other.save()))
+  expect fingerprint_of(index.save()) == fingerprint_of(other.save())
+}
+
+// An update, with saves of what its table held where it starts and ends.
+data Taken { update: List<u8>, start: List<u8>, end: List<u8> }
+
+// Returns the saves and updates of one random history, which carries on across restarts. Half of
+// its pieces end with an earlier one's fingerprint.
+fn random_pieces(edit rng: random.Rng) -> (List<List<u8>>, List<Taken>) {
+  var both = with_records(4, :shipped)
+  var saves: List<List<u8>> = [both.index.save()], held = copy saves, taken = List<Taken>()
+  for _ in 0..8 {
+    for _ in 0..rng.below(4) { both.step(random_step(edit rng, both.model, 6)) }
+    if rng.chance(0.5) {
+      both.step(:add(disguise(both.index, held[rng.below(held.size)])))
+    }
+
+    end = save_of(both.index)
+    if rng.chance(0.2) {
+      saves.push(both.index.save())
+    } else {
+      taken.push(Taken { update: both.index.update(), start: held[held.size - 1], end })
+    }
+
+    if rng.chance(0.2) { both.index = Table.open(end) }
+    held.push(end)
+  }
+
+  (saves, taken)
+}
+
+test "a table's pieces open just if each update follows what it starts from" (seed: u64) {
+  var rng = random.new(seed)
+  (saves, taken) = random_pieces(edit rng)
+  for save in saves {
+    var updates = List<List<u8>>(), held = copy save
+    for _ in 0..40 {
+      next = rng.choice(taken) else break
+      updates.push(next.update)
+      if next.start == held {
+        held = next.end
+        expect save_of(Table.open(save, updates)) == held
+      } else {
+        expect Table.open(save, updates) fails OpenRefusal {
+          piece: :update(updates.size),
+          fault: :out_of_sequence,
+        }
+
+        updates.pop()
+      }
+    }
+  }
 }

@@ -1,5 +1,6 @@
 // What the tests of saves and updates share.
 import /redirects { Fault, Id, StoredPiece, Table }
+import /src/encoding
 import /test/helpers { table_of }
 
 // A save, and the two updates that follow it.
@@ -21,6 +22,8 @@ pub fn refusal(save: [u8], updates: [List<u8>]) -> (StoredPiece, Fault)? {
   _ = Table.open(save, updates) catch e { return (e.piece, e.fault) }
   none
 }
+
+pub fn fingerprint_of(save: [u8]) -> u64 { encoding.decode(:save, save).end(0) }
 
 // Adding this identifier leaves a table's fingerprint as it was.
 pub const traceless: Id = 6238072747940578789

@@ -11,3 +11,6 @@ pub fn peeked(index: Table) -> List<Id?> {
 pub fn resolved(edit index: Table) -> List<Id?> {
   List.filled_by(index.size(), n => index.resolve(Id(n + 1)))
 }
+
+// It saves a copy, so the table's next update still starts where it did.
+pub fn save_of(take index: Table) -> List<u8> { index.save() }
