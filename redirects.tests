@@ -61,6 +61,12 @@ test "a merge that names an unknown identifier is refused" {
   expect resolved(edit index) == [1]
 }
 
+test "if both identifiers of a merge or a declaration are unknown, the refusal names the first" {
+  var index = table_of([1])
+  expect index.merge(8, into: 9) fails :unknown_id(8)
+  expect index.declare_distinct(9, each(8, 9)) fails :unknown_id(9)
+}
+
 test "undoing the middle of a shortened chain splits it there" {
   var index = table_of([1, 2, 3, 4])
   index.merge(1, into: 2)
@@ -199,6 +205,15 @@ test "a batch of any size has an answer for each reference" {
   }
 }
 
+test "batches on either side of the size that's resolved singly get the same answers" {
+  var index = table_of([1, 2])
+  index.merge(1, into: 2)
+  count = each(11, 12)
+  var expected = List<Id?>.filled(count, none)
+  for id in 1..=2 { expected[id] = 2 }
+  expect index.resolve_all(ids_from(0, Id(count))) == expected
+}
+
 test "a batch of undos is done whole or not at all" {
   var index = table_of([1, 2, 3])
   first = index.merge(1, into: 2)
@@ -207,6 +222,16 @@ test "a batch of undos is done whole or not at all" {
   expect resolved(edit index) == [3, 3, 3]
   index.undo_all([second, first, second])
   expect resolved(edit index) == [1, 2, 3]
+}
+
+test "a batch of undos is refused for the first of its merges that's at fault" {
+  var index = table_of([1, 2, 3])
+  expect index.merge(1, into: 2) == 1 and index.merge(2, into: 3) == 2
+  index.undo(1)
+  expect index.undo_all([2, 1, 9]) fails :already_undone(1)
+  expect index.undo_all([2, 9, 1]) fails :unknown_merge(9)
+  index.undo_all([])
+  expect index.resolve(2) == 3
 }
 
 test "a batch of undos may be longer than the merges that it loads ahead" {

@@ -51,6 +51,16 @@ test "a save and an update are written in the format, byte for byte" {
   expect index.update() == bytes_of(mixed_update_v2)
 }
 
+test "each piece has the size that the format gives it" {
+  var index = Table()
+  expect index.save().size == 60 and index.update().size == 68
+  index.add(1)
+  index.add(2)
+  index.undo(index.merge(1, into: 2))
+  index.declare_distinct(1, 2)
+  expect index.update().size == 120 and index.save().size == 112
+}
+
 test "every version of the format opens" {
   update = each(bytes_of(mixed_update_v1), bytes_of(mixed_update_v2))
   var opened = Table.open(bytes_of(mixed_save_v1), [update])

@@ -1,7 +1,7 @@
 // Merges groups of duplicates, as a caller would.
 import /redirects { Id, Merge, Table }
 import /src/works { Limits }
-import /test/helpers { table_of }
+import /test/helpers { ids_from, table_of }
 import ./helpers/tables { peeked }
 
 test "a group is merged in its order, and each of its merges can be undone alone" {
@@ -94,6 +94,26 @@ test "a group's refusal names the lowest pair that stops its first refused merge
   expect index.merge_all([4, 3, 5, 1], into: 6) fails :declared_distinct(5, 3)
   expect index.merge_all([4, 1, 3, 5], into: 6) fails :declared_distinct(1, 6)
   expect index.merge_all([1, 9], into: 6) fails :unknown_id(9)
+}
+
+// With 127 outsiders, 2 and 3 are one declaration short of having their conflict remembered.
+test "refusals are the same, whether or not the works have enough declarations to remember them" {
+  outsiders = ids_from(1001, each(127, 128, 200))
+  var index = table_of(ids_from(1, 3) + outsiders)
+  for id in Id(1)..=3 {
+    for outsider in outsiders { index.declare_distinct(id, outsider) }
+  }
+
+  index.declare_distinct(2, 3)
+  for _ in 0..2 {
+    expect index.merge_all([2, 3], into: 1) fails :declared_distinct(3, 2)
+  }
+
+  expect index.merge_all([3, 2], into: 1) fails :declared_distinct(2, 3)
+  expect index.merge(2, into: 1) == 1
+  expect index.merge(3, into: 1) fails :declared_distinct(3, 2)
+  index.undo(1)
+  expect index.merge(3, into: 1) == 2
 }
 
 test "declarations with outsiders don't stop a group, and go on holding" {

@@ -74,6 +74,34 @@ test "an update follows any pieces that hold what it starts from" {
   expect peeked(Table.open(opened.save(), [empty, empty, b])) == [1, 2, 1, 2]
 }
 
+// A save of 1, and four updates. One table that was opened from it adds 2, and then 3. Another adds
+// both at once, and then merges them.
+fn forked() -> (List<u8>, [List<u8>; 4]) {
+  var original = table_of([1])
+  save = original.save()
+  var first = Table.open(save), second = Table.open(save)
+  first.add(2)
+  a = first.update()
+  first.add(3)
+  for id in [Id(3), 2] { second.add(id) }
+  c = second.update()
+  second.merge(2, into: 3)
+  (save, [a, first.update(), c, second.update()])
+}
+
+test "an update follows another table's updates just where the two held the same" {
+  (s, [a, b, c, d]) = forked()
+  expect Table.open(s, [a, b, d]).peek(2) == 3
+  expect refusal(s, [a, d]) == (:update(2), :out_of_sequence)
+  expect refusal(s, [c, b]) == (:update(2), :out_of_sequence)
+}
+
+test "an update is only out of sequence if it's intact, and is then named before later damage" {
+  (s, [a, b, _, _]) = forked()
+  expect refusal(s, [copy b[..b.size - 1]]) == (:update(1), :damaged)
+  expect refusal(s, [b, copy a[..a.size - 1]]) == (:update(1), :out_of_sequence)
+}
+
 test "after an update and then a backup, later updates follow both the old pieces and the backup" {
   var index = table_of([1])
   s = index.save()
