@@ -9,6 +9,7 @@ import ./src/distinctions { Distinctions }
 import ./src/encoding
 import ./src/history { History, Number }
 import ./src/journal
+import ./src/point { Point }
 import ./src/sequence { Sequence, joined, joins_one_more }
 import ./src/slots
 import ./src/works { Limits, Record, Works }

@@ -28,12 +28,10 @@ OpenRefusal is Shown {
   }
 }
 
-// What the next update will list. Its merges are those in the history after `merge_count`.
+// What the next update will list. Its merges are those in the history since `start`.
 type Unsaved {
   stored: ProofOnly<Listed>,
-  start: u64,
-  start_count: u64,
-  merge_count: Size,
+  start: Point,
   added: List<Id> = [],
   undone: Set<Number> = Set(),
   declared: List<Pair> = [],
@@ -57,8 +55,9 @@ pub fn Table.save(edit self) -> List<u8> {
   }
 
   changes.sort()
-  @start_update(changes.end(0), changes.count_after(0), proof_only(changes.listed()))
-  encoding.encode(:save, changes)
+  start = Point {}
+  @start_update(start.after(changes), proof_only(changes.listed()))
+  encoding.encode(:save_v1, start, changes)
 }
 
 // Returns the changes since the latest save, update or opening as bytes, and the next update starts
@@ -75,28 +74,18 @@ pub fn Table.update(edit self) -> List<u8> fails Refusal {
   claim terminates
   claim never panics
 
-  Unsaved { stored, start, start_count, merge_count, added, undone, declared } =
-    @unsaved.take() else fail :never_saved
-  merges = @works.history.merges_after(merge_count)
-  var changes = Changes { start, start_count, added, merges, undone: undone.into_list(), declared }
+  Unsaved { stored, start, added, undone, declared } = @unsaved.take() else fail :never_saved
+  merges = @works.history.merges_after(start.merge_count)
+  var changes = Changes { added, merges, undone: undone.into_list(), declared }
   changes.sort()
-  @start_update(
-    changes.end(merge_count),
-    changes.count_after(start_count),
-    proof_only(stored.then(changes.listed())),
-  )
-  encoding.encode(:update, changes)
+  @start_update(start.after(changes), proof_only(stored.then(changes.listed())))
+  encoding.encode(:update_v2, start, changes)
 }
 
-fn Table.start_update(edit self, fingerprint: u64, count: u64, stored: ProofOnly<Listed>) {
-  proved require @holds(stored) and count == stored.count()
+fn Table.start_update(edit self, start: Point, stored: ProofOnly<Listed>) {
+  proved require @holds(stored) and start.counts(stored)
 
-  @unsaved = Unsaved {
-    stored,
-    start: fingerprint,
-    start_count: count,
-    merge_count: @works.history.size(),
-  }
+  @unsaved = Unsaved { stored, start }
 }
 
 // Makes a table from a save and its updates, in order. It holds what the original did at the last
@@ -152,7 +141,7 @@ internal fn open_with_limits(save: [u8], updates: [List<u8>], limits: Limits) ->
 
   if unread is some(fault) { fail refusal_at(sequence.pieces.size, fault) }
   index.works.shorten_all()
-  index.start_update(sequence.fingerprint, sequence.count, proof_only(joined(sequence.pieces)))
+  index.start_update(sequence.end, proof_only(joined(sequence.pieces)))
   index
 }
 

@@ -1,14 +1,10 @@
 // What a save or an update lists. A save has the changes that make its table from an empty one.
-import splitmix
 import sorted/numbers
 import ./history { Number }
 
 pub type Pair = (u64, u64)
 
 pub data Changes {
-  start: u64 = 0,  // The fingerprint of what the table held before them.
-  // How many changes it held. A save doesn't say, and nor does an update of the first version.
-  start_count: u64? = none,
   added: List<u64> = [],
   merges: List<Pair> = [],  // Each one's `duplicate` and `into`, oldest first.
   undone: List<Number> = [],
@@ -62,7 +58,7 @@ fn is_increasing<T: Ordered>(items: [T]) -> Bool {
 }
 
 pub fn Changes.sort(edit self) {
-  claim @start == old @start and @start_count == old @start_count and @merges == old @merges
+  claim @merges == old @merges
   claim @listed().size() == (old self).listed().size()
   claim every id: u64 { @added.has(id) == (old @added).has(id) }
   claim every number: Number { @undone.has(number) == (old @undone).has(number) }
@@ -71,34 +67,4 @@ pub fn Changes.sort(edit self) {
   numbers.sort_u64s(edit @added)
   numbers.sort_u32s(edit @undone)
   @declared.sort()
-}
-
-// Returns how many changes a table holds after these. Every change raises that count, so it tells
-// apart any two points in one table's history, which a fingerprint can't. The format takes it
-// modulo 2^64, which is more than a table has room for.
-pub fn Changes.count_after(self, earlier: u64) -> u64 {
-  claim result == (earlier + @listed().size()) % (1 << 64)
-
-  earlier +% u64(@added.size + @merges.size + @undone.size + @declared.size)
-}
-
-// Returns the fingerprint of what a table holds after these changes, given how many merges it had
-// before. It's a sum with a term for each thing that's held, so it doesn't depend on the order of
-// the changes, or on how they were divided into updates. It's part of the format.
-pub fn Changes.end(self, merge_count: Size) -> u64 {
-  var sum = @start
-  for id in @added { sum = sum +% term(1, [id]) }
-  for i, (duplicate, into) in @merges {
-    sum = sum +% term(2, [u64(merge_count + i + 1), duplicate, into])
-  }
-
-  for number in @undone { sum = sum +% term(3, [u64(number)]) }
-  for (a, b) in @declared { sum = sum +% term(4, [a, b]) }
-  sum
-}
-
-inline fn term(tag: u64, words: [u64]) -> u64 {
-  var hash = splitmix.mix(tag)
-  for word in words { hash = splitmix.mix(hash ^ word) }
-  hash
 }

@@ -3,10 +3,19 @@ part proofs/encoding
 
 import crc
 import ./changes { Changes, Listed, Pair }
+import ./point { Point }
 
-pub table Kind | signature: Str | wrong_kind: Fault | latest_version: u32 {
-  save         | "RDIRSAVE"     | :not_a_save       | 1
-  update       | "RDIRUPDT"     | :not_an_update    | 2
+pub table Kind | signature: Str | wrong_kind: Fault | wrong_start: Fault {
+  save         | "RDIRSAVE"     | :not_a_save       | :damaged
+  update       | "RDIRUPDT"     | :not_an_update    | :out_of_sequence
+}
+
+// Every layout that has been written. Each gives the fingerprint of the point where it starts, and
+// some give that point's count of changes too.
+pub table Layout | kind: Kind | version: u32 | has_start_count: Bool {
+  save_v1        | :save      | 1            | false
+  update_v1      | :update    | 1            | false
+  update_v2      | :update    | 2            | true
 }
 
 // What's wrong with a save or an update.
@@ -14,36 +23,36 @@ pub type Fault = not_a_save | not_an_update | later_version | damaged | out_of_s
 
 // Where each part of the header is. The signature is at 0.
 const version_at = 8
-const start_at = 12
+const fingerprint_at = 12
 const counts_at = 20
 const header_size = 52
 
-// Version 2 only adds the start's count, which goes between the lists and the checksum.
+// If a layout has the start's count, that goes between the lists and the checksum.
 const start_count_size = 8
 const checksum_size = 8
 
-fn size_for(version: u32, added: Size, merges: Size, undone: Size, declared: Size) -> Int {
+fn Layout.size_for(self, added: Size, merges: Size, undone: Size, declared: Size) -> Int {
   lists = 8 * added + 16 * merges + 4 * undone + 16 * declared
-  header_size + lists + (if version == 1 { 0 } else { start_count_size }) + checksum_size
+  header_size + lists + (if @has_start_count { start_count_size } else { 0 }) + checksum_size
 }
 
-pub fn encode(kind: Kind, changes: Changes) -> List<u8> {
+pub fn encode(layout: Layout, start: Point, changes: Changes) -> List<u8> {
   claim listed_in(result) == changes.listed()
-  claim start_count_in(result) == changes.start_count
+  claim start_count_in(result)
+    == if layout.has_start_count { some(start.change_count) } else { none }
 
-  Changes { start, start_count, added, merges, undone, declared } = changes
-  version: u32 = if start_count is none { 1 } else { 2 }
+  Changes { added, merges, undone, declared } = changes
   var out = List<u8>()
-  out.reserve_exact(size_for(version, added.size, merges.size, undone.size, declared.size))
-  out.extend(kind.signature)
-  out.put_le32(version)
-  out.put_le64(start)
+  out.reserve_exact(layout.size_for(added.size, merges.size, undone.size, declared.size))
+  out.extend(layout.kind.signature)
+  out.put_le32(layout.version)
+  out.put_le64(start.fingerprint)
   put_words(edit out, [u64(added.size), u64(merges.size), u64(undone.size), u64(declared.size)])
   put_words(edit out, added)
   put_pairs(edit out, merges)
   put_numbers(edit out, undone)
   put_pairs(edit out, declared)
-  if start_count is some(count) { put_word(edit out, count) }
+  if layout.has_start_count { put_word(edit out, start.change_count) }
   put_word(edit out, crc.crc64(0, out))
   out
 }
@@ -83,26 +92,26 @@ fn put_numbers(edit out: List<u8>, numbers: [u32]) {
   for number in numbers { out.put_le32(number) }
 }
 
-pub fn decode(kind: Kind, bytes: [u8]) -> Changes fails Fault {
+// Reads a piece that has to start at this point. Only an intact one is refused for starting
+// elsewhere.
+pub fn decode(kind: Kind, start: Point, bytes: [u8]) -> Changes fails Fault {
   claim if succeeds {
     result.listed() == listed_in(bytes) and result.name_lower_first()
   }
 
-  claim if succeeds { result.start_count == start_count_in(bytes) }
+  claim if succeeds and start_count_in(bytes) is some(count) { count == start.change_count }
 
-  version = check_envelope(kind, bytes)
+  layout = check_envelope(kind, bytes)
   if bytes.size < header_size { fail :damaged }
   (added, merges) = (count_at(bytes, counts_at), count_at(bytes, counts_at + 8))
   (undone, declared) = (count_at(bytes, counts_at + 16), count_at(bytes, counts_at + 24))
 
   // Nothing is allocated until the counts are known to match the bytes.
-  if bytes.size != size_for(version, added, merges, undone, declared) { fail :damaged }
+  if bytes.size != layout.size_for(added, merges, undone, declared) { fail :damaged }
   merges_at = header_size + 8 * added
   undone_at = merges_at + 16 * merges
   declared_at = undone_at + 4 * undone
   changes = Changes {
-    start: bytes.load_le64(start_at),
-    start_count: if version == 1 { none } else { bytes.load_le64(declared_at + 16 * declared) },
     added: List.filled_by(added, i => bytes.load_le64(header_size + 8 * i)),
     merges: List.filled_by(merges, i => pair_at(bytes, merges_at + 16 * i)),
     undone: List.filled_by(undone, i => bytes.load_le32(undone_at + 4 * i)),
@@ -117,26 +126,39 @@ pub fn decode(kind: Kind, bytes: [u8]) -> Changes fails Fault {
   prove every i in 0..declared { changes.declared[i] == pair_in(bytes, declared_at + 16 * i) }
   prove changes.listed() == listed_in(bytes) by { unfold listed_in(bytes) }
   if not changes.are_in_order() { fail :damaged }
+  if not layout.starts_at(start, bytes) { fail kind.wrong_start }
   changes
 }
 
-// Returns the version. Every one keeps the signature, the version and the checksum where they are,
+// Whether all that a piece in this layout says about its start is true of this point.
+fn Layout.starts_at(self, start: Point, bytes: [u8]) -> Bool {
+  proved require @version == number_in(bytes, version_at)
+  claim if result and start_count_in(bytes) is some(count) { count == start.change_count }
+
+  start_count_at = bytes.size - checksum_size - start_count_size
+  bytes.load_le64(fingerprint_at) == start.fingerprint
+    and (not @has_start_count or bytes.load_le64(start_count_at) == start.change_count)
+}
+
+// Returns the layout. Every one keeps the signature, the version and the checksum where they are,
 // so damage to one of those isn't mistaken for another kind of file, or for a later version.
-fn check_envelope(kind: Kind, bytes: [u8]) -> u32 fails Fault {
+fn check_envelope(kind: Kind, bytes: [u8]) -> Layout fails Fault {
+  claim if succeeds { result.version == number_in(bytes, version_at) }
+
   is_signed = kind.signature.bytes.starts_with(bytes.first_items(version_at))
   is_intact = has_checksum(kind, bytes)
   if not is_signed and not is_intact { fail kind.wrong_kind }
   if not is_signed or not is_intact { fail :damaged }
   version = bytes.load_le32(version_at)
-  if version > kind.latest_version { fail :later_version }
   if version == 0 { fail :damaged }
-  version
+  Layout.all.first_where(layout => layout.kind == kind and layout.version == version)
+    else fail :later_version
 }
 
 // Whether the checksum would be right if the bytes had this kind's signature.
 fn has_checksum(kind: Kind, bytes: [u8]) -> Bool {
   end = bytes.size - checksum_size
-  end >= start_at
+  end >= fingerprint_at
     and bytes.load_le64(end) == crc.crc64(crc.crc64(0, kind.signature), bytes[version_at..end])
 }
 

@@ -1,5 +1,6 @@
+const start = Point { fingerprint: 77, change_count: 9 }
+
 const sample = Changes {
-  start: 77,
   added: [0, 5, u64.max_value()],
   merges: [(5, 0), (5, 5)],
   undone: [1, 2],
@@ -9,51 +10,64 @@ const sample = Changes {
 // Gives bytes the checksum that a forger would.
 fn sealed(body: [u8]) -> List<u8> { concat([body, crc.crc64(0, body).le_bytes()]) }
 
-// Every kind of piece that has been written: a save, and an update of each version.
-table Layout   | kind: Kind | start_count: u64? {
-  save         | :save      | none
-  first_update | :update    | none
-  update       | :update    | 9
-}
-
-fn Layout.sample(self) -> List<u8> {
-  encode(@kind, Changes { ..sample, start_count: @start_count })
-}
+fn Layout.sample(self) -> List<u8> { encode(self, start, sample) }
 
 fn sample_body(layout: Layout) -> List<u8> {
   bytes = layout.sample()
   copy bytes[..bytes.size - checksum_size]
 }
 
-test "changes read back as they were written" (kind: Kind, drawn: Changes) {
+fn fault_in(kind: Kind, point: Point, bytes: [u8]) -> Fault? {
+  _ = decode(kind, point, bytes) catch fault { return fault }
+  none
+}
+
+test "changes read back as they were written" (layout: Layout, point: Point, drawn: Changes) {
   var changes = Changes {
     ..drawn,
-    start_count: if kind is :save { none } else { drawn.start_count },
     added: Set.of(drawn.added).keys(),
     undone: Set.of(drawn.undone).keys(),
     declared: Set.of(drawn.declared).keys().filter(((a, b)) => a < b),
   }
 
   changes.sort()
-  expect decode(kind, encode(kind, changes)) == changes
+  expect decode(layout.kind, point, encode(layout, point, changes)) == changes
+}
+
+test "a piece is refused at another point just if its layout can tell the two apart" (
+  layout: Layout,
+  point: Point,
+) {
+  bytes = encode(layout, point, sample)
+  fault: Fault = if layout is :save_v1 { :damaged } else { :out_of_sequence }
+  for bit in 0..64 {
+    other_fingerprint = Point { ..point, fingerprint: point.fingerprint ^ (1 << bit) }
+    other_count = Point { ..point, change_count: point.change_count ^ (1 << bit) }
+    expect fault_in(layout.kind, other_fingerprint, bytes) == fault
+    expect fault_in(layout.kind, other_count, bytes)
+      == if layout is :update_v2 { some(fault) } else { none }
+  }
 }
 
 test "neither kind is taken for the other, and nor is some other file" {
-  expect decode(:save, encode(:update, sample)) fails :not_a_save
-  expect decode(:update, encode(:save, sample)) fails :not_an_update
-  expect decode(:save, each("?", "duplicate,into\n101,202\n303,101\n")) fails :not_a_save
+  expect decode(:save, start, Layout.update_v1.sample()) fails :not_a_save
+  expect decode(:update, start, Layout.save_v1.sample()) fails :not_an_update
+  expect decode(:save, start, each("?", "duplicate,into\n101,202\n303,101\n")) fails :not_a_save
 }
 
 test "bytes that are cut short, lengthened or altered are damaged" {
   layout = each(Layout.all)
   (kind, bytes) = (layout.kind, layout.sample())
-  for size in 0..bytes.size { expect decode(kind, bytes[..size]) fails :damaged }
-  for byte in u8(0)..=255 { expect decode(kind, concat([bytes, [byte]])) fails :damaged }
+  for size in 0..bytes.size { expect decode(kind, start, bytes[..size]) fails :damaged }
+  for byte in u8(0)..=255 {
+    expect decode(kind, start, concat([bytes, [byte]])) fails :damaged
+  }
+
   for at in 0..bytes.size {
     for flipped in u8(1)..=255 {
       var altered = copy bytes
       altered[at] ^= flipped
-      expect decode(kind, altered) fails :damaged
+      expect decode(kind, start, altered) fails :damaged
     }
   }
 }
@@ -61,10 +75,11 @@ test "bytes that are cut short, lengthened or altered are damaged" {
 test "a later version is refused as that, whatever follows its number" {
   layout = each(Layout.all)
   var body = sample_body(layout)
-  body.store_le32(version_at, each(if layout is :save { 2 } else { 3 }, u32.max_value()))
+  body.store_le32(version_at, each(if layout is :save_v1 { 2 } else { 3 }, u32.max_value()))
   expect decode(
     layout.kind,
-    sealed(body.first_items(each(start_at, body.size))),
+    start,
+    sealed(body.first_items(each(fingerprint_at, body.size))),
   ) fails :later_version
 }
 
@@ -72,14 +87,14 @@ test "there was never a version 0" {
   layout = each(Layout.all)
   var body = sample_body(layout)
   body.store_le32(version_at, 0)
-  expect decode(layout.kind, sealed(body)) fails :damaged
+  expect decode(layout.kind, start, sealed(body)) fails :damaged
 }
 
 test "an update that has the other version's layout is damaged" {
-  layout = each(Layout.first_update, :update)
+  layout = each(Layout.update_v1, :update_v2)
   var body = sample_body(layout)
-  body.store_le32(version_at, if layout is :update { 1 } else { 2 })
-  expect decode(:update, sealed(body)) fails :damaged
+  body.store_le32(version_at, if layout is :update_v2 { 1 } else { 2 })
+  expect decode(:update, start, sealed(body)) fails :damaged
 }
 
 test "a forged count is refused, even one that would wrap around to the right size" {
@@ -87,14 +102,17 @@ test "a forged count is refused, even one that would wrap around to the right si
   var body = sample_body(layout)
   at = counts_at + 8 * each(0..4)
   body.store_le64(at, body.load_le64(at) +% each(1, 1 << 40, 1 << 62, 1 << 63, u64.max_value()))
-  expect decode(layout.kind, sealed(body)) fails :damaged
+  expect decode(layout.kind, start, sealed(body)) fails :damaged
 }
 
 test "a forged checksum doesn't hide a wrong size" {
   layout = each(Layout.all)
   (kind, body) = (layout.kind, sample_body(layout))
-  for size in version_at..body.size { expect decode(kind, sealed(body[..size])) fails :damaged }
-  expect decode(kind, sealed(concat([body, "?"]))) fails :damaged
+  for size in version_at..body.size {
+    expect decode(kind, start, sealed(body[..size])) fails :damaged
+  }
+
+  expect decode(kind, start, sealed(concat([body, "?"]))) fails :damaged
 }
 
 test "a list that's out of order, or has a repeat, is damaged" {
@@ -109,5 +127,5 @@ test "a list that's out of order, or has a repeat, is damaged" {
     Changes { declared: [(1, 1)] },
   )
 
-  expect decode(:update, encode(:update, changes)) fails :damaged
+  expect decode(:update, start, encode(:update_v1, start, changes)) fails :damaged
 }

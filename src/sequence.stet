@@ -3,15 +3,15 @@
 import ./changes { Changes, Listed }
 import ./encoding { Fault, Kind }
 import ./history { Number }
+import ./point { Point }
 
 pub type Sequence {
   pub readonly pieces: List<Changes> = [],
-  pub readonly fingerprint: u64 = 0,        // It's of what the pieces hold together.
-  pub readonly count: u64 = 0,              // How many changes they list.
+  pub readonly end: Point = Point {},       // Where the next piece has to start.
   pub readonly is_undone: List<Bool> = [],  // It has an item for each of their merges.
 }
   claim every piece in @pieces { piece.name_lower_first() }
-  claim @count == joined(@pieces).count()
+  claim @end.counts(joined(@pieces))
   claim @is_undone.size == joined(@pieces).merges.size
   claim every number: Number {
     joined(@pieces).undone.has(number)
@@ -44,11 +44,7 @@ pub fn Sequence.read(edit self, kind: Kind, bytes: [u8]) fails Fault {
     joined(@pieces) == joined(old @pieces).then(encoding.listed_in(bytes))
   }
 
-  piece = encoding.decode(kind, bytes)
-  if piece.start != @fingerprint or (piece.start_count is some(count) and count != @count) {
-    fail if kind is :save { :damaged } else { :out_of_sequence }
-  }
-
+  piece = encoding.decode(kind, @end, bytes)
   earlier = @is_undone.size
   for number in piece.undone {
     if not 1 <= number <= earlier + piece.merges.size { fail :damaged }
@@ -65,7 +61,6 @@ pub fn Sequence.read(edit self, kind: Kind, bytes: [u8]) fails Fault {
     @is_undone[number - 1] = true
   }
 
-  @fingerprint = piece.end(earlier)
-  @count = piece.count_after(@count)
+  @end = @end.after(piece)
   @pieces.push(piece)
 }

@@ -2,17 +2,24 @@
 import random
 import /redirects { OpenRefusal, Table }
 import /src/changes { Changes }
-import /src/encoding
+import /src/encoding { Layout }
+import /src/point { Point }
 import /src/works { Limits }
 import /test/helpers { table_of }
 import ./helpers/histories { Both, Tuning, nth_id, random_merge, random_step, with_records }
-import ./helpers/pieces { fingerprint_of, refusal, sample }
+import ./helpers/pieces { end_of, refusal, sample }
 import ./helpers/plain { Model }
 import ./helpers/tables { peeked }
 
+// The save is named whether or not an update that's out of sequence comes after it.
+fn expect_damaged(save: [u8]) {
+  (_, a, _) = sample()
+  expect refusal(save, []) == (:save, :damaged)
+  expect refusal(save, [a]) == (:save, :damaged)
+}
+
 test "a forged save that no table could hold is damaged, and is named before a later fault" {
-  forged = each(
-    Changes { start: 1 },
+  changes = each(
     Changes { added: [1], merges: [(1, 2)] },
     Changes { added: [1], merges: [(2, 1)], undone: [1] },
     Changes { added: [1, 2], merges: [(1, 2)], undone: [0] },
@@ -21,15 +28,17 @@ test "a forged save that no table could hold is damaged, and is named before a l
     Changes { added: [1, 2, 3], merges: [(1, 2), (2, 3)], declared: [(1, 3)] },
   )
 
-  (_, a, _) = sample()
-  expect refusal(encoding.encode(:save, forged), []) == (:save, :damaged)
-  expect refusal(encoding.encode(:save, forged), [a]) == (:save, :damaged)
+  expect_damaged(encoding.encode(:save_v1, Point {}, changes))
+}
+
+test "a forged save that doesn't start from an empty table is damaged too" {
+  expect_damaged(encoding.encode(:save_v1, Point { fingerprint: 1 }, Changes {}))
 }
 
 test "a forged join of distinct records is never made, even if a later update undoes it" {
   joined = Changes { added: [1, 2], merges: [(1, 2)], declared: [(1, 2)] }
-  save = encoding.encode(:save, joined)
-  update = encoding.encode(:update, Changes { start: joined.end(0), undone: [1] })
+  save = encoding.encode(:save_v1, Point {}, joined)
+  update = encoding.encode(:update_v1, end_of(save), Changes { undone: [1] })
   expect refusal(save, []) == (:save, :damaged)
   opened = Table.open(save, [update])
   expect peeked(opened) == [1, 2] and opened.peek(3) is none and opened.peek(4) is none
@@ -47,8 +56,8 @@ test "a save with more than a table has room for is damaged" {
 }
 
 // Changes that are in order, and otherwise pay no attention to what's allowed.
-fn forged_changes(edit rng: random.Rng, model: Model, start: u64, count: u64) -> Changes {
-  var changes = Changes { start, start_count: if rng.chance(0.5) { count } else { none } }
+fn forged_changes(edit rng: random.Rng, model: Model) -> Changes {
+  var changes = Changes {}
   for _ in 0..rng.below(5) {
     (a, b) = (nth_id(rng.below(8)), nth_id(rng.below(8)))
     match rng.below(8) {
@@ -69,12 +78,15 @@ test "a forged update opens just if a table could hold the result, which keeps t
 ) {
   var rng = random.new(seed), both = with_records(6, tuning), updates = List<List<u8>>()
   save = both.index.save()
-  var start = fingerprint_of(save), count: u64 = 6
+  var start = end_of(save)
+  expect start.change_count == 6
   for _ in 0..30 {
-    changes = forged_changes(edit rng, both.model, start, count)
-    updates.push(encoding.encode(:update, changes))
+    layout: Layout = if rng.chance(0.5) { :update_v2 } else { :update_v1 }
+    changes = forged_changes(edit rng, both.model)
+    updates.push(encoding.encode(layout, start, changes))
     if both.model.after(changes) is some(model) {
-      (start, count) = (changes.end(both.model.merge_count), changes.count_after(count))
+      start = start.after(changes)
+      expect start.merge_count == model.merge_count
       both = Both { index: redirects.open_with_limits(save, updates, tuning.limits), model }
       both.expect_same_answers()
     } else {

@@ -4,7 +4,7 @@ import splitmix
 import /redirects { Id, OpenRefusal, Table }
 import /test/helpers { table_of }
 import ./helpers/histories { random_step, with_records }
-import ./helpers/pieces { fingerprint_of, refusal, sample, traceless }
+import ./helpers/pieces { end_of, refusal, sample, traceless }
 import ./helpers/tables { peeked, save_of }
 
 test "an update that's missing, repeated or from another table is out of sequence" {
@@ -132,6 +132,8 @@ fn unmix(mixed: u64) -> u64 {
   n = (n ^ (n >> 27) ^ (n >> 54)) *% 0x96de_1b17_3f11_9089
   n ^ (n >> 30) ^ (n >> 60)
 }
+
+fn fingerprint_of(save: [u8]) -> u64 { end_of(save).fingerprint }
 
 // The identifier whose addition gives a table the same fingerprint as this save.
 fn disguise(index: Table, save: [u8]) -> Id {

@@ -4,7 +4,7 @@ import /redirects { Id, Merge, Table }
 import /src/changes { Changes }
 import /src/encoding
 import /test/helpers { ids_from, table_of }
-import ./helpers/pieces { sample }
+import ./helpers/pieces { end_of, sample }
 import ./helpers/tables { peeked }
 
 test "tables that hold the same have the same save, however they came to" {
@@ -104,13 +104,13 @@ test "an update lists each change once, and nothing from before the latest save"
   _ = index.save()
   index.merge(1, into: 2)
   index.declare_distinct(1, 3)
-  _ = index.save()
+  save = index.save()
   for id in [Id(5), 4, 5, 1] { index.add(id) }
   index.merge(4, into: 1)
   index.undo_all([2, 1, 2])
   for (a, b) in [(Id(5), Id(4)), (4, 5), (3, 1)] { index.declare_distinct(a, b) }
-  expect encoding.decode(:update, index.update())
-    is Changes { added: [4, 5], merges: [(4, 1)], undone: [1, 2], declared: [(4, 5)], .. }
+  expect encoding.decode(:update, end_of(save), index.update())
+    == Changes { added: [4, 5], merges: [(4, 1)], undone: [1, 2], declared: [(4, 5)] }
 }
 
 test "lookups, refused calls and repeats add nothing to an update" {
@@ -156,8 +156,7 @@ test "an opened table's updates continue the sequence" {
   opened.add(4)
   expect opened.merge(4, into: 1) fails :declared_distinct(2, 1)
   d = opened.update()
-  expect encoding.decode(:update, d)
-    is Changes { added: [], merges: [], undone: [], declared: [], .. }
+  expect encoding.decode(:update, end_of(opened.save()), d) == Changes {}
 
   var last = Table.open(s, [a, b, c, d])
   expect peeked(last) == [1, 2, 3, 2]

@@ -4,8 +4,7 @@ part of redirects
 // Whatever isn't stored yet is waiting for the next update.
 spec fn Unsaved.completes(self, works: Works, distinctions: Distinctions) -> Bool {
   (every id: Id { (@stored.added.has(id) or @added.has(id)) == works.knows(id) })
-    and @stored.count() == @start_count
-    and @stored.merges.size == @merge_count
+    and @start.counts(@stored)
     and works.journal().starts_with(@stored.merges)
     and (every number: Number {
       (@stored.undone.has(number) or @undone.has(number)) == works.journal().is_undone(number)

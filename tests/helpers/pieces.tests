@@ -1,6 +1,7 @@
 // What the tests of saves and updates share.
 import /redirects { Fault, Id, StoredPiece, Table }
 import /src/encoding
+import /src/point { Point }
 import /test/helpers { table_of }
 
 // A save, and the two updates that follow it.
@@ -23,7 +24,8 @@ pub fn refusal(save: [u8], updates: [List<u8>]) -> (StoredPiece, Fault)? {
   none
 }
 
-pub fn fingerprint_of(save: [u8]) -> u64 { encoding.decode(:save, save).end(0) }
+// The point where the update after this save starts.
+pub fn end_of(save: [u8]) -> Point { Point {}.after(encoding.decode(:save, Point {}, save)) }
 
 // Adding this identifier leaves a table's fingerprint as it was.
 pub const traceless: Id = 6238072747940578789
