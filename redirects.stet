@@ -4,11 +4,12 @@ pub module
 
 part rules, saving, src/proofs/saving
 
-import ./src/changes { Changes, Pair }
+import ./src/changes { Changes }
 import ./src/distinctions { Distinctions }
 import ./src/encoding
 import ./src/history { History, Number }
 import ./src/journal
+import ./src/pair { Pair }
 import ./src/point { Point }
 import ./src/sequence { Sequence, joined, joins_one_more }
 import ./src/slots

@@ -1,8 +1,7 @@
 // What a save or an update lists. A save has the changes that make its table from an empty one.
 import sorted/numbers
 import ./history { Number }
-
-pub type Pair = (u64, u64)
+import ./pair { Pair }
 
 pub data Changes {
   added: List<u64> = [],

@@ -1,7 +1,6 @@
 // Remembers which declaration keeps two works apart, so that refusing to join them again needs no
 // search. Each entry stands for at least one declaration, so there are never more than those.
-
-type Pair = (u64, u64)
+import ./pair { Pair }
 
 // The lowest declaration between two works depends on whose identifier is put first.
 pub data Conflict { forward: Pair, backward: Pair }

@@ -8,6 +8,7 @@ part gathering, proofs/distinctions
 import ./conflicts { Conflict, Conflicts }
 import ./filter { Filter }
 import ./journal { Journal }
+import ./pair { Pair }
 import ./works { Works }
 
 // One side of a declaration. `own` belongs to the work that it's filed under.
@@ -31,13 +32,7 @@ pub spec fn Distinctions.has_pairs_of(self, other: Distinctions) -> Bool {
 }
 
 // Whether this pair was declared, and has an identifier in each of these works.
-pub spec fn Distinctions.separates(
-  self,
-  pair: (u64, u64),
-  a: u64,
-  b: u64,
-  journal: Journal,
-) -> Bool {
+pub spec fn Distinctions.separates(self, pair: Pair, a: u64, b: u64, journal: Journal) -> Bool {
   @has(pair.0, pair.1) and journal.live(pair.0) == a and journal.live(pair.1) == b
 }
 
@@ -82,13 +77,13 @@ pub fn Distinctions.declare(edit self, a: u64, b: u64, edit works: Works) -> Boo
 }
 
 // Returns each declaration once, with its lower identifier first, in no particular order.
-pub fn Distinctions.pairs(self, journal: ProofOnly<Journal>) -> List<(u64, u64)> {
+pub fn Distinctions.pairs(self, journal: ProofOnly<Journal>) -> List<Pair> {
   proved require @hold_in(journal)
   claim every a: u64 {
     every b: u64 { result.has((a, b)) == (a < b and @has(a, b)) }
   }
 
-  var pairs = List<(u64, u64)>()
+  var pairs = List<Pair>()
   for _, sides in @by_record {
     invariant every a: u64 {
       every b: u64 {
@@ -161,7 +156,7 @@ pub inline fn Distinctions.prepare_merge(
   retired: u64,
   survivor: u64,
   edit works: Works,
-) -> (u64, u64)? {
+) -> Pair? {
   spec journal = (old works).journal()
 
   proved require works.is_sound() and @hold_in(journal) and @are_known_to(works)
@@ -181,7 +176,7 @@ pub inline fn Distinctions.prepare_merge(
 
 pub spec fn Distinctions.is_lowest_between(
   self,
-  found: (u64, u64)?,
+  found: Pair?,
   a: u64,
   b: u64,
   journal: Journal,
@@ -195,7 +190,7 @@ pub spec fn Distinctions.is_lowest_between(
 
 // Returns a declaration that keeps two live records apart, with the identifier of `a`'s work first.
 // Of several it returns the lowest, so that the answer doesn't depend on how they were filed.
-fn Distinctions.between(edit self, a: u64, b: u64, edit works: Works) -> (u64, u64)? {
+fn Distinctions.between(edit self, a: u64, b: u64, edit works: Works) -> Pair? {
   spec journal = (old works).journal()
 
   proved require works.is_sound() and @hold_in(journal) and @are_known_to(works)

@@ -2,7 +2,8 @@
 part proofs/encoding
 
 import crc
-import ./changes { Changes, Listed, Pair }
+import ./changes { Changes, Listed }
+import ./pair { Pair }
 import ./point { Point }
 
 pub table Kind | signature: Str | wrong_kind: Fault | wrong_start: Fault {

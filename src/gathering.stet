@@ -4,7 +4,7 @@ part of distinctions
 // Whether this pair was declared, and has both of its identifiers in the group's works.
 pub spec fn Distinctions.divides(
   self,
-  pair: (u64, u64),
+  pair: Pair,
   duplicates: [u64],
   into: u64,
   journal: Journal,
@@ -27,7 +27,7 @@ pub fn Distinctions.first_conflict(
   duplicates: [u64],
   into: u64,
   edit works: Works,
-) -> (u64, u64)? {
+) -> Pair? {
   spec journal = (old works).journal()
 
   proved require works.is_sound() and @hold_in(journal) and @are_known_to(works)
@@ -115,7 +115,7 @@ fn leads_to_any(records: Set<u64>, sides: Set<Side>, edit works: Works) -> Bool 
 
 spec fn Distinctions.separates_from(
   self,
-  pair: (u64, u64),
+  pair: Pair,
   live: u64,
   records: Set<u64>,
   journal: Journal,
@@ -124,12 +124,7 @@ spec fn Distinctions.separates_from(
 }
 
 // Returns the lowest declaration that keeps a live record apart from any of these.
-fn Distinctions.between_any(
-  edit self,
-  live: u64,
-  records: Set<u64>,
-  edit works: Works,
-) -> (u64, u64)? {
+fn Distinctions.between_any(edit self, live: u64, records: Set<u64>, edit works: Works) -> Pair? {
   spec journal = (old works).journal()
 
   proved require works.is_sound() and @hold_in(journal) and @are_known_to(works)
@@ -145,7 +140,7 @@ fn Distinctions.between_any(
 
   claim never panics
 
-  var lowest: (u64, u64)? = none
+  var lowest: Pair? = none
   for record in records {
     invariant works.is_sound() and works.differs_only_in_shortcuts(old works)
     invariant @differs_only_in_conflicts(old self) and @hold_in(journal)

@@ -3,6 +3,7 @@ part replay, proofs/history, proofs/marking, proofs/replay
 
 import ./forest { Forest, Node }
 import ./journal { Journal, Logged }
+import ./pair { Pair }
 
 // Merges are numbered from 1 in the order that they're recorded, and 0 stands for none.
 pub type Number = u32
@@ -54,7 +55,7 @@ pub fn History.has(self, number: Number) -> Bool { 1 <= number <= @entries.size 
 pub fn History.is_undone(self, number: Number) -> Bool { @entry(number).status.is_undone }
 
 // Returns the `duplicate` and `into` of each merge after the first `count`, even if it's undone.
-pub fn History.merges_after(self, count: Size) -> List<(u64, u64)> {
+pub fn History.merges_after(self, count: Size) -> List<Pair> {
   claim result.size == @journal.size() - count
   claim every i, pair in result {
     pair == (@journal.duplicate(count + i + 1), @journal.into(count + i + 1))

@@ -2,6 +2,8 @@
 // links or shortcuts, and it works out every answer from the start. None of it is compiled.
 part proofs/journal, proofs/listing, proofs/reordering
 
+import ./pair { Pair }
+
 // A merge stands until it's undone.
 pub spec data Logged { duplicate: u64, into: u64, stands: Bool }
 
@@ -27,7 +29,7 @@ pub spec fn Journal.is_undone(self, number: Int) -> Bool {
 }
 
 // Its first merges name these identifiers, whether or not they stand.
-pub spec fn Journal.starts_with(self, pairs: [(u64, u64)]) -> Bool {
+pub spec fn Journal.starts_with(self, pairs: [Pair]) -> Bool {
   pairs.size <= @size() and every i, pair in pairs { pair == (@duplicate(i + 1), @into(i + 1)) }
 }
 

@@ -1,6 +1,7 @@
 import random
 import sim
 import /test/helpers { ids_from }
+import ./pair { Pair }
 
 const lazy = Limits { small_work: 0, restamped_at_once: 0 }
 
@@ -178,7 +179,7 @@ fn Works.take_drawn_step(edit self, edit rng: random.Rng, edit in_force: List<Nu
   }
 }
 
-fn drawn_merges(edit rng: random.Rng) -> List<(u64, u64)> {
+fn drawn_merges(edit rng: random.Rng) -> List<Pair> {
   first = rng.below(drawn_size - 1)
   shape = rng.below(3)
   List.filled_by(rng.between(1, min(150, drawn_size - 1 - first)), n => {
