@@ -228,8 +228,8 @@ pub fn Table.merge(edit self, duplicate: Id, into: Id) -> ignorable MergeId fail
   retired = @live_record(duplicate)
   survivor = @live_record(into)
   if not @works.can_merge() { fail :full }
-  conflict = @distinctions.prepare_merge(retired.id, survivor.id, edit @works)
-  if conflict is some((a, b)) { fail :declared_distinct(a, b) }
+  declaration = @distinctions.prepare_merge(retired.id, survivor.id, edit @works)
+  if declaration is some((a, b)) { fail :declared_distinct(a, b) }
   proof {
     @distinctions.merged(before.distinctions, before.journal(), duplicate, into)
     before.journal().appended(duplicate, into)
@@ -288,8 +288,8 @@ pub fn Table.merge_all(edit self, duplicates: [Id], into: Id) -> ignorable List<
     @journal().is_in_group(id, group, into) == @journal().is_in_group(id, duplicates, into)
   }
 
-  conflict = @distinctions.first_conflict(group, into, edit @works)
-  if conflict is some((a, b)) { fail :declared_distinct(a, b) }
+  declaration = @distinctions.declaration_against(group, into, edit @works)
+  if declaration is some((a, b)) { fail :declared_distinct(a, b) }
   numbers = @merge_each(group, into)
   prove every id: Id {
     not before.journal().is_in_group(id, group, into) or before.knows(id)
@@ -406,7 +406,7 @@ pub fn Table.undo_all(edit self, merges: [MergeId]) fails Refusal {
   // Fewer merges can't join more identifiers, so those that are replayed need no checking.
   numbers = merges.map(merge => u32(merge))
   affected = @works.undo(numbers)
-  @distinctions.refile_all(affected, edit @works, proof_only(before.journal()))
+  @distinctions.follow_undo(affected, edit @works, proof_only(before.journal()))
   if edit @unsaved is some(unsaved) { unsaved.undone.extend(numbers) }
 }
 

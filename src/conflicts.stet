@@ -1,8 +1,9 @@
-// Remembers which declaration keeps two works apart, so that refusing to join them again needs no
-// search. Each entry stands for at least one declaration, so there are never more than those.
+// Remembers what keeps two works apart, so that refusing to join them again needs no search. Each
+// entry stands for at least one declaration, so there are never more than those.
 import ./pair { Pair }
 
-// The lowest declaration between two works depends on whose identifier is put first.
+// What keeps two works apart. A refusal names their lowest declaration, and that depends on whose
+// identifier is put first, so this has one for a merge in each direction.
 pub data Conflict { forward: Pair, backward: Pair }
 
 pub fn Conflict.of(a: u64, b: u64) -> Conflict { Conflict { forward: (a, b), backward: (b, a) } }
@@ -50,6 +51,13 @@ pub fn Conflicts.remember(edit self, a: u64, b: u64, conflict: Conflict) {
   @by_record.get_or_insert(b, Map()).put(a, conflict.reversed())
 }
 
+// Takes account of a new declaration between two works, if their conflict is remembered.
+pub inline fn Conflicts.revise(edit self, a: u64, b: u64, declared: Conflict) {
+  proved require a != b
+
+  if @get(a, b) is some(known) { @remember(a, b, known.lowest(declared)) }
+}
+
 // Call this whenever a work gains or loses an identifier that has a declaration.
 pub inline fn Conflicts.forget(edit self, record: u64) {
   claim every a: u64 {
@@ -74,4 +82,14 @@ pub inline fn Conflicts.forget(edit self, record: u64) {
 
     if edit @by_record.get(other) is some(conflicts) { conflicts.swap_remove(record) }
   }
+}
+
+pub inline fn Conflicts.forget_all(edit self, records: [u64]) {
+  claim every a: u64 {
+    every b: u64 {
+      @get(a, b) == if records.has(a) or records.has(b) { none } else { (old self).get(a, b) }
+    }
+  }
+
+  for record in records { @forget(record) }
 }

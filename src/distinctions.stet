@@ -2,14 +2,15 @@
 //
 // A declaration is filed twice, under the live record of each of its identifiers. So checking a
 // merge never visits a work's aliases, and costs almost nothing if either work has no declarations.
-// If both have many, what stops their merge is remembered until one of them changes.
-part gathering, proofs/distinctions
+// If both have many, their conflict is remembered until one of them changes, as searching.stet
+// says.
+part searching, gathering, proofs/distinctions
 
 import ./conflicts { Conflict, Conflicts }
 import ./filter { Filter }
 import ./journal { Journal }
 import ./pair { Pair }
-import ./works { Works }
+import ./works { Limits, Works }
 
 // One side of a declaration. `own` belongs to the work that it's filed under.
 type Side { own: u64, other: u64 }
@@ -67,10 +68,7 @@ pub fn Distinctions.declare(edit self, a: u64, b: u64, edit works: Works) -> Boo
   (first, second) = (works.live_id(a), works.live_id(b))
   is_new = @file(first, Side { own: a, other: b })
   @file(second, Side { own: b, other: a })
-  if @conflicts.get(first, second) is some(known) {
-    @conflicts.remember(first, second, known.lowest(Conflict.of(a, b)))
-  }
-
+  @conflicts.revise(first, second, Conflict.of(a, b))
   @declared =
     proof_only(@declared.with_key(Side { own: a, other: b }).with_key(Side { own: b, other: a }))
   is_new
@@ -169,90 +167,12 @@ pub inline fn Distinctions.prepare_merge(
     return none
   }
 
-  conflict = @between(retired, survivor, edit works)
-  if conflict is none { @join(retired, survivor) }
-  conflict
+  declaration = @recall_or_search(retired, survivor, edit works)
+  if declaration is none { @join(retired, survivor) }
+  declaration
 }
 
-pub spec fn Distinctions.is_lowest_between(
-  self,
-  found: Pair?,
-  a: u64,
-  b: u64,
-  journal: Journal,
-) -> Bool {
-  (if found is some(lowest) { @separates(lowest, a, b, journal) } else { true }) and every x: u64 {
-    every y: u64 {
-      not @separates((x, y), a, b, journal) or (found is some(lowest) and lowest <= (x, y))
-    }
-  }
-}
-
-// Returns a declaration that keeps two live records apart, with the identifier of `a`'s work first.
-// Of several it returns the lowest, so that the answer doesn't depend on how they were filed.
-fn Distinctions.between(edit self, a: u64, b: u64, edit works: Works) -> Pair? {
-  spec journal = (old works).journal()
-
-  proved require works.is_sound() and @hold_in(journal) and @are_known_to(works)
-  claim works.is_sound() and works.differs_only_in_shortcuts(old works)
-  claim @differs_only_in_conflicts(old self) and @hold_in(journal)
-  claim result is not none or identical(self, old self)
-  claim @is_lowest_between(result, a, b, journal)
-  claim never panics
-
-  prove every side: Side {
-    (not @is_filed(a, side) or (@has(side.own, side.other) and journal.live(side.own) == a))
-      and (not @is_filed(b, side) or (@has(side.other, side.own) and journal.live(side.own) == b))
-  }
-
-  if not @may_concern(b) { return none }
-  of_a = try @by_record.get(a)
-  of_b = try @by_record.get(b)
-  are_many = min(of_a.size, of_b.size) > works.limits.few_declarations
-  if are_many and @conflicts.get(a, b) is some(known) { return known.forward }
-  conflict = if of_a.size <= of_b.size {
-    try lowest_to(b, of_a, edit works)
-  } else {
-    (try lowest_to(a, of_b, edit works)).reversed()
-  }
-
-  if are_many { @conflicts.remember(a, b, conflict) }
-  conflict.forward
-}
-
-// Returns the lowest pairs among the sides whose other identifier leads to this record.
-fn lowest_to(live: u64, sides: Set<Side>, edit works: Works) -> Conflict? {
-  spec journal = (old works).journal()
-
-  proved require works.is_sound() and every side in sides { works.knows(side.other) }
-  claim works.is_sound() and works.differs_only_in_shortcuts(old works)
-  claim if result is some(Conflict { forward, backward }) {
-    sides.has(Side { own: forward.0, other: forward.1 })
-      and journal.live(forward.1) == live
-      and sides.has(Side { own: backward.1, other: backward.0 })
-      and journal.live(backward.0) == live
-  }
-
-  claim every side: Side {
-    not sides.has(side)
-      or journal.live(side.other) != live
-      or (result is some(found)
-        and found.forward <= (side.own, side.other)
-        and found.backward <= (side.other, side.own))
-  }
-
-  claim never panics
-
-  var lowest: Conflict? = none
-  for side in sides {
-    if works.live_id(side.other) != live { continue }
-    conflict = Conflict.of(side.own, side.other)
-    lowest = conflict.lowest(lowest else conflict)
-  }
-
-  lowest
-}
-
+// Files the retired record's declarations under the survivor, and forgets the conflicts of both.
 // Only the smaller set is copied, or a long chain of merges would take quadratic time.
 fn Distinctions.join(edit self, retired: u64, survivor: u64) {
   proved require retired != survivor
@@ -267,8 +187,9 @@ fn Distinctions.join(edit self, retired: u64, survivor: u64) {
   kept.add_all(moved)
 }
 
-// Files these records' declarations again, after an undo may have sent their identifiers elsewhere.
-pub fn Distinctions.refile_all(
+// Catches up with an undo, which may have sent these records' identifiers elsewhere. Their
+// conflicts are forgotten, and their declarations are filed again.
+pub fn Distinctions.follow_undo(
   edit self,
   records: [u64],
   edit works: Works,
@@ -280,21 +201,7 @@ pub fn Distinctions.refile_all(
   claim works.is_sound() and works.differs_only_in_shortcuts(old works)
   claim @has_pairs_of(old self) and @hold_in(journal)
 
-  for i, record in records {
-    invariant every a: u64 {
-      every b: u64 {
-        @conflicts.get(a, b)
-          == if records[..i].has(a) or records[..i].has(b) {
-            none
-          } else {
-            (old @conflicts).get(a, b)
-          }
-      }
-    }
-
-    @conflicts.forget(record)
-  }
-
+  @conflicts.forget_all(records)
   for i, record in records {
     invariant every under: u64 {
       every side: Side {

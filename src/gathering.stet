@@ -22,7 +22,7 @@ pub spec fn Distinctions.allow(self, duplicates: [u64], into: u64, journal: Jour
 
 // Returns the declaration that would stop the first refused merge, if each duplicate were merged in
 // turn. Like those merges, it only visits the declarations of the side that has fewer.
-pub fn Distinctions.first_conflict(
+pub fn Distinctions.declaration_against(
   edit self,
   duplicates: [u64],
   into: u64,
@@ -76,7 +76,9 @@ pub fn Distinctions.first_conflict(
     }
 
     if count > others or leads_to_any(gathered, sides, edit works) {
-      if @between_any(live, gathered, edit works) is some(conflict) { return conflict }
+      if @recall_or_search_each(live, gathered, edit works) is some(declaration) {
+        return declaration
+      }
     }
 
     gathered.add(live)
@@ -124,7 +126,12 @@ spec fn Distinctions.separates_from(
 }
 
 // Returns the lowest declaration that keeps a live record apart from any of these.
-fn Distinctions.between_any(edit self, live: u64, records: Set<u64>, edit works: Works) -> Pair? {
+fn Distinctions.recall_or_search_each(
+  edit self,
+  live: u64,
+  records: Set<u64>,
+  edit works: Works,
+) -> Pair? {
   spec journal = (old works).journal()
 
   proved require works.is_sound() and @hold_in(journal) and @are_known_to(works)
@@ -153,7 +160,7 @@ fn Distinctions.between_any(edit self, live: u64, records: Set<u64>, edit works:
       }
     }
 
-    pair = @between(live, record, edit works) else continue
+    pair = @recall_or_search(live, record, edit works) else continue
     if pair <= (lowest else pair) { lowest = pair }
   }
 
