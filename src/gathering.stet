@@ -20,8 +20,34 @@ pub spec fn Distinctions.allow(self, duplicates: [u64], into: u64, journal: Jour
   }
 }
 
+// The works that a group would have joined so far, without those that have no declarations.
+type Gathered {
+  records: Set<u64> = Set(),
+  side_count: i128 = 0,  // How many declarations they have together.
+  most_sides: Size = 0,  // How many the one with the most has.
+}
+
+inline fn Gathered.add(edit self, live: u64, count: Size) {
+  @records.add(live)
+  @side_count += count
+  @most_sides = max(@most_sides, count)
+}
+
+// There are two ways to check the next work, which has `count` sides. Scanning them visits each
+// one. Asking each gathered work in turn visits no more than the gathered works' own sides, and is
+// the only way that uses remembered conflicts.
+//
+// So if the next work has many sides, the largest gathered work is taken to cost nothing, or a
+// refusal that's remembered would still be scanned for every time. If nothing is remembered, asking
+// that one work costs no more than the scan would have.
+inline fn Gathered.is_quicker_to_scan(self, count: Size, limits: Limits) -> Bool {
+  cost_of_asking = if are_many(count, limits) { @side_count - @most_sides } else { @side_count }
+  count <= cost_of_asking
+}
+
 // Returns the declaration that would stop the first refused merge, if each duplicate were merged in
-// turn. Like those merges, it only visits the declarations of the side that has fewer.
+// turn. Like those merges, it goes by the duplicate's declarations or the group's, whichever are
+// fewer, and it may remember conflicts.
 pub fn Distinctions.declaration_against(
   edit self,
   duplicates: [u64],
@@ -44,46 +70,32 @@ pub fn Distinctions.declaration_against(
 
   proof unfold @hold_in(journal)
 
-  // The works that would be joined by now, without those that have no declarations.
-  var gathered = Set<u64>(), side_count: i128 = 0, most_sides: Size = 0
+  var gathered = Gathered {}
   survivor = works.live_id(into)
-  if @sides_of(survivor) is some(sides) {
-    gathered.add(survivor)
-    side_count += sides.size
-    most_sides = sides.size
-  }
-
+  if @sides_of(survivor) is some(sides) { gathered.add(survivor, sides.size) }
   for i, duplicate in duplicates {
     invariant works.is_sound() and works.differs_only_in_shortcuts(old works)
     invariant @differs_only_in_conflicts(old self) and @hold_in(journal)
     invariant @allow(duplicates[..i], into, journal)
     invariant every id: u64 {
-      gathered.has(journal.live(id))
+      gathered.records.has(journal.live(id))
         == (@by_record.has(journal.live(id)) and journal.is_in_group(id, duplicates[..i], into))
     }
 
     live = works.live_id(duplicate)
     sides = @sides_of(live) else continue
-    if gathered.has(live) { continue }
-
-    // If this work has fewer declarations, a look at those usually shows that it's free to join.
-    // If it has many, the work with the most isn't counted, as their conflict may be remembered.
+    if gathered.records.has(live) { continue }
     count = sides.size
-    others = if count > works.limits.few_declarations {
-      side_count - most_sides
-    } else {
-      side_count
+
+    // A scan can only show that the work is free to join. It takes asking to name a declaration.
+    is_free = gathered.is_quicker_to_scan(count, works.limits)
+      and not leads_to_any(gathered.records, sides, edit works)
+    if not is_free {
+      declaration = @recall_or_search_each(live, gathered.records, edit works)
+      if declaration is not none { return declaration }
     }
 
-    if count > others or leads_to_any(gathered, sides, edit works) {
-      if @recall_or_search_each(live, gathered, edit works) is some(declaration) {
-        return declaration
-      }
-    }
-
-    gathered.add(live)
-    side_count += count
-    most_sides = max(most_sides, count)
+    gathered.add(live, count)
   }
 
   none
@@ -125,7 +137,7 @@ spec fn Distinctions.separates_from(
   @has(pair.0, pair.1) and journal.live(pair.0) == live and records.has(journal.live(pair.1))
 }
 
-// Returns the lowest declaration that keeps a live record apart from any of these.
+// Returns the lowest declaration that keeps a live record apart from any of these, by asking each.
 fn Distinctions.recall_or_search_each(
   edit self,
   live: u64,

@@ -21,9 +21,7 @@ pub spec fn Distinctions.is_lowest_between(
 }
 
 // Whether a work has so many declarations that its conflicts are worth remembering.
-inline fn are_many(sides: Set<Side>, limits: Limits) -> Bool {
-  sides.size > limits.few_declarations
-}
+inline fn are_many(count: Size, limits: Limits) -> Bool { count > limits.few_declarations }
 
 // Returns a declaration that keeps two live records apart, with the identifier of `a`'s work first.
 // Of several it returns the lowest, so that the answer doesn't depend on how they were filed. If
@@ -46,7 +44,7 @@ fn Distinctions.recall_or_search(edit self, a: u64, b: u64, edit works: Works) -
   if not @may_concern(b) { return none }
   of_a = try @by_record.get(a)
   of_b = try @by_record.get(b)
-  is_worth_remembering = are_many(of_a, works.limits) and are_many(of_b, works.limits)
+  is_worth_remembering = are_many(min(of_a.size, of_b.size), works.limits)
   if is_worth_remembering and @conflicts.get(a, b) is some(known) { return known.forward }
   conflict = if of_a.size <= of_b.size {
     try conflict_with(b, of_a, edit works)
