@@ -1,8 +1,8 @@
-// Takes a work from where it's filed, and files it or its pieces again.
+// Takes a work from where it's filed, and files it or its remnants again.
 part of works
 
 // Takes a work's merges from where they're filed. If it has a stamp, that expires.
-fn Works.take_work(edit self, record: Record) -> Piece {
+fn Works.take_work(edit self, record: Record) -> Work {
   spec stamp = (old self).shortcut_of(record.id)
 
   proved require @is_record(record) and @is_filed(record.id)
@@ -15,7 +15,7 @@ fn Works.take_work(edit self, record: Record) -> Piece {
   shortcut = @slots.shortcut(record.at)
   if not shortcut.is_direct() { return @stamps.take_work(shortcut) }
   merges = @history.unchain(@slots.link(record.at), proof_only(@chain_of(record.id)))
-  Piece { live: record.id, merges }
+  Work { live: record.id, merges }
 }
 
 // Gives another shortcut to the record that a merge retired, if it did.
@@ -39,7 +39,7 @@ inline fn Works.redirect(edit self, number: Number, to: Shortcut) {
 const redirected_at_once = 4 * lookahead
 
 // Gives another shortcut to each of a work's aliases.
-fn Works.redirect_all(edit self, work: Piece, to: Shortcut) {
+fn Works.redirect_all(edit self, work: Work, to: Shortcut) {
   proved require @journal().is_work(work.live, work.merges)
     and @knows_all_named()
     and to.is_usable()
@@ -68,7 +68,7 @@ inline fn Works.prefetch_retired(self, merges: [Number]) {
 
 // Here and below, `before` is the shortcut that the work's identifiers had, and `waiting` has the
 // live records of the works that have yet to be filed.
-fn Works.file_small(edit self, work: Piece, before: Shortcut, waiting: ProofOnly<SpecSet<u64>>) {
+fn Works.file_small(edit self, work: Work, before: Shortcut, waiting: ProofOnly<SpecSet<u64>>) {
   proved require @is_filing(waiting, before)
     and @awaits(work, waiting)
     and Shortcut(work.live).is_direct()
@@ -91,7 +91,7 @@ type Stamping = keep | restamp
 
 fn Works.file_large(
   edit self,
-  take work: Piece,
+  take work: Work,
   before: Shortcut,
   stamping: Stamping,
   waiting: ProofOnly<SpecSet<u64>>,

@@ -2,7 +2,7 @@
 part proofs/forest
 
 import splitmix
-import ./history { Piece, are_apart }
+import ./history { Work, are_apart }
 
 // Node 0 stands for the whole of the work that wasn't rewound, and so for every identifier that has
 // no node of its own.
@@ -181,42 +181,42 @@ pub inline fn Forest.join(edit self, retired: Node, survivor: Node) -> Joined {
   Joined { root, retired_was_alone, survivor_was_alone }
 }
 
-// Returns a piece with no merges for each work, and which piece each node is in.
-pub fn Forest.pieces(edit self) -> (List<Piece>, List<u32>) {
+// Returns a remnant with no merges for each work, and which remnant each node is in.
+pub fn Forest.remnants(edit self) -> (List<Work>, List<u32>) {
   claim @is_like(old self) and result.1.size == @size
   claim are_apart(result.0)
-  claim every piece in result.0 {
-    piece.merges.is_empty()
-      and piece.seam is none
-      and any node in @first..@size { @lives[node] == piece.live }
+  claim every remnant in result.0 {
+    remnant.merges.is_empty()
+      and remnant.seam is none
+      and any node in @first..@size { @lives[node] == remnant.live }
   }
 
   claim every node in @first..@size {
     result.1[node] < result.0.size and result.0[result.1[node]].live == @lives[node]
   }
 
-  var pieces = List<Piece>(), piece_of = List.filled(@size, u32(0))
+  var remnants = List<Work>(), remnant_of = List.filled(@size, u32(0))
   for node in @first..@size {
-    invariant every piece in pieces {
-      piece.merges.is_empty()
-        and piece.seam is none
-        and any root in @first..node { @is_root(root) and @lives[root] == piece.live }
+    invariant every remnant in remnants {
+      remnant.merges.is_empty()
+        and remnant.seam is none
+        and any root in @first..node { @is_root(root) and @lives[root] == remnant.live }
     }
 
     if @nodes[node].parent != node { continue }
-    piece_of[node] = u32(pieces.size)
-    pieces.push(Piece { live: @nodes[node].live, merges: [] })
+    remnant_of[node] = u32(remnants.size)
+    remnants.push(Work { live: @nodes[node].live, merges: [] })
   }
 
   for node in @first..@size {
     invariant every other in @first..@size {
       if other < node or @is_root(other) {
-        piece_of[other] < pieces.size and pieces[piece_of[other]].live == @lives[other]
+        remnant_of[other] < remnants.size and remnants[remnant_of[other]].live == @lives[other]
       }
     }
 
-    piece_of[node] = piece_of[@root(Node(node))]
+    remnant_of[node] = remnant_of[@root(Node(node))]
   }
 
-  (pieces, piece_of)
+  (remnants, remnant_of)
 }

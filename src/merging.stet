@@ -205,7 +205,7 @@ fn Works.enlarge(edit self, record: Record) {
 
   spec waiting = SpecSet<u64>().with_key(record.id)
 
-  work = Piece {
+  work = Work {
     live: record.id,
     merges: @history.unchain(@slots.link(record.at), proof_only(@chain_of(record.id))),
   }
@@ -248,7 +248,7 @@ fn Works.join_large(edit self, retired: Record, survivor: Record, entry: Entry) 
 
   work.live = survivor.id
   work.merges.push(number)
-  proof pieces_join(
+  proof works_join(
     work,
     earlier,
     moved.id,
@@ -293,7 +293,7 @@ fn Works.move_work(edit self, moved: Record, stamp: Shortcut) -> List<Number> {
 }
 
 // Whether each alias's link leads straight to the live record.
-fn Works.is_star(self, work: Piece) -> Bool {
+fn Works.is_star(self, work: Work) -> Bool {
   proved require @journal().is_work(work.live, work.merges)
   claim never panics
 

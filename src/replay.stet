@@ -9,20 +9,22 @@
 // made its two records, since merges of separate works have the same effect in either order.
 part of history
 
-pub data Piece { live: u64, merges: List<Number>, seam: Seam? = none }
+// A live record, and the merges that lead its aliases to it.
+pub data Work { live: u64, merges: List<Number>, seam: Seam? = none }
 
 // Where a merge put one work's list after another's, and what their live records were. While that
 // merge is still the last, undoing it needs no replay.
 pub data Seam { number: Number, at: Size, first: u64, second: u64 }
 
-// Returns the works that are left once a work's `undone_count` undone merges are taken out. It
-// updates the other merges, and lists in `relinked` each that now retires a different record.
+// Returns a work's remnants, which are the works that are left once its `undone_count` undone
+// merges are taken out. It updates the other merges, and lists in `relinked` each that now retires
+// a different record.
 pub fn History.split(
   edit self,
-  take work: Piece,
+  take work: Work,
   undone_count: Size,
   edit relinked: List<Number>,
-) -> List<Piece> {
+) -> List<Work> {
   require not work.merges.is_empty()
   proved require work.is_whole_in(@journal) and relinked.is_empty()
   proved require @count_marked(work.merges) <= undone_count
@@ -67,7 +69,7 @@ pub fn History.split(
 }
 
 // Undoes the merge that made a seam.
-fn History.cut(edit self, take work: Piece, seam: Seam) -> List<Piece> {
+fn History.cut(edit self, take work: Work, seam: Seam) -> List<Work> {
   proved require work.is_whole_in(@journal)
     and work.seam == seam
     and work.merges.last() == seam.number
@@ -83,9 +85,9 @@ fn History.cut(edit self, take work: Piece, seam: Seam) -> List<Piece> {
 
   @settle_last(proof_only(work.live), proof_only(work.merges))
   work.merges.pop()
-  second = Piece { live: seam.second, merges: work.merges.split_off(seam.at) }
+  second = Work { live: seam.second, merges: work.merges.split_off(seam.at) }
   proof @journal.seam_undone(before, live, merges, seam.at, seam.first, seam.second)
-  [Piece { live: seam.first, merges: take work.merges }, second]
+  [Work { live: seam.first, merges: take work.merges }, second]
 }
 
 // Tells the proof that a work's last merge, which is its only undone one, has been taken out of
@@ -107,7 +109,7 @@ pub inline fn History.settle_last(
 // Returns how many of a work's first merges can stay as they are, and the live record that they
 // lead to. Those are all of one work, so a later merge that names an identifier which no later
 // merge introduced must mean that work.
-fn History.rewind(self, work: Piece, undone_count: Size, was: ProofOnly<Journal>) -> (Size, u64) {
+fn History.rewind(self, work: Work, undone_count: Size, was: ProofOnly<Journal>) -> (Size, u64) {
   proved require are_told(@entries, work.merges, 0, work.merges.size, was)
     and was.size() == work.merges.size
   proved require every place in 1..=was.size() { was.stands(place) }
@@ -228,15 +230,15 @@ inline fn replay_one(
   (join.root, is_relinked)
 }
 
-// Returns a piece for each work in the forest, with its share of the merges.
+// Returns a remnant for each work in the forest, with its share of the merges.
 fn History.share_out(
   self,
-  take work: Piece,
+  take work: Work,
   kept_count: Size,
   edit forest: Forest,
   joined: [Node],
   before: ProofOnly<Journal>,
-) -> List<Piece> {
+) -> List<Work> {
   proved require @journal.undoes(before, work.live) and before.is_work(work.live, work.merges)
   proved require is_final(forest, joined, @journal, before, work, kept_count)
   proved require every number in work.merges { @is_marked(number) == not @journal.stands(number) }
@@ -246,37 +248,37 @@ fn History.share_out(
   spec live = work.live
   var kept = take work.merges
   rewound = kept.split_off(kept_count)
-  var (pieces, piece_of) = forest.pieces()
-  if kept_count > 0 { pieces[piece_of[0]].merges = kept }
-  prove every piece in pieces {
-    piece.merges == @journal.share(piece.live, merges, kept_count)
+  var (remnants, remnant_of) = forest.remnants()
+  if kept_count > 0 { remnants[remnant_of[0]].merges = kept }
+  prove every remnant in remnants {
+    remnant.merges == @journal.share(remnant.live, merges, kept_count)
   } by {
-    @journal.share_of_kept(piece.live, merges, kept_count, forest.lives[0])
+    @journal.share_of_kept(remnant.live, merges, kept_count, forest.lives[0])
   }
 
   for i, number in rewound {
-    invariant every piece in pieces {
-      piece.merges == @journal.share(piece.live, merges, kept_count + i)
+    invariant every remnant in remnants {
+      remnant.merges == @journal.share(remnant.live, merges, kept_count + i)
     }
 
-    prove every piece in pieces {
-      @journal.share(piece.live, merges, kept_count + i + 1)
-        == piece.merges + if @journal.belongs(number, piece.live) { [number] } else { [] }
+    prove every remnant in remnants {
+      @journal.share(remnant.live, merges, kept_count + i + 1)
+        == remnant.merges + if @journal.belongs(number, remnant.live) { [number] } else { [] }
     } by {
-      unfold @journal.share(piece.live, merges, kept_count + i + 1)
+      unfold @journal.share(remnant.live, merges, kept_count + i + 1)
     }
 
     if @is_undone(number) { continue }
-    pieces[piece_of[joined[i]]].merges.push(number)
+    remnants[remnant_of[joined[i]]].merges.push(number)
   }
 
-  prove every piece in pieces { @journal.is_work(piece.live, piece.merges) } by {
-    @journal.share_is_work(before, live, merges, piece.live)
+  prove every remnant in remnants { @journal.is_work(remnant.live, remnant.merges) } by {
+    @journal.share_is_work(before, live, merges, remnant.live)
   }
 
   prove every id: u64 {
-    before.live(id) != live or pieces[piece_of[forest.node(id)]].live == @journal.live(id)
+    before.live(id) != live or remnants[remnant_of[forest.node(id)]].live == @journal.live(id)
   }
 
-  pieces
+  remnants
 }

@@ -1,8 +1,8 @@
 // The large works, each filed under the stamp that its slots have as their shortcut.
-import ./history { Piece }
+import ./history { Work }
 import ./slots { Shortcut }
 
-type Stamp = expired | current(Piece)
+type Stamp = expired | current(Work)
 
 // A stamp is unused, expired or current. It's used again only once no slot has it.
 pub type Stamps {
@@ -33,7 +33,7 @@ pub spec fn Stamps.is_issued(self, shortcut: Shortcut) -> Bool {
   is_among(@stamps, shortcut) and not @unused.has(shortcut)
 }
 
-pub spec fn Stamps.filed(self, shortcut: Shortcut) -> Piece? {
+pub spec fn Stamps.filed(self, shortcut: Shortcut) -> Work? {
   opaque
 
   claim if result is not none {
@@ -89,7 +89,7 @@ pub fn Stamps.release(edit self, shortcut: Shortcut) {
 }
 
 // A list keeps its room when an undo shortens it, so it's trimmed once most of that is spare.
-pub inline fn Stamps.file(edit self, stamp: Shortcut, take work: Piece) {
+pub inline fn Stamps.file(edit self, stamp: Shortcut, take work: Work) {
   proved require @is_expired(stamp)
   claim identical(@filed(stamp), some(old work)) and @differs_only_in(old self, stamp)
 
@@ -101,7 +101,7 @@ pub inline fn Stamps.file(edit self, stamp: Shortcut, take work: Piece) {
 }
 
 // Takes the work that a live record's stamp stands for, and the stamp expires.
-pub inline fn Stamps.take_work(edit self, stamp: Shortcut) -> Piece {
+pub inline fn Stamps.take_work(edit self, stamp: Shortcut) -> Work {
   proved require @filed(stamp) is not none
   claim identical((old self).filed(stamp), some(result))
   claim @is_expired(stamp) and @differs_only_in(old self, stamp)
@@ -113,7 +113,7 @@ pub inline fn Stamps.take_work(edit self, stamp: Shortcut) -> Piece {
 }
 
 // Returns the work that a live record's stamp stands for.
-pub inline fn Stamps.work(self, stamp: Shortcut) -> read Piece {
+pub inline fn Stamps.work(self, stamp: Shortcut) -> read Work {
   claim stamp.is_direct() or identical(@filed(stamp), some(result))
 
   if @stamps[stamp.stamp()] is :current(work) { return work }

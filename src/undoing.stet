@@ -188,11 +188,11 @@ fn Works.split(edit self, record: Record, undone_count: Size) {
   for number in work.merges.last_items(lookahead) { @prefetch(@history.entry(number).retired) }
   proof @history.marked_are_pending(record.id, work.merges)
   var relinked = List<Number>()
-  pieces = @history.split(work, undone_count, edit relinked)
+  remnants = @history.split(work, undone_count, edit relinked)
   proof @links_last(start, record.id, relinked)
   @relink(relinked)
-  proof @taken_apart(start, record.id, pieces, relinked)
-  @file_pieces(pieces, before, proof_only(lives_of(pieces)))
+  proof @taken_apart(start, record.id, remnants, relinked)
+  @file_remnants(remnants, before, proof_only(lives_of(remnants)))
   if not before.is_direct() { @shorten_retired(relinked) }
 }
 
@@ -228,28 +228,28 @@ inline fn Works.relink(edit self, merges: [Number]) {
   }
 }
 
-fn Works.file_pieces(
+fn Works.file_remnants(
   edit self,
-  take pieces: List<Piece>,
+  take remnants: List<Work>,
   before: Shortcut,
   all: ProofOnly<SpecSet<u64>>,
 ) {
   proved require @is_filing(all, before)
     and @is_spare(before, all)
-    and are_waiting(pieces, 0, [], all, @journal())
+    and are_waiting(remnants, 0, [], all, @journal())
   claim @is_sound() and @has_answers_of(old self)
 
-  spec listed = pieces
+  spec listed = remnants
   spec var waiting = all
-  var large = List<Piece>()
-  for i, piece in take pieces {
+  var large = List<Work>()
+  for i, remnant in take remnants {
     invariant are_waiting(listed, i, large, waiting, @journal())
 
-    if @is_small(piece) {
-      @file_small(piece, before, proof_only(waiting))
+    if @is_small(remnant) {
+      @file_small(remnant, before, proof_only(waiting))
       spec waiting = waiting.without(listed[i].live)
     } else {
-      large.push(piece)
+      large.push(remnant)
     }
   }
 
@@ -258,34 +258,34 @@ fn Works.file_pieces(
     @stamps.release(before)
     proof @released(start, before, waiting)
   } else {
-    @file_large_pieces(large, before, proof_only(waiting))
+    @file_large_remnants(large, before, proof_only(waiting))
   }
 }
 
-// The largest piece keeps the stamp, so none of its slots is visited.
-fn Works.file_large_pieces(
+// The largest remnant keeps the stamp, so none of its slots is visited.
+fn Works.file_large_remnants(
   edit self,
-  take pieces: List<Piece>,
+  take remnants: List<Work>,
   before: Shortcut,
   all: ProofOnly<SpecSet<u64>>,
 ) {
   proved require @is_filing(all, before)
     and @is_spare(before, all)
-    and are_waiting(pieces, 0, [], all, @journal())
+    and are_waiting(remnants, 0, [], all, @journal())
   claim @is_sound() and @has_answers_of(old self)
 
-  pieces.sort_by(piece => -piece.merges.size)
-  spec listed = pieces
+  remnants.sort_by(remnant => -remnant.merges.size)
+  spec listed = remnants
   spec var waiting = all
-  for i, piece in take pieces {
+  for i, remnant in take remnants {
     invariant are_waiting(listed, i, [], waiting, @journal())
 
     stamping: Stamping = if i == 0 and not before.is_direct() { :keep } else { :restamp }
-    @file_large(piece, before, stamping, proof_only(waiting))
+    @file_large(remnant, before, stamping, proof_only(waiting))
     spec waiting = waiting.without(listed[i].live)
   }
 }
 
-fn Works.is_small(self, work: Piece) -> Bool {
+fn Works.is_small(self, work: Work) -> Bool {
   work.merges.size <= @limits.small_work and Shortcut(work.live).is_direct()
 }

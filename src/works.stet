@@ -12,7 +12,7 @@
 part filing, merging, undoing, proofs/works, proofs/filing, proofs/merging, proofs/undoing
 
 import ./history {
-  Entry, History, Number, Piece, Seam, are_apart, are_left_of, are_relinked, lookahead,
+  Entry, History, Number, Seam, Work, are_apart, are_left_of, are_relinked, lookahead,
 }
 import ./journal { Journal }
 import ./slots { Capacity, Position, Shortcut, Slots, batch_size }
@@ -104,7 +104,7 @@ fn Works.add_stamped(edit self, id: u64) -> Bool {
 
   if @has(id) { return false }
   stamp = @stamps.issue()
-  @stamps.file(stamp, Piece { live: id, merges: [] })
+  @stamps.file(stamp, Work { live: id, merges: [] })
   @slots.add(id, stamp)
 }
 

@@ -82,7 +82,7 @@ test "a shortcut still helps after the table grows and its target is merged away
   expect works.lookups(0) == 2 and works.peek(0) == 111
 }
 
-test "an undo leaves current shortcuts in both pieces, and in other works" {
+test "an undo leaves current shortcuts in both remnants, and in other works" {
   var works = works_of(ids_from(0, 30), lazy)
   _ = works.chain(0, 9)
   merges = works.chain(10, 29)

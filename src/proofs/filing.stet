@@ -44,7 +44,7 @@ spec fn Works.is_filing(self, waiting: SpecSet<u64>, before: Shortcut) -> Bool {
     }
 }
 
-spec fn Works.awaits(self, work: Piece, waiting: SpecSet<u64>) -> Bool {
+spec fn Works.awaits(self, work: Work, waiting: SpecSet<u64>) -> Bool {
   waiting.has(work.live) and work.is_whole_in(@journal())
 }
 

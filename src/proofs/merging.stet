@@ -112,9 +112,9 @@ spec fn Works.has_moved(self, before: Works, live: u64, stamp: Shortcut) -> Bool
   }
 }
 
-proof fn pieces_join(
-  work: Piece,
-  kept: Piece,
+proof fn works_join(
+  work: Work,
+  kept: Work,
   moved: u64,
   merges: [Number],
   before: Journal,

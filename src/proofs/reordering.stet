@@ -163,13 +163,13 @@ proof fn Journal.share_is_ordered(self, live: u64, merges: [u32], count: Int) {
 }
 
 // Sharing out a work's list, in its order, gives the lists of the works that an undo leaves.
-pub proof fn Journal.share_is_work(self, before: Journal, live: u64, merges: [u32], piece: u64) {
+pub proof fn Journal.share_is_work(self, before: Journal, live: u64, merges: [u32], remnant: u64) {
   require @undoes(before, live), before.is_work(live, merges)
-  require @live(piece) == piece, before.live(piece) == live
-  claim @is_work(piece, @share(piece, merges, merges.size))
+  require @live(remnant) == remnant, before.live(remnant) == live
+  claim @is_work(remnant, @share(remnant, merges, merges.size))
 
   @stays_ordered(before, live, merges)
-  @share_is_ordered(piece, merges, merges.size)
+  @share_is_ordered(remnant, merges, merges.size)
 }
 
 pub proof fn Journal.share_of_kept(self, live: u64, merges: [u32], count: Int, kept: u64) {
@@ -243,12 +243,12 @@ pub proof fn Journal.stretch_is_work(
   merges: [u32],
   from: Int,
   to: Int,
-  piece: u64,
+  remnant: u64,
 ) {
   require before.is_work(live, merges), @size() <= u32.max_value(), @is_without_last(before, merges)
-  require 0 <= from <= to < merges.size, @live(piece) == piece, before.live(piece) == live
-  require every i in 0..merges.size - 1 { (@work(merges[i]) == piece) == (from <= i < to) }
-  claim @is_work(piece, merges[from..to])
+  require 0 <= from <= to < merges.size, @live(remnant) == remnant, before.live(remnant) == live
+  require every i in 0..merges.size - 1 { (@work(merges[i]) == remnant) == (from <= i < to) }
+  claim @is_work(remnant, merges[from..to])
 
   @stays_ordered(before, live, merges)
 }

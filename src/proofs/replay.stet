@@ -1,7 +1,7 @@
 // Why an undo's replay gives the journal's answers.
 part of history
 
-pub spec fn Piece.is_whole_in(self, journal: Journal) -> Bool {
+pub spec fn Work.is_whole_in(self, journal: Journal) -> Bool {
   journal.is_work(@live, @merges)
     and if @seam is some(seam) {
       journal.is_seam(@live, @merges, seam.number, seam.at, seam.first, seam.second)
@@ -10,22 +10,22 @@ pub spec fn Piece.is_whole_in(self, journal: Journal) -> Bool {
     }
 }
 
-pub spec fn are_apart(pieces: [Piece]) -> Bool {
-  every i, a in pieces {
-    every j, b in pieces { i == j or a.live != b.live }
+pub spec fn are_apart(remnants: [Work]) -> Bool {
+  every i, a in remnants {
+    every j, b in remnants { i == j or a.live != b.live }
   }
 }
 
-// The pieces are the works that the journal now has in place of one that it had before.
-pub spec fn are_left_of(pieces: [Piece], journal: Journal, before: Journal, live: u64) -> Bool {
-  are_apart(pieces)
-    and (every piece in pieces {
-      piece.seam is none
-        and journal.is_work(piece.live, piece.merges)
-        and before.live(piece.live) == live
+// The remnants are the works that the journal now has in place of one that it had before.
+pub spec fn are_left_of(remnants: [Work], journal: Journal, before: Journal, live: u64) -> Bool {
+  are_apart(remnants)
+    and (every remnant in remnants {
+      remnant.seam is none
+        and journal.is_work(remnant.live, remnant.merges)
+        and before.live(remnant.live) == live
     })
     and every id: u64 {
-      before.live(id) != live or any piece in pieces { piece.live == journal.live(id) }
+      before.live(id) != live or any remnant in remnants { remnant.live == journal.live(id) }
     }
 }
 
@@ -380,7 +380,7 @@ spec fn lists_changes(
 
 // From the whole journal to the work's own, and back.
 
-proof fn History.ready_to_replay(self, work: Piece) {
+proof fn History.ready_to_replay(self, work: Work) {
   require @journal.is_work(work.live, work.merges), work.merges.size > 0
 
   spec was = @journal.excerpt(work.merges)
@@ -410,7 +410,7 @@ proof fn History.ready_to_replay(self, work: Piece) {
 }
 
 // The merges that are kept do what they did.
-proof fn History.kept_alike(self, work: Piece, kept_count: Size, kept_live: u64) {
+proof fn History.kept_alike(self, work: Work, kept_count: Size, kept_live: u64) {
   require @journal.is_work(work.live, work.merges), work.merges.size > 0
   require kept_count <= work.merges.size, @count_marked(work.merges[..kept_count]) == 0
 
@@ -448,7 +448,7 @@ proof fn History.kept_alike(self, work: Piece, kept_count: Size, kept_live: u64)
 
 proof fn History.replayed(
   self,
-  work: Piece,
+  work: Work,
   kept_count: Size,
   entries: [Entry],
   relinked: [Number],
@@ -478,7 +478,7 @@ proof fn History.replayed(
 
 proof fn History.one_replayed(
   self,
-  work: Piece,
+  work: Work,
   kept_count: Size,
   entries: [Entry],
   relinked: [Number],
@@ -518,7 +518,7 @@ spec fn is_final(
   joined: [Node],
   journal: Journal,
   before: Journal,
-  work: Piece,
+  work: Work,
   kept_count: Size,
 ) -> Bool {
   forest.first == Int(kept_count == 0)
@@ -540,7 +540,7 @@ spec fn is_final(
 
 proof fn History.forest_is_final(
   self,
-  work: Piece,
+  work: Work,
   kept_count: Size,
   kept_live: u64,
   forest: Forest,

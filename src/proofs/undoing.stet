@@ -83,58 +83,58 @@ proof fn Works.all_linked(self, id: u64) {
   }
 }
 
-spec fn lives_of(pieces: [Piece]) -> SpecSet<u64> {
+spec fn lives_of(remnants: [Work]) -> SpecSet<u64> {
   opaque
 
-  claim every piece in pieces { result.has(piece.live) }
+  claim every remnant in remnants { result.has(remnant.live) }
   claim every id: u64 {
-    not result.has(id) or any piece in pieces { piece.live == id }
+    not result.has(id) or any remnant in remnants { remnant.live == id }
   }
 
-  SpecSet.of(pieces.map(piece => piece.live))
+  SpecSet.of(remnants.map(remnant => remnant.live))
 }
 
-// The works that are waiting are just the pieces from `from` on, and those that were set aside.
+// The works that are waiting are just the remnants from `from` on, and those that were set aside.
 spec fn are_waiting(
-  pieces: [Piece],
+  remnants: [Work],
   from: Int,
-  aside: [Piece],
+  aside: [Work],
   waiting: SpecSet<u64>,
   journal: Journal,
 ) -> Bool {
   opaque
 
   from >= 0
-    and are_apart(pieces)
+    and are_apart(remnants)
     and are_apart(aside)
-    and (every i in from..pieces.size {
-      waiting.has(pieces[i].live)
-        and pieces[i].is_whole_in(journal)
-        and every other in aside { other.live != pieces[i].live }
+    and (every i in from..remnants.size {
+      waiting.has(remnants[i].live)
+        and remnants[i].is_whole_in(journal)
+        and every other in aside { other.live != remnants[i].live }
     })
-    and (every piece in aside { waiting.has(piece.live) and piece.is_whole_in(journal) })
+    and (every remnant in aside { waiting.has(remnant.live) and remnant.is_whole_in(journal) })
     and every id: u64 {
       not waiting.has(id)
-        or (any i in from..pieces.size { pieces[i].live == id })
-        or any piece in aside { piece.live == id }
+        or (any i in from..remnants.size { remnants[i].live == id })
+        or any remnant in aside { remnant.live == id }
     }
 }
 
-// The work has been replayed and relinked, and its pieces are all waiting to be filed.
-proof fn Works.taken_apart(self, start: Works, live: u64, pieces: [Piece], relinked: [Number]) {
+// The work has been replayed and relinked, and its remnants are all waiting to be filed.
+proof fn Works.taken_apart(self, start: Works, live: u64, remnants: [Work], relinked: [Number]) {
   spec before = start.shortcut_of(live)
 
   require start.is_sound(), start.knows(live), start.live(live) == live, @has_slots_of(start)
   require @history.has_settled(start.history, live), identical(@chains, start.chains)
-  require are_left_of(pieces, @journal(), start.journal(), live)
+  require are_left_of(remnants, @journal(), start.journal(), live)
   require are_relinked(relinked, @journal(), start.journal(), live)
   require identical(@slots.contents().shortcuts, start.slots.contents().shortcuts)
   require @has_links_but([], 0), @has_relinked_only(start, relinked)
   require @stamps.differs_only_in(start.stamps, before),
     before.is_direct() or @stamps.is_expired(before)
 
-  claim @is_filing(lives_of(pieces), before) and @is_spare(before, lives_of(pieces))
-  claim are_waiting(pieces, 0, [], lives_of(pieces), @journal())
+  claim @is_filing(lives_of(remnants), before) and @is_spare(before, lives_of(remnants))
+  claim are_waiting(remnants, 0, [], lives_of(remnants), @journal())
 
   size = @journal().size()
   prove every number in relinked { start.live(@journal().retired(number)) == live } by {
@@ -143,11 +143,13 @@ proof fn Works.taken_apart(self, start: Works, live: u64, pieces: [Piece], relin
   }
 
   prove @is_confined_to(start, live, live)
-  prove every id: u64 { lives_of(pieces).has(@live(id)) == (start.live(id) == live) } by {
+  prove every id: u64 {
+    lives_of(remnants).has(@live(id)) == (start.live(id) == live)
+  } by {
     @journal().stays_within(start.journal(), live, size, id)
   }
 
-  prove every id: u64 { @knows(id) or not lives_of(pieces).has(id) } by { start.knows_live(id) }
+  prove every id: u64 { @knows(id) or not lives_of(remnants).has(id) } by { start.knows_live(id) }
   prove every id: u64 { @is_linked(id) } by { @all_linked(id) }
   prove every id: u64 {
     not @knows(id)
