@@ -63,7 +63,11 @@ inline fn Works.prefetch_retired(self, merges: [Number]) {
   proved require every number in merges { @journal().stands(number) }
   claim never panics
 
-  @history.each_listed(merges, (_, entry) => @slots.prefetch(entry.retired))
+  for number in merges.first_items(lookahead) { @history.prefetch(number) }
+  for i, number in merges {
+    if merges.get(i + lookahead) is some(later) { @history.prefetch(later) }
+    @slots.prefetch(@history.entry(number).retired)
+  }
 }
 
 // Here and below, `before` is the shortcut that the work's identifiers had, and `waiting` has the
@@ -97,8 +101,7 @@ fn Works.file_large(
   waiting: ProofOnly<SpecSet<u64>>,
 ) {
   proved require @is_filing(waiting, before) and @awaits(work, waiting)
-  proved require stamping is :restamp or @stamps.is_expired(before)
-  proved require stamping is not :keep or @is_spare(before, waiting)
+  proved require if stamping is :keep { @stamps.is_expired(before) and @is_spare(before, waiting) }
   claim @is_filing(waiting.without((old work).live), before)
     and @has_slots_of(old self)
     and identical(@history, old @history)

@@ -140,14 +140,6 @@ pub inline fn History.count_joined(self, a: Number, b: Number) -> u8 {
 // How far ahead a loop over a work's merges starts loading them.
 pub const lookahead = 16
 
-pub inline fn History.each_listed(self, merges: [Number], visit: fn(Number, Entry)) {
-  for number in merges.first_items(lookahead) { @prefetch(number) }
-  for i, number in merges {
-    if merges.get(i + lookahead) is some(later) { @prefetch(later) }
-    visit(number, @entry(number))
-  }
-}
-
 // Returns the records that a work's merges retired, in ascending order.
 pub fn History.retired_by(self, merges: [Number], live: ProofOnly<u64>) -> List<u64> {
   proved require @journal.is_work(live, merges)
