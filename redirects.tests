@@ -102,7 +102,7 @@ test "a merge that changed nothing takes effect once an earlier one is undone" {
   expect resolved(edit index) == [1, 1]
 }
 
-test "an expired shortcut stays expired when its target is merged into the old alias" {
+test "an alias that was cut off doesn't follow its former record through later merges" {
   var index = table_of([1, 2, 3, 4])
   index.merge(1, into: 2)
   mistake = index.merge(2, into: 3)

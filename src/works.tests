@@ -241,6 +241,20 @@ test "no lookup follows more than one link, even if none has shortened it" (
   }
 }
 
+test "an expired stamp stays expired when its target is merged into the old alias" {
+  var works = works_of(ids_from(0, 8), lazy)
+  works.join(0, 1)
+  for id in u64(3)..=6 { works.join(id, 2) }
+  mistake = works.join(1, 2)
+  expired = works.slots.shortcut(works.slots.at(0))
+  expect works.follows_link(0) and works.peek(0) == 2
+  _ = works.undo([mistake])
+  _ = works.undo([works.join(2, 0)])
+  works.join(2, 7)
+  expect works.stamps.target(expired) is none
+  expect ids_from(0, 8).map(id => works.peek(id)) == [1, 1, 7, 7, 7, 7, 7, 7]
+}
+
 test "an undo that turns an expired star into a chain leaves no long walk" {
   var works = works_of(ids_from(0, 50), lazy), mistakes = List<Number>()
   for id in u64(0)..10 { mistakes.push(works.join(id, 10)) }
