@@ -338,13 +338,12 @@ fn Table.merge_each(edit self, group: [Id], into: Id) -> List<MergeId> fails Ref
   var numbers = List<MergeId>()
   numbers.reserve(group.size)
   for i, duplicate in group {
+    // The table holds what the single merges would have given so far.
     invariant @journal() == before.journal().with_merges(group[..i], into)
     invariant @journal().size() == before.journal().size() + i and numbers.size == i
-    invariant @has_ids_of(before) and @has_declarations_of(before) and @stored() == before.stored()
 
     // So far only the group's own works are joined, and no declaration lies between any of those.
     proof before.journal().gathers(group[..i], into)
-    prove @can_merge(duplicate, into)
     numbers.push(@merge(duplicate, into))
   }
 

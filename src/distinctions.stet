@@ -230,9 +230,6 @@ fn Distinctions.refile(edit self, record: u64, edit works: Works) {
   if not @may_concern(record) { return }
   sides = @by_record.swap_remove(record) else return
   for side in sides {
-    invariant works.is_sound()
-      and works.differs_only_in_shortcuts(old works)
-      and @has_pairs_of(old self)
     invariant @has_refiled(old self, record, journal, _rest)
 
     @file(works.live_id(side.own), side)

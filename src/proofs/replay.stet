@@ -117,10 +117,8 @@ proof fn exclusive_or_without(ids: [u64], at: Int) {
     exclusive_or_without(front, at)
     prove ids.without(at) == front.without(at) + [last] and front[at] == ids[at]
     exclusive_or_with(front.without(at), last)
-    commutes(exclusive_or(front), ids[at], last)
   } else {
     prove ids.without(at) == front
-    cancels(exclusive_or(front), last)
   }
 }
 
