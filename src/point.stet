@@ -19,7 +19,7 @@ pub spec fn Point.counts(self, listed: Listed) -> Bool {
 }
 
 // Returns the point that these changes lead to.
-pub fn Point.after(self, changes: Changes) -> Point {
+pub inline fn Point.after(self, changes: Changes) -> Point {
   claim result.change_count == (@change_count + changes.listed().size()) % (1 << 64)
   claim result.merge_count == @merge_count + changes.merges.size
 
