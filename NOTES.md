@@ -17,12 +17,8 @@
 - Adding an identifier again changes nothing, even if it's now an alias.
 - A merge is remembered by the identifiers that the curator named, and follows them if an earlier merge is undone.
 - A merge that joins nothing new is kept, and holds the two together if what joined them is undone.
-- Merges are numbered from 1, and making one again after its undo gives it a new number.
-- Many undos in one work, made singly, take time that grows with the square of their number.
-- Two identifiers that share a record can't be declared distinct until what joins them is undone.
+- Making a merge again after its undo gives it a new number.
 - A declaration stays with the two identifiers that it named, and not with the records that they led to then.
-- A refusal names a declaration with the duplicate's side first.
-- Aliases are listed in ascending order, without the live record. Merges are listed oldest first.
 - Two tables hold the same if they have the same identifiers, declarations and numbered merges, with the same ones undone. Their saves are then the same bytes.
 - An update is in sequence after any pieces that hold what it starts from, whichever table gave them. So one with no changes can be repeated or left out.
 - A piece that's cut to nothing is damaged, and so is one whose signature or version alone was altered. Only an intact piece is refused as a later version.

@@ -1,4 +1,4 @@
-// The bytes of a save or an update. README.md describes them, and later releases have to read them.
+// The bytes of a save or an update. FORMAT.md describes them, and later releases have to read them.
 part proofs/encoding
 
 import crc
