@@ -133,7 +133,8 @@ pub fn decode(kind: Kind, start: Point, bytes: [u8]) -> Changes fails Fault {
 
 // Whether all that a piece in this layout says about its start is true of this point.
 fn Layout.starts_at(self, start: Point, bytes: [u8]) -> Bool {
-  proved require bytes.size >= header_size and @version == number_in(bytes, version_at)
+  require bytes.size >= header_size
+  proved require @version == number_in(bytes, version_at)
   claim if result and start_count_in(bytes) is some(count) { count == start.change_count }
 
   start_count_at = bytes.size - checksum_size - start_count_size
